@@ -1,0 +1,178 @@
+// Reads a design file, whose format is in README.md.
+import ./flute { Diameter, Flute, Hole, Length, Mouth, Note, Section }
+import ./pitch { Hertz }
+
+pub data Invalid { line_number: Int?, message: Text }
+
+const default_gap = 3 * flute.units_per_mm
+const default_a4 = 440.0
+const default_celsius = 22.0
+const default_lip_percent = 25.0
+
+table Keyword | usage: Str {
+  bore        | "LENGTH DIAMETER [END_DIAMETER]"
+  wall        | "THICKNESS"
+  mouth       | "POSITION DIAMETER [HEIGHT]"
+  hole        | "DIAMETER [at POSITION [LAST_POSITION]]"
+  note        | "PITCH FINGERING"
+  gap         | "LENGTH"
+  a4          | "HERTZ"
+  temperature | "CELSIUS"
+  lip         | "PERCENT"
+}
+
+type Line { number: Int, keyword: Keyword, values: List<Text> }
+
+type Millimeters = Decimal(2)
+
+pub fn parse(text: Str) -> Flute {
+  lines = split_lines(text)
+  bore = read_bore(lines.filter(line => line.keyword is :bore))
+  wall = read_length(lines, :wall) else fail missing(:wall)
+  gap = read_length(lines, :gap) else default_gap
+  celsius = read_number(lines, :temperature, -50.0, 60.0) else default_celsius
+  a4 = read_number(lines, :a4, 20.0, 20_000.0) else default_a4
+  lip_percent = read_number(lines, :lip, 0.0, 90.0) else default_lip_percent
+
+  mouth_line = only_line(lines, :mouth) else fail missing(:mouth)
+  mouth = read_mouth(mouth_line, wall, lip_percent / 100.0)
+  hole_lines = lines.filter(line => line.keyword is :hole)
+  holes = hole_lines.map(line => read_hole(line))
+  notes = lines.filter(line => line.keyword is :note).map(line => read_note(line, a4, holes.size))
+  if notes.is_empty() { fail missing(:note) }
+
+  design = Flute { bore, wall, mouth, holes, gap, celsius, notes }
+  check_mouth(design, mouth_line)
+  for i, line in hole_lines { check_width(design, design.holes[i], line) }
+  design
+}
+
+// A comment starts at a word that begins with #, so that F#4 isn't one.
+fn split_lines(text: Str) -> List<Line> {
+  var lines = List<Line>()
+  for index, line in text.trim_prefix("\u{feff}").lines() {
+    words = line.words().list()
+    end = words.find_where(word => word.starts_with("#")) else words.size
+    if end == 0 { continue }
+    keyword = Keyword.from_name(words[0]) else {
+      known = Keyword.all.map(each => each.name).join(", ")
+      fail Invalid { line_number: index + 1, message: "'{words[0]}' isn't one of {known}" }
+    }
+
+    lines.push(Line { number: index + 1, keyword, values: words[1..end].map(word => Text(word)) })
+  }
+
+  lines
+}
+
+fn missing(keyword: Keyword) -> Invalid {
+  Invalid { line_number: none, message: "there's no line '{keyword.name} {keyword.usage}'" }
+}
+
+fn Line.invalid(self, message: Str) -> Invalid { Invalid { line_number: @number, message } }
+
+fn Line.misshapen(self) -> Invalid { @invalid("expected '{@keyword.name} {@keyword.usage}'") }
+
+fn Line.length(self, word: Str, least: Length = 0) -> Length {
+  if Millimeters.read(word) is some(length) and least <= length.units <= flute.max_length {
+    return length.units
+  }
+
+  range = "{flute.mm_text(least)} to {flute.mm_text(flute.max_length)}"
+  fail @invalid("'{word}' isn't a length from {range} mm, with at most two decimals")
+}
+
+fn Line.diameter(self, word: Str) -> Diameter { @length(word, least: flute.units_per_mm) }
+
+fn only_line(lines: [Line], keyword: Keyword) -> Line? {
+  found = lines.filter(line => line.keyword == keyword)
+  if found.size > 1 {
+    fail found[1].invalid("'{keyword.name}' is on line {found[0].number} too")
+  }
+
+  found.first()
+}
+
+fn read_length(lines: [Line], keyword: Keyword) -> Length? {
+  line = try only_line(lines, keyword)
+  [word] = line.values else fail line.misshapen()
+  line.length(word)
+}
+
+fn read_number(lines: [Line], keyword: Keyword, low: F64, high: F64) -> F64? {
+  line = try only_line(lines, keyword)
+  [word] = line.values else fail line.misshapen()
+  if word.to_float() is some(number) and low <= number <= high { return number }
+  fail line.invalid("'{word}' isn't a number from {low} to {high}")
+}
+
+fn read_bore(lines: [Line]) -> List<Section> {
+  if lines.is_empty() { fail missing(:bore) }
+  var bore = List<Section>(), start: Length = 0
+  for line in lines {
+    if not (2 <= line.values.size <= 3) { fail line.misshapen() }
+    end = Length.of(start + line.length(line.values[0], least: 1))
+      else fail line.invalid("the bore is longer than {flute.mm_text(flute.max_length)} mm")
+    start_diameter = line.diameter(line.values[1])
+    end_diameter = line.diameter(line.values[line.values.size - 1])
+    bore.push(Section { start, end, start_diameter, end_diameter })
+    start = end
+  }
+
+  bore
+}
+
+fn read_mouth(line: Line, wall: Length, covered: F64) -> Mouth {
+  height = match line.values {
+    [_, _] => wall
+    [_, _, word] => line.length(word)
+    else => fail line.misshapen()
+  }
+
+  center = line.length(line.values[0])
+  Mouth { center, diameter: line.diameter(line.values[1]), height, covered }
+}
+
+fn read_hole(line: Line) -> Hole {
+  (earliest, latest) = match line.values {
+    [_] => (0, flute.max_length)
+    [_, "at", position] => (line.length(position), line.length(position))
+    [_, "at", first, last] => (line.length(first), line.length(last))
+    else => fail line.misshapen()
+  }
+
+  if earliest > latest { fail line.invalid("the first position is past the last one") }
+  Hole { diameter: line.diameter(line.values[0]), earliest, latest }
+}
+
+fn read_note(line: Line, a4: Hertz, hole_count: Int) -> Note {
+  name = line.values.first() else fail line.misshapen()
+  frequency = pitch.read(name, a4)
+    else fail line.invalid("'{name}' isn't a pitch such as F#4 or 370, from 20 to 20000 Hz")
+  fingering = line.values[1..].join("")
+  if fingering.size != hole_count or not fingering.bytes.all(mark => mark is 'x' | 'o') {
+    holes = hole_count.with_noun("hole", "holes")
+    fail line.invalid("the flute has {holes}, so write an x (closed) or an o (open) for each")
+  }
+
+  Note { name, pitch: frequency, is_open: fingering.bytes.map(mark => mark == 'o') }
+}
+
+fn check_mouth(design: Flute, line: Line) {
+  Mouth { center, diameter, .. } = design.mouth
+  if diameter > 2 * min(center, design.length() - center) {
+    fail line.invalid("the mouth hole runs off the tube")
+  }
+
+  if not design.is_wide_enough(diameter, center, center) {
+    fail line.invalid("the mouth hole is wider than the bore")
+  }
+}
+
+// A hole that's wider than the bore would run off the sides of the tube.
+fn check_width(design: Flute, hole: Hole, line: Line) {
+  first = max(hole.earliest, design.mouth.center)
+  if not design.is_wide_enough(hole.diameter, first, hole.latest) {
+    fail line.invalid("the hole is wider than part of the bore; use 'at' to keep it off that part")
+  }
+}

@@ -1,0 +1,98 @@
+const everything = """
+  # Every kind of line.
+  note F#4 x xo   # A note may come before its holes.
+  bore 150 19
+  bore 400.25 18.5 12
+
+  wall 3.5
+  mouth 17 10 5
+  hole 7.94
+  hole 8 at 300
+  hole 9 at 320 400
+  note 440 ooo
+  gap 2
+  a4 415
+  temperature 25
+  lip 50
+  """
+
+const least = "bore 500 19\nwall 3\nmouth 17 10\nnote D4"
+
+// Returns the message for a design, with its line number in front.
+fn refusal(text: Str) -> Text {
+  _ = parse(text) catch e { return "{e.line_number else 0}: {e.message}" }
+  "accepted"
+}
+
+test "every kind of line is read" {
+  design = parse(everything)
+  expect design.bore == [
+    Section { start: 0, end: 150_00, start_diameter: 19_00, end_diameter: 19_00 },
+    Section { start: 150_00, end: 550_25, start_diameter: 18_50, end_diameter: 12_00 },
+  ]
+  expect design.mouth == Mouth { center: 17_00, diameter: 10_00, height: 5_00, covered: 0.5 }
+  expect design.holes == [
+    Hole { diameter: 7_94 },
+    Hole { diameter: 8_00, earliest: 300_00, latest: 300_00 },
+    Hole { diameter: 9_00, earliest: 320_00, latest: 400_00 },
+  ]
+  expect (design.wall, design.gap, design.celsius) == (3_50, 2_00, 25.0)
+  expect design.notes.map(note => note.name) == ["F#4", "440"]
+  expect design.notes[0].is_open == [false, false, true]
+  expect (design.notes[0].pitch - 348.97).abs() < 0.01
+  expect design.notes[1].pitch == 440.0
+}
+
+test "the optional lines have defaults" {
+  design = parse(least)
+  expect design.mouth == Mouth { center: 17_00, diameter: 10_00, height: 3_00, covered: 0.25 }
+  expect (design.gap, design.celsius) == (3_00, 22.0)
+  expect (design.notes[0].pitch - 293.66).abs() < 0.01
+}
+
+test "a file from a Windows editor is read" {
+  expect parse("\u{feff}" + least.replace("\n", "\r\n")) == parse(least)
+}
+
+test "a required line can't be left out" {
+  keyword = each("bore", "wall", "mouth", "note")
+  expect refusal(least.replace(keyword, "#")).starts_with("0: there's no line '{keyword} ")
+}
+
+test "a bad line is named, with what's wrong" {
+  (line, message) = each(
+    ("hloe 8", "'hloe' isn't one of bore, wall,"),
+    ("wall 4", "'wall' is on line 2 too"),
+    ("gap", "expected 'gap LENGTH'"),
+    ("gap -1", "'-1' isn't a length from 0.00 to 100000.00 mm"),
+    ("bore 10", "expected 'bore "),
+    ("bore 0 19", "'0' isn't a length from 0.01 to"),
+    ("bore 99999 19", "the bore is longer than 100000.00 mm"),
+    ("bore 10 19 0.5", "'0.5' isn't a length from 1.00 to"),
+    ("bore 10.125 19", "'10.125' isn't a length"),
+    ("hole 8 300", "expected 'hole "),
+    ("hole 8 at 300 200", "the first position is past the last one"),
+    ("temperature nan", "'nan' isn't a number from -50 to 60"),
+    ("lip 100", "'100' isn't a number from 0 to 90"),
+    ("note H4", "'H4' isn't a pitch"),
+    ("note E4 o", "the flute has 0 holes, so"),
+  )
+  expect refusal("{least}\n{line}").starts_with("5: {message}")
+}
+
+test "a fingering has only x and o" {
+  expect refusal("{least} h\nhole 8").starts_with("4: the flute has 1 hole, so")
+}
+
+test "the mouth hole has to be on the tube" {
+  expect refusal(least.replace("17 10", each("5 10", "495 10", "17 19"))) == "accepted"
+  expect refusal(least.replace("17 10", each("4.99 10", "495.01 10", "600 10")))
+    == "3: the mouth hole runs off the tube"
+  expect refusal(least.replace("17 10", "17 19.01")) == "3: the mouth hole is wider than the bore"
+}
+
+test "a hole can't be allowed anywhere that it's wider than the bore" {
+  tapered = "bore 500 20 10\nwall 3\nmouth 17 10\nnote D4 x\nhole"
+  expect refusal("{tapered} {each("10", "15 at 100 250")}") == "accepted"
+  expect refusal("{tapered} {each("10.01", "15 at 100 251")}").starts_with("5: the hole is wider")
+}
