@@ -1,0 +1,119 @@
+// Where the holes may go. The search proposes any positions that it likes, and `fit` decides.
+must only panic explicitly
+
+import ./flute { Flute, Hole, Length }
+
+// The holes don't fit. Packing them from the foot up left no room for this one, counting from 0.
+pub data NoRoom { hole: Int }
+
+// Whether there's at least `gap` of wall from the edge of one hole down to the edge of another.
+// Both sides are doubled, so that a radius is a whole number.
+spec fn is_clear(upper: Int, upper_size: Int, lower: Int, lower_size: Int, gap: Int) -> Bool {
+  2 * upper + upper_size + 2 * gap <= 2 * lower - lower_size
+}
+
+// Whether a hole is where the design allows, past the mouth hole and short of the foot.
+spec fn is_on_tube(design: Flute, hole: Hole, center: Int) -> Bool {
+  hole.earliest <= center <= hole.latest
+    and is_clear(design.mouth.center, design.mouth.diameter, center, hole.diameter, design.gap)
+    and is_clear(center, hole.diameter, design.length(), 0, design.gap)
+}
+
+spec fn are_apart(design: Flute, centers: [Int], upper: Int, lower: Int) -> Bool {
+  (holes, gap) = (design.holes, design.gap)
+  is_clear(centers[upper], holes[upper].diameter, centers[lower], holes[lower].diameter, gap)
+}
+
+pub spec fn is_drillable(design: Flute, centers: [Int]) -> Bool {
+  centers.size == design.holes.size
+    and every i in 0..centers.size { is_on_tube(design, design.holes[i], centers[i]) }
+    and every i in 0..centers.size {
+      every j in 0..i { are_apart(design, centers, j, i) }
+    }
+}
+
+// The least distance between the centers of two holes.
+pub fn spacing(design: Flute, upper_diameter: Length, lower_diameter: Length) -> Int {
+  (upper_diameter + lower_diameter + 1) / 2 + design.gap
+}
+
+// The nearest to the mouth hole that a hole could go, if there were no others.
+pub fn first_center(design: Flute, hole: Hole) -> Int {
+  max(hole.earliest, design.mouth.center + spacing(design, design.mouth.diameter, hole.diameter))
+}
+
+// Packs the holes as near to the foot as they can go.
+fn last_centers(design: Flute) -> List<Int> {
+  claim if succeeds { is_drillable(design, result) }
+  claim every other: List<Int> {
+    if is_drillable(design, other) {
+      succeeds and every i in 0..other.size { other[i] <= result[i] }
+    }
+  }
+
+  var centers = List.filled(design.holes.size, 0)
+  var below: Length = design.length(), below_diameter: Length = 0
+  for i, hole in reverse design.holes {
+    invariant centers.size == design.holes.size
+    invariant if i == centers.size {
+      below == design.length() and below_diameter == 0
+    } else {
+      below == centers[i] and below_diameter == design.holes[i].diameter
+    }
+
+    invariant every j in i..centers.size { is_on_tube(design, design.holes[j], centers[j]) }
+    invariant every j in i..centers.size {
+      every k in i..j { are_apart(design, centers, k, j) }
+    }
+
+    invariant every other: List<Int> {
+      if is_drillable(design, other) {
+        every j in i..other.size { other[j] <= centers[j] }
+      }
+    }
+
+    center = min(hole.latest, below - spacing(design, hole.diameter, below_diameter))
+    if center < first_center(design, hole) { fail NoRoom { hole: i } }
+    centers[i] = center
+    (below, below_diameter) = (center, hole.diameter)
+  }
+
+  centers
+}
+
+// Puts each hole, from the mouth down, as near to its wanted position as it can go.
+pub fn fit(design: Flute, wanted: [Int]) -> List<Int> {
+  require wanted.size == design.holes.size
+  claim if succeeds { is_drillable(design, result) }
+  claim if is_drillable(design, wanted) { succeeds and result == wanted }
+  claim if fails {
+    every other: List<Int> { not is_drillable(design, other) }
+  }
+
+  last = last_centers(design)
+  var centers = List<Int>()
+  for i, hole in design.holes {
+    invariant centers.size == i
+    invariant every j in 0..i {
+      centers[j] <= last[j] and is_on_tube(design, design.holes[j], centers[j])
+    }
+
+    invariant every j in 0..i {
+      every k in 0..j { are_apart(design, centers, k, j) }
+    }
+
+    invariant if is_drillable(design, wanted) {
+      every j in 0..i { centers[j] == wanted[j] }
+    }
+
+    var first = first_center(design, hole)
+    if i > 0 {
+      first =
+        max(first, centers[i - 1] + spacing(design, design.holes[i - 1].diameter, hole.diameter))
+    }
+
+    centers.push(wanted[i].clamp(first, last[i]))
+  }
+
+  centers
+}
