@@ -48,6 +48,12 @@ pub fn Section.radius_at(self, position: Int) -> F64 {
   (mm(@start_diameter) + along * mm(@end_diameter - @start_diameter)) / 2.0
 }
 
+// At a step in the bore, this is the radius on the foot's side.
+pub fn Flute.radius_at(self, position: Int) -> F64 {
+  index = @bore.partition_point(section => section.start <= position) - 1
+  @bore[index].radius_at(position)
+}
+
 // Whether the bore is at least this wide at every position from `first` to `last`.
 pub fn Flute.is_wide_enough(self, diameter: Diameter, first: Length, last: Length) -> Bool {
   radius = mm(diameter) / 2.0 - 1e-9  // A hole that's just as wide as the bore survives rounding.
