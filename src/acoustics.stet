@@ -41,9 +41,16 @@ pub data Air { per_hertz: F64, drag: F64 }
 
 pub fn Air.inside(design: Flute) -> Air {
   mm_per_second = 331_450.0 * (1.0 + design.celsius / 273.15).sqrt()
-  length_over_radius =
-    design.bore.sum(section => mm(section.end - section.start) / mean_radius(section))
-  Air { per_hertz: tau / mm_per_second, drag: 3e-5 * length_over_radius / mm(design.length()) }
+  mean_inverse_radius =
+    design.bore.sum(section => length_over_radius(section)) / mm(design.length())
+  Air { per_hertz: tau / mm_per_second, drag: 3e-5 * mean_inverse_radius }
+}
+
+// The integral of 1 / radius along a section.
+fn length_over_radius(section: Section) -> F64 {
+  (first, last) = (section.radius_at(section.start), section.radius_at(section.end))
+  length = mm(section.end - section.start)
+  if first == last { length / first } else { length * (last / first).ln() / (last - first) }
 }
 
 pub fn Air.wavenumber(self, hertz: F64) -> F32 { F32(@per_hertz * hertz + @drag * hertz.sqrt()) }
@@ -169,9 +176,8 @@ fn foot_mass(design: Flute) -> F64 {
 // A section counts for more the more its area differs from the bore's at the mouth, either way.
 fn phase_length(design: Flute, radius_at_mouth: F64) -> F64 {
   mouth_correction(design) + design.bore.sum(section => {
-    area_ratio = (mean_radius(section) / radius_at_mouth).powi(2)
+    mean_radius = mm(section.start_diameter + section.end_diameter) / 4.0
+    area_ratio = (mean_radius / radius_at_mouth).powi(2)
     mm(section.end - section.start) * max(area_ratio, 1.0 / area_ratio)
   })
 }
-
-fn mean_radius(section: Section) -> F64 { mm(section.start_diameter + section.end_diameter) / 4.0 }
