@@ -25,6 +25,7 @@ pub type Element = cone(Cone) | branch(Branch)
 pub data Tube {
   head: List<Element>,  // From the cork down to the mouth hole.
   body: List<Element>,  // From the foot up to the mouth hole.
+  hole_count: Size,
   foot_mass: F32,
   mouth_admittance: F32,
   area_at_mouth: F32,
@@ -100,6 +101,7 @@ pub fn Tube.new(design: Flute, centers: [Int]) -> Tube {
   Tube {
     head,
     body,
+    hole_count: centers.size,
     foot_mass: F32(foot_mass(design)),
     mouth_admittance: F32(radius * radius / mouth_correction(design)),
     area_at_mouth: F32(radius * radius),

@@ -26,6 +26,8 @@ pub const run_size = 8
 
 // Returns the wavenumber of each fingering's resonance, or none where it wasn't found.
 pub fn resonances(tube: Tube, fingerings: [Fingering]) -> List<F32?> {
+  require fingerings.all(fingering => fingering.is_open.size == tube.hole_count)
+
   fingerings.map(fingering => resonance(tube, fingering))
 }
 
