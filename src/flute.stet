@@ -38,6 +38,11 @@ pub fn Flute.length(self) -> Length { @bore[@bore.size - 1].end }
 
 pub fn mm(length: Int) -> F64 { F64(length) / F64(units_per_mm) }
 
+// Rounds a proposed distance, and shortens one that's longer than any tube.
+pub fn from_mm(distance: F64) -> Int {
+  (distance * F64(units_per_mm)).round().to_int_clamped(-max_length, max_length)
+}
+
 pub fn mm_text(length: Length) -> Text {
   "{length / units_per_mm}.{(length % units_per_mm).zero_pad(2)}"
 }
