@@ -1,4 +1,5 @@
 // Makes a drilling plan. Nothing that's claimed here depends on how the positions were chosen.
+import ./descent
 import ./flute { Flute }
 import ./guess
 import ./layout
@@ -16,6 +17,7 @@ pub fn make(design: Flute, solver: Solver) -> Plan {
   }
 
   tuner = Tuner(design, solver)
-  centers = layout.fit(design, guess.centers(design, tuner.air))
+  best = descent.descend(tuner, guess.centers(design, tuner.air))
+  centers = layout.fit(design, best.centers)
   Plan { centers, frequencies: tuner.frequencies(centers) }
 }

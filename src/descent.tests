@@ -1,0 +1,35 @@
+import ./design as design_file
+
+const pipe = "bore 547 19\nwall 3\nmouth 17 10\n"
+
+fn descend_from(text: Str, start: [Int]) -> Trial {
+  design = design_file.parse(pipe + text)
+  descend(Tuner(design, :lanes), start)
+}
+
+test "three holes are tuned to three notes, from either side" {
+  start: List<Int> = each([350_00, 380_00, 410_00], [440_00, 480_00, 520_00])
+  best = descend_from("hole 8\nhole 8\nhole 8\nnote E4 xxo\nnote F#4 xoo\nnote G4 ooo", start)
+  expect best.errors.all(error => error is some(cents) and cents.abs() < 0.05)
+}
+
+test "a hole that can't reach its note stops at the end of its range" {
+  expect descend_from("hole 8 at 470 490\nnote E4 o", [485_00]).centers == [470_00]
+  expect descend_from("hole 8\nnote C4 o", [500_00]).centers == [540_00]
+}
+
+test "two holes that want the same place end up touching, at the best such place" {
+  design = design_file.parse("{pipe}hole 8\nhole 8\nnote E4 ox\nnote E4 xo")
+  tuner = Tuner(design, :lanes)
+  best = descend(tuner, [380_00, 400_00])
+  expect best.centers[1] - best.centers[0] == 11_00
+  for center in 400_00..500_00 by 10 {
+    expect best.cost <= Trial(tuner, [center, center + 11_00]).cost * 1.001
+  }
+}
+
+test "a note that can't be found doesn't pull the others out of tune" {
+  best = descend_from("hole 8\nnote E4 o\nnote D2 o", [400_00])
+  expect best.errors[0] is some(cents) and cents.abs() < 0.05
+  expect best.errors[1] is none
+}
