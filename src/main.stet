@@ -5,11 +5,13 @@ import system
 import ./design as design_file
 import ./plan
 import ./report
+import ./tuner { Solver }
 
 // Finds the finger hole positions that best tune a flute, and prints a drilling plan.
 data Options {
   file: cli.FileOrDash,  // the flute's design, or - for standard input
-  plain: Bool,           // predict one fingering at a time, which is slower and gives the same plan
+  rounds: Size = plan.default_rounds,  // how long to search, in rounds of eight fresh starts
+  plain: Bool,  // predict one fingering at a time, which is slower and gives the same plan
 }
 
 Options is cli.Cli { file as "FILE" }
@@ -32,7 +34,8 @@ fn main() -> u8 {
     )
   }
 
-  drilling = plan.make(design, if options.plain { :plain } else { :lanes }) catch e {
+  solver: Solver = if options.plain { :plain } else { :lanes }
+  drilling = plan.make(design, solver, options.rounds) catch e {
     return refuse("the holes don't fit on the tube: there's no room for hole {e.hole + 1}")
   }
 

@@ -15,10 +15,10 @@ fn refusal(message: Str) -> CommandResult {
 
 test "the example gets a plan, and the same one from the plain version" with scenarios {
   with_tool(() => {
-    planned = run_command("d-flute")
+    planned = run_command("--rounds 1 d-flute")
     expect planned.exit_code == 0 and planned.stderr == ""
     expect planned.stdout.contains("\nB5    xooooo ")
-    expect run_command("--plain d-flute") == planned
+    expect run_command("--rounds 1 --plain d-flute") == planned
   })
 }
 
@@ -49,7 +49,7 @@ test "bad input gets a message and no plan" with scenarios {
 
 test "a reader that goes away ends the tool with 141" with scenarios {
   with_tool(() => {
-    process = start_command("d-flute")
+    process = start_command("--rounds 0 d-flute")
     process.close_output()
     expect process.wait_for_exit(1m) == 141
   })
