@@ -16,6 +16,7 @@ type Mask = [u32; width]
 // Returns the wavenumber of each fingering's resonance, or none where it wasn't found.
 pub fn resonances(tube: Tube, fingerings: [Fingering]) -> List<F32?> {
   require fingerings.all(fingering => fingering.is_open.size == tube.hole_count)
+  claim result.size == fingerings.size
   tested claim same as plain.resonances
 
   var found = List<F32?>()

@@ -14,6 +14,11 @@ pub data Plan {
 
 pub fn make(design: Flute, solver: Solver, rounds: Size) -> Plan {
   claim if succeeds { layout.is_drillable(design, result.centers) }
+  claim if succeeds { result.frequencies.size == design.notes.size }
+  claim if succeeds {
+    identical(result.frequencies, Tuner(design, solver).frequencies(result.centers))
+  }
+
   claim if fails {
     every centers: List<Int> { not layout.is_drillable(design, centers) }
   }
