@@ -4,8 +4,8 @@ mouth 19 10.5
 
 # From the cork to the foot: a length, and a diameter or the diameters at each end.
 bore 150 19
-bore 320 18.5 13.5
-bore 58 13.5 13
+bore 320 18.5 15.5
+bore 75 15.5
 
 # From the mouth to the foot.
 hole 7.5

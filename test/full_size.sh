@@ -1,0 +1,40 @@
+#!/bin/sh
+# Runs the built program on thirty fingerings and fifty bore sections. This is where the vector
+# instructions themselves are compared with the plain version: a search tries thousands of layouts,
+# each chosen from the pitches of earlier ones.
+set -eu
+examples=$(dirname "$0")/../examples
+
+# Checks the printed holes from the outside, in hundredths of a millimeter: each edge is at least
+# the default gap of 3 mm past the one above, and so is the foot.
+expect_drillable() {
+  awk -v expected="$2" '
+    function units(mm) { return int(mm * 100 + 0.5) }
+    $1 == "note" { exit }
+    $1 == "mouth" || $1 ~ /^[0-9]+$/ {
+      if ($1 != "mouth" && 2 * units($3) - units($2) < edge + 600) bad = 1
+      if (2 * units($5) - units($2) < 600) bad = 1
+      edge = 2 * units($3) + units($2)
+      rows += 1
+    }
+    END { exit bad || rows != expected + 1 }' "$1"
+}
+
+"$PROGRAM" "$examples/keyed-flute.txt" > lanes
+"$PROGRAM" --plain "$examples/keyed-flute.txt" > plain
+diff plain lanes
+expect_drillable lanes 12
+[ "$(grep -c ' [xo]\{12\} ' lanes)" = 30 ]
+
+# A search that's a hundred times as long does no better than this.
+grep -q '^Remaining error: 10.5 cents RMS' lanes
+
+# A chart that's far too high crowds the holes together, and loses some notes.
+{ cat "$examples/keyed-flute.txt"; echo "a4 1100"; echo "note 30 xxxx xxxx xxxx"; } > crowded.txt
+for solver in "" --plain; do
+  code=0
+  "$PROGRAM" --rounds 4 $solver crowded.txt > "crowded$solver" || code=$?
+  [ "$code" = 1 ]
+done
+diff crowded--plain crowded
+expect_drillable crowded 12
