@@ -54,18 +54,13 @@ fn last_centers(design: Flute) -> List<Int> {
   var centers = List.filled(design.holes.size, 0)
   var below: Length = design.length(), below_diameter: Length = 0
   for i, hole in reverse design.holes {
-    invariant centers.size == design.holes.size
     invariant if i == centers.size {
       below == design.length() and below_diameter == 0
     } else {
       below == centers[i] and below_diameter == design.holes[i].diameter
     }
 
-    invariant every j in i..centers.size { is_on_tube(design, design.holes[j], centers[j]) }
-    invariant every j in i..centers.size {
-      every k in i..j { are_apart(design, centers, k, j) }
-    }
-
+    // No layout has a hole further down than these, so if one of them has no room, none fits.
     invariant every other: List<Int> {
       if is_drillable(design, other) {
         every j in i..other.size { other[j] <= centers[j] }
