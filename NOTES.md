@@ -17,3 +17,19 @@
    steps happened to stop.
 6. The vector code predicts exactly what the plain version does, one fingering at a time.
 7. If some layout puts my notes in tune, the search gets close to it.
+
+## Other rules
+- A note is `NOT FOUND` if the secant steps don't settle within about half an octave of its intended
+  pitch. So is one where they settle on a resonance that's trapped below the open holes, which the
+  mouth hole barely feels.
+- Where a fingering has two resonances close together, the one that's shown may be the broader one
+  and not the nearer.
+- The search counts a `NOT FOUND` note as 700 cents off. A wrong note in the chart that's nearer than
+  that pulls the others out of tune. The printed RMS error covers only the notes that were found.
+- The same design and options always give the same plan, on any number of cores.
+- Positions are whole hundredths of a millimeter. A length is at most 100 m, and so is the bore. A
+  diameter is at least 1 mm, and a pitch is from 20 to 20,000 Hz. The temperature is from -50 to 60
+  degrees, and the lip covers at most 90 percent.
+- A finger hole is refused if it's wider than the bore anywhere that it's allowed to go, and so is a
+  mouth hole that's wider than the bore or off the tube.
+- A flute may have no finger holes, but it needs a note. Only `bore`, `hole` and `note` lines repeat.
