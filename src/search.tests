@@ -1,0 +1,14 @@
+import ./plain_search
+import ./samples
+
+test "the search chooses just what the plain one does" (
+  seed: u32,
+  sections: u8,
+  holes: u8,
+  notes: u8,
+  rounds: u8,
+) {
+  (design, first) = samples.made_up(seed, 1 + sections % 8, holes % 5, 1 + notes % 6)
+  expect best_centers(Tuner(design, :lanes), first, rounds % 4)
+    == plain_search.best_centers(design, first, rounds % 4)
+}
