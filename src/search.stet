@@ -24,18 +24,30 @@ const shakes: List<Shake> = [
 // The search is repeatable: each start has its own random stream, whichever core runs it.
 const seed = 1
 
+// Cores wait for each other at the end of a batch of rounds, which hardly matters at this length.
+const most_rounds_at_once = 32
+
+// A round's starts are made from the best layout of the rounds before it. That soon stops changing,
+// so rounds are run in batches, and one that finds a better layout discards the rest of its batch.
 pub fn best_centers(tuner: Tuner, first: [Int], rounds: Size) -> List<Int> {
   if first.is_empty() { return [] }
 
-  var best = descent.descend(tuner, first)
-  for round in 0..rounds {
-    trials = parallel.filled_by(shakes.size, i => {
+  var best = descent.descend(tuner, first), round = 0, rounds_without_gain = 0
+  while round < rounds {
+    batch_size = min(1 + rounds_without_gain / 4, min(most_rounds_at_once, rounds - round))
+    trials = parallel.filled_by(batch_size * shakes.size, i => {
       var rng = random.stream(seed, round * shakes.size + i)
-      descent.descend(tuner, shaken(tuner.design, best.centers, shakes[i], edit rng))
+      descent.descend(tuner, shaken(tuner.design, best.centers, shakes[i % shakes.size], edit rng))
     })
 
-    for trial in take trials {
-      if trial.cost < best.cost { best = trial }
+    for trials_of_round in trials.chunks(shakes.size) {
+      round += 1
+      rounds_without_gain += 1
+      for trial in trials_of_round {
+        if trial.cost < best.cost { (best, rounds_without_gain) = (trial, 0) }
+      }
+
+      if rounds_without_gain == 0 { break }
     }
   }
 

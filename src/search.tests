@@ -12,3 +12,11 @@ test "the search chooses just what the plain one does" (
   expect best_centers(Tuner(design, :lanes), first, rounds % 4)
     == plain_search.best_centers(design, first, rounds % 4)
 }
+
+// Random charts have many valleys, so some of these find a better layout in the middle of a batch.
+test "it does so when rounds are run in batches" {
+  set_time_limit(120s)
+  (design, first) = samples.made_up(each(0..6), 2, 3, 4)
+  expect best_centers(Tuner(design, :lanes), first, 30)
+    == plain_search.best_centers(design, first, 30)
+}
