@@ -26,6 +26,11 @@ pub data Tube {
   head: List<Element>,  // From the cork down to the mouth hole.
   body: List<Element>,  // From the foot up to the mouth hole.
   hole_count: Size,
+  ends: Ends,
+}
+
+// What a tube has besides its chains, which is the same wherever the finger holes are.
+pub data Ends {
   foot_mass: F32,
   mouth_admittance: F32,
   area_at_mouth: F32,
@@ -77,7 +82,7 @@ pub fn Tube.new(design: Flute, centers: [Int]) -> Tube {
   var head = List<Element>()
   for section in design.bore {
     if section.start >= mouth { break }
-    head.push(cone(section, section.start, min(section.end, mouth)))
+    head.push(:cone(cone(section, section.start, min(section.end, mouth))))
   }
 
   var body = List<Element>(), holes_left = centers.size
@@ -88,20 +93,21 @@ pub fn Tube.new(design: Flute, centers: [Int]) -> Tube {
     while holes_left > 0 and centers[holes_left - 1] >= section.start {
       holes_left -= 1
       center = centers[holes_left]
-      body.push(cone(section, at, center))
-      body.push(branch(design, holes_left, section.radius_at(center)))
+      body.push(:cone(cone(section, at, center)))
+      body.push(:branch(branch(design, holes_left, section.radius_at(center))))
       at = center
     }
 
     top = max(section.start, mouth)
-    if at > top { body.push(cone(section, at, top)) }
+    if at > top { body.push(:cone(cone(section, at, top))) }
   }
 
-  radius = design.radius_at(mouth)
-  Tube {
-    head,
-    body,
-    hole_count: centers.size,
+  Tube { head, body, hole_count: centers.size, ends: Ends(design) }
+}
+
+pub fn Ends.new(design: Flute) -> Ends {
+  radius = design.radius_at(design.mouth.center)
+  Ends {
     foot_mass: F32(foot_mass(design)),
     mouth_admittance: F32(radius * radius / mouth_correction(design)),
     area_at_mouth: F32(radius * radius),
@@ -110,7 +116,7 @@ pub fn Tube.new(design: Flute, centers: [Int]) -> Tube {
 }
 
 // The piece of a section that a wave crosses between two positions, in either direction.
-fn cone(section: Section, from: Int, to: Int) -> Element {
+pub fn cone(section: Section, from: Int, to: Int) -> Cone {
   length = mm((to - from).abs())
   var entry = section.radius_at(from), exit = section.radius_at(to)
 
@@ -122,26 +128,26 @@ fn cone(section: Section, from: Int, to: Int) -> Element {
   }
 
   slope = (exit - entry) / length
-  :cone(Cone {
+  Cone {
     half_turns: F32(length / pi),
     entry_scale: F32(1.0 / (entry * entry)),
     entry_taper: F32(slope / entry),
     exit_scale: F32(exit * exit),
     exit_taper: F32(-slope * exit),
-  })
+  }
 }
 
 // The low-frequency model of a tone hole, after Keefe (1990) and Lefebvre and Scavone (2012).
-fn branch(design: Flute, hole: Size, bore_radius: F64) -> Element {
+pub fn branch(design: Flute, hole: Size, bore_radius: F64) -> Branch {
   radius = mm(design.holes[hole].diameter) / 2.0
   ratio = radius / bore_radius
   height = mm(design.wall)
-  :branch(Branch {
+  Branch {
     hole,
     series_mass: F32(-0.28 * radius * ratio * ratio / (bore_radius * bore_radius)),
     open_admittance: F32(radius * radius / open_height(radius, bore_radius, height)),
     closed_volume: F32(radius * radius * (height + saddle_height(radius, bore_radius))),
-  })
+  }
 }
 
 // A hole meets a curved bore, so it holds a little more air than its height alone would.

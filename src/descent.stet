@@ -38,7 +38,7 @@ pub fn Trial.new(tuner: Tuner, wanted: [Int]) -> Trial {
 }
 
 fn errors_at(tuner: Tuner, centers: [Int]) -> List<F64?> {
-  var errors = tuner.frequencies(centers)
+  var errors = tuner.frequencies_again(centers)
   for i, edit error in errors {
     error = error.map(hertz => pitch.cents(hertz, tuner.design.notes[i].pitch))
   }

@@ -1,37 +1,62 @@
 // Finds resonances with vector instructions, one fingering in each lane. plain.stet explains the
 // method. Any change to the arithmetic has to be made in both, in the same order.
-import ./acoustics { Element, Fingering, Tube }
+import cpu/simd512
+import ./acoustics { Fingering, Tube }
+import ./flute { Flute }
 import ./plain { first_point, max_steepness, max_steps, max_turn, reach, run_size, tolerance }
+import ./route { Bore, Route, Span }
 import ./trig
+import ./wave { Row, Turns, Waves, width }
 
-// Each element waits for the one before it, so a row of several vectors keeps the processor busier
-// than a row of one. With AVX-512, 32 lanes took a quarter less time than 16.
-const width = 32
+// The fingerings that are solved together. There's a bit for each in a u32.
+pub const batch_size = 32
 
-type Row = [F32; width]
+pub data Batch {
+  size: Size,
+  target: [F32; batch_size],  // The intended wavenumbers.
+  open_notes: List<u32>,      // For each hole, the fingerings that leave it open.
+} where size <= batch_size
 
-// 1 in the lanes where something is true, and 0 in the others.
-type Mask = [u32; width]
-
-// Returns the wavenumber of each fingering's resonance, or none where it wasn't found.
-pub fn resonances(tube: Tube, fingerings: [Fingering]) -> List<F32?> {
-  require fingerings.all(fingering => fingering.is_open.size == tube.hole_count)
-  claim result.size == fingerings.size
-  tested claim same as plain.resonances
-
-  var found = List<F32?>()
-  found.reserve(fingerings.size)
-  for batch in fingerings.chunks(width) {
-    // Spare lanes repeat the last fingering, so they never hold up the others.
-    var targets: Row = [0.0; width]
-    var is_open = List.filled(tube.hole_count, [u32(0); width])
-    for lane in 0..width {
-      fingering = batch[min(lane, batch.size - 1)]
-      targets[lane] = fingering.wavenumber
-      for hole, edit mask in is_open { mask[lane] = u32(fingering.is_open[hole]) }
+pub fn batches(fingerings: [Fingering], hole_count: Size) -> List<Batch> {
+  fingerings.chunks(batch_size).map(notes => {
+    var target = [notes[0].wavenumber; batch_size], open_notes = List.filled(hole_count, u32(0))
+    for i, note in notes {
+      target[i] = note.wavenumber
+      for hole, edit bits in open_notes { bits |= u32(note.is_open[hole]) << i }
     }
 
-    roots = secant(tube, is_open, targets)
+    Batch { size: notes.size, target, open_notes }
+  })
+}
+
+// Returns the wavenumber of each fingering's resonance, or none where it wasn't found.
+pub fn resonances(design: Flute, centers: [Int], fingerings: [Fingering]) -> List<F32?> {
+  require centers.size == design.holes.size
+  require fingerings.all(fingering => fingering.is_open.size == centers.size)
+  claim result.size == fingerings.size
+  tested claim same as plain_resonances
+
+  bore = Bore(design)
+  found = solve_all(bore, Route(design, bore, centers), batches(fingerings, centers.size))
+  List.filled_by(fingerings.size, i => found[i])
+}
+
+fn plain_resonances(design: Flute, centers: [Int], fingerings: [Fingering]) -> List<F32?> {
+  require centers.size == design.holes.size
+  require fingerings.all(fingering => fingering.is_open.size == centers.size)
+
+  plain.resonances(Tube(design, centers), fingerings)
+}
+
+pub fn solve_all(bore: Bore, route: Route, chart: [Batch]) -> List<F32?> {
+  var found = List<F32?>()
+  for batch in chart {
+    roots = if batch.size <= width {
+      secant<1>(bore, route, batch)
+    } else {
+      secant<2>(bore, route, batch)
+    }
+
     for root in roots[..batch.size] {
       found.push(if root.is_nan() { none } else { root })
     }
@@ -41,42 +66,53 @@ pub fn resonances(tube: Tube, fingerings: [Fingering]) -> List<F32?> {
 }
 
 // Steps every lane until the last has finished. A lane that finds no resonance is left as NaN.
-simd fn secant(tube: Tube, is_open: [Mask], target: Row) -> Row {
-  stride = max_turn / tube.phase_length
-  steepest = max_steepness * tube.phase_length
-  var low = target, high = target, previous = target, k = target
-  for lane in 0..width {
-    low[lane] = 0.5 * target[lane]
-    high[lane] = 2.0 * target[lane]
-    previous[lane] = first_point * target[lane]
+simd fn secant<rows>(bore: Bore, route: Route, batch: Batch) -> [F32; batch_size] {
+  simd512.enable()
+  stride = max_turn / bore.ends.phase_length
+  steepest = max_steepness * bore.ends.phase_length
+  var low = wave.filled<rows>(0.0), high = wave.filled<rows>(0.0)
+  var previous = wave.filled<rows>(0.0), k = wave.filled<rows>(0.0)
+  var note_bits = [[u32(0); width]; rows], is_active = [[u32(0); width]; rows]
+  for row in 0..rows {
+    for lane in 0..width {
+      note = row * width + lane
+      target = batch.target[note]
+      (low[row][lane], high[row][lane]) = (0.5 * target, 2.0 * target)
+      (previous[row][lane], k[row][lane]) = (first_point * target, target)
+      note_bits[row][lane] = u32(1) << note
+      is_active[row][lane] = u32(note < batch.size)
+    }
   }
 
-  var previous_miss = mismatch(tube, is_open, previous)
-  var roots: Row = [F32.nan(); width], is_active: Mask = [1; width]
+  var previous_miss = mismatch(bore, route, batch, note_bits, previous)
+  var roots = [F32.nan(); batch_size]
   for _ in 0..max_steps {
-    miss = mismatch(tube, is_open, k)
+    miss = mismatch(bore, route, batch, note_bits, k)
     var any_active: u32 = 0
-    for lane in 0..width {
-      (here, is_below) = (k[lane], miss[lane] < 0.0)
-      (least, most) = (target[lane] / reach, target[lane] * reach)
-      slope = (miss[lane] - previous_miss[lane]) / (here - previous[lane])
-      step = -miss[lane] / slope
-      root = here + step
-      has_settled = (slope > 0.0) & (step.abs() <= tolerance * here)
-      is_note = has_settled & (slope <= steepest) & (least <= root) & (root <= most)
-      roots[lane] = if is_note & (is_active[lane] != 0) { root } else { roots[lane] }
+    for row in 0..rows {
+      for lane in 0..width {
+        note = row * width + lane
+        (here, is_below) = (k[row][lane], miss[row][lane] < 0.0)
+        (least, most) = (batch.target[note] / reach, batch.target[note] * reach)
+        slope = (miss[row][lane] - previous_miss[row][lane]) / (here - previous[row][lane])
+        step = -miss[row][lane] / slope
+        root = here + step
+        has_settled = (slope > 0.0) & (step.abs() <= tolerance * here)
+        is_note = has_settled & (slope <= steepest) & (least <= root) & (root <= most)
+        roots[note] = if is_note & (is_active[row][lane] != 0) { root } else { roots[note] }
 
-      low[lane] = if is_below { here } else { low[lane] }
-      high[lane] = if is_below { high[lane] } else { here }
-      is_out_of_reach = (low[lane] > most) | (high[lane] < least)
-      is_active[lane] = if has_settled | is_out_of_reach { 0 } else { is_active[lane] }
-      any_active |= is_active[lane]
+        low[row][lane] = if is_below { here } else { low[row][lane] }
+        high[row][lane] = if is_below { high[row][lane] } else { here }
+        is_out_of_reach = (low[row][lane] > most) | (high[row][lane] < least)
+        is_active[row][lane] = if has_settled | is_out_of_reach { 0 } else { is_active[row][lane] }
+        any_active |= is_active[row][lane]
 
-      (previous[lane], previous_miss[lane]) = (here, miss[lane])
-      strode = here + if is_below { stride } else { -stride }
-      next = if (slope > 0.0) & (step.abs() <= stride) { root } else { strode }
-      is_bracketed = (low[lane] < next) & (next < high[lane])
-      k[lane] = if is_bracketed { next } else { 0.5 * (low[lane] + high[lane]) }
+        (previous[row][lane], previous_miss[row][lane]) = (here, miss[row][lane])
+        strode = here + if is_below { stride } else { -stride }
+        next = if (slope > 0.0) & (step.abs() <= stride) { root } else { strode }
+        is_bracketed = (low[row][lane] < next) & (next < high[row][lane])
+        k[row][lane] = if is_bracketed { next } else { 0.5 * (low[row][lane] + high[row][lane]) }
+      }
     }
 
     if any_active == 0 { break }
@@ -85,62 +121,85 @@ simd fn secant(tube: Tube, is_open: [Mask], target: Row) -> Row {
   roots
 }
 
-inline fn mismatch(tube: Tube, is_open: [Mask], k: Row) -> Row {
-  var head_pressure: Row = [1.0; width], cavity_flow: Row = [0.0; width]
-  walk(tube.head, is_open, k, edit head_pressure, edit cavity_flow)
+// Every lane has the same chain, so the only branches are on the kind of element.
+simd fn mismatch<rows>(
+  bore: Bore,
+  route: Route,
+  batch: Batch,
+  note_bits: [[u32; width]; rows],
+  k: [Row; rows],
+) -> [Row; rows] {
+  simd512.enable()
+  var inverse_k = copy k
+  for row in 0..rows {
+    for lane in 0..width { inverse_k[row][lane] = 1.0 / k[row][lane] }
+  }
 
-  var body_pressure = k, body_flow: Row = [1.0; width]
-  for lane in 0..width { body_pressure[lane] = tube.foot_mass * k[lane] }
-  walk(tube.body, is_open, k, edit body_pressure, edit body_flow)
+  var turns = Turns { sine: k, cosine: k }, turned_length: u32 = 0, elements: u32 = 0
+  var head = Waves { pressure: wave.filled<rows>(1.0), flow: wave.filled<rows>(0.0) }
+  cross_spans(edit head, bore.head, k, inverse_k, edit turns, edit turned_length, edit elements)
+  if elements % run_size != 0 { head.scale_back() }
 
-  area = tube.area_at_mouth
-  var miss: Row = [0.0; width]
-  for lane in 0..width {
-    head_flow = (tube.mouth_admittance / k[lane]).mul_add(head_pressure[lane], cavity_flow[lane])
-    sine = area * (body_pressure[lane] * head_flow + head_pressure[lane] * body_flow[lane])
-    cosine = body_flow[lane] * head_flow - area * area * (body_pressure[lane] * head_pressure[lane])
-    size = (sine * sine + cosine * cosine).sqrt()
-    miss[lane] = 3.0 * (if cosine < 0.0 { -sine } else { sine }) / (2.0 * size + cosine.abs())
+  elements = 0
+  var body = copy head
+  body.update((row, lane, _, _) => (bore.ends.foot_mass * k[row][lane], 1.0))
+  for leg in route.legs {
+    match leg {
+      :spans(first, end) => {
+        spans = bore.body[first..end]
+        cross_spans(edit body, spans, k, inverse_k, edit turns, edit turned_length, edit elements)
+        continue
+      }
+      :piece(cone) => body.update((row, lane, pressure, flow) => {
+        (sine, cosine) = trig.sin_cos_up_to_sign(cone.half_turns * k[row][lane])
+        wave.across_cone(cone, sine, cosine, inverse_k[row][lane], pressure, flow)
+      })
+      :hole(branch) => {
+        open_notes = batch.open_notes[branch.hole]
+        body.update((row, lane, pressure, flow) => {
+          is_open = (note_bits[row][lane] & open_notes) != 0
+          wave.across_hole(branch, is_open, k[row][lane], inverse_k[row][lane], pressure, flow)
+        })
+      }
+    }
+
+    if wave.ends_run(edit elements) { body.scale_back() }
+  }
+
+  if elements % run_size != 0 { body.scale_back() }
+
+  var miss = copy k
+  for row in 0..rows {
+    for lane in 0..width {
+      miss[row][lane] = wave.mismatch(
+        bore.ends,
+        k[row][lane],
+        head.pressure[row][lane],
+        head.flow[row][lane],
+        body.pressure[row][lane],
+        body.flow[row][lane],
+      )
+    }
   }
 
   miss
 }
 
-// Every lane has the same chain, so the only branches are on the kind of element.
-inline fn walk(chain: [Element], is_open: [Mask], k: Row, edit pressure: Row, edit flow: Row) {
-  var inverse_k = k
-  for lane in 0..width { inverse_k[lane] = 1.0 / k[lane] }
-  for run in chain.chunks(run_size) {
-    for element in run {
-      match element {
-        :cone(cone) => for lane in 0..width {
-          (sine, cosine) = trig.sin_cos_up_to_sign(cone.half_turns * k[lane])
-          entering = (cone.entry_taper * inverse_k[lane]).mul_add(
-            pressure[lane],
-            cone.entry_scale * flow[lane],
-          )
-          leaving = cosine.mul_add(entering, -sine * pressure[lane])
-          pressure[lane] = sine.mul_add(entering, cosine * pressure[lane])
-          flow[lane] =
-            (cone.exit_taper * inverse_k[lane]).mul_add(pressure[lane], cone.exit_scale * leaving)
-        }
-        :branch(branch) => {
-          mask = is_open[branch.hole]
-          for lane in 0..width {
-            pressure[lane] = (branch.series_mass * k[lane]).mul_add(flow[lane], pressure[lane])
-            open = branch.open_admittance * inverse_k[lane]
-            closed = -branch.closed_volume * k[lane]
-            flow[lane] =
-              (if mask[lane] != 0 { open } else { closed }).mul_add(pressure[lane], flow[lane])
-          }
-        }
-      }
+inline fn cross_spans<rows>(
+  edit waves: Waves<rows>,
+  spans: [Span],
+  k: [Row; rows],
+  inverse_k: [Row; rows],
+  edit turns: Turns<rows>,
+  edit turned_length: u32,
+  edit elements: u32,
+) {
+  for span in spans {
+    if span.length != turned_length {
+      (turns, turned_length) = (Turns.of(span.cone, k), span.length)
     }
 
-    for lane in 0..width {
-      scale = 1.0 / (pressure[lane].abs() + flow[lane].abs())
-      pressure[lane] *= scale
-      flow[lane] *= scale
-    }
+    waves.cross(span.cone, turns, inverse_k)
+    if wave.ends_run(edit elements) { waves.scale_back() }
   }
 }

@@ -1,9 +1,11 @@
 import ./acoustics { Air }
+import ./design as design_file
 import ./samples
 
-fn sample(seed: Int, sections: Int, holes: Int, notes: Int) -> (Tube, List<Fingering>) {
-  (design, centers) = samples.made_up(seed, sections, holes, notes)
-  (Tube(design, centers), acoustics.fingerings(design, Air.inside(design)))
+fn agrees(design: Flute, centers: [Int], count: Int) -> Bool {
+  fingerings = acoustics.fingerings(design, Air.inside(design))
+  resonances(design, centers, fingerings[..count])
+    == plain.resonances(Tube(design, centers), fingerings[..count])
 }
 
 test "the lanes give the plain version's answers exactly" (
@@ -12,15 +14,23 @@ test "the lanes give the plain version's answers exactly" (
   holes: u8,
   notes: u8,
 ) {
-  (tube, fingerings) = sample(seed, 1 + sections % 60, holes % 13, 1 + notes % 40)
-  expect resonances(tube, fingerings) == plain.resonances(tube, fingerings)
+  (design, centers) = samples.made_up(seed, 1 + sections % 60, holes % 13, 1 + notes % 40)
+  expect agrees(design, centers, design.notes.size)
 }
 
 test "they agree for full and partial batches, where some notes are found and some aren't" {
-  (tube, fingerings) = sample(1, 50, 12, 3 * width)
-  found = resonances(tube, fingerings)
-  expect found.has(none) and found.count(root => root is not none) > 2 * width
-  for count in 0..=fingerings.size {
-    expect resonances(tube, fingerings[..count]) == plain.resonances(tube, fingerings[..count])
-  }
+  (design, centers) = samples.made_up(1, 50, 12, 3 * batch_size)
+  found = resonances(design, centers, acoustics.fingerings(design, Air.inside(design)))
+  expect found.has(none) and found.count(root => root is not none) > 2 * batch_size
+  for count in 0..=design.notes.size { expect agrees(design, centers, count) }
+}
+
+test "they agree when sections differ in length, and holes are on or beside their joints" {
+  bore =
+    "bore 17 19\n{"bore 50 19 18\nbore 50 18 19\nbore 0.05 19 17\nbore 19.95 17 19\n".repeat(4)}"
+  design = design_file.parse(
+    "{bore}wall 3\nmouth 17 10\nhole 8\nhole 7\nnote E4 xx\nnote G4 xo\nnote B5 oo\nnote C7 ox"
+  )
+  offset = each(-11, -10, -1, 0, 1, 5)
+  expect agrees(design, [each(307_00, 340_00) + offset, 357_00 + offset], 4)
 }

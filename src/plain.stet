@@ -35,7 +35,7 @@ pub fn resonances(tube: Tube, fingerings: [Fingering]) -> List<F32?> {
 // where it's negative and a later one where it isn't, which `low` and `high` keep track of.
 fn resonance(tube: Tube, fingering: Fingering) -> F32? {
   target = fingering.wavenumber
-  stride = max_turn / tube.phase_length
+  stride = max_turn / tube.ends.phase_length
   var low = 0.5 * target, high = 2.0 * target
   var previous = first_point * target, k = target
   var previous_miss = mismatch(tube, fingering.is_open, previous)
@@ -45,7 +45,7 @@ fn resonance(tube: Tube, fingering: Fingering) -> F32? {
     step = -miss / slope
     if slope > 0.0 and step.abs() <= tolerance * k {
       root = k + step
-      if slope > max_steepness * tube.phase_length { return none }
+      if slope > max_steepness * tube.ends.phase_length { return none }
       return if target / reach <= root <= target * reach { root } else { none }
     }
 
@@ -70,10 +70,10 @@ fn resonance(tube: Tube, fingering: Fingering) -> F32? {
 // straight in k, so a few secant steps find where it's 0.
 fn mismatch(tube: Tube, is_open: [Bool], k: F32) -> F32 {
   (head_pressure, cavity_flow) = walk(tube.head, is_open, k, 1.0, 0.0)
-  (body_pressure, body_flow) = walk(tube.body, is_open, k, tube.foot_mass * k, 1.0)
-  head_flow = (tube.mouth_admittance / k).mul_add(head_pressure, cavity_flow)
+  (body_pressure, body_flow) = walk(tube.body, is_open, k, tube.ends.foot_mass * k, 1.0)
+  head_flow = (tube.ends.mouth_admittance / k).mul_add(head_pressure, cavity_flow)
 
-  area = tube.area_at_mouth
+  area = tube.ends.area_at_mouth
   sine = area * (body_pressure * head_flow + head_pressure * body_flow)
   cosine = body_flow * head_flow - area * area * (body_pressure * head_pressure)
   size = (sine * sine + cosine * cosine).sqrt()

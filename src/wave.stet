@@ -1,0 +1,102 @@
+// The arithmetic of plain.stet's waves, in pieces that the vector code puts in its own loops. Any
+// change to it has to be made there too, in the same order.
+import ./acoustics { Branch, Cone, Ends }
+import ./plain { run_size }
+import ./trig
+
+// A row is one vector with AVX-512, and two with AVX2.
+pub const width = 16
+pub type Row = [F32; width]
+
+// One wave in each lane of `rows` rows.
+pub data Waves<rows> { pressure: [Row; rows], flow: [Row; rows] }
+
+// The sines and cosines for one length of bore.
+pub data Turns<rows> { sine: [Row; rows], cosine: [Row; rows] }
+
+pub inline fn filled<rows>(value: F32) -> [Row; rows] { [[value; width]; rows] }
+
+pub inline fn Turns.of<rows>(cone: Cone, k: [Row; rows]) -> Turns<rows> {
+  var sine = filled<rows>(0.0), cosine = filled<rows>(0.0)
+  for row in 0..rows {
+    for lane in 0..width {
+      (sine[row][lane], cosine[row][lane]) = trig.sin_cos_up_to_sign(cone.half_turns * k[row][lane])
+    }
+  }
+
+  Turns { sine, cosine }
+}
+
+pub inline fn across_cone(
+  cone: Cone,
+  sine: F32,
+  cosine: F32,
+  inverse_k: F32,
+  pressure: F32,
+  flow: F32,
+) -> (F32, F32) {
+  entering = (cone.entry_taper * inverse_k).mul_add(pressure, cone.entry_scale * flow)
+  leaving = cosine.mul_add(entering, -(sine * pressure))
+  exit_pressure = sine.mul_add(entering, cosine * pressure)
+  (exit_pressure, (cone.exit_taper * inverse_k).mul_add(exit_pressure, cone.exit_scale * leaving))
+}
+
+pub inline fn across_hole(
+  branch: Branch,
+  is_open: Bool,
+  k: F32,
+  inverse_k: F32,
+  pressure: F32,
+  flow: F32,
+) -> (F32, F32) {
+  exit_pressure = (branch.series_mass * k).mul_add(flow, pressure)
+  admittance = if is_open { branch.open_admittance * inverse_k } else { -branch.closed_volume * k }
+  (exit_pressure, admittance.mul_add(exit_pressure, flow))
+}
+
+// Replaces each wave with `next(row, lane, pressure, flow)`.
+pub inline fn Waves.update<rows>(edit self, next: fn(Int, Int, F32, F32) -> (F32, F32)) {
+  for row in 0..rows {
+    for lane in 0..width {
+      (@pressure[row][lane], @flow[row][lane]) =
+        next(row, lane, @pressure[row][lane], @flow[row][lane])
+    }
+  }
+}
+
+pub inline fn Waves.cross<rows>(edit self, cone: Cone, turns: Turns<rows>, inverse_k: [Row; rows]) {
+  @update((row, lane, pressure, flow) => {
+    (sine, cosine) = (turns.sine[row][lane], turns.cosine[row][lane])
+    across_cone(cone, sine, cosine, inverse_k[row][lane], pressure, flow)
+  })
+}
+
+pub inline fn Waves.scale_back<rows>(edit self) {
+  @update((_, _, pressure, flow) => {
+    scale = 1.0 / (pressure.abs() + flow.abs())
+    (pressure * scale, flow * scale)
+  })
+}
+
+// Counts one more element of a chain, and returns whether it's the last of a run.
+pub inline fn ends_run(edit elements: u32) -> Bool {
+  elements +%= 1
+  elements % run_size == 0
+}
+
+// The mismatch of the waves from the cork and the foot, where they meet.
+pub inline fn mismatch(
+  ends: Ends,
+  k: F32,
+  head_pressure: F32,
+  cavity_flow: F32,
+  body_pressure: F32,
+  body_flow: F32,
+) -> F32 {
+  head_flow = (ends.mouth_admittance / k).mul_add(head_pressure, cavity_flow)
+  area = ends.area_at_mouth
+  sine = area * (body_pressure * head_flow + head_pressure * body_flow)
+  cosine = body_flow * head_flow - area * area * (body_pressure * head_pressure)
+  size = (sine * sine + cosine * cosine).sqrt()
+  3.0 * (if cosine < 0.0 { -sine } else { sine }) / (2.0 * size + cosine.abs())
+}
