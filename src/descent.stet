@@ -2,15 +2,13 @@
 import ./flute { Flute, mm }
 import ./layout
 import ./least_squares { Equations, Limit }
-import ./pitch
+import ./route { nudge }
 import ./tuner { Tuner }
 
 // A note that wasn't found counts as this many cents off, which is worse than any that was.
 const lost_cents = 700.0
 
-// A hole is moved by 0.1 mm to see what it does. That's less than any hole's radius, so it stays in
-// order and on the tube. If a note then moves by a whole jump, it has gone to another resonance.
-const nudge = 10
+// If a note moves this far when a hole is nudged, it has gone to another resonance.
 const jump_cents = 20.0
 
 const max_rounds = 40
@@ -26,29 +24,25 @@ const most_damping = 1e5
 // A layout that fits, and how it sounds.
 pub data Trial {
   centers: List<Int>,
-  errors: List<F64?>,  // In cents, for each note.
-  cost: F64,           // The sum of their squares.
+  errors: List<F64>,  // A table from `Tuner.errors`, which may not have the nudges yet.
+  cost: F64,          // The sum of the squared errors.
 }
 
-// Tries the nearest layout that fits.
-pub fn Trial.new(tuner: Tuner, wanted: [Int]) -> Trial {
+// Tries the nearest layout that fits. It's quicker to do the nudges now, if they'll be needed.
+pub fn Trial.new(tuner: Tuner, wanted: [Int], with_nudges: Bool = false) -> Trial {
   centers = layout.fit(tuner.design, wanted)
-  errors = errors_at(tuner, centers)
-  Trial { centers, errors, cost: errors.sum(error => (error else lost_cents).powi(2)) }
+  errors = tuner.errors(centers, with_nudges)
+  cost = errors[..tuner.design.notes.size].sum(error => known(error, lost_cents).powi(2))
+  Trial { centers, errors, cost }
 }
 
-fn errors_at(tuner: Tuner, centers: [Int]) -> List<F64?> {
-  var errors = tuner.frequencies_again(centers)
-  for i, edit error in errors {
-    error = error.map(hertz => pitch.cents(hertz, tuner.design.notes[i].pitch))
-  }
-
-  errors
+fn known(error: F64, otherwise: F64) -> F64 {
+  if error.is_nan() { otherwise } else { error }
 }
 
 // Returns a trial that costs no more than the start.
 pub fn descend(tuner: Tuner, start: [Int]) -> Trial {
-  var best = Trial(tuner, start), damping = first_damping
+  var best = Trial(tuner, start, with_nudges: true), damping = first_damping
   for _ in 0..max_rounds {
     better = improve(tuner, best, edit damping) else break
     has_leveled_off = best.cost - better.cost < least_gain * best.cost
@@ -61,37 +55,43 @@ pub fn descend(tuner: Tuner, start: [Int]) -> Trial {
 
 // Tries ever shorter steps until one helps, and leaves the damping ready for the next round.
 fn improve(tuner: Tuner, from: Trial, edit damping: F64) -> Trial? {
-  // A note that's lost has no slopes, so it doesn't pull on any hole.
-  equations = Equations(slopes(tuner, from), from.errors.map(error => error else 0.0))
+  equations = equations_at(tuner, from)
+  var is_first_try = true
   room = limits(tuner.design, from.centers)
   while damping <= most_damping {
     step = equations.step(damping, room)
     wanted = List.filled_by(step.size, i => from.centers[i] + flute.from_mm(step[i]))
     if wanted == from.centers { break }
-    trial = Trial(tuner, wanted)
+
+    // A first try nearly always helps, and leads to another round unless it gains very little.
+    is_promising = is_first_try and equations.gain(step) > least_gain * from.cost
+    trial = Trial(tuner, wanted, with_nudges: is_promising)
     if trial.cost < from.cost {
       damping = max(damping / 5.0, least_damping)
       return trial
     }
 
     damping *= 8.0
+    is_first_try = false
   }
 
   none
 }
 
-// For each hole, the cents that each note rises as the hole moves a millimeter toward the foot.
-fn slopes(tuner: Tuner, from: Trial) -> List<List<F64>> {
-  List.filled_by(from.centers.size, hole => {
-    var centers = copy from.centers
-    centers[hole] += nudge
-    nudged = errors_at(tuner, centers)
-    List.filled_by(nudged.size, note => match (from.errors[note], nudged[note]) {
-      (some(before), some(after)) if (after - before).abs() < jump_cents =>
-        (after - before) / mm(nudge)
-      else => 0.0
+// A slope is the cents that a note rises as a hole moves a millimeter toward the foot. A note
+// that's lost has none, so it doesn't pull on any hole.
+fn equations_at(tuner: Tuner, from: Trial) -> Equations {
+  note_count = tuner.design.notes.size
+  has_nudges = from.errors.size > note_count
+  errors = if has_nudges { from.errors } else { tuner.errors(from.centers, with_nudges: true) }
+  slopes = List.filled_by(from.centers.size, hole => {
+    List.filled_by(note_count, note => {
+      rise = errors[(1 + hole) * note_count + note] - errors[note]
+      if rise.abs() < jump_cents { rise / mm(nudge) } else { 0.0 }
     })
   })
+
+  Equations(slopes, errors[..note_count].map(error => known(error, 0.0)))
 }
 
 // How far each hole can move, in millimeters. Knowing this lets holes that touch slide together.

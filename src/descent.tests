@@ -10,7 +10,7 @@ fn descend_from(text: Str, start: [Int]) -> Trial {
 test "three holes are tuned to three notes, from either side" {
   start: List<Int> = each([350_00, 380_00, 410_00], [440_00, 480_00, 520_00])
   best = descend_from("hole 8\nhole 8\nhole 8\nnote E4 xxo\nnote F#4 xoo\nnote G4 ooo", start)
-  expect best.errors.all(error => error is some(cents) and cents.abs() < 0.05)
+  expect best.errors[..3].all(cents => cents.abs() < 0.05)
 }
 
 test "a hole that can't reach its note stops at the end of its range" {
@@ -30,6 +30,6 @@ test "two holes that want the same place end up touching, at the best such place
 
 test "a note that can't be found doesn't pull the others out of tune" {
   best = descend_from("hole 8\nnote E4 o\nnote D2 o", [400_00])
-  expect best.errors[0] is some(cents) and cents.abs() < 0.05
-  expect best.errors[1] is none
+  expect best.errors[0].abs() < 0.05
+  expect best.errors[1].is_nan()
 }

@@ -46,6 +46,9 @@ pub fn Equations.step(self, damping: F64, limits: [Limit]) -> List<F64> {
   step
 }
 
+// About how much a step will take off the sum of the squared errors.
+pub fn Equations.gain(self, step: [F64]) -> F64 { math.dot(@right, step) }
+
 fn Limit.is_broken_by(self, step: [F64]) -> Bool {
   (@plus.map(i => step[i]) else 0.0) - (@minus.map(i => step[i]) else 0.0) + @slack < 0.0
 }

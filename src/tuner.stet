@@ -1,9 +1,10 @@
 // Predicts how one flute sounds, wherever its holes are put.
 import ./acoustics { Air, Fingering, Tube }
 import ./flute { Flute }
-import ./lanes { Batch }
+import ./lanes
+import ./pitch
 import ./plain
-import ./route { Bore, Route }
+import ./route { nudge }
 
 pub type Solver = lanes | plain
 
@@ -12,15 +13,13 @@ pub type Tuner {
   pub readonly air: Air,
   fingerings: List<Fingering>,
   solver: Solver,
-  bore: Bore,
-  batches: List<Batch>,
+  in_lanes: lanes.Solver,
 }
 
 pub fn Tuner.new(design: Flute, solver: Solver) -> Tuner {
   air = Air.inside(design)
   fingerings = acoustics.fingerings(design, air)
-  batches = lanes.batches(fingerings, design.holes.size)
-  Tuner { design, air, fingerings, solver, bore: Bore(design), batches }
+  Tuner { design, air, fingerings, solver, in_lanes: lanes.Solver(design, fingerings) }
 }
 
 // The frequency of each note in the chart, or none where its resonance wasn't found.
@@ -33,9 +32,32 @@ pub fn Tuner.frequencies(self, centers: [Int]) -> List<F64?> {
   wavenumbers.map(found => found.map(k => @air.frequency(k)))
 }
 
-// The same, for the search, which reuses what it can from one layout to the next.
-pub fn Tuner.frequencies_again(self, centers: [Int]) -> List<F64?> {
-  if @solver is :plain { return @frequencies(centers) }
-  wavenumbers = lanes.solve_all(@bore, Route(@design, @bore, centers), @batches)
-  wavenumbers.map(found => found.map(k => @air.frequency(k)))
+// A table with each note's error in cents, or NaN where its resonance wasn't found. Its first line
+// is for `centers`. With nudges, there's then a line for each hole, where that one is nudged.
+pub fn Tuner.errors(self, centers: [Int], with_nudges: Bool) -> List<F64> {
+  wavenumbers = match @solver {
+    :lanes => @in_lanes.wavenumbers(centers, with_nudges)
+    :plain => @plain_wavenumbers(centers, with_nudges)
+  }
+
+  var errors = List<F64>()
+  errors.reserve(wavenumbers.size)
+  for line in wavenumbers.chunks(@fingerings.size) {
+    for i, k in line {
+      errors.push(pitch.cents(@air.frequency(k), @design.notes[i].pitch))
+    }
+  }
+
+  errors
+}
+
+fn Tuner.plain_wavenumbers(self, centers: [Int], with_nudges: Bool) -> List<F32> {
+  var found = List<F32>()
+  for line in 0..=if with_nudges { centers.size } else { 0 } {
+    var moved = copy centers
+    if line > 0 { moved[line - 1] += nudge }
+    for k in plain.resonances(Tube(@design, moved), @fingerings) { found.push(k else F32.nan()) }
+  }
+
+  found
 }

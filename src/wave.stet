@@ -16,6 +16,14 @@ pub data Turns<rows> { sine: [Row; rows], cosine: [Row; rows] }
 
 pub inline fn filled<rows>(value: F32) -> [Row; rows] { [[value; width]; rows] }
 
+pub inline fn row_at<T: Plain>(items: [T], at: Size) -> [T; width] {
+  require at + width <= items.size
+
+  var row = [items[at]; width]
+  for lane in 0..width { row[lane] = items[at + lane] }
+  row
+}
+
 pub inline fn Turns.of<rows>(cone: Cone, k: [Row; rows]) -> Turns<rows> {
   var sine = filled<rows>(0.0), cosine = filled<rows>(0.0)
   for row in 0..rows {

@@ -1,0 +1,43 @@
+import ./design as design_file
+import ./plain_search
+import ./samples
+
+// Whether the table has just what the plain search works out for each layout by itself.
+fn has_plain_errors(design: Flute, centers: [Int], solver: Solver = :lanes) -> Bool {
+  var expected = plain_search.errors_at(design, centers)
+  for hole in 0..centers.size {
+    var moved = copy centers
+    moved[hole] += 10
+    expected.append(plain_search.errors_at(design, moved))
+  }
+
+  errors = Tuner(design, solver).errors(centers, with_nudges: true)
+  errors.map(error => if error.is_nan() { none } else { some(error) }) == expected
+}
+
+test "each nudged layout has exactly its own errors" (
+  seed: u32,
+  sections: u8,
+  holes: u8,
+  notes: u8,
+) {
+  (design, centers) = samples.made_up(seed, 1 + sections % 30, holes % 8, 1 + notes % 20)
+  expect has_plain_errors(design, centers)
+}
+
+test "so it has when the holes and notes fill every lane, or don't fit in one go" {
+  set_time_limit(120s)
+  (holes, notes) = each((15, 32), (16, 33), (31, 3), (12, 30), (6, 14))
+  (design, centers) = samples.made_up(3, 9, holes, notes)
+  expect has_plain_errors(design, centers)
+}
+
+test "and when a nudge starts on a joint, ends on one or crosses some" {
+  sections = "bore 50 19 18\nbore 50 18 19\nbore 0.05 19 17\nbore 19.95 17 19\n".repeat(4)
+  design = design_file.parse(
+    "bore 17 19\n{sections}wall 3\nmouth 17 10\nhole 8\nhole 7\nnote E4 xx\nnote G4 xo\nnote C7 ox"
+  )
+  offset = each(-11, -10, -9, -1, 0, 1, 5)
+  centers = [each(307_00, 340_00) + offset, 357_00 + offset]
+  expect has_plain_errors(design, centers, each(Solver.all))
+}

@@ -1,0 +1,169 @@
+// Works out the mismatch for lanes that each have their own layout, note and wavenumber.
+import cpu/simd512
+import ./acoustics { Cone }
+import ./chart { Batch }
+import ./plain { run_size }
+import ./route { Bore, Change, Route, Span }
+import ./trig
+import ./wave { Row, Turns, Waves, width }
+
+// Each element waits for the one before it, so it takes several rows to keep the processor busy.
+// With AVX-512, four rows take 1.6 times as long as one, and seven take 2.2 times as long.
+const most_rows = 7
+
+// Fills in `miss` for the first `count` lanes, which are in order of their slots. The lanes after
+// those, up to `most_rows` rows of them, are scratch space.
+pub fn mismatches(
+  bore: Bore,
+  route: Route,
+  batch: Batch,
+  count: Size,
+  slots: [u32],
+  k: [F32],
+  edit miss: [F32],
+) {
+  var at = 0
+  for groups_left in reverse 1..=count.ceil_div(most_rows * width) {
+    rows = (count - at).ceil_div(width).ceil_div(groups_left)
+    end = min(at + rows * width, count)
+    group = Group { bore, route, batch, slots: slots[at..], last_slot: slots[end - 1], k: k[at..] }
+    match rows {
+      1 => walk<1>(group, edit miss[at..])
+      2 => walk<2>(group, edit miss[at..])
+      3 => walk<3>(group, edit miss[at..])
+      4 => walk<4>(group, edit miss[at..])
+      5 => walk<5>(group, edit miss[at..])
+      6 => walk<6>(group, edit miss[at..])
+      else => walk<most_rows>(group, edit miss[at..])
+    }
+
+    at = end
+  }
+}
+
+// The lanes that go along the route together.
+data Group {
+  bore: read Bore,
+  route: read Route,
+  batch: read Batch,
+  slots: [u32],
+  last_slot: u32,
+  k: [F32],
+}
+
+// Whether any of the lanes may be in the layout that has this change.
+inline fn Group.has<T>(self, change: Change<T>) -> Bool {
+  max(chart.layout_of(@slots[0]), 1) <= change.layout <= chart.layout_of(@last_slot)
+}
+
+inline fn seen_by<T: Plain>(layout: u32, usual: T, change: Change<T>) -> T {
+  if layout == change.layout { change.to } else { usual }
+}
+
+simd fn walk<rows>(group: Group, edit miss: [F32]) {
+  require group.slots.size >= rows * width, group.k.size >= rows * width, miss.size >= rows * width
+
+  simd512.enable()
+  bore = group.bore
+  var k = wave.filled<rows>(0.0), inverse_k = wave.filled<rows>(0.0)
+  var layouts = [[u32(0); width]; rows], note_bits = [[u32(0); width]; rows]
+  for row in 0..rows {
+    for lane in 0..width {
+      k[row][lane] = group.k[row * width + lane]
+      inverse_k[row][lane] = 1.0 / k[row][lane]
+      layouts[row][lane] = chart.layout_of(group.slots[row * width + lane])
+      note_bits[row][lane] = u32(1) << chart.note_of(group.slots[row * width + lane])
+    }
+  }
+
+  var turns = Turns { sine: k, cosine: k }, turned_length: u32 = 0, elements: u32 = 0
+  var head = Waves { pressure: wave.filled<rows>(1.0), flow: wave.filled<rows>(0.0) }
+  cross_spans(edit head, bore.head, k, inverse_k, edit turns, edit turned_length, edit elements)
+  if elements % run_size != 0 { head.scale_back() }
+
+  elements = 0
+  var body = copy head
+  body.update((row, lane, _, _) => (bore.ends.foot_mass * k[row][lane], 1.0))
+  for leg in group.route.legs {
+    match leg {
+      :spans(first, end) => {
+        spans = bore.body[first..end]
+        cross_spans(edit body, spans, k, inverse_k, edit turns, edit turned_length, edit elements)
+        continue
+      }
+      :piece(piece) => {
+        (has_lower, has_upper) = (group.has(piece.lower), group.has(piece.upper))
+        if has_lower and has_upper {
+          cross_piece(edit body, k, inverse_k, (row, lane) => {
+            layout = layouts[row][lane]
+            seen_by(layout, seen_by(layout, piece.cone, piece.lower), piece.upper)
+          })
+        } else if has_lower or has_upper {
+          change = if has_lower { piece.lower } else { piece.upper }
+          cross_piece(edit body, k, inverse_k, (row, lane) => {
+            seen_by(layouts[row][lane], piece.cone, change)
+          })
+        } else {
+          cross_piece(edit body, k, inverse_k, (_, _) => piece.cone)
+        }
+      }
+      :hole(usual, change) => {
+        open_notes = group.batch.open_notes[usual.hole]
+        body.update((row, lane, pressure, flow) => {
+          branch = seen_by(layouts[row][lane], usual, change)
+          is_open = (note_bits[row][lane] & open_notes) != 0
+          wave.across_hole(branch, is_open, k[row][lane], inverse_k[row][lane], pressure, flow)
+        })
+      }
+    }
+
+    if wave.ends_run(edit elements) { body.scale_back() }
+  }
+
+  if elements % run_size != 0 { body.scale_back() }
+
+  for row in 0..rows {
+    for lane in 0..width {
+      miss[row * width + lane] = wave.mismatch(
+        bore.ends,
+        k[row][lane],
+        head.pressure[row][lane],
+        head.flow[row][lane],
+        body.pressure[row][lane],
+        body.flow[row][lane],
+      )
+    }
+  }
+}
+
+inline fn cross_piece<rows>(
+  edit waves: Waves<rows>,
+  k: [Row; rows],
+  inverse_k: [Row; rows],
+  cone_in: fn(Int, Int) -> Cone,
+) {
+  waves.update((row, lane, pressure, flow) => {
+    cone = cone_in(row, lane)
+    (sine, cosine) = trig.sin_cos_up_to_sign(cone.half_turns * k[row][lane])
+    wave.across_cone(cone, sine, cosine, inverse_k[row][lane], pressure, flow)
+  })
+}
+
+inline fn cross_spans<rows>(
+  edit waves: Waves<rows>,
+  spans: [Span],
+  k: [Row; rows],
+  inverse_k: [Row; rows],
+  edit turns: Turns<rows>,
+  edit turned_length: u32,
+  edit elements: u32,
+) {
+  for span in spans {
+    if span.length != turned_length {
+      (turns, turned_length) = (Turns.of(span.cone, k), span.length)
+    }
+
+    waves.cross(span.cone, turns, inverse_k)
+    if wave.ends_run(edit elements) { waves.scale_back() }
+  }
+}
