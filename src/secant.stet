@@ -4,6 +4,7 @@ import masks
 import cpu/simd512
 import ./acoustics { Ends }
 import ./chart { Batch, batch_size }
+import ./opening
 import ./plain { first_point, max_steepness, max_steps, max_turn, reach, tolerance }
 import ./route { Bore, Route, max_layouts }
 import ./walk
@@ -28,27 +29,19 @@ type Lanes {
 
 pub simd fn solve(bore: Bore, route: Route, batch: Batch, edit roots: Roots) {
   simd512.enable()
-  var lanes = Lanes {}, miss = [F32(0); slot_count]
+  var lanes = Lanes {}, miss = [F32(0); slot_count], first_miss = [F32(0); slot_count]
+  opening.mismatches(bore, route, batch, edit miss, edit first_miss)
   for layout in 0..=route.nudged.size {
-    for note in 0..batch.size {
-      (at, target) = (lanes.count, batch.target[note])
-      (lanes.slot[at], lanes.target[at]) = (chart.slot_of(layout, note), target)
-      (lanes.low[at], lanes.high[at]) = (0.5 * target, 2.0 * target)
-      (lanes.previous[at], lanes.k[at]) = (first_point * target, target)
-      lanes.count += 1
+    for note in 0..batch.size by width {
+      slot = chart.slot_of(layout, note)
+      var row = Searches(slot, wave.row_at(batch.target, note), wave.row_at(first_miss, slot))
+      (found, unfinished) = row.step(bore.ends, wave.row_at(miss, slot))
+      wave.store_row(edit roots, slot, found)
+      lanes.keep(row, unfinished, min(batch.size - note, width))
     }
   }
 
-  walk.mismatches(
-    bore,
-    route,
-    batch,
-    lanes.count,
-    lanes.slot,
-    lanes.previous,
-    edit lanes.previous_miss,
-  )
-  for _ in 0..max_steps {
+  for _ in 1..max_steps {
     count = replace(edit lanes.count, 0)
     if count == 0 { break }
     walk.mismatches(bore, route, batch, count, lanes.slot, lanes.k, edit miss)
@@ -71,6 +64,17 @@ data Searches {
   previous: Row,
   previous_miss: Row,
   k: Row,
+}
+
+inline fn Searches.new(first_slot: u32, target: Row, first_miss: Row) -> Searches {
+  var slot = [first_slot; width], low = target, high = target, previous = target
+  for lane in 0..width {
+    slot[lane] +%= u32(lane)
+    (low[lane], high[lane]) = (0.5 * target[lane], 2.0 * target[lane])
+    previous[lane] = first_point * target[lane]
+  }
+
+  Searches { slot, target, low, high, previous, previous_miss: first_miss, k: target }
 }
 
 // Takes a step in each lane. Returns the roots that this found, with NaN in the other lanes, and a
@@ -119,6 +123,18 @@ inline fn Lanes.row(self, at: Size) -> Searches {
 // Adds those of a row's first `size` lanes whose bits are set.
 inline fn Lanes.keep(edit self, row: Searches, chosen: u16, size: Size) {
   var left = u64(chosen) & ((u64(1) << size) - 1)
+  if left == (u64(1) << size) - 1 {
+    wave.store_row(edit @slot, @count, row.slot)
+    wave.store_row(edit @target, @count, row.target)
+    wave.store_row(edit @low, @count, row.low)
+    wave.store_row(edit @high, @count, row.high)
+    wave.store_row(edit @previous, @count, row.previous)
+    wave.store_row(edit @previous_miss, @count, row.previous_miss)
+    wave.store_row(edit @k, @count, row.k)
+    @count += size
+    return
+  }
+
   while left != 0 {
     (at, lane) = (@count, masks.first_set_bit(left))
     (@slot[at], @target[at], @k[at]) = (row.slot[lane], row.target[lane], row.k[lane])

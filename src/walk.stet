@@ -3,7 +3,7 @@ import cpu/simd512
 import ./acoustics { Cone }
 import ./chart { Batch }
 import ./plain { run_size }
-import ./route { Bore, Change, Route, Span }
+import ./route { Bore, Change, Route }
 import ./trig
 import ./wave { Row, Turns, Waves, width }
 
@@ -76,19 +76,14 @@ simd fn walk<rows>(group: Group, edit miss: [F32]) {
     }
   }
 
+  head = Waves.from_cork(bore, k, inverse_k)
+  var body = Waves.at_foot(bore.ends, k)
   var turns = Turns { sine: k, cosine: k }, turned_length: u32 = 0, elements: u32 = 0
-  var head = Waves { pressure: wave.filled<rows>(1.0), flow: wave.filled<rows>(0.0) }
-  cross_spans(edit head, bore.head, k, inverse_k, edit turns, edit turned_length, edit elements)
-  if elements % run_size != 0 { head.scale_back() }
-
-  elements = 0
-  var body = copy head
-  body.update((row, lane, _, _) => (bore.ends.foot_mass * k[row][lane], 1.0))
   for leg in group.route.legs {
     match leg {
       :spans(first, end) => {
         spans = bore.body[first..end]
-        cross_spans(edit body, spans, k, inverse_k, edit turns, edit turned_length, edit elements)
+        body.cross_spans(spans, k, inverse_k, edit turns, edit turned_length, edit elements)
         continue
       }
       :piece(piece) => {
@@ -122,18 +117,8 @@ simd fn walk<rows>(group: Group, edit miss: [F32]) {
 
   if elements % run_size != 0 { body.scale_back() }
 
-  for row in 0..rows {
-    for lane in 0..width {
-      miss[row * width + lane] = wave.mismatch(
-        bore.ends,
-        k[row][lane],
-        head.pressure[row][lane],
-        head.flow[row][lane],
-        body.pressure[row][lane],
-        body.flow[row][lane],
-      )
-    }
-  }
+  misses = wave.mismatches(bore.ends, head, body)
+  for row in 0..rows { wave.store_row(edit miss, row * width, misses[row]) }
 }
 
 inline fn cross_piece<rows>(
@@ -147,23 +132,4 @@ inline fn cross_piece<rows>(
     (sine, cosine) = trig.sin_cos_up_to_sign(cone.half_turns * k[row][lane])
     wave.across_cone(cone, sine, cosine, inverse_k[row][lane], pressure, flow)
   })
-}
-
-inline fn cross_spans<rows>(
-  edit waves: Waves<rows>,
-  spans: [Span],
-  k: [Row; rows],
-  inverse_k: [Row; rows],
-  edit turns: Turns<rows>,
-  edit turned_length: u32,
-  edit elements: u32,
-) {
-  for span in spans {
-    if span.length != turned_length {
-      (turns, turned_length) = (Turns.of(span.cone, k), span.length)
-    }
-
-    waves.cross(span.cone, turns, inverse_k)
-    if wave.ends_run(edit elements) { waves.scale_back() }
-  }
 }

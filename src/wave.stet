@@ -2,6 +2,7 @@
 // change to it has to be made there too, in the same order.
 import ./acoustics { Branch, Cone, Ends }
 import ./plain { run_size }
+import ./route { Bore, Span }
 import ./trig
 
 // A row is one vector with AVX-512, and two with AVX2.
@@ -22,6 +23,12 @@ pub inline fn row_at<T: Plain>(items: [T], at: Size) -> [T; width] {
   var row = [items[at]; width]
   for lane in 0..width { row[lane] = items[at + lane] }
   row
+}
+
+pub inline fn store_row<T: Plain>(edit items: [T], at: Size, row: [T; width]) {
+  require at + width <= items.size
+
+  for lane in 0..width { items[at + lane] = row[lane] }
 }
 
 pub inline fn Turns.of<rows>(cone: Cone, k: [Row; rows]) -> Turns<rows> {
@@ -92,19 +99,64 @@ pub inline fn ends_run(edit elements: u32) -> Bool {
   elements % run_size == 0
 }
 
-// The mismatch of the waves from the cork and the foot, where they meet.
-pub inline fn mismatch(
-  ends: Ends,
-  k: F32,
-  head_pressure: F32,
-  cavity_flow: F32,
-  body_pressure: F32,
-  body_flow: F32,
-) -> F32 {
-  head_flow = (ends.mouth_admittance / k).mul_add(head_pressure, cavity_flow)
+// `turns` is kept from one span to the next, for as long as they have the same length.
+pub inline fn Waves.cross_spans<rows>(
+  edit self,
+  spans: [Span],
+  k: [Row; rows],
+  inverse_k: [Row; rows],
+  edit turns: Turns<rows>,
+  edit turned_length: u32,
+  edit elements: u32,
+) {
+  for span in spans {
+    if span.length != turned_length {
+      (turns, turned_length) = (Turns.of(span.cone, k), span.length)
+    }
+
+    @cross(span.cone, turns, inverse_k)
+    if ends_run(edit elements) { @scale_back() }
+  }
+}
+
+// The waves from the cork, where they reach the mouth hole.
+pub inline fn Waves.from_cork<rows>(
+  bore: Bore,
+  k: [Row; rows],
+  inverse_k: [Row; rows],
+) -> Waves<rows> {
+  var waves = Waves { pressure: filled<rows>(1.0), flow: filled<rows>(0.0) }
+  var turns = Turns { sine: k, cosine: k }, turned_length: u32 = 0, elements: u32 = 0
+  waves.cross_spans(bore.head, k, inverse_k, edit turns, edit turned_length, edit elements)
+  if elements % run_size != 0 { waves.scale_back() }
+  waves.update((row, lane, pressure, flow) => {
+    (pressure, (bore.ends.mouth_admittance / k[row][lane]).mul_add(pressure, flow))
+  })
+
+  waves
+}
+
+pub inline fn Waves.at_foot<rows>(ends: Ends, k: [Row; rows]) -> Waves<rows> {
+  var waves = Waves { pressure: k, flow: k }
+  waves.update((row, lane, _, _) => (ends.foot_mass * k[row][lane], 1.0))
+  waves
+}
+
+// How far the waves from the cork and from the foot are out of phase, where they meet.
+pub inline fn mismatches<rows>(ends: Ends, head: Waves<rows>, body: Waves<rows>) -> [Row; rows] {
   area = ends.area_at_mouth
-  sine = area * (body_pressure * head_flow + head_pressure * body_flow)
-  cosine = body_flow * head_flow - area * area * (body_pressure * head_pressure)
-  size = (sine * sine + cosine * cosine).sqrt()
-  3.0 * (if cosine < 0.0 { -sine } else { sine }) / (2.0 * size + cosine.abs())
+  var miss = filled<rows>(0.0)
+  for row in 0..rows {
+    for lane in 0..width {
+      (head_pressure, head_flow) = (head.pressure[row][lane], head.flow[row][lane])
+      (body_pressure, body_flow) = (body.pressure[row][lane], body.flow[row][lane])
+      sine = area * (body_pressure * head_flow + head_pressure * body_flow)
+      cosine = body_flow * head_flow - area * area * (body_pressure * head_pressure)
+      size = (sine * sine + cosine * cosine).sqrt()
+      miss[row][lane] =
+        3.0 * (if cosine < 0.0 { -sine } else { sine }) / (2.0 * size + cosine.abs())
+    }
+  }
+
+  miss
 }
