@@ -1,4 +1,5 @@
 // Slides the holes downhill, from one layout to the best one near it.
+import cpu/simd512
 import ./flute { Flute, mm }
 import ./layout
 import ./least_squares { Equations, Limit }
@@ -84,14 +85,21 @@ fn equations_at(tuner: Tuner, from: Trial) -> Equations {
   note_count = tuner.design.notes.size
   has_nudges = from.errors.size > note_count
   errors = if has_nudges { from.errors } else { tuner.errors(from.centers, with_nudges: true) }
-  slopes = List.filled_by(from.centers.size, hole => {
-    List.filled_by(note_count, note => {
-      rise = errors[(1 + hole) * note_count + note] - errors[note]
-      if rise.abs() < jump_cents { rise / mm(nudge) } else { 0.0 }
-    })
-  })
+  Equations(slopes_in(errors, note_count), errors[..note_count].map(error => known(error, 0.0)))
+}
 
-  Equations(slopes, errors[..note_count].map(error => known(error, 0.0)))
+simd fn slopes_in(errors: [F64], note_count: Size) -> List<F64> {
+  simd512.enable()
+  var slopes = copy errors[note_count..]
+  for at in 0..slopes.size by note_count {
+    for note, edit slope in slopes[at..at + note_count] { slope -= errors[note] }
+  }
+
+  for edit slope in slopes {
+    slope = if slope.abs() < jump_cents { slope / mm(nudge) } else { 0.0 }
+  }
+
+  slopes
 }
 
 // How far each hole can move, in millimeters. Knowing this lets holes that touch slide together.

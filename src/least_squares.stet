@@ -7,21 +7,25 @@ pub data Limit { plus: Int? = none, minus: Int? = none, slack: F64 }
 // A broken limit pushes back like a spring, which is so stiff that it hardly gives.
 const stiffness = 1e8
 
-// The equations `matrix * step = right`. The matrix is symmetric, and stored row by row.
+// The equations `matrix * step = right`. The matrix is stored row by row. It's symmetric, so only
+// the diagonal and what's above it are used.
 pub type Equations { matrix: List<F64>, right: List<F64> }
 
-// `slopes[i][j]` is how fast error j changes with unknown i.
-pub fn Equations.new(slopes: [List<F64>], errors: [F64]) -> Equations {
-  n = slopes.size
-  var matrix = List.filled(n * n, 0.0)
+// `slopes` has a line for each unknown, with how fast each error changes with it.
+pub simd fn Equations.new(slopes: [F64], errors: [F64]) -> Equations {
+  require errors.size > 0
+
+  n = slopes.size / errors.size
+  var matrix = List.filled(n * n, 0.0), right = List.filled(n, 0.0)
   for i in 0..n {
-    for j in 0..=i {
-      matrix[i * n + j] = math.dot(slopes[i], slopes[j])
-      matrix[j * n + i] = matrix[i * n + j]
+    line = slopes.chunk(i, errors.size)
+    right[i] = -math.dot(line, errors)
+    for j in i..n {
+      matrix[i * n + j] = math.dot(line, slopes.chunk(j, errors.size))
     }
   }
 
-  Equations { matrix, right: slopes.map(row => -math.dot(row, errors)) }
+  Equations { matrix, right }
 }
 
 // The step that minimizes the squared errors plus `damping` times its own squared length. Each

@@ -4,9 +4,9 @@ import random { Rng }
 import ./acoustics { Air, Tube }
 import ./flute { Flute, mm }
 import ./layout
-import ./least_squares { Equations, Limit }
 import ./pitch
 import ./plain
+import ./plain_squares { Equations, Limit }
 
 pub data Trial { centers: List<Int>, errors: List<F64?>, cost: F64 }
 

@@ -1,4 +1,5 @@
 // Predicts how one flute sounds, wherever its holes are put.
+import cpu/simd512
 import ./acoustics { Air, Fingering, Tube }
 import ./flute { Flute }
 import ./lanes
@@ -8,18 +9,25 @@ import ./route { nudge }
 
 pub type Solver = lanes | plain
 
+const cents_width = 16
+
 pub type Tuner {
   pub readonly design: read Flute,
   pub readonly air: Air,
   fingerings: List<Fingering>,
   solver: Solver,
   in_lanes: lanes.Solver,
+  intended: List<F64>,  // The pitch for each place in a table of errors.
 }
 
 pub fn Tuner.new(design: Flute, solver: Solver) -> Tuner {
   air = Air.inside(design)
   fingerings = acoustics.fingerings(design, air)
-  Tuner { design, air, fingerings, solver, in_lanes: lanes.Solver(design, fingerings) }
+  in_lanes = lanes.Solver(design, fingerings)
+  notes = design.notes
+  intended =
+    List.filled_by((1 + design.holes.size) * notes.size, i => F64(notes[i % notes.size].pitch))
+  Tuner { design, air, fingerings, solver, in_lanes, intended }
 }
 
 // The frequency of each note in the chart, or none where its resonance wasn't found.
@@ -40,11 +48,26 @@ pub fn Tuner.errors(self, centers: [Int], with_nudges: Bool) -> List<F64> {
     :plain => @plain_wavenumbers(centers, with_nudges)
   }
 
-  var errors = List<F64>()
-  errors.reserve(wavenumbers.size)
-  for line in wavenumbers.chunks(@fingerings.size) {
-    for i, k in line {
-      errors.push(pitch.cents(@air.frequency(k), @design.notes[i].pitch))
+  in_cents(@air, wavenumbers, @intended[..wavenumbers.size])
+}
+
+simd fn in_cents(air: Air, wavenumbers: [F32], intended: [F64]) -> List<F64> {
+  require intended.size == wavenumbers.size
+
+  simd512.enable()
+  var errors = List.filled(wavenumbers.size, 0.0)
+  if errors.size < cents_width {
+    for i, edit error in errors {
+      error = pitch.cents(air.frequency(wavenumbers[i]), intended[i])
+    }
+
+    return errors
+  }
+
+  for start in 0..errors.size by cents_width {
+    at = min(start, errors.size - cents_width)  // The last row may overlap the one before it.
+    for lane in 0..cents_width {
+      errors[at + lane] = pitch.cents(air.frequency(wavenumbers[at + lane]), intended[at + lane])
     }
   }
 
