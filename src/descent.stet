@@ -4,6 +4,7 @@ import ./flute { Flute, mm }
 import ./layout
 import ./least_squares { Equations, Limit }
 import ./route { nudge }
+import ./secant { Scratch }
 import ./tuner { Tuner }
 
 // A note that wasn't found counts as this many cents off, which is worse than any that was.
@@ -30,9 +31,14 @@ pub data Trial {
 }
 
 // Tries the nearest layout that fits. It's quicker to do the nudges now, if they'll be needed.
-pub fn Trial.new(tuner: Tuner, wanted: [Int], with_nudges: Bool = false) -> Trial {
+pub fn Trial.new(
+  tuner: Tuner,
+  edit scratch: Scratch,
+  wanted: [Int],
+  with_nudges: Bool = false,
+) -> Trial {
   centers = layout.fit(tuner.design, wanted)
-  errors = tuner.errors(centers, with_nudges)
+  errors = tuner.errors(edit scratch, centers, with_nudges)
   cost = errors[..tuner.design.notes.size].sum(error => known(error, lost_cents).powi(2))
   Trial { centers, errors, cost }
 }
@@ -43,9 +49,10 @@ fn known(error: F64, otherwise: F64) -> F64 {
 
 // Returns a trial that costs no more than the start.
 pub fn descend(tuner: Tuner, start: [Int]) -> Trial {
-  var best = Trial(tuner, start, with_nudges: true), damping = first_damping
+  var scratch = Scratch.new()
+  var best = Trial(tuner, edit scratch, start, with_nudges: true), damping = first_damping
   for _ in 0..max_rounds {
-    better = improve(tuner, best, edit damping) else break
+    better = improve(tuner, edit scratch, best, edit damping) else break
     has_leveled_off = best.cost - better.cost < least_gain * best.cost
     best = better
     if has_leveled_off { break }
@@ -55,8 +62,8 @@ pub fn descend(tuner: Tuner, start: [Int]) -> Trial {
 }
 
 // Tries ever shorter steps until one helps, and leaves the damping ready for the next round.
-fn improve(tuner: Tuner, from: Trial, edit damping: F64) -> Trial? {
-  equations = equations_at(tuner, from)
+fn improve(tuner: Tuner, edit scratch: Scratch, from: Trial, edit damping: F64) -> Trial? {
+  equations = equations_at(tuner, edit scratch, from)
   var is_first_try = true
   room = limits(tuner.design, from.centers)
   while damping <= most_damping {
@@ -66,7 +73,7 @@ fn improve(tuner: Tuner, from: Trial, edit damping: F64) -> Trial? {
 
     // A first try nearly always helps, and leads to another round unless it gains very little.
     is_promising = is_first_try and equations.gain(step) > least_gain * from.cost
-    trial = Trial(tuner, wanted, with_nudges: is_promising)
+    trial = Trial(tuner, edit scratch, wanted, with_nudges: is_promising)
     if trial.cost < from.cost {
       damping = max(damping / 5.0, least_damping)
       return trial
@@ -81,10 +88,15 @@ fn improve(tuner: Tuner, from: Trial, edit damping: F64) -> Trial? {
 
 // A slope is the cents that a note rises as a hole moves a millimeter toward the foot. A note
 // that's lost has none, so it doesn't pull on any hole.
-fn equations_at(tuner: Tuner, from: Trial) -> Equations {
+fn equations_at(tuner: Tuner, edit scratch: Scratch, from: Trial) -> Equations {
   note_count = tuner.design.notes.size
   has_nudges = from.errors.size > note_count
-  errors = if has_nudges { from.errors } else { tuner.errors(from.centers, with_nudges: true) }
+  errors = if has_nudges {
+    from.errors
+  } else {
+    tuner.errors(edit scratch, from.centers, with_nudges: true)
+  }
+
   Equations(slopes_in(errors, note_count), errors[..note_count].map(error => known(error, 0.0)))
 }
 

@@ -23,8 +23,9 @@ test "two holes that want the same place end up touching, at the best such place
   tuner = Tuner(design, :lanes)
   best = descend(tuner, [380_00, 400_00])
   expect best.centers[1] - best.centers[0] == 11_00
+  var scratch = Scratch.new()
   for center in 400_00..500_00 by 10 {
-    expect best.cost <= Trial(tuner, [center, center + 11_00]).cost * 1.001
+    expect best.cost <= Trial(tuner, edit scratch, [center, center + 11_00]).cost * 1.001
   }
 }
 

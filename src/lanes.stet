@@ -5,7 +5,7 @@ import ./chart { Batch, batch_size }
 import ./flute { Flute }
 import ./plain
 import ./route { Bore, Route, max_layouts, nudge }
-import ./secant { Roots }
+import ./secant { Scratch }
 
 // What's the same for every layout of one flute.
 pub type Solver { design: read Flute, bore: Bore, batches: List<Batch>, note_count: Size }
@@ -24,7 +24,8 @@ pub fn resonances(design: Flute, centers: [Int], fingerings: [Fingering]) -> Lis
   claim result.size == fingerings.size
   tested claim same as plain_resonances
 
-  found = Solver(design, fingerings).wavenumbers(centers, with_nudges: false)
+  var scratch = Scratch.new()
+  found = Solver(design, fingerings).wavenumbers(edit scratch, centers, with_nudges: false)
   List.filled_by(fingerings.size, i => if found[i].is_nan() { none } else { found[i] })
 }
 
@@ -37,20 +38,25 @@ fn plain_resonances(design: Flute, centers: [Int], fingerings: [Fingering]) -> L
 
 // A table with the wavenumber of each note's resonance, or NaN where it wasn't found. Its first
 // line is for `centers`. With nudges, there's then a line for each hole, where that one is nudged.
-pub fn Solver.wavenumbers(self, centers: [Int], with_nudges: Bool) -> List<F32> {
+pub fn Solver.wavenumbers(
+  self,
+  edit scratch: Scratch,
+  centers: [Int],
+  with_nudges: Bool,
+) -> List<F32> {
   nudged_count = if with_nudges { centers.size } else { 0 }
   var found = List.filled((1 + nudged_count) * @note_count, F32(0))
   for first in 0..max(nudged_count, 1) by max_layouts - 1 {
     end = min(first + max_layouts - 1, nudged_count)
     together = Route(@design, @bore, centers, first, end)
-    @solve(together, 0, edit found)
+    @solve(edit scratch, together, 0, edit found)
     if together.nudged.size == end - first { continue }
 
     for hole in first..end {
       if together.nudged.has(hole) { continue }
       var moved = copy centers
       moved[hole] += nudge
-      @solve(Route(@design, @bore, moved), 1 + hole, edit found)
+      @solve(edit scratch, Route(@design, @bore, moved), 1 + hole, edit found)
     }
   }
 
@@ -58,14 +64,13 @@ pub fn Solver.wavenumbers(self, centers: [Int], with_nudges: Bool) -> List<F32> 
 }
 
 // Fills in a line of the table for each of the route's layouts, with layout 0's at `first_line`.
-fn Solver.solve(self, along: Route, first_line: Size, edit found: [F32]) {
-  var roots: Roots = [0.0; max_layouts * batch_size]
+fn Solver.solve(self, edit scratch: Scratch, along: Route, first_line: Size, edit found: [F32]) {
   for batch in @batches {
-    secant.solve(@bore, along, batch, edit roots)
+    scratch.solve(@bore, along, batch)
     for layout in 0..=along.nudged.size {
       line = if layout == 0 { first_line } else { 1 + along.nudged[layout - 1] }
       at = line * @note_count + batch.first
-      found[at..at + batch.size].copy_from(roots.chunk(layout, batch_size)[..batch.size])
+      found[at..at + batch.size].copy_from(scratch.roots.chunk(layout, batch_size)[..batch.size])
     }
   }
 }

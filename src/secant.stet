@@ -5,6 +5,7 @@ import cpu/simd512
 import ./acoustics { Ends }
 import ./chart { Batch, batch_size }
 import ./opening
+import ./packing
 import ./plain { first_point, max_steepness, max_steps, max_turn, reach, tolerance }
 import ./route { Bore, Route, max_layouts }
 import ./walk
@@ -12,53 +13,72 @@ import ./wave { Row, width }
 
 const slot_count = max_layouts * batch_size
 
-// The wavenumber of the resonance for each slot, or NaN where it wasn't found.
-pub type Roots = [F32; slot_count]
+type Column = [F32; slot_count]
 
 // The lanes that haven't finished, in order of their slots.
 type Lanes {
   count: Size = 0,
   slot: [u32; slot_count] = [0; slot_count],
-  target: [F32; slot_count] = [0.0; slot_count],
-  low: [F32; slot_count] = [0.0; slot_count],
-  high: [F32; slot_count] = [0.0; slot_count],
-  previous: [F32; slot_count] = [0.0; slot_count],
-  previous_miss: [F32; slot_count] = [0.0; slot_count],
-  k: [F32; slot_count] = [0.0; slot_count],
+  least: Column = [0.0; slot_count],
+  most: Column = [0.0; slot_count],
+  low: Column = [0.0; slot_count],
+  high: Column = [0.0; slot_count],
+  previous: Column = [0.0; slot_count],
+  previous_miss: Column = [0.0; slot_count],
+  k: Column = [0.0; slot_count],
 }
 
-pub simd fn solve(bore: Bore, route: Route, batch: Batch, edit roots: Roots) {
+// The room that `solve` works in, which takes too long to clear for each call.
+pub type Scratch {
+  // The wavenumber of the resonance for each slot, or NaN where it wasn't found.
+  pub readonly roots: Column = [0.0; slot_count],
+  miss: Column = [0.0; slot_count],
+  solved_slot: [u32; slot_count] = [0; slot_count],
+  lanes: Lanes = Lanes {},
+}
+
+pub fn Scratch.new() -> Scratch { Scratch {} }
+
+pub simd fn Scratch.solve(edit self, bore: Bore, route: Route, batch: Batch) {
   simd512.enable()
-  var lanes = Lanes {}, miss = [F32(0); slot_count], first_miss = [F32(0); slot_count]
-  opening.mismatches(bore, route, batch, edit miss, edit first_miss)
+  edit lanes = @lanes
+  lanes.count = 0
+
+  // Until a row's roots are known, their place holds the mismatches at its first point.
+  opening.mismatches(bore, route, batch, edit @miss, edit @roots)
   for layout in 0..=route.nudged.size {
     for note in 0..batch.size by width {
       slot = chart.slot_of(layout, note)
-      var row = Searches(slot, wave.row_at(batch.target, note), wave.row_at(first_miss, slot))
-      (found, unfinished) = row.step(bore.ends, wave.row_at(miss, slot))
-      wave.store_row(edit roots, slot, found)
-      lanes.keep(row, unfinished, min(batch.size - note, width))
+      var row = Searches(slot, wave.row_at(batch.target, note), wave.row_at(@roots, slot))
+      (found, unfinished) = row.step(bore.ends, wave.row_at(@miss, slot))
+      wave.store_row(edit @roots, slot, found)
+      lanes.keep(row, unfinished & first_lanes(batch.size - note))
     }
   }
 
   for _ in 1..max_steps {
     count = replace(edit lanes.count, 0)
     if count == 0 { break }
-    walk.mismatches(bore, route, batch, count, lanes.slot, lanes.k, edit miss)
+    walk.mismatches(bore, route, batch, count, lanes.slot, lanes.k, edit @miss)
     for at in 0..count by width {
       var row = lanes.row(at)
-      (found, unfinished) = row.step(bore.ends, wave.row_at(miss, at))
-      size = min(count - at, width)
-      for lane in 0..size { roots[Int(row.slot[lane])] = found[lane] }
-      lanes.keep(row, unfinished, size)
+      (found, unfinished) = row.step(bore.ends, wave.row_at(@miss, at))
+      wave.store_row(edit @miss, at, found)
+      wave.store_row(edit @solved_slot, at, row.slot)
+      lanes.keep(row, unfinished & first_lanes(count - at))
     }
+
+    for at, slot in @solved_slot[..count] { @roots[Int(slot)] = @miss[at] }
   }
 }
+
+inline fn first_lanes(count: Size) -> u16 { u16((1 << min(count, width)) - 1) }
 
 // One row of `Lanes`.
 data Searches {
   slot: [u32; width],
-  target: Row,
+  least: Row,  // The range in which a resonance counts as the note.
+  most: Row,
   low: Row,
   high: Row,
   previous: Row,
@@ -67,14 +87,16 @@ data Searches {
 }
 
 inline fn Searches.new(first_slot: u32, target: Row, first_miss: Row) -> Searches {
-  var slot = [first_slot; width], low = target, high = target, previous = target
+  var slot = [first_slot; width], least = target, most = target
+  var low = target, high = target, previous = target
   for lane in 0..width {
     slot[lane] +%= u32(lane)
+    (least[lane], most[lane]) = (target[lane] / reach, target[lane] * reach)
     (low[lane], high[lane]) = (0.5 * target[lane], 2.0 * target[lane])
     previous[lane] = first_point * target[lane]
   }
 
-  Searches { slot, target, low, high, previous, previous_miss: first_miss, k: target }
+  Searches { slot, least, most, low, high, previous, previous_miss: first_miss, k: target }
 }
 
 // Takes a step in each lane. Returns the roots that this found, with NaN in the other lanes, and a
@@ -85,7 +107,7 @@ inline fn Searches.step(edit self, ends: Ends, miss: Row) -> (Row, u16) {
   var found = [F32(0); width], is_unfinished = [u32(0); width]
   for lane in 0..width {
     (here, is_below) = (@k[lane], miss[lane] < 0.0)
-    (least, most) = (@target[lane] / reach, @target[lane] * reach)
+    (least, most) = (@least[lane], @most[lane])
     slope = (miss[lane] - @previous_miss[lane]) / (here - @previous[lane])
     step = -miss[lane] / slope
     root = here + step
@@ -111,7 +133,8 @@ inline fn Searches.step(edit self, ends: Ends, miss: Row) -> (Row, u16) {
 inline fn Lanes.row(self, at: Size) -> Searches {
   Searches {
     slot: wave.row_at(@slot, at),
-    target: wave.row_at(@target, at),
+    least: wave.row_at(@least, at),
+    most: wave.row_at(@most, at),
     low: wave.row_at(@low, at),
     high: wave.row_at(@high, at),
     previous: wave.row_at(@previous, at),
@@ -120,27 +143,17 @@ inline fn Lanes.row(self, at: Size) -> Searches {
   }
 }
 
-// Adds those of a row's first `size` lanes whose bits are set.
-inline fn Lanes.keep(edit self, row: Searches, chosen: u16, size: Size) {
-  var left = u64(chosen) & ((u64(1) << size) - 1)
-  if left == (u64(1) << size) - 1 {
-    wave.store_row(edit @slot, @count, row.slot)
-    wave.store_row(edit @target, @count, row.target)
-    wave.store_row(edit @low, @count, row.low)
-    wave.store_row(edit @high, @count, row.high)
-    wave.store_row(edit @previous, @count, row.previous)
-    wave.store_row(edit @previous_miss, @count, row.previous_miss)
-    wave.store_row(edit @k, @count, row.k)
-    @count += size
-    return
-  }
-
-  while left != 0 {
-    (at, lane) = (@count, masks.first_set_bit(left))
-    (@slot[at], @target[at], @k[at]) = (row.slot[lane], row.target[lane], row.k[lane])
-    (@low[at], @high[at]) = (row.low[lane], row.high[lane])
-    (@previous[at], @previous_miss[at]) = (row.previous[lane], row.previous_miss[lane])
-    @count += 1
-    left = masks.clear_first_set_bit(left)
-  }
+// Adds the lanes of a row whose bits are set. This overwrites a whole row's worth of places.
+inline fn Lanes.keep(edit self, row: Searches, chosen: u16) {
+  order = packing.order(chosen)
+  at = @count
+  wave.store_row(edit @slot, at, packing.in_order(row.slot, order))
+  wave.store_row(edit @least, at, packing.in_order(row.least, order))
+  wave.store_row(edit @most, at, packing.in_order(row.most, order))
+  wave.store_row(edit @low, at, packing.in_order(row.low, order))
+  wave.store_row(edit @high, at, packing.in_order(row.high, order))
+  wave.store_row(edit @previous, at, packing.in_order(row.previous, order))
+  wave.store_row(edit @previous_miss, at, packing.in_order(row.previous_miss, order))
+  wave.store_row(edit @k, at, packing.in_order(row.k, order))
+  @count += chosen.count_ones()
 }

@@ -6,6 +6,7 @@ import ./lanes
 import ./pitch
 import ./plain
 import ./route { nudge }
+import ./secant { Scratch }
 
 pub type Solver = lanes | plain
 
@@ -42,9 +43,9 @@ pub fn Tuner.frequencies(self, centers: [Int]) -> List<F64?> {
 
 // A table with each note's error in cents, or NaN where its resonance wasn't found. Its first line
 // is for `centers`. With nudges, there's then a line for each hole, where that one is nudged.
-pub fn Tuner.errors(self, centers: [Int], with_nudges: Bool) -> List<F64> {
+pub fn Tuner.errors(self, edit scratch: Scratch, centers: [Int], with_nudges: Bool) -> List<F64> {
   wavenumbers = match @solver {
-    :lanes => @in_lanes.wavenumbers(centers, with_nudges)
+    :lanes => @in_lanes.wavenumbers(edit scratch, centers, with_nudges)
     :plain => @plain_wavenumbers(centers, with_nudges)
   }
 

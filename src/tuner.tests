@@ -11,7 +11,8 @@ fn has_plain_errors(design: Flute, centers: [Int], solver: Solver = :lanes) -> B
     expected.append(plain_search.errors_at(design, moved))
   }
 
-  errors = Tuner(design, solver).errors(centers, with_nudges: true)
+  var scratch = Scratch.new()
+  errors = Tuner(design, solver).errors(edit scratch, centers, with_nudges: true)
   errors.map(error => if error.is_nan() { none } else { some(error) }) == expected
 }
 
