@@ -3,6 +3,7 @@ import cpu/simd512
 import ./flute { Flute, mm }
 import ./layout
 import ./least_squares { Equations, Limit }
+import ./memo { Findings, Key, Memo }
 import ./route { nudge }
 import ./secant { Scratch }
 import ./tuner { Tuner }
@@ -24,22 +25,65 @@ const least_damping = 1e-4
 const most_damping = 1e5
 
 // A layout that fits, and how it sounds.
-pub data Trial {
+data Trial {
   centers: List<Int>,
-  errors: List<F64>,  // A table from `Tuner.errors`, which may not have the nudges yet.
+  errors: List<F64>,  // As much of a table from `Tuner.errors` as has been needed so far.
   cost: F64,          // The sum of the squared errors.
 }
 
-// Tries the nearest layout that fits. It's quicker to do the nudges now, if they'll be needed.
-pub fn Trial.new(
-  tuner: Tuner,
-  edit scratch: Scratch,
-  wanted: [Int],
-  with_nudges: Bool = false,
-) -> Trial {
-  centers = layout.fit(tuner.design, wanted)
-  errors = tuner.errors(edit scratch, centers, with_nudges)
-  cost = errors[..tuner.design.notes.size].sum(error => known(error, lost_cents).powi(2))
+// Where a descent ended.
+pub data End { centers: List<Int>, cost: F64 }
+
+type Descent { tuner: read Tuner, memo: read Memo, scratch: Scratch, findings: Findings }
+
+// Returns a layout that costs no more than the nearest one to `start` that fits.
+pub fn descend(tuner: Tuner, start: [Int]) -> End {
+  (end, _) = descend_below(tuner, Memo(start.size, 0), start, F64.infinity())
+  end else panic("every cost is finite")
+}
+
+// The same, but it returns none unless that layout costs less than `bar`. Many descents run into
+// the track of an earlier one, and then the memo tells how they'd end.
+pub fn descend_below(tuner: Tuner, memo: Memo, start: [Int], bar: F64) -> (End?, Findings) {
+  var descent = Descent { tuner, memo, scratch: Scratch.new(), findings: Findings.new() }
+  var best = descent.trial(layout.fit(tuner.design, start), with_nudges: true)
+  var damping = first_damping, track = List<(List<Int>, [u32; 3])>(), foreseen: F64? = none
+  for round in 0..max_rounds {
+    question = final_cost_from(round, damping)
+    if memo.get(Key(best.centers, question)) is some(cost) and cost >= bar {
+      foreseen = cost
+      break
+    }
+
+    track.push((best.centers, question))
+
+    better = descent.improve(best, edit damping) else break
+    has_leveled_off = best.cost - better.cost < least_gain * best.cost
+    best = better
+    if has_leveled_off { break }
+  }
+
+  cost = foreseen else best.cost
+  for (centers, question) in track { descent.findings.note(memo, Key(centers, question), cost) }
+  (if cost < bar { End { centers: best.centers, cost } } else { none }, descent.findings)
+}
+
+// The memo is asked for a layout's own cost, or for the cost at which a descent from there ends.
+// That depends on nothing but the layout, the round and the damping.
+const own_cost: [u32; 3] = [0, 0, 0]
+
+fn final_cost_from(round: Size, damping: F64) -> [u32; 3] {
+  [u32(round + 1), u32.wrap(damping.bits()), u32(damping.bits() >> 32)]
+}
+
+// It's quicker to do the nudges now, if they'll be needed.
+fn Descent.trial(edit self, take centers: List<Int>, with_nudges: Bool) -> Trial {
+  key = Key(centers, own_cost)
+  if @memo.get(key) is some(cost) { return Trial { centers, errors: [], cost } }
+
+  errors = @tuner.errors(edit @scratch, centers, with_nudges)
+  cost = errors[..@tuner.design.notes.size].sum(error => known(error, lost_cents).powi(2))
+  @findings.note(@memo, key, cost)
   Trial { centers, errors, cost }
 }
 
@@ -47,40 +91,30 @@ fn known(error: F64, otherwise: F64) -> F64 {
   if error.is_nan() { otherwise } else { error }
 }
 
-// Returns a trial that costs no more than the start.
-pub fn descend(tuner: Tuner, start: [Int]) -> Trial {
-  var scratch = Scratch.new()
-  var best = Trial(tuner, edit scratch, start, with_nudges: true), damping = first_damping
-  for _ in 0..max_rounds {
-    better = improve(tuner, edit scratch, best, edit damping) else break
-    has_leveled_off = best.cost - better.cost < least_gain * best.cost
-    best = better
-    if has_leveled_off { break }
-  }
-
-  best
-}
-
 // Tries ever shorter steps until one helps, and leaves the damping ready for the next round.
-fn improve(tuner: Tuner, edit scratch: Scratch, from: Trial, edit damping: F64) -> Trial? {
-  equations = equations_at(tuner, edit scratch, from)
-  var is_first_try = true
-  room = limits(tuner.design, from.centers)
+fn Descent.improve(edit self, from: Trial, edit damping: F64) -> Trial? {
+  equations = @equations_at(from)
+  room = limits(@tuner.design, from.centers)
+  var refused = List<Int>()
   while damping <= most_damping {
     step = equations.step(damping, room)
     wanted = List.filled_by(step.size, i => from.centers[i] + flute.from_mm(step[i]))
     if wanted == from.centers { break }
 
-    // A first try nearly always helps, and leads to another round unless it gains very little.
-    is_promising = is_first_try and equations.gain(step) > least_gain * from.cost
-    trial = Trial(tuner, edit scratch, wanted, with_nudges: is_promising)
-    if trial.cost < from.cost {
-      damping = max(damping / 5.0, least_damping)
-      return trial
+    centers = layout.fit(@tuner.design, wanted)
+    if centers != refused and centers != from.centers {
+      // A first try nearly always helps, and leads to another round unless it gains very little.
+      is_promising = refused.is_empty() and equations.gain(step) > least_gain * from.cost
+      trial = @trial(centers, with_nudges: is_promising)
+      if trial.cost < from.cost {
+        damping = max(damping / 5.0, least_damping)
+        return trial
+      }
+
+      refused = take trial.centers
     }
 
     damping *= 8.0
-    is_first_try = false
   }
 
   none
@@ -88,15 +122,13 @@ fn improve(tuner: Tuner, edit scratch: Scratch, from: Trial, edit damping: F64) 
 
 // A slope is the cents that a note rises as a hole moves a millimeter toward the foot. A note
 // that's lost has none, so it doesn't pull on any hole.
-fn equations_at(tuner: Tuner, edit scratch: Scratch, from: Trial) -> Equations {
-  note_count = tuner.design.notes.size
-  has_nudges = from.errors.size > note_count
-  errors = if has_nudges {
-    from.errors
-  } else {
-    tuner.errors(edit scratch, from.centers, with_nudges: true)
-  }
+fn Descent.equations_at(edit self, from: Trial) -> Equations {
+  note_count = @tuner.design.notes.size
+  if from.errors.size > note_count { return equations_of(from.errors, note_count) }
+  equations_of(@tuner.errors(edit @scratch, from.centers, with_nudges: true), note_count)
+}
 
+fn equations_of(errors: [F64], note_count: Size) -> Equations {
   Equations(slopes_in(errors, note_count), errors[..note_count].map(error => known(error, 0.0)))
 }
 

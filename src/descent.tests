@@ -1,16 +1,18 @@
 import ./design as design_file
+import ./plain_search
+import ./samples
 
 const pipe = "bore 547 19\nwall 3\nmouth 17 10\n"
 
-fn descend_from(text: Str, start: [Int]) -> Trial {
+fn descend_from(text: Str, start: [Int]) -> plain_search.Trial {
   design = design_file.parse(pipe + text)
-  descend(Tuner(design, :lanes), start)
+  plain_search.trial_near(design, descend(Tuner(design, :lanes), start).centers)
 }
 
 test "three holes are tuned to three notes, from either side" {
   start: List<Int> = each([350_00, 380_00, 410_00], [440_00, 480_00, 520_00])
   best = descend_from("hole 8\nhole 8\nhole 8\nnote E4 xxo\nnote F#4 xoo\nnote G4 ooo", start)
-  expect best.errors[..3].all(cents => cents.abs() < 0.05)
+  expect best.errors.all(error => error is some(cents) and cents.abs() < 0.05)
 }
 
 test "a hole that can't reach its note stops at the end of its range" {
@@ -23,14 +25,30 @@ test "two holes that want the same place end up touching, at the best such place
   tuner = Tuner(design, :lanes)
   best = descend(tuner, [380_00, 400_00])
   expect best.centers[1] - best.centers[0] == 11_00
-  var scratch = Scratch.new()
   for center in 400_00..500_00 by 10 {
-    expect best.cost <= Trial(tuner, edit scratch, [center, center + 11_00]).cost * 1.001
+    expect best.cost <= plain_search.trial_near(design, [center, center + 11_00]).cost * 1.001
   }
 }
 
 test "a note that can't be found doesn't pull the others out of tune" {
   best = descend_from("hole 8\nnote E4 o\nnote D2 o", [400_00])
-  expect best.errors[0].abs() < 0.05
-  expect best.errors[1].is_nan()
+  expect best.errors[0] is some(cents) and cents.abs() < 0.05
+  expect best.errors[1] is none
+}
+
+test "a descent ends just where the plain one does, whatever the memo has learned" (
+  seed: u32,
+  holes: u8,
+  notes: u8,
+) {
+  (design, start) = samples.made_up(seed, 3, 1 + holes % 4, 1 + notes % 6)
+  tuner = Tuner(design, :lanes)
+  plain_search.Trial { centers, cost, .. } = plain_search.descend(design, start)
+  var memo = Memo(start.size, 1000)
+  for _ in 0..3 {
+    (end, findings) = descend_below(tuner, memo, start, cost.nextafter(F64.infinity()))
+    expect end == End { centers, cost }
+    expect descend_below(tuner, memo, start, cost).0 is none
+    memo.learn(findings)
+  }
 }

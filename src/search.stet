@@ -4,6 +4,7 @@ import parallel
 import random { Rng }
 import ./descent
 import ./flute { Flute }
+import ./memo { Memo }
 import ./tuner { Tuner }
 
 // How a start is made from the best layout so far.
@@ -33,18 +34,23 @@ pub fn best_centers(tuner: Tuner, first: [Int], rounds: Size) -> List<Int> {
   if first.is_empty() { return [] }
 
   var best = descent.descend(tuner, first), round = 0, rounds_without_gain = 0
+  var memo = Memo(first.size, rounds)
   while round < rounds {
     batch_size = min(1 + rounds_without_gain / 4, min(most_rounds_at_once, rounds - round))
-    trials = parallel.filled_by(batch_size * shakes.size, i => {
+    descents = parallel.filled_by(batch_size * shakes.size, i => {
       var rng = random.stream(seed, round * shakes.size + i)
-      descent.descend(tuner, shaken(tuner.design, best.centers, shakes[i % shakes.size], edit rng))
+      start = shaken(tuner.design, best.centers, shakes[i % shakes.size], edit rng)
+      descent.descend_below(tuner, memo, start, best.cost)
     })
 
-    for trials_of_round in trials.chunks(shakes.size) {
+    for (_, findings) in descents { memo.learn(findings) }
+    for descents_of_round in descents.chunks(shakes.size) {
       round += 1
       rounds_without_gain += 1
-      for trial in trials_of_round {
-        if trial.cost < best.cost { (best, rounds_without_gain) = (trial, 0) }
+      for (end, _) in descents_of_round {
+        if end is some(better) and better.cost < best.cost {
+          (best, rounds_without_gain) = (better, 0)
+        }
       }
 
       if rounds_without_gain == 0 { break }

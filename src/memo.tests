@@ -1,0 +1,32 @@
+fn Memo.tell(edit self, key: Key, value: F64) {
+  var findings = Findings.new()
+  findings.note(self, key, value)
+  @learn(findings)
+}
+
+test "a number is remembered once it has been found twice" {
+  var memo = Memo(2, 100)
+  key = Key([100, 200], [1, 2, 3])
+  memo.tell(key, 7.5)
+  expect memo.get(key) is none
+  memo.tell(key, 7.5)
+  expect memo.get(key) == 7.5
+}
+
+test "another key with the very same hash doesn't get it" {
+  var memo = Memo(2, 100)
+  key = Key([100, 200], [1, 2, 3])
+  for _ in 0..2 { memo.tell(key, 7.5) }
+  expect memo.get(Key { ..key, centers: each([101, 200], [100, 201]) }) is none
+  expect memo.get(Key { ..key, question: each([0, 2, 3], [1, 0, 3], [1, 2, 0]) }) is none
+}
+
+test "a crowded memo may forget, but is never wrong" (centers: List<u8>, room: u8) {
+  var memo = Memo(1, room % 4)
+  for center in centers {
+    layout = [Int(center % 8)]
+    key = Key(layout, [0, 0, 0])
+    expect (memo.get(key) else F64(layout[0])) == F64(layout[0])
+    memo.tell(key, F64(layout[0]))
+  }
+}
