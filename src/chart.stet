@@ -9,6 +9,9 @@ pub data Batch {
   size: Size,
   target: [F32; batch_size],  // The intended wavenumbers.
   open_notes: List<u32>,      // For each hole, the fingerings that leave it open.
+  // No secant step goes past twice its target, so a cone whose `half_turns` are at most this many
+  // turns every lane's wave by a quarter of a cycle or less.
+  short_cone: F32,
 } where size <= batch_size
 
 pub fn batches(fingerings: [Fingering], hole_count: Size) -> List<Batch> {
@@ -21,7 +24,9 @@ pub fn batches(fingerings: [Fingering], hole_count: Size) -> List<Batch> {
       for hole, edit bits in open_notes { bits |= u32(note.is_open[hole]) << i }
     }
 
-    Batch { first, size: notes.size, target, open_notes }
+    var highest = F32(0)
+    for k in target { highest = highest.max_ignoring_nan(k.abs()) }
+    Batch { first, size: notes.size, target, open_notes, short_cone: 0.24 / highest }
   })
 }
 

@@ -43,7 +43,7 @@ simd fn walk<rows>(
     }
   }
 
-  head = Waves.from_cork(bore, k, inverse_k)
+  head = Waves.from_cork(bore, batch.short_cone, k, inverse_k)
   var waves = [Waves.at_foot(bore.ends, k); max_layouts], count: Size = 1
   var turns = Turns { sine: k, cosine: k }, turned_length: u32 = 0, elements: u32 = 0
   for leg in route.legs {
@@ -51,7 +51,7 @@ simd fn walk<rows>(
       :spans(first, end) => {
         for span in bore.body[first..end] {
           if span.length != turned_length {
-            (turns, turned_length) = (Turns.of(span.cone, k), span.length)
+            (turns, turned_length) = (Turns.of(span.cone, k, batch.short_cone), span.length)
           }
 
           if wave.ends_run(edit elements) {
@@ -70,13 +70,15 @@ simd fn walk<rows>(
         (lower, upper) = (Int(piece.lower.layout), Int(piece.upper.layout))
         if upper != 0 {
           waves[upper] = waves[0]
-          cross_cone(edit waves[upper], piece.upper.to, k, inverse_k)
+          cross_cone(edit waves[upper], piece.upper.to, batch.short_cone, k, inverse_k)
         }
 
-        if lower != 0 { cross_cone(edit waves[lower], piece.lower.to, k, inverse_k) }
+        if lower != 0 {
+          cross_cone(edit waves[lower], piece.lower.to, batch.short_cone, k, inverse_k)
+        }
 
         // The layouts are numbered from the foot, so those two are the last.
-        piece_turns = Turns.of(piece.cone, k)
+        piece_turns = Turns.of(piece.cone, k, batch.short_cone)
         for edit each in waves[..count - Int(lower != 0)] {
           each.cross(piece.cone, piece_turns, inverse_k)
         }
@@ -115,10 +117,11 @@ simd fn walk<rows>(
 inline fn cross_cone<rows>(
   edit waves: Waves<rows>,
   cone: Cone,
+  short_cone: F32,
   k: [Row; rows],
   inverse_k: [Row; rows],
 ) {
-  waves.cross(cone, Turns.of(cone, k), inverse_k)
+  waves.cross(cone, Turns.of(cone, k, short_cone), inverse_k)
 }
 
 inline fn cross_hole<rows>(

@@ -25,7 +25,7 @@ pub const max_layouts = 16
 pub data Change<T> { layout: u8, to: T }
 
 // A part of a section, which changes with the hole at either of its ends.
-pub data Piece { cone: Cone, lower: Change<Cone>, upper: Change<Cone> }
+pub data Piece { cone: Cone, lower: Change<Cone>, upper: Change<Cone>, most_half_turns: F32 }
 
 pub type Leg =
   | spans(first: Size, end: Size)  // A range of the bore's body.
@@ -113,6 +113,7 @@ fn piece(section: Section, from: Stop, to: Stop) -> Piece {
     cone,
     lower: Change { layout: from.layout, to: lower },
     upper: Change { layout: to.layout, to: upper },
+    most_half_turns: lower.half_turns.max_ignoring_nan(cone.half_turns),
   }
 }
 

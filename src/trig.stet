@@ -4,7 +4,11 @@ import math { pi }
 // Returns the sine and cosine of `half_turns` times pi, either both as they are or both negated.
 // That's enough for a wave whose scale doesn't matter, and saves choosing a quadrant.
 pub inline fn sin_cos_up_to_sign(half_turns: F32) -> (F32, F32) {
-  x = half_turns - half_turns.round_half_even()
+  sin_cos_within_quarter(half_turns - half_turns.round_half_even())
+}
+
+// The same for `-0.5 <= x <= 0.5`, where there are no half turns to take off.
+pub inline fn sin_cos_within_quarter(x: F32) -> (F32, F32) {
   square = x * x
 
   // Minimax polynomials for -0.5 <= x <= 0.5. Their lowest terms are held at the Taylor series',

@@ -4,7 +4,6 @@ import ./acoustics { Cone }
 import ./chart { Batch }
 import ./plain { run_size }
 import ./route { Bore, Change, Route }
-import ./trig
 import ./wave { Row, Turns, Waves, width }
 
 // Each element waits for the one before it, so it takes several rows to keep the processor busy.
@@ -65,6 +64,7 @@ simd fn walk<rows>(group: Group, edit miss: [F32]) {
 
   simd512.enable()
   bore = group.bore
+  short_cone = group.batch.short_cone
   var k = wave.filled<rows>(0.0), inverse_k = wave.filled<rows>(0.0)
   var layouts = [[u32(0); width]; rows], note_bits = [[u32(0); width]; rows]
   for row in 0..rows {
@@ -76,30 +76,39 @@ simd fn walk<rows>(group: Group, edit miss: [F32]) {
     }
   }
 
-  head = Waves.from_cork(bore, k, inverse_k)
+  head = Waves.from_cork(bore, short_cone, k, inverse_k)
   var body = Waves.at_foot(bore.ends, k)
   var turns = Turns { sine: k, cosine: k }, turned_length: u32 = 0, elements: u32 = 0
   for leg in group.route.legs {
     match leg {
       :spans(first, end) => {
         spans = bore.body[first..end]
-        body.cross_spans(spans, k, inverse_k, edit turns, edit turned_length, edit elements)
+        body.cross_spans(
+          spans,
+          short_cone,
+          k,
+          inverse_k,
+          edit turns,
+          edit turned_length,
+          edit elements,
+        )
         continue
       }
       :piece(piece) => {
+        is_short = piece.most_half_turns <= short_cone
         (has_lower, has_upper) = (group.has(piece.lower), group.has(piece.upper))
         if has_lower and has_upper {
-          cross_piece(edit body, k, inverse_k, (row, lane) => {
+          cross_piece(edit body, is_short, k, inverse_k, (row, lane) => {
             layout = layouts[row][lane]
             seen_by(layout, seen_by(layout, piece.cone, piece.lower), piece.upper)
           })
         } else if has_lower or has_upper {
           change = if has_lower { piece.lower } else { piece.upper }
-          cross_piece(edit body, k, inverse_k, (row, lane) => {
+          cross_piece(edit body, is_short, k, inverse_k, (row, lane) => {
             seen_by(layouts[row][lane], piece.cone, change)
           })
         } else {
-          cross_piece(edit body, k, inverse_k, (_, _) => piece.cone)
+          cross_piece(edit body, is_short, k, inverse_k, (_, _) => piece.cone)
         }
       }
       :hole(usual, change) => {
@@ -123,13 +132,30 @@ simd fn walk<rows>(group: Group, edit miss: [F32]) {
 
 inline fn cross_piece<rows>(
   edit waves: Waves<rows>,
+  is_short: Bool,
   k: [Row; rows],
   inverse_k: [Row; rows],
   cone_in: fn(Int, Int) -> Cone,
 ) {
-  waves.update((row, lane, pressure, flow) => {
-    cone = cone_in(row, lane)
-    (sine, cosine) = trig.sin_cos_up_to_sign(cone.half_turns * k[row][lane])
-    wave.across_cone(cone, sine, cosine, inverse_k[row][lane], pressure, flow)
-  })
+  if is_short {
+    waves.update((row, lane, pressure, flow) => {
+      across_piece(cone_in(row, lane), true, k[row][lane], inverse_k[row][lane], pressure, flow)
+    })
+  } else {
+    waves.update((row, lane, pressure, flow) => {
+      across_piece(cone_in(row, lane), false, k[row][lane], inverse_k[row][lane], pressure, flow)
+    })
+  }
+}
+
+inline fn across_piece(
+  cone: Cone,
+  is_short: Bool,
+  k: F32,
+  inverse_k: F32,
+  pressure: F32,
+  flow: F32,
+) -> (F32, F32) {
+  (sine, cosine) = wave.sin_cos(cone.half_turns * k, is_short)
+  wave.across_cone(cone, sine, cosine, inverse_k, pressure, flow)
 }

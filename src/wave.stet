@@ -31,11 +31,24 @@ pub inline fn store_row<T: Plain>(edit items: [T], at: Size, row: [T; width]) {
   for lane in 0..width { items[at + lane] = row[lane] }
 }
 
-pub inline fn Turns.of<rows>(cone: Cone, k: [Row; rows]) -> Turns<rows> {
+pub inline fn sin_cos(half_turns: F32, is_short: Bool) -> (F32, F32) {
+  if is_short {
+    trig.sin_cos_within_quarter(half_turns)
+  } else {
+    trig.sin_cos_up_to_sign(half_turns)
+  }
+}
+
+// `short_cone` is the batch's. Choosing outside the loops is what saves the time.
+pub inline fn Turns.of<rows>(cone: Cone, k: [Row; rows], short_cone: F32) -> Turns<rows> {
+  if cone.half_turns <= short_cone { turns_of(cone, k, true) } else { turns_of(cone, k, false) }
+}
+
+inline fn turns_of<rows>(cone: Cone, k: [Row; rows], is_short: Bool) -> Turns<rows> {
   var sine = filled<rows>(0.0), cosine = filled<rows>(0.0)
   for row in 0..rows {
     for lane in 0..width {
-      (sine[row][lane], cosine[row][lane]) = trig.sin_cos_up_to_sign(cone.half_turns * k[row][lane])
+      (sine[row][lane], cosine[row][lane]) = sin_cos(cone.half_turns * k[row][lane], is_short)
     }
   }
 
@@ -103,6 +116,7 @@ pub inline fn ends_run(edit elements: u32) -> Bool {
 pub inline fn Waves.cross_spans<rows>(
   edit self,
   spans: [Span],
+  short_cone: F32,
   k: [Row; rows],
   inverse_k: [Row; rows],
   edit turns: Turns<rows>,
@@ -111,7 +125,7 @@ pub inline fn Waves.cross_spans<rows>(
 ) {
   for span in spans {
     if span.length != turned_length {
-      (turns, turned_length) = (Turns.of(span.cone, k), span.length)
+      (turns, turned_length) = (Turns.of(span.cone, k, short_cone), span.length)
     }
 
     @cross(span.cone, turns, inverse_k)
@@ -122,12 +136,21 @@ pub inline fn Waves.cross_spans<rows>(
 // The waves from the cork, where they reach the mouth hole.
 pub inline fn Waves.from_cork<rows>(
   bore: Bore,
+  short_cone: F32,
   k: [Row; rows],
   inverse_k: [Row; rows],
 ) -> Waves<rows> {
   var waves = Waves { pressure: filled<rows>(1.0), flow: filled<rows>(0.0) }
   var turns = Turns { sine: k, cosine: k }, turned_length: u32 = 0, elements: u32 = 0
-  waves.cross_spans(bore.head, k, inverse_k, edit turns, edit turned_length, edit elements)
+  waves.cross_spans(
+    bore.head,
+    short_cone,
+    k,
+    inverse_k,
+    edit turns,
+    edit turned_length,
+    edit elements,
+  )
   if elements % run_size != 0 { waves.scale_back() }
   waves.update((row, lane, pressure, flow) => {
     (pressure, (bore.ends.mouth_admittance / k[row][lane]).mul_add(pressure, flow))
@@ -137,9 +160,12 @@ pub inline fn Waves.from_cork<rows>(
 }
 
 pub inline fn Waves.at_foot<rows>(ends: Ends, k: [Row; rows]) -> Waves<rows> {
-  var waves = Waves { pressure: k, flow: k }
-  waves.update((row, lane, _, _) => (ends.foot_mass * k[row][lane], 1.0))
-  waves
+  var pressure = filled<rows>(0.0)
+  for row in 0..rows {
+    for lane in 0..width { pressure[row][lane] = ends.foot_mass * k[row][lane] }
+  }
+
+  Waves { pressure, flow: filled<rows>(1.0) }
 }
 
 // How far the waves from the cork and from the foot are out of phase, where they meet.
