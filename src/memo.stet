@@ -3,29 +3,30 @@
 //
 // Many cores read a memo at once, so each notes what it finds, and the memo learns that afterward.
 
-// The table takes up to this many words. A larger one gains next to nothing.
-const most_words = 65_536
+// A larger table gains next to nothing. The second limit is for a flute with many holes.
+const most_slots = 4096
+const most_key_words = 65_536
 
 // Most keys come up only once, so a key is only stored once its fingerprint has been seen before.
 const sightings_per_slot = 8
 
 // A layout, and three words that say what's being asked about it.
-pub type Key { centers: [Int], question: [u32; 3], hash: u64 }
+pub type Key { centers: [Int], question: [u32; 3], hash: u32 }
 
 pub fn Key.new(centers: [Int], question: [u32; 3]) -> Key {
   var hash: u64 = 0
   for word in question { hash = mixed(hash, word) }
   for center in centers { hash = mixed(hash, u64(center)) }
-  Key { centers, question, hash }
+  Key { centers, question, hash: u32(hash >> 32) }
 }
 
 fn mixed(hash: u64, word: u64) -> u64 { (hash.rotate_left(23) ^ word) *% 0x9e37_79b9_7f4a_7c15 }
 
 // One of `count` places, picked by a hash's high bits.
-fn place(hash: u64, count: Size) -> Int { Int(hash.mul_high(u64(count))) }
+fn place(hash: u32, count: Size) -> Int { (Int(hash) * count) >> 32 }
 
 // It's never 0, which marks an empty place.
-fn fingerprint(hash: u64) -> u16 { u16.wrap(hash >> 28) | 1 }
+fn fingerprint(hash: u32) -> u16 { u16.wrap(hash) | 1 }
 
 pub type Memo {
   key_size: Size,
@@ -38,7 +39,7 @@ pub type Memo {
 // Makes room for about `wanted` numbers.
 pub fn Memo.new(hole_count: Size, wanted: Size) -> Memo {
   key_size = 3 + hole_count
-  slots = max(min(wanted, most_words / key_size), 1)
+  slots = max(min(wanted, min(most_slots, most_key_words / key_size)), 1)
   Memo {
     key_size,
     fingerprints: List.filled(slots, 0),
@@ -60,31 +61,39 @@ pub fn Memo.get(self, key: Key) -> F64? {
   @values[slot]
 }
 
-// What one core has found for a memo to learn.
+// Nearly every descent has fewer new keys than this, and the memo can do without the rest.
+const most_sighted = 15
+
+// What one descent has found for a memo to learn. A batch keeps hundreds of these, so most of them
+// have nothing on the heap.
 pub type Findings {
-  sighted: List<u64> = [],
-  repeated: List<(u64, F64)> = [],  // Each one's hash and value.
-  repeated_keys: List<u32> = [],
-}
+  sighted: [u32; most_sighted] = [0; most_sighted],  // The hashes of keys that seem to be new.
+  sighted_count: u8 = 0,
+  repeated: List<u32> = [],  // For each of the others, its hash, its value's bits and the key.
+} where sighted_count <= most_sighted
 
 pub fn Findings.new() -> Findings { Findings {} }
 
 pub fn Findings.note(edit self, memo: Memo, key: Key, value: F64) {
-  if memo.sightings[place(key.hash, memo.sightings.size)] != fingerprint(key.hash) {
-    @sighted.push(key.hash)
-    return
+  if memo.sightings[place(key.hash, memo.sightings.size)] == fingerprint(key.hash) {
+    @repeated.extend([key.hash, u32.wrap(value.bits()), u32(value.bits() >> 32)])
+    @repeated.extend(key.question)
+    for center in key.centers { @repeated.push(u32(center)) }
+  } else if @sighted_count < most_sighted {
+    @sighted[Int(@sighted_count)] = key.hash
+    @sighted_count += 1
   }
-
-  @repeated.push((key.hash, value))
-  @repeated_keys.extend(key.question)
-  for center in key.centers { @repeated_keys.push(u32(center)) }
 }
 
 pub fn Memo.learn(edit self, findings: Findings) {
-  for hash in findings.sighted { @sightings[place(hash, @sightings.size)] = fingerprint(hash) }
-  for i, (hash, value) in findings.repeated {
-    slot = place(hash, @values.size)
-    (@fingerprints[slot], @values[slot]) = (fingerprint(hash), value)
-    @keys.chunk(slot, @key_size).copy_from(findings.repeated_keys.chunk(i, @key_size))
+  for hash in findings.sighted[..Int(findings.sighted_count)] {
+    @sightings[place(hash, @sightings.size)] = fingerprint(hash)
+  }
+
+  for words in findings.repeated.chunks(3 + @key_size) {
+    slot = place(words[0], @values.size)
+    @fingerprints[slot] = fingerprint(words[0])
+    @values[slot] = F64.from_bits(u64(words[1]) | (u64(words[2]) << 32))
+    @keys.chunk(slot, @key_size).copy_from(words[3..])
   }
 }
