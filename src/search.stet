@@ -26,7 +26,7 @@ const shakes: List<Shake> = [
 const seed = 1
 
 // Cores wait for each other at the end of a batch of rounds, which hardly matters at this length.
-const most_rounds_at_once = 32
+const most_rounds_at_once = 64
 
 // A round's starts are made from the best layout of the rounds before it. That soon stops changing,
 // so rounds are run in batches, and one that finds a better layout discards the rest of its batch.
