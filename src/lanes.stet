@@ -8,13 +8,13 @@ import ./route { Bore, Route, max_layouts, nudge }
 import ./secant { Scratch }
 
 // What's the same for every layout of one flute.
-pub type Solver { design: read Flute, bore: Bore, batches: List<Batch>, note_count: Size }
+pub type Model { design: read Flute, bore: Bore, batches: List<Batch>, note_count: Size }
 
-pub fn Solver.new(design: Flute, fingerings: [Fingering]) -> Solver {
+pub fn Model.new(design: Flute, fingerings: [Fingering]) -> Model {
   from design
 
   batches = chart.batches(fingerings, design.holes.size)
-  Solver { design, bore: Bore(design), batches, note_count: fingerings.size }
+  Model { design, bore: Bore(design), batches, note_count: fingerings.size }
 }
 
 // Returns the wavenumber of each fingering's resonance, or none where it wasn't found.
@@ -25,7 +25,7 @@ pub fn resonances(design: Flute, centers: [Int], fingerings: [Fingering]) -> Lis
   tested claim same as plain_resonances
 
   var scratch = Scratch.new()
-  found = Solver(design, fingerings).wavenumbers(edit scratch, centers, with_nudges: false)
+  found = Model(design, fingerings).wavenumbers(edit scratch, centers, with_nudges: false)
   List.filled_by(fingerings.size, i => if found[i].is_nan() { none } else { found[i] })
 }
 
@@ -38,7 +38,7 @@ fn plain_resonances(design: Flute, centers: [Int], fingerings: [Fingering]) -> L
 
 // A table with the wavenumber of each note's resonance, or NaN where it wasn't found. Its first
 // line is for `centers`. With nudges, there's then a line for each hole, where that one is nudged.
-pub fn Solver.wavenumbers(
+pub fn Model.wavenumbers(
   self,
   edit scratch: Scratch,
   centers: [Int],
@@ -64,7 +64,7 @@ pub fn Solver.wavenumbers(
 }
 
 // Fills in a line of the table for each of the route's layouts, with layout 0's at `first_line`.
-fn Solver.solve(self, edit scratch: Scratch, along: Route, first_line: Size, edit found: [F32]) {
+fn Model.solve(self, edit scratch: Scratch, along: Route, first_line: Size, edit found: [F32]) {
   for batch in @batches {
     scratch.solve(@bore, along, batch)
     for layout in 0..=along.nudged.size {

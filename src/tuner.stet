@@ -17,14 +17,14 @@ pub type Tuner {
   pub readonly air: Air,
   fingerings: List<Fingering>,
   solver: Solver,
-  in_lanes: lanes.Solver,
+  in_lanes: lanes.Model,
   intended: List<F64>,  // The pitch for each place in a table of errors.
 }
 
 pub fn Tuner.new(design: Flute, solver: Solver) -> Tuner {
   air = Air.inside(design)
   fingerings = acoustics.fingerings(design, air)
-  in_lanes = lanes.Solver(design, fingerings)
+  in_lanes = lanes.Model(design, fingerings)
   notes = design.notes
   intended =
     List.filled_by((1 + design.holes.size) * notes.size, i => F64(notes[i % notes.size].pitch))
