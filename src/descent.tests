@@ -52,3 +52,19 @@ test "a descent ends just where the plain one does, whatever the memo has learne
     memo.learn(findings)
   }
 }
+
+test "a descent that starts on another's track doesn't take its ending, since its damping differs" {
+  (design, start) = samples.made_up(each(0..12), 3, 3, 5)
+  tuner = Tuner(design, :lanes)
+  var memo = Memo(start.size, 1000)
+  for _ in 0..2 {
+    memo.learn(descend_below(tuner, memo, start, F64.infinity()).1)
+  }
+
+  var damping = first_damping
+  second =
+    plain_search.improve(design, plain_search.trial_near(design, start), edit damping) else return
+  plain_search.Trial { centers, cost, .. } = plain_search.descend(design, second.centers)
+  (end, _) = descend_below(tuner, memo, second.centers, cost.nextafter(F64.infinity()))
+  expect end == End { centers, cost }
+}

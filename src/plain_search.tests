@@ -57,7 +57,7 @@ pub fn descend(design: Flute, start: [Int]) -> Trial {
   best
 }
 
-fn improve(design: Flute, from: Trial, edit damping: F64) -> Trial? {
+pub fn improve(design: Flute, from: Trial, edit damping: F64) -> Trial? {
   equations = Equations(slopes(design, from), from.errors.map(error => error else 0.0))
   room = limits(design, from.centers)
   for _ in 0..100 {

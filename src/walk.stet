@@ -10,8 +10,8 @@ import ./wave { Row, Turns, Waves, width }
 // With AVX-512, four rows take 1.6 times as long as one, and seven take 2.2 times as long.
 const most_rows = 7
 
-// Fills in `miss` for the first `count` lanes, which are in order of their slots. The lanes after
-// those, up to `most_rows` rows of them, are scratch space.
+// Fills in `miss` for the first `count` lanes, which are in order of their slots. The rest of the
+// last row is scratch space.
 pub fn mismatches(
   bore: Bore,
   route: Route,

@@ -38,3 +38,23 @@ for solver in "" --plain; do
 done
 diff crowded--plain crowded
 expect_drillable crowded 12
+
+# Fourteen notes fit in one row of lanes, and this bore's sections share their sines.
+"$PROGRAM" --rounds 4 "$examples/measured-flute.txt" > measured
+"$PROGRAM" --rounds 4 --plain "$examples/measured-flute.txt" | diff - measured
+expect_drillable measured 6
+
+# More holes and notes than are solved together, on a bore where no two sections share theirs.
+awk 'BEGIN {
+  print "wall 3"; print "mouth 17 10"
+  for (i = 0; i < 60; i++) print "bore", (i % 3 ? 5 + i / 4 : 0.07), 19, 18.5
+  for (i = 0; i < 17; i++) print "hole 6"
+  for (n = 0; n < 34; n++) {
+    fingering = ""
+    for (i = 0; i < 17; i++) fingering = fingering (i < 17 - n % 17 ? "x" : "o")
+    print "note", 310 * 2 ^ (n / 17), fingering
+  }
+}' > large.txt
+"$PROGRAM" --rounds 0 large.txt > large
+"$PROGRAM" --rounds 0 --plain large.txt | diff - large
+expect_drillable large 17
