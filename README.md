@@ -70,11 +70,19 @@ The mouth hole is the least certain part of the model.
   hole that the lip makes smaller. The wall's friction slows the wave equally all along the bore.
   Blowing pressure, pads, undercutting and half-closed holes aren't modeled.
 - **A pitch** (src/plain.stet) is found by secant steps on the phase mismatch at the mouth hole.
-  src/lanes.stet does that for 32 fingerings at once, with AVX-512 or AVX2 on x86-64.
-- **The search** (src/search.stet) runs damped least squares from many starts, on all cores.
+- **The vector code** (src/lanes.stet) does the same arithmetic with one fingering in each lane, using
+  AVX-512 or AVX2 on x86-64. The search needs each layout again with each hole nudged by 0.1 mm, so
+  those are solved together (src/route.stet). They share the work for the secant's first two points
+  (src/opening.stet), and a lane is dropped as soon as it has settled (src/secant.stet).
+- **The search** (src/search.stet) runs damped least squares from many starts, on all cores. A start
+  that runs into the track of an earlier one stops there (src/memo.stet).
 
-examples/keyed-flute.txt has thirty fingerings, fifty sections and twelve holes. On four cores of a
-server with AVX-512, its plan takes about 0.02 s, or 0.2 s with `--plain`. A layout takes about 5 µs.
+None of those shortcuts changes a plan. These times are for four cores of a server with AVX-512:
+
+| Example | Sections | Holes | Fingerings | By default | `--rounds 4000` | Its memory |
+|-|-|-|-|-|-|-|
+| examples/keyed-flute.txt | 50 | 12 | 30 | 0.01 s | 0.85 s | 3.6 MB |
+| examples/measured-flute.txt | 109 | 6 | 14 | 0.01 s | 0.45 s | 3.5 MB |
 
 ## What's proved, and what's tested
 Proved, for every design that has been read:
@@ -85,8 +93,10 @@ Proved, for every design that has been read:
 
 The proofs are about runs that finish, and don't rule out a crash. These are only tested:
 - Reading the design, which includes refusing a hole that's wider than the bore, and printing the plan.
-- The vector code gives the plain version's pitches to the last bit. The built program also gives the
-  same plans both ways.
+- The vector code gives the plain version's pitches to the last bit, for nudged layouts too. The built
+  program also gives the same plans both ways.
+- The search chooses the same positions as a plain one that takes no shortcuts
+  (src/plain_search.tests). slow/long_search.sh checks the two long searches above, and is run by hand.
 - Each pitch is within 0.05 cents of a resonance of a separate, slow model, which uses the same
   formulas for holes. Neither has been compared with a real flute.
 - The search finds hidden layouts that are in tune. It isn't sure to find the very best one.
