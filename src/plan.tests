@@ -59,3 +59,8 @@ test "holes with no room to move, or no note to tune, still get a plan" {
   idle = design_file.parse("{tube}hole 1\nhole 1\nnote 20 xx\nnote 20000 xx")
   expect make(idle, :lanes, 2).centers.size == 2
 }
+
+test "an odd flute gets a plan too, and the same one from both solvers" (seed: u32, holes: u8) {
+  (design, _) = samples.odd(seed, 3, holes % 4, 3)
+  expect make(design, :lanes, 1) == make(design, :plain, 1)
+}

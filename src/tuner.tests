@@ -4,6 +4,16 @@ import ./samples
 
 // Whether the table has just what the plain search works out for each layout by itself.
 fn has_plain_errors(design: Flute, centers: [Int], solver: Solver = :lanes) -> Bool {
+  var scratch = Scratch.new()
+  has_plain_errors_in(edit scratch, design, centers, solver)
+}
+
+fn has_plain_errors_in(
+  edit scratch: Scratch,
+  design: Flute,
+  centers: [Int],
+  solver: Solver,
+) -> Bool {
   var expected = plain_search.errors_at(design, centers)
   for hole in 0..centers.size {
     var moved = copy centers
@@ -11,7 +21,6 @@ fn has_plain_errors(design: Flute, centers: [Int], solver: Solver = :lanes) -> B
     expected.append(plain_search.errors_at(design, moved))
   }
 
-  var scratch = Scratch.new()
   errors = Tuner(design, solver).errors(edit scratch, centers, with_nudges: true)
   errors.map(error => if error.is_nan() { none } else { some(error) }) == expected
 }
@@ -41,4 +50,24 @@ test "and when a nudge starts on a joint, ends on one or crosses some" {
   offset = each(-11, -10, -9, -1, 0, 1, 5)
   centers = [each(307_00, 340_00) + offset, 357_00 + offset]
   expect has_plain_errors(design, centers, each(Solver.all))
+}
+
+// The descents of a real search only reuse theirs for one flute, so this asks for more than they
+// do.
+test "what an earlier flute left in the scratch space changes nothing, however odd they are" (
+  seed: u32,
+  sections: u8,
+  holes: u8,
+  notes: u8,
+) {
+  var scratch = Scratch.new()
+  for i in 0..3 {
+    (design, centers) = samples.odd(
+      Int(seed) + i,
+      1 + sections % 6,
+      (Int(holes) + 7 * i) % 18,
+      1 + (Int(notes) + 13 * i) % 36,
+    )
+    expect has_plain_errors_in(edit scratch, design, centers, :lanes)
+  }
 }
