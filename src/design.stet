@@ -25,9 +25,44 @@ type Line { number: Int, keyword: Keyword, values: List<Text> }
 
 type Millimeters = Decimal(2)
 
+// The mouth hole is between the tube's ends, and no hole can go where it's wider than the bore.
+pub spec fn has_room_across(design: Flute) -> Bool {
+  Mouth { center, diameter, .. } = design.mouth
+  diameter <= 2 * center <= 2 * design.length() - diameter
+    and design.fits_across(diameter, center)
+    and every hole in design.holes { fits_across_everywhere(design, hole) }
+}
+
+spec fn fits_across_everywhere(design: Flute, hole: Hole) -> Bool {
+  every position in max(hole.earliest, design.mouth.center)..=hole.latest {
+    design.fits_across(hole.diameter, position)
+  }
+}
+
+// How many of a design's lines begin with this word.
+pub spec fn count_lines(text: Str, keyword: Str) -> Int {
+  text.trim_prefix("\u{feff}").lines().count(line => begins_with(line, keyword))
+}
+
+spec fn begins_with(line: Str, keyword: Str) -> Bool {
+  words = line.word_list()
+  words.size > 0 and words[0] == keyword
+}
+
 pub fn parse(text: Str) -> Flute {
+  claim if succeeds { has_room_across(result) }
+
+  // No section, hole or note is dropped or made up.
+  claim if succeeds {
+    result.bore.size == count_lines(text, "bore")
+      and result.holes.size == count_lines(text, "hole")
+      and result.notes.size == count_lines(text, "note")
+  }
+
   lines = split_lines(text)
-  bore = read_bore(lines.filter(line => line.keyword is :bore))
+  prove lines.count(line => line.keyword == :hole) == count_lines(text, Keyword.hole.name)
+  prove lines.count(line => line.keyword == :note) == count_lines(text, Keyword.note.name)
+  bore = read_bore(lines_with(lines, :bore))
   wall = read_length(lines, :wall) else fail missing(:wall)
   gap = read_length(lines, :gap) else default_gap
   celsius = read_number(lines, :temperature, -50.0, 60.0) else default_celsius
@@ -36,21 +71,38 @@ pub fn parse(text: Str) -> Flute {
 
   mouth_line = only_line(lines, :mouth) else fail missing(:mouth)
   mouth = read_mouth(mouth_line, wall, lip_percent / 100.0)
-  hole_lines = lines.filter(line => line.keyword is :hole)
+  hole_lines = lines_with(lines, :hole)
   holes = hole_lines.map(line => read_hole(line))
-  notes = lines.filter(line => line.keyword is :note).map(line => read_note(line, a4, holes.size))
+  notes = lines_with(lines, :note).map(line => read_note(line, a4, holes.size))
   if notes.is_empty() { fail missing(:note) }
 
   design = Flute { bore, wall, mouth, holes, gap, celsius, notes }
   check_mouth(design, mouth_line)
-  for i, line in hole_lines { check_width(design, design.holes[i], line) }
+  for i, line in hole_lines {
+    invariant every j in 0..i { fits_across_everywhere(design, design.holes[j]) }
+
+    check_width(design, design.holes[i], line)
+  }
+
   design
 }
 
 // A comment starts at a word that begins with #, so that F#4 isn't one.
 fn split_lines(text: Str) -> List<Line> {
+  claim every keyword: Keyword {
+    if succeeds {
+      result.count(line => line.keyword == keyword) == count_lines(text, keyword.name)
+    }
+  }
+
   var lines = List<Line>()
-  for index, line in text.trim_prefix("\u{feff}").lines() {
+  texts = text.trim_prefix("\u{feff}").lines()
+  for index, line in texts {
+    invariant every keyword: Keyword {
+      lines.count(each => each.keyword == keyword)
+        == texts[..index].count(each => begins_with(each, keyword.name))
+    }
+
     words = line.words().list()
     end = words.find_where(word => word.starts_with("#")) else words.size
     if end == 0 { continue }
@@ -84,8 +136,14 @@ fn Line.length(self, word: Str, least: Length = 0) -> Length {
 
 fn Line.diameter(self, word: Str) -> Diameter { @length(word, least: flute.units_per_mm) }
 
+fn lines_with(lines: [Line], keyword: Keyword) -> List<Line> {
+  claim result.size == lines.count(line => line.keyword == keyword)
+
+  lines.filter(line => line.keyword == keyword)
+}
+
 fn only_line(lines: [Line], keyword: Keyword) -> Line? {
-  found = lines.filter(line => line.keyword == keyword)
+  found = lines_with(lines, keyword)
   if found.size > 1 {
     fail found[1].invalid("'{keyword.name}' is on line {found[0].number} too")
   }
@@ -107,6 +165,8 @@ fn read_number(lines: [Line], keyword: Keyword, low: F64, high: F64) -> F64? {
 }
 
 fn read_bore(lines: [Line]) -> List<Section> {
+  claim if succeeds { result.size == lines.size }
+
   if lines.is_empty() { fail missing(:bore) }
   var bore = List<Section>(), start: Length = 0
   for line in lines {
@@ -171,6 +231,8 @@ fn check_mouth(design: Flute, line: Line) {
 
 // A hole that's wider than the bore would run off the sides of the tube.
 fn check_width(design: Flute, hole: Hole, line: Line) {
+  claim succeeds == fits_across_everywhere(design, hole)
+
   first = max(hole.earliest, design.mouth.center)
   if not design.is_wide_enough(hole.diameter, first, hole.latest) {
     fail line.invalid("the hole is wider than part of the bore; use 'at' to keep it off that part")

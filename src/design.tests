@@ -1,3 +1,5 @@
+import random { Rng }
+
 const everything = """
   # Every kind of line.
   note F#4 x xo   # A note may come before its holes.
@@ -95,4 +97,79 @@ test "a hole can't be allowed anywhere that it's wider than the bore" {
   tapered = "bore 500 20 10\nwall 3\nmouth 17 10\nnote D4 x\nhole"
   expect refusal("{tapered} {each("10", "15 at 100 250")}") == "accepted"
   expect refusal("{tapered} {each("10.01", "15 at 100 251")}").starts_with("5: the hole is wider")
+}
+
+// Writes a design as its maker might, with the kinds of line in any order. The lines of one kind
+// keep theirs.
+fn written(design: Flute, edit rng: Rng) -> Text {
+  mouth = design.mouth
+  var kinds: List<List<Text>> = [
+    design.bore.map(each => {
+      "bore {lengths([each.end - each.start, each.start_diameter, each.end_diameter])}"
+    }),
+    design.holes.map(each => {
+      "hole {lengths([each.diameter])} at {lengths([each.earliest, each.latest])}"
+    }),
+    design.notes.map(each => {
+      "note {each.name} {each.is_open.map(is_open => if is_open { "o" } else { "x" }).join("")}"
+    }),
+    ["wall {lengths([design.wall])}"],
+    ["gap {lengths([design.gap])}"],
+    ["mouth {lengths([mouth.center, mouth.diameter, mouth.height])}"],
+    ["lip {mouth.covered * 100.0}"],
+    ["temperature {design.celsius}"],
+  ]
+
+  var text = ""
+  while not kinds.is_empty() {
+    line = kinds[rng.below(kinds.size)].remove(0)
+    text.add(line + ["\n", "\r\n", " # note A4 x\n", "\n\n\t", "\n#hole 8\n"][rng.below(5)])
+    kinds.retain(lines => not lines.is_empty())
+  }
+
+  text
+}
+
+fn lengths(values: [Int]) -> Text { values.map(units => "{F64(units) / 100.0}").join(" ") }
+
+fn any_design(edit rng: Rng) -> Flute {
+  var bore = List<Section>(), start: Length = 0
+  for _ in 0..rng.between(1, 5) {
+    end = start + rng.between(40_00, 200_00)
+    (start_diameter, end_diameter) = (rng.between(12_00, 30_00), rng.between(12_00, 30_00))
+    bore.push(Section { start, end, start_diameter, end_diameter })
+    start = end
+  }
+
+  holes = List.filled_by(rng.between(1, 5), _ => {
+    earliest = rng.below(start)
+    Hole { diameter: rng.between(1_00, 12_00), earliest, latest: rng.between(earliest, start) }
+  })
+
+  notes = List.filled_by(rng.between(1, 5), _ => {
+    hertz = F64(rng.between(20_00, 20_000_00)) / 100.0
+    Note { name: "{hertz}", pitch: hertz, is_open: holes.map(_ => rng.chance(0.5)) }
+  })
+
+  mouth = Mouth {
+    center: rng.between(6_00, 30_00),
+    diameter: rng.between(1_00, 12_00),
+    height: rng.below(9_00),
+    covered: F64(rng.below(8)) / 8.0,
+  }
+
+  celsius = F64(rng.between(-500, 600)) / 10.0
+  Flute { bore, wall: rng.below(9_00), mouth, holes, gap: rng.below(9_00), celsius, notes }
+}
+
+test "a design that's written out reads back the same" (seed: u32) {
+  var rng = random.new(seed)
+  design = any_design(edit rng)
+  expect parse(written(design, edit rng)) == design
+}
+
+test "a hole that's wider than a long cone by the least amount is refused" {
+  cone = "bore 100000 9.99 10\nwall 3\nmouth 17 9\nnote D4 x\nhole 10 at"
+  expect refusal("{cone} 100000") == "accepted"
+  expect refusal("{cone} 99999.99").starts_with("5: the hole is wider")
 }

@@ -25,14 +25,25 @@ pub data Hole { diameter: Diameter, earliest: Length = 0, latest: Length = max_l
 pub data Note { name: Text, pitch: Hertz, is_open: List<Bool> }
 
 pub data Flute {
-  bore: List<Section>,  // From the cork to the foot, each starting where the last one ends.
+  bore: List<Section>,  // From the cork to the foot.
   wall: Length,
   mouth: Mouth,
   holes: List<Hole>,  // In order, from the mouth to the foot.
   gap: Length,        // The least wall to leave between two holes, and before the foot.
   celsius: F64,
   notes: List<Note>,
-} where bore.size > 0
+}
+  where bore.size > 0,
+    is_joined(bore),
+    notes.size > 0,
+    every note in notes { note.is_open.size == holes.size }
+
+// Whether each section starts where the last one ends, and the first at the cork.
+pub fn is_joined(bore: [Section]) -> Bool {
+  every i, section in bore {
+    section.start == if i == 0 { 0 } else { bore[i - 1].end }
+  }
+}
 
 pub fn Flute.length(self) -> Length { @bore[@bore.size - 1].end }
 
@@ -59,11 +70,41 @@ pub fn Flute.radius_at(self, position: Int) -> F64 {
   @bore[index].radius_at(position)
 }
 
+// Whether a hole at this position is no wider than the bore. At a joint, both sides count.
+pub spec fn Flute.fits_across(self, diameter: Int, position: Int) -> Bool {
+  every section in @bore {
+    if section.start <= position <= section.end { is_within(section, diameter, position) }
+  }
+}
+
+// A cone's diameter is the mean of those at its ends, weighted by how near they are.
+spec fn is_within(section: Section, diameter: Int, position: Int) -> Bool {
+  (above, below) = (position - section.start, section.end - position)
+  diameter * (above + below) <= section.start_diameter * below + section.end_diameter * above
+}
+
 // Whether the bore is at least this wide at every position from `first` to `last`.
 pub fn Flute.is_wide_enough(self, diameter: Diameter, first: Length, last: Length) -> Bool {
-  radius = mm(diameter) / 2.0 - 1e-9  // A hole that's just as wide as the bore survives rounding.
-  @bore.all(section => {
+  claim result == every position in first..=last { @fits_across(diameter, position) }
+
+  for i, section in @bore {
+    invariant every done in @bore[..i] {
+      every position in max(first, done.start)..=min(last, done.end) {
+        is_within(done, diameter, position)
+      }
+    }
+
     (from, to) = (max(first, section.start), min(last, section.end))
-    from > to or (section.radius_at(from) >= radius and section.radius_at(to) >= radius)
-  })
+    if from > to { continue }
+    narrowest = if section.start_diameter < section.end_diameter { from } else { to }
+    widening = (section.end_diameter - section.start_diameter) * (narrowest - section.start)
+    if (diameter - section.start_diameter) * (section.end - section.start) > widening {
+      prove not @fits_across(diameter, narrowest)
+      return false
+    }
+
+    prove every position in from..=to { is_within(section, diameter, position) }
+  }
+
+  true
 }
