@@ -54,7 +54,20 @@ pub fn from_mm(distance: F64) -> Int {
   (distance * F64(units_per_mm)).round().to_int_clamped(-max_length, max_length)
 }
 
+// Whether a reader would take this text for so many hundredths of a millimeter.
+pub spec fn reads_as(text: [u8], length: Int) -> Bool {
+  point = text.size - 3
+  point > 0
+    and text[point] == '.'
+    and text[point + 1].is_digit()
+    and text[point + 2].is_digit()
+    and parsed_int(text[..point]) is some(whole)
+    and length == 100 * whole + 10 * (text[point + 1] - '0') + (text[point + 2] - '0')
+}
+
 pub fn mm_text(length: Length) -> Text {
+  claim reads_as(result, length)
+
   "{length / units_per_mm}.{(length % units_per_mm).zero_pad(2)}"
 }
 

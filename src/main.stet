@@ -3,6 +3,7 @@ import cli
 import io
 import system
 import ./design as design_file
+import ./layout
 import ./plan
 import ./report
 import ./tuner { Solver }
@@ -25,6 +26,31 @@ fn refuse(message: Str) -> u8 {
 }
 
 fn main() -> u8 {
+  // A plan is printed as it was made, for the design that was read, and with nothing else.
+  claim design_file.parse.calls.size <= 1 and plan.make.calls.size <= 1
+  claim before design_file.parse(text) {
+    any io.Reader.read_all(_, _) returned bytes { text == bytes }
+  }
+
+  claim before plan.make(design, _, _) {
+    last design_file.parse returned read and identical(read, design)
+  }
+
+  claim every plan.make(design, _, _) returned drilling {
+    result == exit_output_lost
+      or (io.printed() == report.text(design, drilling)
+        and result == if drilling.frequencies.has(none) { exit_note_not_found } else { 0 })
+  }
+
+  // No hole in it overlaps another, or runs off the ends or the sides of the tube.
+  claim every plan.make(design, _, _) returned drilling {
+    layout.is_drillable(design, drilling.centers)
+      and every i, hole in design.holes { design.fits_across(hole.diameter, drilling.centers[i]) }
+  }
+
+  // A design that has been read is only refused if `make` finds no room.
+  claim not (design_file.parse returned _) or plan.make called
+
   options = cli.read<Options>("flute") catch e { return cli.report(e) }
   bytes = io.reader_or_stdin(options.file.path()).read_all() catch e { return refuse("{e}") }
   text = bytes.utf8() else return refuse("the design isn't UTF-8 text")

@@ -1,39 +1,97 @@
 // Lays out a plan for the workshop.
 import unicode
-import ./flute { Flute, Note, mm_text }
+import ./flute { Flute, Note, mm_text, reads_as }
 import ./pitch
 import ./plan { Plan }
 
+const hole_headings: List<Text> = ["hole", "diameter", "from cork", "from mouth", "from foot"]
+const note_headings: List<Text> = ["note", "fingering", "intended Hz", "predicted Hz", "cents"]
+
 pub fn text(design: Flute, plan: Plan) -> Text {
+  require plan.centers.size == design.holes.size, plan.frequencies.size == design.notes.size
+  claim result.contains(hole_table(design, plan)) and result.contains(note_table(design, plan))
+
   length = mm_text(design.length())
   heading =
     "Drilling plan for a tube of {length} mm from cork to foot. Positions are of hole centers.\n"
-  [heading, hole_table(design, plan), note_table(design, plan), summary(design, plan)].join("\n")
+  "{heading}\n{hole_table(design, plan)}\n{note_table(design, plan)}\n{summary(design, plan)}"
 }
 
 fn hole_table(design: Flute, plan: Plan) -> Text {
-  var rows: List<List<Text>> = [["hole", "diameter", "from cork", "from mouth", "from foot"]]
+  unicode.format_table(hole_rows(design, plan), [:left, :right, :right, :right, :right])
+}
+
+// Whether a row has this hole's diameter, and all three of its distances lead to this center.
+spec fn shows_hole(row: [Text], design: Flute, diameter: Int, center: Int) -> Bool {
+  row.size == 5
+    and reads_as(row[1], diameter)
+    and reads_as(row[2], center)
+    and reads_as(row[3], center - design.mouth.center)
+    and reads_as(row[4], design.length() - center)
+}
+
+// The headings, the mouth hole, and then each finger hole at its planned position.
+fn hole_rows(design: Flute, plan: Plan) -> List<List<Text>> {
+  require plan.centers.size == design.holes.size
+  claim result.size == 2 + design.holes.size
+  claim shows_hole(result[1], design, design.mouth.diameter, design.mouth.center)
+  claim every i, hole in design.holes {
+    shows_hole(result[2 + i], design, hole.diameter, plan.centers[i])
+      and result[2 + i][0] == "{i + 1}"
+  }
+
+  var rows: List<List<Text>> = [hole_headings]
   rows.push(hole_row(design, "mouth", design.mouth.diameter, design.mouth.center))
   for i, hole in design.holes {
     rows.push(hole_row(design, "{i + 1}", hole.diameter, plan.centers[i]))
   }
 
-  unicode.format_table(rows, [:left, :right, :right, :right, :right])
+  rows
 }
 
 fn hole_row(design: Flute, name: Str, diameter: Int, center: Int) -> List<Text> {
+  claim shows_hole(result, design, diameter, center) and result[0] == name
+
   from_mouth = center - design.mouth.center
   [name, mm_text(diameter), mm_text(center), mm_text(from_mouth), mm_text(design.length() - center)]
 }
 
 fn note_table(design: Flute, plan: Plan) -> Text {
-  var rows: List<List<Text>> = [["note", "fingering", "intended Hz", "predicted Hz", "cents"]]
+  unicode.format_table(note_rows(design, plan), [:left, :left, :right, :right, :right])
+}
+
+// Whether a row has this note, with the error of this frequency or else the flag.
+spec fn shows_note(row: [Text], note: Note, frequency: F64?) -> Bool {
+  row.size == 5
+    and row[0] == note.name
+    and row[1] == note.is_open.map(is_open => if is_open { u8('o') } else { u8('x') })
+    and row[2] == note.pitch.to_fixed(2)
+    and match frequency {
+      some(hertz) =>
+        row[3] == hertz.to_fixed(2) and row[4] == signed(pitch.cents(hertz, note.pitch))
+      none => row[3] == "NOT FOUND" and row[4] == "?"
+    }
+}
+
+// The headings, and then each note of the chart in its order.
+fn note_rows(design: Flute, plan: Plan) -> List<List<Text>> {
+  require plan.frequencies.size == design.notes.size
+  claim result.size == 1 + design.notes.size
+  claim every i, note in design.notes { shows_note(result[1 + i], note, plan.frequencies[i]) }
+
+  var rows: List<List<Text>> = [note_headings]
   for i, note in design.notes { rows.push(note_row(note, plan.frequencies[i])) }
-  unicode.format_table(rows, [:left, :left, :right, :right, :right])
+  rows
 }
 
 fn note_row(note: Note, frequency: F64?) -> List<Text> {
-  fingering = note.is_open.map(is_open => if is_open { "o" } else { "x" }).join("")
+  claim shows_note(result, note, frequency)
+
+  var fingering = ""
+  for is_open in note.is_open {
+    fingering.push(if is_open { 'o' } else { 'x' })
+  }
+
   intended = note.pitch.to_fixed(2)
   hertz = frequency else return [note.name, fingering, intended, "NOT FOUND", "?"]
   [note.name, fingering, intended, hertz.to_fixed(2), signed(pitch.cents(hertz, note.pitch))]
