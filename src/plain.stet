@@ -1,6 +1,7 @@
 // Finds resonances one fingering at a time. This is the version to read: lanes.stet does the same
 // arithmetic for many at once, and has to give the same answers to the last bit.
 import ./acoustics { Element, Fingering, Tube }
+import ./reference { Problem, Secant, Wave, root_of, unless_nan }
 import ./trig
 
 // A resonance is looked for within this ratio of the intended wavenumber, or half an octave.
@@ -27,6 +28,10 @@ pub const run_size = 8
 // Returns the wavenumber of each fingering's resonance, or none where it wasn't found.
 pub fn resonances(tube: Tube, fingerings: [Fingering]) -> List<F32?> {
   require fingerings.all(fingering => fingering.is_open.size == tube.hole_count)
+  claim result.size == fingerings.size
+  claim every i, fingering in fingerings {
+    identical(result[i], unless_nan(root_of(tube, fingering)))
+  }
 
   fingerings.map(fingering => resonance(tube, fingering))
 }
@@ -34,12 +39,27 @@ pub fn resonances(tube: Tube, fingerings: [Fingering]) -> List<F32?> {
 // The mismatch only ever rises with k, or jumps down. So there's a resonance between any point
 // where it's negative and a later one where it isn't, which `low` and `high` keep track of.
 fn resonance(tube: Tube, fingering: Fingering) -> F32? {
+  claim identical(result, unless_nan(root_of(tube, fingering)))
+
+  spec problem = Problem.of(tube, fingering.is_open)
   target = fingering.wavenumber
   stride = max_turn / tube.ends.phase_length
   var low = 0.5 * target, high = 2.0 * target
   var previous = first_point * target, k = target
   var previous_miss = mismatch(tube, fingering.is_open, previous)
-  for _ in 0..max_steps {
+  for taken in 0..max_steps {
+    spec secant = Secant {
+      least: target / reach,
+      most: target * reach,
+      low,
+      high,
+      previous,
+      previous_miss,
+      k,
+    }
+
+    invariant identical(problem.root_from(secant, max_steps - taken), problem.root(target))
+
     miss = mismatch(tube, fingering.is_open, k)
     slope = (miss - previous_miss) / (k - previous)
     step = -miss / slope
@@ -69,6 +89,8 @@ fn resonance(tube: Tube, fingering: Fingering) -> F32? {
 // hole. It's close to radians, from -1.5 to 1.5. Unlike an impedance, it has no poles and is nearly
 // straight in k, so a few secant steps find where it's 0.
 fn mismatch(tube: Tube, is_open: [Bool], k: F32) -> F32 {
+  claim identical(result, Problem.of(tube, is_open).mismatch(k))
+
   (head_pressure, cavity_flow) = walk(tube.head, is_open, k, 1.0, 0.0)
   (body_pressure, body_flow) = walk(tube.body, is_open, k, tube.ends.foot_mass * k, 1.0)
   head_flow = (tube.ends.mouth_admittance / k).mul_add(head_pressure, cavity_flow)
@@ -88,33 +110,42 @@ fn walk(
   first_pressure: F32,
   first_flow: F32,
 ) -> (F32, F32) {
+  spec start = Wave { pressure: first_pressure, flow: first_flow, elements: 0 }
+  spec end = start.along(chain, is_open, k).finished()
+  claim identical(result, (end.pressure, end.flow))
+
   inverse_k = 1.0 / k
   var pressure = first_pressure, flow = first_flow
-  for run in chain.chunks(run_size) {
-    for element in run {
-      match element {
-        :cone(cone) => {
-          (sine, cosine) = trig.sin_cos_up_to_sign(cone.half_turns * k)
-          entering = (cone.entry_taper * inverse_k).mul_add(pressure, cone.entry_scale * flow)
-          leaving = cosine.mul_add(entering, -sine * pressure)
-          pressure = sine.mul_add(entering, cosine * pressure)
-          flow = (cone.exit_taper * inverse_k).mul_add(pressure, cone.exit_scale * leaving)
-        }
-        :branch(branch) => {
-          pressure = (branch.series_mass * k).mul_add(flow, pressure)
-          if is_open[branch.hole] {
-            flow = (branch.open_admittance * inverse_k).mul_add(pressure, flow)
-          } else {
-            flow = (-branch.closed_volume * k).mul_add(pressure, flow)
-          }
+  for done, element in chain {
+    spec wave = start.along(chain[..done], is_open, k)
+
+    invariant identical((pressure, flow), (wave.pressure, wave.flow))
+
+    match element {
+      :cone(cone) => {
+        (sine, cosine) = trig.sin_cos_up_to_sign(cone.half_turns * k)
+        entering = (cone.entry_taper * inverse_k).mul_add(pressure, cone.entry_scale * flow)
+        leaving = cosine.mul_add(entering, -sine * pressure)
+        pressure = sine.mul_add(entering, cosine * pressure)
+        flow = (cone.exit_taper * inverse_k).mul_add(pressure, cone.exit_scale * leaving)
+      }
+      :branch(branch) => {
+        pressure = (branch.series_mass * k).mul_add(flow, pressure)
+        if is_open[branch.hole] {
+          flow = (branch.open_admittance * inverse_k).mul_add(pressure, flow)
+        } else {
+          flow = (-branch.closed_volume * k).mul_add(pressure, flow)
         }
       }
     }
 
-    scale = 1.0 / (pressure.abs() + flow.abs())
-    pressure *= scale
-    flow *= scale
+    if (done + 1) % run_size == 0 { (pressure, flow) = scaled_back(pressure, flow) }
   }
 
-  (pressure, flow)
+  if chain.size % run_size == 0 { (pressure, flow) } else { scaled_back(pressure, flow) }
+}
+
+fn scaled_back(pressure: F32, flow: F32) -> (F32, F32) {
+  scale = 1.0 / (pressure.abs() + flow.abs())
+  (pressure * scale, flow * scale)
 }

@@ -169,18 +169,27 @@ pub inline fn Waves.at_foot<rows>(ends: Ends, k: [Row; rows]) -> Waves<rows> {
 }
 
 // How far the waves from the cork and from the foot are out of phase, where they meet.
-pub inline fn mismatches<rows>(ends: Ends, head: Waves<rows>, body: Waves<rows>) -> [Row; rows] {
+pub inline fn mismatch(
+  ends: Ends,
+  head_pressure: F32,
+  head_flow: F32,
+  body_pressure: F32,
+  body_flow: F32,
+) -> F32 {
   area = ends.area_at_mouth
+  sine = area * (body_pressure * head_flow + head_pressure * body_flow)
+  cosine = body_flow * head_flow - area * area * (body_pressure * head_pressure)
+  size = (sine * sine + cosine * cosine).sqrt()
+  3.0 * (if cosine < 0.0 { -sine } else { sine }) / (2.0 * size + cosine.abs())
+}
+
+pub inline fn mismatches<rows>(ends: Ends, head: Waves<rows>, body: Waves<rows>) -> [Row; rows] {
   var miss = filled<rows>(0.0)
   for row in 0..rows {
     for lane in 0..width {
       (head_pressure, head_flow) = (head.pressure[row][lane], head.flow[row][lane])
       (body_pressure, body_flow) = (body.pressure[row][lane], body.flow[row][lane])
-      sine = area * (body_pressure * head_flow + head_pressure * body_flow)
-      cosine = body_flow * head_flow - area * area * (body_pressure * head_pressure)
-      size = (sine * sine + cosine * cosine).sqrt()
-      miss[row][lane] =
-        3.0 * (if cosine < 0.0 { -sine } else { sine }) / (2.0 * size + cosine.abs())
+      miss[row][lane] = mismatch(ends, head_pressure, head_flow, body_pressure, body_flow)
     }
   }
 
