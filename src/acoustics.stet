@@ -9,13 +9,14 @@ import ./flute { Flute, Section, mm }
 
 // A cone's matrix is the product of three. The first changes to the wave `radius * pressure`,
 // which is a plain sinusoid along a cone, the second rotates that, and the third changes back.
-pub data Cone {
-  half_turns: F32,  // for each unit of k
-  entry_scale: F32,
-  entry_taper: F32,
-  exit_scale: F32,
-  exit_taper: F32,
+pub type Cone {
+  pub readonly half_turns: F32,  // for each unit of k
+  pub readonly entry_scale: F32,
+  pub readonly entry_taper: F32,
+  pub readonly exit_scale: F32,
+  pub readonly exit_taper: F32,
 }
+  claim @half_turns >= 1e-3 or identical(@half_turns, 0.0)
 
 // A finger hole is a mass in series, and a branch that's a mass if it's open or a spring if not.
 pub data Branch { hole: Size, series_mass: F32, open_admittance: F32, closed_volume: F32 }
@@ -115,9 +116,26 @@ pub fn Ends.new(design: Flute) -> Ends {
   }
 }
 
+pub spec fn half_turns_in(length: Int) -> F32 { F32(mm(length) / pi) }
+
+proof fn half_turns_have_a_size(length: Int) {
+  require 0 <= length <= Int.max_value()
+  claim half_turns_in(length) >= 1e-3 or identical(half_turns_in(length), 0.0)
+
+  if length == 0 {
+    prove identical(half_turns_in(0), 0.0)
+  } else {
+    prove 1.0 <= F64(length) <= 1e19
+    prove half_turns_in(length) >= 1e-3
+  }
+}
+
 // The piece of a section that a wave crosses between two positions, in either direction.
 pub fn cone(section: Section, from: Int, to: Int) -> Cone {
+  claim identical(result.half_turns, half_turns_in((to - from).abs()))
+
   length = mm((to - from).abs())
+  proof half_turns_have_a_size((to - from).abs())
   var entry = section.radius_at(from), exit = section.radius_at(to)
 
   // Past 45 degrees a cone is really a step, and its taper terms would swamp an F32. A cylinder

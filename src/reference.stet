@@ -3,6 +3,7 @@
 // NaN.
 import ./acoustics { Element, Ends, Fingering, Tube }
 import ./plain { first_point, max_steepness, max_steps, max_turn, reach, run_size, tolerance }
+import ./route { Span }
 import ./trig
 import ./wave
 
@@ -45,6 +46,11 @@ pub spec fn Wave.along(self, chain: [Element], is_open: [Bool], k: F32) -> Wave 
 
   last = chain.last() else return self
   @along(chain[..chain.size - 1], is_open, k).across(last, is_open, k).counted()
+}
+
+pub spec fn Wave.along_spans(self, spans: [Span], k: F32) -> Wave {
+  last = spans.last() else return self
+  @along_spans(spans[..spans.size - 1], k).across(:cone(last.cone), [], k).counted()
 }
 
 // The last run is scaled back too, however short it is.

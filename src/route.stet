@@ -4,7 +4,8 @@ import ./acoustics { Branch, Cone, Ends }
 import ./flute { Flute, Section }
 
 // Spans of the same length have the same sines and cosines, which take longer than all the rest.
-pub data Span { cone: Cone, length: u32 }
+pub type Span { pub readonly cone: Cone, pub readonly length: u32 }
+  claim @length > 0 and identical(@cone.half_turns, acoustics.half_turns_in(@length))
 
 // The tube without its finger holes. The mouth hole cuts one section into two spans.
 pub data Bore {
@@ -55,6 +56,8 @@ pub fn Bore.new(design: Flute) -> Bore {
 }
 
 fn span(section: Section, from: Int, to: Int) -> Span {
+  require from != to
+
   Span { cone: acoustics.cone(section, from, to), length: u32((to - from).abs()) }
 }
 

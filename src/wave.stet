@@ -2,6 +2,7 @@
 // change to it has to be made there too, in the same order.
 import ./acoustics { Branch, Cone, Ends }
 import ./plain { run_size }
+import ./reference { Wave }
 import ./route { Bore, Span }
 import ./trig
 
@@ -15,10 +16,66 @@ pub data Waves<rows> { pressure: [Row; rows], flow: [Row; rows] }
 // The sines and cosines for one length of bore.
 pub data Turns<rows> { sine: [Row; rows], cosine: [Row; rows] }
 
+pub spec fn Waves.at<rows>(self, row: Int, lane: Int, elements: u32) -> Wave {
+  require 0 <= row < rows, 0 <= lane < width
+
+  Wave { pressure: @pressure[row][lane], flow: @flow[row][lane], elements }
+}
+
+pub spec fn are_inverses<rows>(k: [Row; rows], inverse_k: [Row; rows]) -> Bool {
+  every row in 0..rows {
+    every lane in 0..width { identical(inverse_k[row][lane], 1.0 / k[row][lane]) }
+  }
+}
+
+// Whether a short cone has no half turns to take off at this wavenumber. Nothing is claimed of the
+// other lanes, such as those that hold no note.
+pub spec fn is_safe(k: F32, short_cone: F32) -> Bool {
+  opaque
+
+  short_cone < 0.0 or (1e-7 <= k <= 100.0 and short_cone <= 1e6 and short_cone * k <= 0.485)
+}
+
+pub proof fn short_cones_need_no_reduction(cone: Cone, k: F32, short_cone: F32) {
+  require is_safe(k, short_cone), cone.half_turns <= short_cone
+
+  spec x = cone.half_turns * k
+  claim identical(trig.sin_cos_within_quarter(x), trig.sin_cos_up_to_sign(x))
+
+  unfold is_safe(k, short_cone)
+  if cone.half_turns >= 1e-3 {
+    prove 0.0 < x <= 0.49
+    prove x.round_half_even() == 0.0
+    prove identical(x - x.round_half_even(), x)
+  } else {
+    prove identical(x, 0.0)
+    prove identical(F32(0) - F32(0).round_half_even(), 0.0)
+  }
+}
+
+pub spec fn Turns.are_for<rows>(self, half_turns: F32, k: [Row; rows], short_cone: F32) -> Bool {
+  every row in 0..rows {
+    every lane in 0..width {
+      if is_safe(k[row][lane], short_cone) {
+        identical(
+          (@sine[row][lane], @cosine[row][lane]),
+          trig.sin_cos_up_to_sign(half_turns * k[row][lane]),
+        )
+      }
+    }
+  }
+}
+
+// Turns are kept with their span's length, which is 0 until there are any.
+pub spec fn Turns.are_kept<rows>(self, length: u32, k: [Row; rows], short_cone: F32) -> Bool {
+  length == 0 or @are_for(acoustics.half_turns_in(length), k, short_cone)
+}
+
 pub inline fn filled<rows>(value: F32) -> [Row; rows] { [[value; width]; rows] }
 
 pub inline fn row_at<T: Plain>(items: [T], at: Size) -> [T; width] {
   require at + width <= items.size
+  claim every lane in 0..width { identical(result[lane], items[at + lane]) }
 
   var row = [items[at]; width]
   for lane in 0..width { row[lane] = items[at + lane] }
@@ -27,6 +84,9 @@ pub inline fn row_at<T: Plain>(items: [T], at: Size) -> [T; width] {
 
 pub inline fn store_row<T: Plain>(edit items: [T], at: Size, row: [T; width]) {
   require at + width <= items.size
+  claim every i in 0..items.size {
+    identical(items[i], if at <= i < at + width { row[i - at] } else { (old items)[i] })
+  }
 
   for lane in 0..width { items[at + lane] = row[lane] }
 }
@@ -41,10 +101,30 @@ pub inline fn sin_cos(half_turns: F32, is_short: Bool) -> (F32, F32) {
 
 // `short_cone` is the batch's. Choosing outside the loops is what saves the time.
 pub inline fn Turns.of<rows>(cone: Cone, k: [Row; rows], short_cone: F32) -> Turns<rows> {
+  claim result.are_for(cone.half_turns, k, short_cone)
+
+  prove every each: F32 {
+    if is_safe(each, short_cone) and cone.half_turns <= short_cone {
+      x = cone.half_turns * each
+      identical(trig.sin_cos_within_quarter(x), trig.sin_cos_up_to_sign(x))
+    }
+  } by {
+    short_cones_need_no_reduction(cone, each, short_cone)
+  }
+
   if cone.half_turns <= short_cone { turns_of(cone, k, true) } else { turns_of(cone, k, false) }
 }
 
 inline fn turns_of<rows>(cone: Cone, k: [Row; rows], is_short: Bool) -> Turns<rows> {
+  claim every row in 0..rows {
+    every lane in 0..width {
+      identical(
+        (result.sine[row][lane], result.cosine[row][lane]),
+        sin_cos(cone.half_turns * k[row][lane], is_short),
+      )
+    }
+  }
+
   var sine = filled<rows>(0.0), cosine = filled<rows>(0.0)
   for row in 0..rows {
     for lane in 0..width {
@@ -84,8 +164,38 @@ pub inline fn across_hole(
 
 // Replaces each wave with `next(row, lane, pressure, flow)`.
 pub inline fn Waves.update<rows>(edit self, next: fn(Int, Int, F32, F32) -> (F32, F32)) {
+  claim every row in 0..rows {
+    every lane in 0..width {
+      identical(
+        (@pressure[row][lane], @flow[row][lane]),
+        next(row, lane, (old @pressure)[row][lane], (old @flow)[row][lane]),
+      )
+    }
+  }
+
   for row in 0..rows {
+    invariant every r in 0..rows {
+      every l in 0..width {
+        was = ((old @pressure)[r][l], (old @flow)[r][l])
+        identical(
+          (@pressure[r][l], @flow[r][l]),
+          if r < row { next(r, l, was.0, was.1) } else { was },
+        )
+      }
+    }
+
     for lane in 0..width {
+      invariant every r in 0..rows {
+        every l in 0..width {
+          was = ((old @pressure)[r][l], (old @flow)[r][l])
+          is_done = r < row or (r == row and l < lane)
+          identical(
+            (@pressure[r][l], @flow[r][l]),
+            if is_done { next(r, l, was.0, was.1) } else { was },
+          )
+        }
+      }
+
       (@pressure[row][lane], @flow[row][lane]) =
         next(row, lane, @pressure[row][lane], @flow[row][lane])
     }
@@ -93,6 +203,17 @@ pub inline fn Waves.update<rows>(edit self, next: fn(Int, Int, F32, F32) -> (F32
 }
 
 pub inline fn Waves.cross<rows>(edit self, cone: Cone, turns: Turns<rows>, inverse_k: [Row; rows]) {
+  claim every row in 0..rows {
+    every lane in 0..width {
+      (sine, cosine) = (turns.sine[row][lane], turns.cosine[row][lane])
+      (pressure, flow) = ((old @pressure)[row][lane], (old @flow)[row][lane])
+      identical(
+        (@pressure[row][lane], @flow[row][lane]),
+        across_cone(cone, sine, cosine, inverse_k[row][lane], pressure, flow),
+      )
+    }
+  }
+
   @update((row, lane, pressure, flow) => {
     (sine, cosine) = (turns.sine[row][lane], turns.cosine[row][lane])
     across_cone(cone, sine, cosine, inverse_k[row][lane], pressure, flow)
@@ -100,6 +221,12 @@ pub inline fn Waves.cross<rows>(edit self, cone: Cone, turns: Turns<rows>, inver
 }
 
 pub inline fn Waves.scale_back<rows>(edit self) {
+  claim every row in 0..rows {
+    every lane in 0..width {
+      identical(@at(row, lane, 0), (old self).at(row, lane, 0).scaled_back())
+    }
+  }
+
   @update((_, _, pressure, flow) => {
     scale = 1.0 / (pressure.abs() + flow.abs())
     (pressure * scale, flow * scale)
@@ -123,7 +250,32 @@ pub inline fn Waves.cross_spans<rows>(
   edit turned_length: u32,
   edit elements: u32,
 ) {
-  for span in spans {
+  proved require are_inverses(k, inverse_k), turns.are_kept(turned_length, k, short_cone)
+  claim turns.are_kept(turned_length, k, short_cone)
+  claim every row in 0..rows {
+    every lane in 0..width {
+      if is_safe(k[row][lane], short_cone) {
+        identical(
+          @at(row, lane, elements),
+          (old self).at(row, lane, old elements).along_spans(spans, k[row][lane]),
+        )
+      }
+    }
+  }
+
+  for done, span in spans {
+    invariant turns.are_kept(turned_length, k, short_cone)
+    invariant every row in 0..rows {
+      every lane in 0..width {
+        if is_safe(k[row][lane], short_cone) {
+          identical(
+            @at(row, lane, elements),
+            (old self).at(row, lane, old elements).along_spans(spans[..done], k[row][lane]),
+          )
+        }
+      }
+    }
+
     if span.length != turned_length {
       (turns, turned_length) = (Turns.of(span.cone, k, short_cone), span.length)
     }
@@ -140,6 +292,17 @@ pub inline fn Waves.from_cork<rows>(
   k: [Row; rows],
   inverse_k: [Row; rows],
 ) -> Waves<rows> {
+  proved require are_inverses(k, inverse_k)
+  claim every row in 0..rows {
+    every lane in 0..width {
+      if is_safe(k[row][lane], short_cone) {
+        head = Wave.at_cork().along_spans(bore.head, k[row][lane]).finished()
+        flow = (bore.ends.mouth_admittance / k[row][lane]).mul_add(head.pressure, head.flow)
+        identical((result.pressure[row][lane], result.flow[row][lane]), (head.pressure, flow))
+      }
+    }
+  }
+
   var waves = Waves { pressure: filled<rows>(1.0), flow: filled<rows>(0.0) }
   var turns = Turns { sine: k, cosine: k }, turned_length: u32 = 0, elements: u32 = 0
   waves.cross_spans(
@@ -160,6 +323,12 @@ pub inline fn Waves.from_cork<rows>(
 }
 
 pub inline fn Waves.at_foot<rows>(ends: Ends, k: [Row; rows]) -> Waves<rows> {
+  claim every row in 0..rows {
+    every lane in 0..width {
+      identical(result.at(row, lane, 0), Wave.at_foot(ends, k[row][lane]))
+    }
+  }
+
   var pressure = filled<rows>(0.0)
   for row in 0..rows {
     for lane in 0..width { pressure[row][lane] = ends.foot_mass * k[row][lane] }
@@ -184,6 +353,16 @@ pub inline fn mismatch(
 }
 
 pub inline fn mismatches<rows>(ends: Ends, head: Waves<rows>, body: Waves<rows>) -> [Row; rows] {
+  claim every row in 0..rows {
+    every lane in 0..width {
+      (above, below) = (head.at(row, lane, 0), body.at(row, lane, 0))
+      identical(
+        result[row][lane],
+        mismatch(ends, above.pressure, above.flow, below.pressure, below.flow),
+      )
+    }
+  }
+
   var miss = filled<rows>(0.0)
   for row in 0..rows {
     for lane in 0..width {
