@@ -5,18 +5,17 @@
 // real. Only their ratio matters, so a matrix may have any scale. Lengths here are in millimeters,
 // k is in radians per millimeter, and areas leave out their factor of pi.
 import math { pi, tau }
-import ./flute { Flute, Section, mm }
+import ./flute { Flute, Section, max_length, mm }
 
 // A cone's matrix is the product of three. The first changes to the wave `radius * pressure`,
 // which is a plain sinusoid along a cone, the second rotates that, and the third changes back.
-pub type Cone {
-  pub readonly half_turns: F32,  // for each unit of k
-  pub readonly entry_scale: F32,
-  pub readonly entry_taper: F32,
-  pub readonly exit_scale: F32,
-  pub readonly exit_taper: F32,
+pub data Cone {
+  half_turns: F32,  // for each unit of k
+  entry_scale: F32,
+  entry_taper: F32,
+  exit_scale: F32,
+  exit_taper: F32,
 }
-  claim @half_turns >= 1e-3 or identical(@half_turns, 0.0)
 
 // A finger hole is a mass in series, and a branch that's a mass if it's open or a spring if not.
 pub data Branch { hole: Size, series_mass: F32, open_admittance: F32, closed_volume: F32 }
@@ -75,31 +74,140 @@ pub fn fingerings(design: Flute, air: Air) -> List<Fingering> {
   })
 }
 
+pub spec fn are_on_tube(design: Flute, centers: [Int]) -> Bool {
+  centers.size == design.holes.size
+    and every center in centers { design.mouth.center < center <= design.foot() }
+}
+
+// The chain from this section down to the mouth hole.
+pub spec fn head_below(design: Flute, first: Int) -> [Element] {
+  decreases design.bore.size - first
+
+  if not (0 <= first < design.bore.size) { return [] }
+  (section, mouth) = (design.bore[first], design.mouth.center)
+  if section.start >= mouth { return [] }
+  [Element.cone(cone(section, section.start, min(section.end, mouth)))]
+    + head_below(design, first + 1)
+}
+
+// The chain from `at` up to the mouth hole, with so many sections and holes still to cross.
+pub spec fn body_above(
+  design: Flute,
+  centers: [Int],
+  sections: Int,
+  holes: Int,
+  at: Int,
+) -> [Element] {
+  decreases sections + holes
+
+  if not (0 < sections <= design.bore.size and 0 <= holes <= min(centers.size, design.holes.size)) {
+    return []
+  }
+
+  (section, mouth) = (design.bore[sections - 1], design.mouth.center)
+  if section.end <= mouth or not (0 <= at <= max_length) { return [] }
+  if holes > 0 and section.start <= centers[holes - 1] <= max_length {
+    center = centers[holes - 1]
+    return [Element.cone(cone(section, at, center))]
+      + [Element.branch(branch(design, holes - 1, section.radius_at(center)))]
+      + body_above(design, centers, sections, holes - 1, center)
+  }
+
+  top = max(section.start, mouth)
+  if at <= top {
+    return body_above(design, centers, sections - 1, holes, section.start)
+  }
+
+  [Element.cone(cone(section, at, top))]
+    + body_above(design, centers, sections - 1, holes, section.start)
+}
+
+pub proof fn body_leaves_section(
+  design: Flute,
+  centers: [Int],
+  sections: Int,
+  holes: Int,
+  at: Int,
+  top: Int,
+) {
+  require 0 < sections <= design.bore.size, 0 <= holes <= centers.size == design.holes.size
+
+  spec section = design.bore[sections - 1]
+
+  require section.end > design.mouth.center, 0 <= at <= max_length
+  require top == max(section.start, design.mouth.center),
+    holes == 0 or centers[holes - 1] < section.start
+
+  spec rest = body_above(design, centers, sections - 1, holes, section.start)
+  spec whole = body_above(design, centers, sections, holes, at)
+  claim section.start == if sections > 1 { design.bore[sections - 2].end } else { 0 }
+  claim if at <= top { identical(whole, rest) }
+  claim if at > top {
+    identical(whole, [Element.cone(cone(section, at, top))] + rest)
+  }
+}
+
+pub spec fn body_of(design: Flute, centers: [Int]) -> [Element] {
+  body_above(design, centers, design.bore.size, centers.size, design.foot())
+}
+
 // The centers have to be in order, between the mouth hole and the foot.
 pub fn Tube.new(design: Flute, centers: [Int]) -> Tube {
   require centers.size == design.holes.size
+  claim identical(result.head[..], head_below(design, 0))
+  claim if are_on_tube(design, centers) { identical(result.body[..], body_of(design, centers)) }
+  claim identical(result.ends, Ends(design)) and result.hole_count == centers.size
 
   mouth = design.mouth.center
   var head = List<Element>()
-  for section in design.bore {
+  for done, section in design.bore {
+    invariant identical(head + head_below(design, done), head_below(design, 0))
+
     if section.start >= mouth { break }
     head.push(:cone(cone(section, section.start, min(section.end, mouth))))
   }
 
   var body = List<Element>(), holes_left = centers.size
   body.reserve(design.bore.size + 2 * centers.size)
-  for section in reverse design.bore {
+  for left, section in reverse design.bore {
+    invariant if are_on_tube(design, centers) {
+      end = if left > 0 { design.bore[left - 1].end } else { 0 }
+      identical(body + body_above(design, centers, left, holes_left, end), body_of(design, centers))
+    }
+
     if section.end <= mouth { break }
     var at: Int = section.end
     while holes_left > 0 and centers[holes_left - 1] >= section.start {
+      invariant if are_on_tube(design, centers) {
+        0 <= at <= max_length
+          and identical(
+            body + body_above(design, centers, left + 1, holes_left, at),
+            body_of(design, centers),
+          )
+      }
+
       holes_left -= 1
       center = centers[holes_left]
+      spec done = body
       body.push(:cone(cone(section, at, center)))
       body.push(:branch(branch(design, holes_left, section.radius_at(center))))
+      prove if are_on_tube(design, centers) {
+        identical(
+          body + body_above(design, centers, left + 1, holes_left, center),
+          done + body_above(design, centers, left + 1, holes_left + 1, at),
+        )
+      } by {
+        unfold body_above(design, centers, left + 1, holes_left + 1, at)
+      }
+
       at = center
     }
 
     top = max(section.start, mouth)
+    proof if are_on_tube(design, centers) {
+      body_leaves_section(design, centers, left + 1, holes_left, at, top)
+    }
+
     if at > top { body.push(:cone(cone(section, at, top))) }
   }
 
@@ -118,9 +226,13 @@ pub fn Ends.new(design: Flute) -> Ends {
 
 pub spec fn half_turns_in(length: Int) -> F32 { F32(mm(length) / pi) }
 
+pub spec fn is_zero_or_sizable(half_turns: F32) -> Bool {
+  half_turns >= 1e-3 or identical(half_turns, 0.0)
+}
+
 proof fn half_turns_have_a_size(length: Int) {
   require 0 <= length <= Int.max_value()
-  claim half_turns_in(length) >= 1e-3 or identical(half_turns_in(length), 0.0)
+  claim is_zero_or_sizable(half_turns_in(length))
 
   if length == 0 {
     prove identical(half_turns_in(0), 0.0)
@@ -133,9 +245,9 @@ proof fn half_turns_have_a_size(length: Int) {
 // The piece of a section that a wave crosses between two positions, in either direction.
 pub fn cone(section: Section, from: Int, to: Int) -> Cone {
   claim identical(result.half_turns, half_turns_in((to - from).abs()))
+  claim is_zero_or_sizable(result.half_turns)
 
   length = mm((to - from).abs())
-  proof half_turns_have_a_size((to - from).abs())
   var entry = section.radius_at(from), exit = section.radius_at(to)
 
   // Past 45 degrees a cone is really a step, and its taper terms would swamp an F32. A cylinder
@@ -146,6 +258,8 @@ pub fn cone(section: Section, from: Int, to: Int) -> Cone {
   }
 
   slope = (exit - entry) / length
+  proof half_turns_have_a_size((to - from).abs())
+
   Cone {
     half_turns: F32(length / pi),
     entry_scale: F32(1.0 / (entry * entry)),

@@ -49,6 +49,8 @@ pub fn descend_below(tuner: Tuner, memo: Memo, start: [Int], bar: F64) -> (End?,
   var best = descent.trial(layout.fit(tuner.design, start), with_nudges: true)
   var damping = first_damping, track = List<(List<Int>, [u32; 3])>(), foreseen: F64? = none
   for round in 0..max_rounds {
+    invariant identical(descent.tuner, tuner) and layout.is_drillable(tuner.design, best.centers)
+
     question = final_cost_from(round, damping)
     if memo.get(Key(best.centers, question)) is some(cost) and cost >= bar {
       foreseen = cost
@@ -78,6 +80,8 @@ fn final_cost_from(round: Size, damping: F64) -> [u32; 3] {
 
 // It's quicker to do the nudges now, if they'll be needed.
 fn Descent.trial(edit self, take centers: List<Int>, with_nudges: Bool) -> Trial {
+  proved require layout.is_drillable(@tuner.design, centers)
+
   key = Key(centers, own_cost)
   if @memo.get(key) is some(cost) { return Trial { centers, errors: [], cost } }
 
@@ -93,6 +97,12 @@ fn known(error: F64, otherwise: F64) -> F64 {
 
 // Tries ever shorter steps until one helps, and leaves the damping ready for the next round.
 fn Descent.improve(edit self, from: Trial, edit damping: F64) -> Trial? {
+  proved require layout.is_drillable(@tuner.design, from.centers)
+  claim identical(@tuner, old @tuner)
+  claim if succeeds and result is some(better) {
+    layout.is_drillable(@tuner.design, better.centers)
+  }
+
   equations = @equations_at(from)
   room = limits(@tuner.design, from.centers)
   var refused = List<Int>()
@@ -123,6 +133,8 @@ fn Descent.improve(edit self, from: Trial, edit damping: F64) -> Trial? {
 // A slope is the cents that a note rises as a hole moves a millimeter toward the foot. A note
 // that's lost has none, so it doesn't pull on any hole.
 fn Descent.equations_at(edit self, from: Trial) -> Equations {
+  proved require layout.is_drillable(@tuner.design, from.centers)
+
   note_count = @tuner.design.notes.size
   if from.errors.size > note_count { return equations_of(from.errors, note_count) }
   equations_of(@tuner.errors(edit @scratch, from.centers, with_nudges: true), note_count)

@@ -45,7 +45,13 @@ pub fn is_joined(bore: [Section]) -> Bool {
   }
 }
 
-pub fn Flute.length(self) -> Length { @bore[@bore.size - 1].end }
+pub spec fn Flute.foot(self) -> Int { @bore[@bore.size - 1].end }
+
+pub fn Flute.length(self) -> Length {
+  claim result == @foot()
+
+  @bore[@bore.size - 1].end
+}
 
 pub fn mm(length: Int) -> F64 { F64(length) / F64(units_per_mm) }
 

@@ -1,6 +1,6 @@
 // Finds resonances with vector instructions, one fingering in each lane. plain.stet explains the
 // method. Any change to the arithmetic has to be made in both, in the same order.
-import ./acoustics { Fingering, Tube }
+import ./acoustics { Fingering, Tube, are_on_tube }
 import ./chart { Batch, batch_size }
 import ./flute { Flute }
 import ./plain
@@ -8,19 +8,32 @@ import ./route { Bore, Route, max_layouts, nudge }
 import ./secant { Scratch }
 
 // What's the same for every layout of one flute.
-pub type Model { design: read Flute, bore: Bore, batches: List<Batch>, note_count: Size }
+pub type Model {
+  pub readonly design: read Flute,
+  bore: Bore,
+  batches: List<Batch>,
+  note_count: Size,
+}
+  claim @bore.is_of(@design)
 
 pub fn Model.new(design: Flute, fingerings: [Fingering]) -> Model {
   from design
+  claim identical(result.design, design)
 
   batches = chart.batches(fingerings, design.holes.size)
   Model { design, bore: Bore(design), batches, note_count: fingerings.size }
+}
+
+// Whether the holes are between the mouth hole and the foot, even if one is nudged.
+pub spec fn has_room_to_nudge(design: Flute, centers: [Int]) -> Bool {
+  are_on_tube(design, centers) and every center in centers { center + nudge <= design.foot() }
 }
 
 // Returns the wavenumber of each fingering's resonance, or none where it wasn't found.
 pub fn resonances(design: Flute, centers: [Int], fingerings: [Fingering]) -> List<F32?> {
   require centers.size == design.holes.size
   require fingerings.all(fingering => fingering.is_open.size == centers.size)
+  require every center in centers { design.mouth.center < center <= design.length() - nudge }
   claim result.size == fingerings.size
   tested claim same as plain_resonances
 
@@ -32,6 +45,7 @@ pub fn resonances(design: Flute, centers: [Int], fingerings: [Fingering]) -> Lis
 fn plain_resonances(design: Flute, centers: [Int], fingerings: [Fingering]) -> List<F32?> {
   require centers.size == design.holes.size
   require fingerings.all(fingering => fingering.is_open.size == centers.size)
+  require every center in centers { design.mouth.center < center <= design.length() - nudge }
 
   plain.resonances(Tube(design, centers), fingerings)
 }
@@ -44,6 +58,8 @@ pub fn Model.wavenumbers(
   centers: [Int],
   with_nudges: Bool,
 ) -> List<F32> {
+  proved require has_room_to_nudge(@design, centers)
+
   nudged_count = if with_nudges { centers.size } else { 0 }
   var found = List.filled((1 + nudged_count) * @note_count, F32(0))
   for first in 0..max(nudged_count, 1) by max_layouts - 1 {

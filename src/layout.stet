@@ -16,7 +16,7 @@ spec fn is_clear(upper: Int, upper_size: Int, lower: Int, lower_size: Int, gap: 
 spec fn is_on_tube(design: Flute, hole: Hole, center: Int) -> Bool {
   hole.earliest <= center <= hole.latest
     and is_clear(design.mouth.center, design.mouth.diameter, center, hole.diameter, design.gap)
-    and is_clear(center, hole.diameter, design.length(), 0, design.gap)
+    and is_clear(center, hole.diameter, design.foot(), 0, design.gap)
 }
 
 spec fn are_apart(design: Flute, centers: [Int], upper: Int, lower: Int) -> Bool {

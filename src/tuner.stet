@@ -3,6 +3,7 @@ import cpu/simd512
 import ./acoustics { Air, Fingering, Tube }
 import ./flute { Flute }
 import ./lanes
+import ./layout { is_drillable }
 import ./pitch
 import ./plain
 import ./route { nudge }
@@ -20,6 +21,7 @@ pub type Tuner {
   in_lanes: lanes.Model,
   intended: List<F64>,  // The pitch for each place in a table of errors.
 }
+  claim identical(@in_lanes.design, @design)
 
 pub fn Tuner.new(design: Flute, solver: Solver) -> Tuner {
   air = Air.inside(design)
@@ -44,6 +46,8 @@ pub fn Tuner.frequencies(self, centers: [Int]) -> List<F64?> {
 // A table with each note's error in cents, or NaN where its resonance wasn't found. Its first line
 // is for `centers`. With nudges, there's then a line for each hole, where that one is nudged.
 pub fn Tuner.errors(self, edit scratch: Scratch, centers: [Int], with_nudges: Bool) -> List<F64> {
+  proved require is_drillable(@design, centers)
+
   wavenumbers = match @solver {
     :lanes => @in_lanes.wavenumbers(edit scratch, centers, with_nudges)
     :plain => @plain_wavenumbers(centers, with_nudges)

@@ -1,6 +1,6 @@
 // The arithmetic of plain.stet's waves, in pieces that the vector code puts in its own loops. Any
 // change to it has to be made there too, in the same order.
-import ./acoustics { Branch, Cone, Ends }
+import ./acoustics { Branch, Cone, Ends, is_zero_or_sizable }
 import ./plain { run_size }
 import ./reference { Wave }
 import ./route { Bore, Span }
@@ -37,7 +37,7 @@ pub spec fn is_safe(k: F32, short_cone: F32) -> Bool {
 }
 
 pub proof fn short_cones_need_no_reduction(cone: Cone, k: F32, short_cone: F32) {
-  require is_safe(k, short_cone), cone.half_turns <= short_cone
+  require is_zero_or_sizable(cone.half_turns), is_safe(k, short_cone), cone.half_turns <= short_cone
 
   spec x = cone.half_turns * k
   claim identical(trig.sin_cos_within_quarter(x), trig.sin_cos_up_to_sign(x))
@@ -101,6 +101,7 @@ pub inline fn sin_cos(half_turns: F32, is_short: Bool) -> (F32, F32) {
 
 // `short_cone` is the batch's. Choosing outside the loops is what saves the time.
 pub inline fn Turns.of<rows>(cone: Cone, k: [Row; rows], short_cone: F32) -> Turns<rows> {
+  proved require is_zero_or_sizable(cone.half_turns)
   claim result.are_for(cone.half_turns, k, short_cone)
 
   prove every each: F32 {
