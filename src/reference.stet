@@ -1,9 +1,12 @@
 // What a resonance is, for proofs. None of this runs. plain.stet and the vector code are each
 // proved to give `Problem.root`, which is how they're known to agree. A root that wasn't found is
 // NaN.
+part proofs/reference
+
 import ./acoustics { Element, Ends, Fingering, Tube }
+import ./chart { Batch, batch_size }
 import ./plain { first_point, max_steepness, max_steps, max_turn, reach, run_size, tolerance }
-import ./route { Span }
+import ./route { Bore, Leg, Route, Span, cones_of }
 import ./trig
 import ./wave
 
@@ -48,11 +51,6 @@ pub spec fn Wave.along(self, chain: [Element], is_open: [Bool], k: F32) -> Wave 
   @along(chain[..chain.size - 1], is_open, k).across(last, is_open, k).counted()
 }
 
-pub spec fn Wave.along_spans(self, spans: [Span], k: F32) -> Wave {
-  last = spans.last() else return self
-  @along_spans(spans[..spans.size - 1], k).across(:cone(last.cone), [], k).counted()
-}
-
 // The last run is scaled back too, however short it is.
 pub spec fn Wave.finished(self) -> Wave {
   if @elements % run_size == 0 { self } else { @scaled_back() }
@@ -63,6 +61,18 @@ pub spec data Problem { head: List<Element>, body: List<Element>, ends: Ends, is
 
 pub spec fn Problem.of(tube: Tube, is_open: [Bool]) -> Problem {
   Problem { head: tube.head, body: tube.body, ends: tube.ends, is_open }
+}
+
+// The problem that the lane with this slot is solving.
+pub spec fn Problem.in_slot(bore: Bore, route: Route, batch: Batch, slot: Int) -> Problem {
+  opaque
+
+  Problem {
+    head: cones_of(bore.head),
+    body: bore.chain(route.legs, slot / batch_size),
+    ends: bore.ends,
+    is_open: batch.is_open(slot % batch_size),
+  }
 }
 
 pub spec fn Problem.mismatch(self, k: F32) -> F32 {

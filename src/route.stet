@@ -69,11 +69,12 @@ pub spec fn Leg.may_follow(self, layouts: Int) -> Bool {
         and (part.upper.layout == 0 or part.upper.layout == layouts)
         and part.is_bounded()
     }
-    :hole(usual, change) => if change.layout == 0 {
-      identical(change.to, usual)
-    } else {
-      change.layout == layouts - 1
-    }
+    :hole(usual, change) => change.to.hole == usual.hole
+      and if change.layout == 0 {
+        identical(change.to, usual)
+      } else {
+        change.layout == layouts - 1
+      }
   }
 }
 
@@ -304,6 +305,7 @@ fn piece(section: Section, from: Stop, to: Stop) -> Piece {
 
 fn hole(design: Flute, number: Size, section: Section, center: Stop) -> Leg {
   claim result is :hole(usual, change)
+    and change.to.hole == usual.hole
     and change.layout == center.layout
     and (center.layout != 0 or identical(change.to, usual))
   claim if 0 <= center.at <= max_length {

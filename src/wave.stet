@@ -240,6 +240,16 @@ pub inline fn ends_run(edit elements: u32) -> Bool {
   elements % run_size == 0
 }
 
+pub inline fn Waves.count_element<rows>(edit self, edit elements: u32) {
+  claim every row in 0..rows {
+    every lane in 0..width {
+      identical(@at(row, lane, elements), (old self).at(row, lane, old elements).counted())
+    }
+  }
+
+  if ends_run(edit elements) { @scale_back() }
+}
+
 // `turns` is kept from one span to the next, for as long as they have the same length.
 pub inline fn Waves.cross_spans<rows>(
   edit self,
@@ -282,7 +292,7 @@ pub inline fn Waves.cross_spans<rows>(
     }
 
     @cross(span.cone, turns, inverse_k)
-    if ends_run(edit elements) { @scale_back() }
+    @count_element(edit elements)
   }
 }
 
