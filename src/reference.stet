@@ -3,10 +3,11 @@
 // NaN.
 part proofs/reference
 
-import ./acoustics { Element, Ends, Fingering, Tube }
+import ./acoustics { Element, Ends, Fingering, Tube, body_of, head_below }
 import ./chart { Batch, batch_size }
+import ./flute { Flute }
 import ./plain { first_point, max_steepness, max_steps, max_turn, reach, run_size, tolerance }
-import ./route { Bore, Leg, Route, Span, cones_of }
+import ./route { Bore, Leg, Route, Span, cones_of, with_nudge }
 import ./trig
 import ./wave
 
@@ -159,6 +160,60 @@ pub spec fn Problem.root(self, target: F32) -> F32 {
 
 pub spec fn root_of(tube: Tube, fingering: Fingering) -> F32 {
   Problem.of(tube, fingering.is_open).root(fingering.wavenumber)
+}
+
+pub spec fn Problem.at(design: Flute, centers: [Int], is_open: [Bool]) -> Problem {
+  Problem {
+    head: head_below(design, 0),
+    body: body_of(design, centers),
+    ends: Ends(design),
+    is_open,
+  }
+}
+
+pub spec fn root_at(design: Flute, centers: [Int], fingering: Fingering) -> F32 {
+  Problem.at(design, centers, fingering.is_open).root(fingering.wavenumber)
+}
+
+// A table has a line with a root for each fingering. The first is for `centers`, and then there's
+// one for each hole, where that one is nudged.
+pub spec fn root_in_table(design: Flute, centers: [Int], fingerings: [Fingering], i: Int) -> F32 {
+  opaque
+
+  if i < 0 or fingerings.size == 0 { return F32.nan() }
+  root_at(design, with_nudge(centers, i / fingerings.size - 1), fingerings[i % fingerings.size])
+}
+
+pub proof fn place_in_table(
+  design: Flute,
+  centers: [Int],
+  fingerings: [Fingering],
+  line: Int,
+  note: Int,
+) {
+  require 0 <= line, 0 <= note < fingerings.size
+
+  spec i = line * fingerings.size + note
+  claim identical(
+    root_in_table(design, centers, fingerings, i),
+    root_at(design, with_nudge(centers, line - 1), fingerings[note]),
+  )
+
+  prove i / fingerings.size == line and i % fingerings.size == note
+  unfold root_in_table(design, centers, fingerings, i)
+}
+
+pub spec fn is_table(
+  roots: [F32],
+  design: Flute,
+  centers: [Int],
+  fingerings: [Fingering],
+  with_nudges: Bool,
+) -> Bool {
+  roots.size == (if with_nudges { 1 + centers.size } else { 1 }) * fingerings.size
+    and every i, root in roots {
+      identical(root, root_in_table(design, centers, fingerings, i))
+    }
 }
 
 pub spec fn unless_nan(root: F32) -> F32? {
