@@ -1,9 +1,11 @@
-// Makes a drilling plan. Nothing that's claimed here depends on how the search goes.
-import ./flute { Flute }
+// Makes a drilling plan.
+import ./acoustics { Air }
+import ./flute { Flute, Note }
 import ./guess
 import ./layout
+import ./reference { Problem }
 import ./search
-import ./tuner { Solver, Tuner }
+import ./tuner { Solver, Tuner, pitch_of }
 
 pub const default_rounds = 32
 
@@ -12,11 +14,32 @@ pub data Plan {
   frequencies: List<F64?>,  // For each note, or none if its resonance wasn't found.
 }
 
+// Whether the secant steps settled on this pitch, within half an octave of the note's wavenumber.
+spec fn is_settled(design: Flute, centers: [Int], note: Note, hertz: F64) -> Bool {
+  air = Air.inside(design)
+  target = air.wavenumber(note.pitch)
+  any root: F32 {
+    identical(hertz, air.frequency(root))
+      and Problem.at(design, centers, note.is_open).settles_at(root)
+      and target / 1.4142135 <= root <= target * 1.4142135
+  }
+}
+
 pub fn make(design: Flute, solver: Solver, rounds: Size) -> Plan {
   claim if succeeds { layout.is_drillable(design, result.centers) }
   claim if succeeds { result.frequencies.size == design.notes.size }
+
+  // Whichever solver is used, each pitch is the plain version's at the very positions in the plan.
   claim if succeeds {
-    identical(result.frequencies, Tuner(design, solver).frequencies(result.centers))
+    every i, note in design.notes {
+      identical(result.frequencies[i], pitch_of(design, result.centers, note))
+    }
+  }
+
+  claim if succeeds {
+    every i, note in design.notes {
+      if result.frequencies[i] is some(hertz) { is_settled(design, result.centers, note, hertz) }
+    }
   }
 
   claim if fails {
@@ -30,5 +53,14 @@ pub fn make(design: Flute, solver: Solver, rounds: Size) -> Plan {
   }
 
   centers = layout.fit(design, best)
+  prove every note in design.notes {
+    if pitch_of(design, centers, note) is some(hertz) { is_settled(design, centers, note, hertz) }
+  } by {
+    reference.roots_have_settled(
+      Problem.at(design, centers, note.is_open),
+      Air.inside(design).wavenumber(note.pitch),
+    )
+  }
+
   Plan { centers, frequencies: tuner.frequencies(centers) }
 }

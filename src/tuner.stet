@@ -1,12 +1,13 @@
 // Predicts how one flute sounds, wherever its holes are put.
 import cpu/simd512
 import ./acoustics { Air, Fingering, Tube }
-import ./flute { Flute }
+import ./flute { Flute, Note }
 import ./lanes
 import ./layout { is_drillable }
 import ./pitch
 import ./plain
-import ./route { nudge }
+import ./reference { Problem, is_table, root_in_table }
+import ./route { nudge, with_nudge }
 import ./secant { Scratch }
 
 pub type Solver = lanes | plain
@@ -21,9 +22,45 @@ pub type Tuner {
   in_lanes: lanes.Model,
   intended: List<F64>,  // The pitch for each place in a table of errors.
 }
+  claim identical(@air, Air.inside(@design)) and identical(@fingerings, fingerings_of(@design))
   claim identical(@in_lanes.design, @design)
+    and identical(@in_lanes.fingerings[..], @fingerings[..])
+  claim every i, hertz in @intended {
+    identical(hertz, F64(@design.notes[i % @design.notes.size].pitch))
+  }
+
+spec fn fingerings_of(design: Flute) -> List<Fingering> {
+  acoustics.fingerings(design, Air.inside(design))
+}
+
+// The plain version's pitch for a note. No solver, memo or scratch space comes into it.
+pub spec fn pitch_of(design: Flute, centers: [Int], note: Note) -> F64? {
+  air = Air.inside(design)
+  root = Problem.at(design, centers, note.is_open).root(air.wavenumber(note.pitch))
+  if root.is_nan() { none } else { air.frequency(root) }
+}
+
+spec fn error_in_table(design: Flute, centers: [Int], i: Int) -> F64 {
+  if i < 0 { return F64.nan() }
+  root = root_in_table(design, centers, fingerings_of(design), i)
+  pitch.cents(Air.inside(design).frequency(root), design.notes[i % design.notes.size].pitch)
+}
+
+// The same for the first `size` places of a table of errors.
+pub spec fn errors_of(design: Flute, centers: [Int], size: Int) -> [F64] {
+  opaque
+
+  decreases size
+  claim result.size == max(size, 0)
+  claim every i, error in result { identical(error, error_in_table(design, centers, i)) }
+
+  if size <= 0 { return [] }
+  errors_of(design, centers, size - 1) + [error_in_table(design, centers, size - 1)]
+}
 
 pub fn Tuner.new(design: Flute, solver: Solver) -> Tuner {
+  claim identical(result.design, design)
+
   air = Air.inside(design)
   fingerings = acoustics.fingerings(design, air)
   in_lanes = lanes.Model(design, fingerings)
@@ -35,6 +72,11 @@ pub fn Tuner.new(design: Flute, solver: Solver) -> Tuner {
 
 // The frequency of each note in the chart, or none where its resonance wasn't found.
 pub fn Tuner.frequencies(self, centers: [Int]) -> List<F64?> {
+  claim if is_drillable(@design, centers) {
+    result.size == @design.notes.size
+      and every i, note in @design.notes { identical(result[i], pitch_of(@design, centers, note)) }
+  }
+
   wavenumbers = match @solver {
     :lanes => lanes.resonances(@design, centers, @fingerings)
     :plain => plain.resonances(Tube(@design, centers), @fingerings)
@@ -47,6 +89,8 @@ pub fn Tuner.frequencies(self, centers: [Int]) -> List<F64?> {
 // is for `centers`. With nudges, there's then a line for each hole, where that one is nudged.
 pub fn Tuner.errors(self, edit scratch: Scratch, centers: [Int], with_nudges: Bool) -> List<F64> {
   proved require is_drillable(@design, centers)
+  claim result.size == (if with_nudges { 1 + centers.size } else { 1 }) * @design.notes.size
+  claim identical(result[..], errors_of(@design, centers, result.size))
 
   wavenumbers = match @solver {
     :lanes => @in_lanes.wavenumbers(edit scratch, centers, with_nudges)
@@ -58,6 +102,10 @@ pub fn Tuner.errors(self, edit scratch: Scratch, centers: [Int], with_nudges: Bo
 
 simd fn in_cents(air: Air, wavenumbers: [F32], intended: [F64]) -> List<F64> {
   require intended.size == wavenumbers.size
+  claim result.size == wavenumbers.size
+  claim every i, error in result {
+    identical(error, pitch.cents(air.frequency(wavenumbers[i]), intended[i]))
+  }
 
   simd512.enable()
   var errors = List.filled(wavenumbers.size, 0.0)
@@ -69,9 +117,20 @@ simd fn in_cents(air: Air, wavenumbers: [F32], intended: [F64]) -> List<F64> {
     return errors
   }
 
-  for start in 0..errors.size by cents_width {
-    at = min(start, errors.size - cents_width)  // The last row may overlap the one before it.
+  for row in 0..errors.size.ceil_div(cents_width) {
+    invariant errors.size == wavenumbers.size
+    invariant every i in 0..min(row * cents_width, errors.size) {
+      identical(errors[i], pitch.cents(air.frequency(wavenumbers[i]), intended[i]))
+    }
+
+    // The last row may overlap the one before it.
+    at = min(row * cents_width, errors.size - cents_width)
     for lane in 0..cents_width {
+      invariant errors.size == wavenumbers.size
+      invariant every i in 0..at + lane {
+        identical(errors[i], pitch.cents(air.frequency(wavenumbers[i]), intended[i]))
+      }
+
       errors[at + lane] = pitch.cents(air.frequency(wavenumbers[at + lane]), intended[at + lane])
     }
   }
@@ -80,11 +139,28 @@ simd fn in_cents(air: Air, wavenumbers: [F32], intended: [F64]) -> List<F64> {
 }
 
 fn Tuner.plain_wavenumbers(self, centers: [Int], with_nudges: Bool) -> List<F32> {
+  proved require lanes.has_room_to_nudge(@design, centers)
+  claim is_table(result, @design, centers, @fingerings, with_nudges)
+
   var found = List<F32>()
-  for line in 0..=if with_nudges { centers.size } else { 0 } {
+  for line in 0..if with_nudges { 1 + centers.size } else { 1 } {
+    invariant found.size == line * @fingerings.size
+    invariant every i, root in found {
+      identical(root, root_in_table(@design, centers, @fingerings, i))
+    }
+
     var moved = copy centers
     if line > 0 { moved[line - 1] += nudge }
-    for k in plain.resonances(Tube(@design, moved), @fingerings) { found.push(k else F32.nan()) }
+    prove moved == with_nudge(centers, line - 1)
+    for note, k in plain.resonances(Tube(@design, moved), @fingerings) {
+      invariant found.size == line * @fingerings.size + note
+      invariant every i, root in found {
+        identical(root, root_in_table(@design, centers, @fingerings, i))
+      }
+
+      proof reference.place_in_table(@design, centers, @fingerings, line, note)
+      found.push(k else F32.nan())
+    }
   }
 
   found
