@@ -2,6 +2,7 @@
 // never has a wrong one, since it compares whole keys.
 //
 // Many cores read a memo at once, so each notes what it finds, and the memo learns that afterward.
+part proofs/memo
 
 // A larger table gains next to nothing. The second limit is for a flute with many holes.
 const most_slots = 4096
@@ -11,9 +12,25 @@ const most_key_words = 65_536
 const sightings_per_slot = 8
 
 // A layout, and three words that say what's being asked about it.
-pub type Key { centers: [Int], question: [u32; 3], hash: u32 }
+pub type Key { pub readonly centers: [Int], pub readonly question: [u32; 3], hash: u32 }
+
+// A key and its number, for claims about what's remembered.
+pub data Fact { centers: List<Int>, question: [u32; 3], value: F64 }
+
+pub spec fn Fact.says(self, key: Key, value: F64) -> Bool {
+  @centers == key.centers and @question == key.question and identical(@value, value)
+}
+
+// Whether this fact's key is stored at `at`.
+spec fn Fact.has_key_in(self, words: [u32], at: Int) -> Bool {
+  0 <= at <= words.size - 3 - @centers.size
+    and (every i in 0..3 { words[at + i] == @question[i] })
+    and every i, center in @centers { words[at + 3 + i] == center }
+}
 
 pub fn Key.new(centers: [Int], question: [u32; 3]) -> Key {
+  claim result.centers == centers and result.question == question
+
   var hash: u64 = 0
   for word in question { hash = mixed(hash, word) }
   for center in centers { hash = mixed(hash, u64(center)) }
@@ -35,9 +52,25 @@ pub type Memo {
   values: List<F64>,
   sightings: List<u16>,
 }
+  claim @fingerprints.size == @values.size and @keys.size == @values.size * @key_size
+
+pub spec fn Memo.hole_count(self) -> Int { @key_size - 3 }
+
+spec fn Memo.has_in(self, slot: Int, fact: Fact) -> Bool {
+  0 <= slot < min(@values.size, @fingerprints.size)
+    and @fingerprints[slot] != 0
+    and fact.has_key_in(@keys, slot * @key_size)
+    and identical(@values[slot], fact.value)
+}
+
+pub spec fn Memo.has(self, fact: Fact) -> Bool {
+  fact.centers.size == @hole_count() and any slot in 0..@values.size { @has_in(slot, fact) }
+}
 
 // Makes room for about `wanted` numbers.
 pub fn Memo.new(hole_count: Size, wanted: Size) -> Memo {
+  claim result.hole_count() == hole_count and every fact: Fact { not result.has(fact) }
+
   key_size = 3 + hole_count
   slots = max(min(wanted, min(most_slots, most_key_words / key_size)), 1)
   Memo {
@@ -50,12 +83,21 @@ pub fn Memo.new(hole_count: Size, wanted: Size) -> Memo {
 }
 
 pub fn Memo.get(self, key: Key) -> F64? {
+  require 3 + key.centers.size == @key_size
+  claim every fact: Fact {
+    if result is some(value) and fact.says(key, value) { @has(fact) }
+  }
+
   slot = place(key.hash, @values.size)
   if @fingerprints[slot] != fingerprint(key.hash) { return none }
   stored = @keys.chunk(slot, @key_size)
   if stored[..3] != key.question[..] { return none }
   for i, center in key.centers {
     if stored[3 + i] != center { return none }
+  }
+
+  prove every fact: Fact {
+    if fact.says(key, @values[slot]) { @has_in(slot, fact) }
   }
 
   @values[slot]
@@ -72,28 +114,90 @@ pub type Findings {
   repeated: List<u32> = [],  // For each of the others, its hash, its value's bits and the key.
 } where sighted_count <= most_sighted
 
-pub fn Findings.new() -> Findings { Findings {} }
+spec fn value_of(low: u32, high: u32) -> F64 { F64.from_bits(u64(low) | (u64(high) << 32)) }
+
+spec fn Findings.has_at(self, number: Int, fact: Fact) -> Bool {
+  at = number * (6 + fact.centers.size)
+  0 <= at
+    and fact.has_key_in(@repeated, at + 3)
+    and identical(value_of(@repeated[at + 1], @repeated[at + 2]), fact.value)
+}
+
+pub spec fn Findings.are_for(self, hole_count: Int) -> Bool {
+  hole_count >= 0 and @repeated.size % (6 + hole_count) == 0
+}
+
+pub spec fn Findings.has(self, hole_count: Int, fact: Fact) -> Bool {
+  fact.centers.size == hole_count
+    and any number in 0..@repeated.size / (6 + fact.centers.size) { @has_at(number, fact) }
+}
+
+pub fn Findings.new() -> Findings {
+  claim every hole_count: Size {
+    result.are_for(hole_count) and every fact: Fact { not result.has(hole_count, fact) }
+  }
+
+  Findings {}
+}
 
 pub fn Findings.note(edit self, memo: Memo, key: Key, value: F64) {
+  spec holes = key.centers.size
+  require @repeated.size % (6 + key.centers.size) == 0
+  claim @are_for(holes)
+  claim every fact: Fact {
+    if @has(holes, fact) { (old self).has(holes, fact) or fact.says(key, value) }
+  }
+
   if memo.sightings[place(key.hash, memo.sightings.size)] == fingerprint(key.hash) {
     @repeated.extend([key.hash, u32.wrap(value.bits()), u32(value.bits() >> 32)])
     @repeated.extend(key.question)
     for center in key.centers { @repeated.push(u32(center)) }
+    spec start = (old self).repeated.size
+    prove @repeated.size == start + 6 + key.centers.size
+      and @repeated[..start] == (old self).repeated
+    prove identical(value_of(@repeated[start + 1], @repeated[start + 2]), value)
+    prove every i, center in key.centers { @repeated[start + 6 + i] == center }
+    proof adds_one(old self, self, key, value)
   } else if @sighted_count < most_sighted {
     @sighted[Int(@sighted_count)] = key.hash
     @sighted_count += 1
   }
 }
 
+// Whatever it knows afterward, it knew before or was told.
 pub fn Memo.learn(edit self, findings: Findings) {
+  require findings.repeated.size % (3 + @key_size) == 0
+  claim @hole_count() == (old self).hole_count()
+  claim every fact: Fact {
+    if @has(fact) { (old self).has(fact) or findings.has(@hole_count(), fact) }
+  }
+
   for hash in findings.sighted[..Int(findings.sighted_count)] {
     @sightings[place(hash, @sightings.size)] = fingerprint(hash)
   }
 
-  for words in findings.repeated.chunks(3 + @key_size) {
+  for number in 0..findings.repeated.size / (3 + @key_size) {
+    invariant @key_size == old @key_size
+      and @fingerprints.size == @values.size
+      and @keys.size == @values.size * @key_size
+    invariant every fact: Fact {
+      if @has(fact) { (old self).has(fact) or findings.has(@hole_count(), fact) }
+    }
+
+    spec before = self
+    words = findings.repeated.chunk(number, 3 + @key_size)
     slot = place(words[0], @values.size)
     @fingerprints[slot] = fingerprint(words[0])
     @values[slot] = F64.from_bits(u64(words[1]) | (u64(words[2]) << 32))
     @keys.chunk(slot, @key_size).copy_from(words[3..])
+    prove every fact: Fact {
+      every each in 0..@values.size {
+        if fact.centers.size == @hole_count() and @has_in(each, fact) {
+          if each == slot { findings.has_at(number, fact) } else { before.has_in(each, fact) }
+        }
+      }
+    } by {
+      chunks_are_apart(each, slot, @key_size)
+    }
   }
 }

@@ -1,0 +1,39 @@
+// Lemmas about how a memo's keys are laid out.
+part of memo
+
+proof fn chunks_are_apart(a: Int, b: Int, size: Int) {
+  require size >= 0
+  claim a == b or a * size + size <= b * size or b * size + size <= a * size
+}
+
+// Findings that have one more record at their end have just that one more fact.
+proof fn adds_one(was: Findings, now: Findings, key: Key, value: F64) {
+  spec holes = key.centers.size
+  spec start = was.repeated.size
+
+  require was.are_for(holes),
+    now.repeated.size == start + 6 + holes,
+    now.repeated[..start] == was.repeated
+  require identical(value_of(now.repeated[start + 1], now.repeated[start + 2]), value)
+  require every i in 0..3 { now.repeated[start + 3 + i] == key.question[i] }
+  require every i, center in key.centers { now.repeated[start + 6 + i] == center }
+
+  claim now.are_for(holes)
+  claim every fact: Fact {
+    if now.has(holes, fact) { was.has(holes, fact) or fact.says(key, value) }
+  }
+
+  count = start / (6 + holes)
+  prove start == count * (6 + holes)
+  prove now.repeated.size == (count + 1) * (6 + holes)
+  prove now.repeated.size / (6 + holes) == count + 1
+  prove every fact: Fact {
+    every number in 0..=count {
+      if fact.centers.size == holes and now.has_at(number, fact) {
+        if number < count { was.has_at(number, fact) } else { fact.says(key, value) }
+      }
+    }
+  } by {
+    chunks_are_apart(number, count, 6 + holes)
+  }
+}
