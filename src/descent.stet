@@ -1,12 +1,14 @@
 // Slides the holes downhill, from one layout to the best one near it.
+part plain_descent
+
 import cpu/simd512
 import ./flute { Flute, mm }
-import ./layout
+import ./layout { is_drillable }
 import ./least_squares { Equations, Limit }
-import ./memo { Findings, Key, Memo }
+import ./memo { Fact, Findings, Key, Memo }
 import ./route { nudge }
 import ./secant { Scratch }
-import ./tuner { Tuner }
+import ./tuner { Tuner, errors_of }
 
 // A note that wasn't found counts as this many cents off, which is worse than any that was.
 const lost_cents = 700.0
@@ -24,6 +26,9 @@ const first_damping = 1.0
 const least_damping = 1e-4
 const most_damping = 1e5
 
+// This many take the least damping past the most.
+const max_tries = 10
+
 // A layout that fits, and how it sounds.
 data Trial {
   centers: List<Int>,
@@ -31,13 +36,41 @@ data Trial {
   cost: F64,          // The sum of the squared errors.
 }
 
+spec fn Trial.is_right(self, design: Flute) -> Bool {
+  is_drillable(design, @centers)
+    and identical(@cost, cost_at(design, @centers))
+    and identical(@errors[..], errors_of(design, @centers, @errors.size))
+    and (@errors.size <= design.notes.size or @errors.size == table_size(design))
+}
+
 // Where a descent ended.
 pub data End { centers: List<Int>, cost: F64 }
 
 type Descent { tuner: read Tuner, memo: read Memo, scratch: Scratch, findings: Findings }
 
+// Whether all that's in a memo is true of this flute.
+pub spec fn is_sound(memo: Memo, design: Flute) -> Bool {
+  memo.hole_count() == design.holes.size and every fact: Fact {
+    if memo.has(fact) { is_true(fact, design) }
+  }
+}
+
+pub spec fn are_sound(findings: Findings, design: Flute) -> Bool {
+  findings.are_for(design.holes.size) and every fact: Fact {
+    if findings.has(design.holes.size, fact) { is_true(fact, design) }
+  }
+}
+
+spec fn is_true(fact: Fact, design: Flute) -> Bool {
+  identical(fact.value, answer(design, fact.centers, fact.question))
+}
+
 // Returns a layout that costs no more than the nearest one to `start` that fits.
 pub fn descend(tuner: Tuner, start: [Int]) -> End {
+  proved require start.size == tuner.design.holes.size
+  claim identical(result, end_of(tuner.design, start))
+  claim if is_drillable(tuner.design, start) { not (result.cost > cost_at(tuner.design, start)) }
+
   (end, _) = descend_below(tuner, Memo(start.size, 0), start, F64.infinity())
   end else panic("every cost is finite")
 }
@@ -45,14 +78,28 @@ pub fn descend(tuner: Tuner, start: [Int]) -> End {
 // The same, but it returns none unless that layout costs less than `bar`. Many descents run into
 // the track of an earlier one, and then the memo tells how they'd end.
 pub fn descend_below(tuner: Tuner, memo: Memo, start: [Int], bar: F64) -> (End?, Findings) {
+  spec design = tuner.design
+  spec plain_end = end_of(design, start)
+  proved require is_sound(memo, design)
+  claim are_sound(result.1, design)
+  claim (result.0 is not none) == (plain_end.cost < bar)
+  claim if result.0 is some(end) { identical(end, plain_end) }
+
   var descent = Descent { tuner, memo, scratch: Scratch.new(), findings: Findings.new() }
-  var best = descent.trial(layout.fit(tuner.design, start), with_nudges: true)
+  var best = descent.trial(nearest(tuner.design, start), with_nudges: true)
   var damping = first_damping, track = List<(List<Int>, [u32; 3])>(), foreseen: F64? = none
   for round in 0..max_rounds {
-    invariant identical(descent.tuner, tuner) and layout.is_drillable(tuner.design, best.centers)
+    invariant identical(descent.tuner, tuner) and identical(descent.memo, memo)
+    invariant are_sound(descent.findings, design) and best.is_right(design) and foreseen is none
+    invariant identical(end_from(design, best.centers, round, damping), plain_end)
+    invariant every (centers, question) in track {
+      centers.size == design.holes.size
+        and identical(answer(design, centers, question), plain_end.cost)
+    }
 
     question = final_cost_from(round, damping)
-    if memo.get(Key(best.centers, question)) is some(cost) and cost >= bar {
+    prove identical(answer(design, best.centers, question), plain_end.cost)
+    if descent.recall(Key(best.centers, question)) is some(cost) and cost >= bar {
       foreseen = cost
       break
     }
@@ -66,8 +113,21 @@ pub fn descend_below(tuner: Tuner, memo: Memo, start: [Int], bar: F64) -> (End?,
   }
 
   cost = foreseen else best.cost
-  for (centers, question) in track { descent.findings.note(memo, Key(centers, question), cost) }
+  prove identical(cost, plain_end.cost)
+  for (centers, question) in track {
+    invariant identical(descent.tuner, tuner) and are_sound(descent.findings, design)
+
+    descent.note(Key(centers, question), cost)
+  }
+
   (if cost < bar { End { centers: best.centers, cost } } else { none }, descent.findings)
+}
+
+// The layout that fits and is nearest to this one. A search only starts if there is one.
+fn nearest(design: Flute, wanted: [Int]) -> List<Int> {
+  claim is_drillable(design, result)
+
+  layout.fit(design, wanted) catch _ { panic("`fit` only fails if no layout fits") }
 }
 
 // The memo is asked for a layout's own cost, or for the cost at which a descent from there ends.
@@ -75,21 +135,61 @@ pub fn descend_below(tuner: Tuner, memo: Memo, start: [Int], bar: F64) -> (End?,
 const own_cost: [u32; 3] = [0, 0, 0]
 
 fn final_cost_from(round: Size, damping: F64) -> [u32; 3] {
+  claim result[0] == round + 1 and identical(damping_in(result), damping)
+
   [u32(round + 1), u32.wrap(damping.bits()), u32(damping.bits() >> 32)]
+}
+
+spec fn damping_in(question: [u32; 3]) -> F64 {
+  F64.from_bits(u64(question[1]) | (u64(question[2]) << 32))
+}
+
+spec fn answer(design: Flute, centers: [Int], question: [u32; 3]) -> F64 {
+  if question[0] == 0 { return cost_at(design, centers) }
+  end_from(design, centers, question[0] - 1, damping_in(question)).cost
+}
+
+fn Descent.recall(self, key: Key) -> F64? {
+  proved require is_sound(@memo, @tuner.design)
+  claim if result is some(value) {
+    identical(value, answer(@tuner.design, key.centers, key.question))
+  }
+
+  found = @memo.get(key)
+  prove if found is some(value) {
+    @memo.has(Fact { centers: key.centers, question: key.question, value })
+  }
+
+  found
+}
+
+fn Descent.note(edit self, key: Key, value: F64) {
+  proved require are_sound(@findings, @tuner.design), key.centers.size == @tuner.design.holes.size
+  proved require identical(value, answer(@tuner.design, key.centers, key.question))
+  claim are_sound(@findings, @tuner.design)
+
+  @findings.note(@memo, key, value)
 }
 
 // It's quicker to do the nudges now, if they'll be needed.
 fn Descent.trial(edit self, take centers: List<Int>, with_nudges: Bool) -> Trial {
-  proved require layout.is_drillable(@tuner.design, centers)
+  proved require is_drillable(@tuner.design, centers)
+  proved require is_sound(@memo, @tuner.design), are_sound(@findings, @tuner.design)
+  claim result.centers == old centers and result.is_right(@tuner.design)
+  claim are_sound(@findings, @tuner.design)
 
   key = Key(centers, own_cost)
-  if @memo.get(key) is some(cost) { return Trial { centers, errors: [], cost } }
+  if @recall(key) is some(cost) { return Trial { centers, errors: [], cost } }
 
   errors = @tuner.errors(edit @scratch, centers, with_nudges)
-  cost = errors[..@tuner.design.notes.size].sum(error => known(error, lost_cents).powi(2))
-  @findings.note(@memo, key, cost)
+  note_count = @tuner.design.notes.size
+  prove identical(errors[..note_count], errors_of(@tuner.design, centers, note_count))
+  cost = cost_of(errors[..note_count])
+  @note(key, cost)
   Trial { centers, errors, cost }
 }
+
+fn cost_of(errors: [F64]) -> F64 { errors.sum(error => known(error, lost_cents).powi(2)) }
 
 fn known(error: F64, otherwise: F64) -> F64 {
   if error.is_nan() { otherwise } else { error }
@@ -97,21 +197,32 @@ fn known(error: F64, otherwise: F64) -> F64 {
 
 // Tries ever shorter steps until one helps, and leaves the damping ready for the next round.
 fn Descent.improve(edit self, from: Trial, edit damping: F64) -> Trial? {
-  proved require layout.is_drillable(@tuner.design, from.centers)
-  claim identical(@tuner, old @tuner)
-  claim if succeeds and result is some(better) {
-    layout.is_drillable(@tuner.design, better.centers)
+  spec design = old @tuner.design
+  spec plain_move = move_from(design, from.centers, old damping, max_tries)
+  proved require from.is_right(@tuner.design)
+  proved require is_sound(@memo, @tuner.design), are_sound(@findings, @tuner.design)
+  claim identical(@tuner, old @tuner) and identical(@memo, old @memo)
+  claim are_sound(@findings, design)
+  claim (result is none) == (plain_move is none)
+  claim if result is some(better) and plain_move is some(move) {
+    better.is_right(design) and better.centers == move.centers and identical(damping, move.damping)
   }
 
   equations = @equations_at(from)
   room = limits(@tuner.design, from.centers)
   var refused = List<Int>()
-  while damping <= most_damping {
+  for tries in 0..max_tries {
+    invariant identical(@tuner, old @tuner) and identical(@memo, old @memo)
+    invariant are_sound(@findings, design)
+    invariant identical(move_from(design, from.centers, damping, max_tries - tries), plain_move)
+    invariant refused.is_empty() or not (cost_at(design, refused) < from.cost)
+
+    if damping > most_damping { break }
     step = equations.step(damping, room)
-    wanted = List.filled_by(step.size, i => from.centers[i] + flute.from_mm(step[i]))
+    wanted = moved_by(step, from.centers)
     if wanted == from.centers { break }
 
-    centers = layout.fit(@tuner.design, wanted)
+    centers = nearest(@tuner.design, wanted)
     if centers != refused and centers != from.centers {
       // A first try nearly always helps, and leads to another round unless it gains very little.
       is_promising = refused.is_empty() and equations.gain(step) > least_gain * from.cost
@@ -130,10 +241,15 @@ fn Descent.improve(edit self, from: Trial, edit damping: F64) -> Trial? {
   none
 }
 
+fn moved_by(step: [F64], centers: [Int]) -> List<Int> {
+  List.filled_by(step.size, i => centers[i] + flute.from_mm(step[i]))
+}
+
 // A slope is the cents that a note rises as a hole moves a millimeter toward the foot. A note
 // that's lost has none, so it doesn't pull on any hole.
 fn Descent.equations_at(edit self, from: Trial) -> Equations {
-  proved require layout.is_drillable(@tuner.design, from.centers)
+  proved require from.is_right(@tuner.design)
+  claim plain_equations(@tuner.design, from.centers) is some(plain) and identical(result, plain)
 
   note_count = @tuner.design.notes.size
   if from.errors.size > note_count { return equations_of(from.errors, note_count) }
@@ -166,8 +282,8 @@ fn limits(design: Flute, centers: [Int]) -> List<Limit> {
     room.push(Limit { plus: i, slack: mm(centers[i] - layout.first_center(design, hole)) })
     room.push(Limit { minus: i, slack: mm(last - centers[i]) })
     if i > 0 {
-      nearest = centers[i - 1] + layout.spacing(design, design.holes[i - 1].diameter, hole.diameter)
-      room.push(Limit { plus: i, minus: i - 1, slack: mm(centers[i] - nearest) })
+      closest = centers[i - 1] + layout.spacing(design, design.holes[i - 1].diameter, hole.diameter)
+      room.push(Limit { plus: i, minus: i - 1, slack: mm(centers[i] - closest) })
     }
   }
 

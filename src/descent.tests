@@ -68,3 +68,7 @@ test "a descent that starts on another's track doesn't take its ending, since it
   (end, _) = descend_below(tuner, memo, second.centers, cost.nextafter(F64.infinity()))
   expect end == End { centers, cost }
 }
+
+test "the limit on tries never ends a round before the damping would" {
+  expect least_damping * 8.0.powi(max_tries) > most_damping
+}

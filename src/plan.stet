@@ -48,11 +48,7 @@ pub fn make(design: Flute, solver: Solver, rounds: Size) -> Plan {
 
   tuner = Tuner(design, solver)
   first = layout.fit(design, guess.centers(design, tuner.air))
-  best = search.best_centers(tuner, first, rounds) catch _ {
-    panic("`fit` only fails if no layout fits, and the first one did")
-  }
-
-  centers = layout.fit(design, best)
+  centers = layout.fit(design, search.best_centers(tuner, first, rounds))
   prove every note in design.notes {
     if pitch_of(design, centers, note) is some(hertz) { is_settled(design, centers, note, hertz) }
   } by {

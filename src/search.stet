@@ -31,11 +31,15 @@ const most_rounds_at_once = 64
 // A round's starts are made from the best layout of the rounds before it. That soon stops changing,
 // so rounds are run in batches, and one that finds a better layout discards the rest of its batch.
 pub fn best_centers(tuner: Tuner, first: [Int], rounds: Size) -> List<Int> {
+  proved require first.size == tuner.design.holes.size
+
   if first.is_empty() { return [] }
 
   var best = descent.descend(tuner, first), round = 0, rounds_without_gain = 0
   var memo = Memo(first.size, rounds)
   while round < rounds {
+    invariant descent.is_sound(memo, tuner.design)
+
     batch_size = min(1 + rounds_without_gain / 4, min(most_rounds_at_once, rounds - round))
     descents = parallel.filled_by(batch_size * shakes.size, i => {
       var rng = random.stream(seed, round * shakes.size + i)
@@ -43,7 +47,12 @@ pub fn best_centers(tuner: Tuner, first: [Int], rounds: Size) -> List<Int> {
       descent.descend_below(tuner, memo, start, best.cost)
     })
 
-    for (_, findings) in descents { memo.learn(findings) }
+    for (_, findings) in descents {
+      invariant descent.is_sound(memo, tuner.design)
+
+      memo.learn(findings)
+    }
+
     for descents_of_round in descents.chunks(shakes.size) {
       round += 1
       rounds_without_gain += 1
