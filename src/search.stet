@@ -1,9 +1,12 @@
 // Looks for the best layout by descending from many starts, since one descent often ends in a poor
 // valley, with a note on the wrong resonance or a hole doing its neighbor's job.
+part plain_rounds
+
 import parallel
 import random { Rng }
-import ./descent
+import ./descent { End, cost_at, end_of }
 import ./flute { Flute }
+import ./layout { is_drillable }
 import ./memo { Memo }
 import ./tuner { Tuner }
 
@@ -31,42 +34,65 @@ const most_rounds_at_once = 64
 // A round's starts are made from the best layout of the rounds before it. That soon stops changing,
 // so rounds are run in batches, and one that finds a better layout discards the rest of its batch.
 pub fn best_centers(tuner: Tuner, first: [Int], rounds: Size) -> List<Int> {
-  proved require first.size == tuner.design.holes.size
+  spec design = tuner.design
+  proved require is_drillable(design, first)
+  claim result == plain_centers(design, first, rounds)
 
   if first.is_empty() { return [] }
 
   var best = descent.descend(tuner, first), round = 0, rounds_without_gain = 0
   var memo = Memo(first.size, rounds)
   while round < rounds {
-    invariant descent.is_sound(memo, tuner.design)
+    invariant descent.is_sound(memo, design)
+    invariant 0 <= round <= rounds and rounds_without_gain >= 0
+    invariant identical(best, best_after(design, first, round))
 
+    spec base = best
+    spec first_round = round
     batch_size = min(1 + rounds_without_gain / 4, min(most_rounds_at_once, rounds - round))
     descents = parallel.filled_by(batch_size * shakes.size, i => {
-      var rng = random.stream(seed, round * shakes.size + i)
-      start = shaken(tuner.design, best.centers, shakes[i % shakes.size], edit rng)
+      start = start_from(tuner.design, best.centers, round * shakes.size + i)
       descent.descend_below(tuner, memo, start, best.cost)
     })
 
+    prove every i, (end, findings) in descents {
+      descent.are_sound(findings, design)
+        and identical(end, gain_on(design, base, first_round * shakes.size + i))
+    }
+
     for (_, findings) in descents {
-      invariant descent.is_sound(memo, tuner.design)
+      invariant descent.is_sound(memo, design)
 
       memo.learn(findings)
     }
 
-    for descents_of_round in descents.chunks(shakes.size) {
-      round += 1
+    for number in 0..batch_size {
+      invariant round == first_round + number and rounds_without_gain >= 0
+      invariant identical(best, base) and identical(best, best_after(design, first, round))
+
       rounds_without_gain += 1
-      for (end, _) in descents_of_round {
+      for i, (end, _) in descents.chunk(number, shakes.size) {
+        invariant identical(best, best_of_round(design, base, round, i))
+        invariant identical(best, base) or (best.cost < base.cost and rounds_without_gain == 0)
+        invariant rounds_without_gain >= 0
+
         if end is some(better) and better.cost < best.cost {
           (best, rounds_without_gain) = (better, 0)
         }
       }
 
+      round += 1
       if rounds_without_gain == 0 { break }
     }
   }
 
   best.centers
+}
+
+// The starts are numbered from the beginning of the search.
+fn start_from(design: Flute, best: [Int], number: Int) -> List<Int> {
+  var rng = random.stream(seed, number)
+  shaken(design, best, shakes[number % shakes.size], edit rng)
 }
 
 fn shaken(design: Flute, best: [Int], shake: Shake, edit rng: Rng) -> List<Int> {
