@@ -69,6 +69,7 @@ spec fn is_true(fact: Fact, design: Flute) -> Bool {
 pub fn descend(tuner: Tuner, start: [Int]) -> End {
   proved require start.size == tuner.design.holes.size
   claim identical(result, end_of(tuner.design, start))
+    and is_drillable(tuner.design, result.centers)
   claim if is_drillable(tuner.design, start) { not (result.cost > cost_at(tuner.design, start)) }
 
   (end, _) = descend_below(tuner, Memo(start.size, 0), start, F64.infinity())
@@ -83,7 +84,9 @@ pub fn descend_below(tuner: Tuner, memo: Memo, start: [Int], bar: F64) -> (End?,
   proved require is_sound(memo, design)
   claim are_sound(result.1, design)
   claim (result.0 is not none) == (plain_end.cost < bar)
-  claim if result.0 is some(end) { identical(end, plain_end) }
+  claim if result.0 is some(end) {
+    identical(end, plain_end) and is_drillable(design, end.centers)
+  }
 
   var descent = Descent { tuner, memo, scratch: Scratch.new(), findings: Findings.new() }
   var best = descent.trial(nearest(tuner.design, start), with_nudges: true)

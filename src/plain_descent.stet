@@ -64,6 +64,8 @@ spec fn end_from(design: Flute, centers: [Int], round: Int, damping: F64) -> End
 
 // Where a descent from `start` ends.
 pub spec fn end_of(design: Flute, start: [Int]) -> End {
+  claim identical(result.cost, cost_at(design, result.centers))
+
   first = try_nearest(design, start) else return end_at(design, start)
   end_from(design, first, 0, first_damping)
 }

@@ -7,8 +7,21 @@ pub spec fn plain_centers(design: Flute, first: [Int], rounds: Int) -> [Int] {
   if first.is_empty() { [] } else { best_after(design, first, rounds).centers }
 }
 
+// A longer search only ever changes the layout for one that's better in tune.
+pub proof fn more_rounds_never_hurt(design: Flute, first: [Int], fewer: Int, more: Int) {
+  require is_drillable(design, first), 0 <= fewer <= more
+  decreases more
+
+  spec early = plain_centers(design, first, fewer)
+  spec late = plain_centers(design, first, more)
+  claim late == early or cost_at(design, late) < cost_at(design, early)
+
+  if fewer < more { more_rounds_never_hurt(design, first, fewer, more - 1) }
+}
+
 spec fn best_after(design: Flute, first: [Int], rounds: Int) -> End {
   decreases rounds
+  claim identical(result.cost, cost_at(design, result.centers))
 
   if rounds <= 0 { return end_of(design, first) }
   best_of_round(design, best_after(design, first, rounds - 1), rounds - 1, shakes.size)
@@ -17,6 +30,8 @@ spec fn best_after(design: Flute, first: [Int], rounds: Int) -> End {
 // The best of `base` and the first `count` descents of a round. The earliest wins a tie.
 spec fn best_of_round(design: Flute, base: End, round: Int, count: Int) -> End {
   decreases count
+  claim identical(result, base)
+    or (result.cost < base.cost and identical(result.cost, cost_at(design, result.centers)))
 
   if count <= 0 { return base }
   best = best_of_round(design, base, round, count - 1)

@@ -1,5 +1,6 @@
 // Makes a drilling plan.
 import ./acoustics { Air }
+import ./descent { cost_at }
 import ./flute { Flute, Note }
 import ./guess
 import ./layout
@@ -29,6 +30,11 @@ pub fn make(design: Flute, solver: Solver, rounds: Size) -> Plan {
   claim if succeeds { layout.is_drillable(design, result.centers) }
   claim if succeeds { result.frequencies.size == design.notes.size }
 
+  // The search's shortcuts never change the positions.
+  claim if succeeds {
+    result.centers == search.plain_centers(design, first_layout(design), rounds)
+  }
+
   // Whichever solver is used, each pitch is the plain version's at the very positions in the plan.
   claim if succeeds {
     every i, note in design.notes {
@@ -47,8 +53,7 @@ pub fn make(design: Flute, solver: Solver, rounds: Size) -> Plan {
   }
 
   tuner = Tuner(design, solver)
-  first = layout.fit(design, guess.centers(design, tuner.air))
-  centers = layout.fit(design, search.best_centers(tuner, first, rounds))
+  centers = layout.fit(design, search.best_centers(tuner, first_layout(design), rounds))
   prove every note in design.notes {
     if pitch_of(design, centers, note) is some(hertz) { is_settled(design, centers, note, hertz) }
   } by {
@@ -59,4 +64,25 @@ pub fn make(design: Flute, solver: Solver, rounds: Size) -> Plan {
   }
 
   Plan { centers, frequencies: tuner.frequencies(centers) }
+}
+
+fn first_layout(design: Flute) -> List<Int> {
+  layout.fit(design, guess.centers(design, Air.inside(design)))
+}
+
+// `--plain` gives the same plan, to the last bit of every pitch.
+pub proof fn solvers_agree(design: Flute, rounds: Size) {
+  claim if make(design, :lanes, rounds) returns fast and make(design, :plain, rounds) returns slow {
+    identical(fast, slow)
+  }
+}
+
+// A higher `--rounds` gives the same positions, or ones that are better in tune.
+pub proof fn searching_longer_never_hurts(design: Flute, solver: Solver, fewer: Size, more: Size) {
+  require fewer <= more
+  claim if make(design, solver, fewer) returns early and make(design, solver, more) returns late {
+    late.centers == early.centers or cost_at(design, late.centers) < cost_at(design, early.centers)
+  } by {
+    search.more_rounds_never_hurt(design, first_layout(design), fewer, more)
+  }
 }

@@ -36,14 +36,14 @@ const most_rounds_at_once = 64
 pub fn best_centers(tuner: Tuner, first: [Int], rounds: Size) -> List<Int> {
   spec design = tuner.design
   proved require is_drillable(design, first)
-  claim result == plain_centers(design, first, rounds)
+  claim result == plain_centers(design, first, rounds) and is_drillable(design, result)
 
   if first.is_empty() { return [] }
 
   var best = descent.descend(tuner, first), round = 0, rounds_without_gain = 0
   var memo = Memo(first.size, rounds)
   while round < rounds {
-    invariant descent.is_sound(memo, design)
+    invariant descent.is_sound(memo, design) and is_drillable(design, best.centers)
     invariant 0 <= round <= rounds and rounds_without_gain >= 0
     invariant identical(best, best_after(design, first, round))
 
@@ -57,6 +57,7 @@ pub fn best_centers(tuner: Tuner, first: [Int], rounds: Size) -> List<Int> {
 
     prove every i, (end, findings) in descents {
       descent.are_sound(findings, design)
+        and (if end is some(found) { is_drillable(design, found.centers) })
         and identical(end, gain_on(design, base, first_round * shakes.size + i))
     }
 
@@ -74,7 +75,7 @@ pub fn best_centers(tuner: Tuner, first: [Int], rounds: Size) -> List<Int> {
       for i, (end, _) in descents.chunk(number, shakes.size) {
         invariant identical(best, best_of_round(design, base, round, i))
         invariant identical(best, base) or (best.cost < base.cost and rounds_without_gain == 0)
-        invariant rounds_without_gain >= 0
+        invariant rounds_without_gain >= 0 and is_drillable(design, best.centers)
 
         if end is some(better) and better.cost < best.cost {
           (best, rounds_without_gain) = (better, 0)
