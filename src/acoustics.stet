@@ -234,12 +234,7 @@ proof fn half_turns_have_a_size(length: Int) {
   require 0 <= length <= Int.max_value()
   claim is_zero_or_sizable(half_turns_in(length))
 
-  if length == 0 {
-    prove identical(half_turns_in(0), 0.0)
-  } else {
-    prove 1.0 <= F64(length) <= 1e19
-    prove half_turns_in(length) >= 1e-3
-  }
+  if length == 0 { prove identical(half_turns_in(0), 0.0) }
 }
 
 // The piece of a section that a wave crosses between two positions, in either direction.

@@ -75,18 +75,10 @@ fn notes_that_open(notes: [Fingering], hole: Size) -> u32 {
       has_note(bits, j) == (j < i and notes[j].is_open.get(hole) == true)
     }
 
-    proof adds_note(bits, i, note.is_open.get(hole) == true)
     bits |= u32(note.is_open[hole]) << i
   }
 
   bits
-}
-
-proof fn adds_note(bits: u32, note: Int, is_open: Bool) {
-  require 0 <= note < batch_size
-  claim every j in 0..batch_size {
-    has_note(bits | (u32(is_open) << note), j) == (has_note(bits, j) or (j == note and is_open))
-  }
 }
 
 // Every audible pitch is well within this range, outside which no cone counts as short.

@@ -92,7 +92,6 @@ pub fn descend_below(tuner: Tuner, memo: Memo, start: [Int], bar: F64) -> (End?,
   var best = descent.trial(nearest(tuner.design, start), with_nudges: true)
   var damping = first_damping, track = List<(List<Int>, [u32; 3])>(), foreseen: F64? = none
   for round in 0..max_rounds {
-    invariant identical(descent.tuner, tuner) and identical(descent.memo, memo)
     invariant are_sound(descent.findings, design) and best.is_right(design) and foreseen is none
     invariant identical(end_from(design, best.centers, round, damping), plain_end)
     invariant every (centers, question) in track {
@@ -186,7 +185,6 @@ fn Descent.trial(edit self, take centers: List<Int>, with_nudges: Bool) -> Trial
 
   errors = @tuner.errors(edit @scratch, centers, with_nudges)
   note_count = @tuner.design.notes.size
-  prove identical(errors[..note_count], errors_of(@tuner.design, centers, note_count))
   cost = cost_of(errors[..note_count])
   @note(key, cost)
   Trial { centers, errors, cost }
@@ -215,8 +213,6 @@ fn Descent.improve(edit self, from: Trial, edit damping: F64) -> Trial? {
   room = limits(@tuner.design, from.centers)
   var refused = List<Int>()
   for tries in 0..max_tries {
-    invariant identical(@tuner, old @tuner) and identical(@memo, old @memo)
-    invariant are_sound(@findings, design)
     invariant identical(move_from(design, from.centers, damping, max_tries - tries), plain_move)
     invariant refused.is_empty() or not (cost_at(design, refused) < from.cost)
 

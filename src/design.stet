@@ -60,8 +60,6 @@ pub fn parse(text: Str) -> Flute {
   }
 
   lines = split_lines(text)
-  prove lines.count(line => line.keyword == :hole) == count_lines(text, Keyword.hole.name)
-  prove lines.count(line => line.keyword == :note) == count_lines(text, Keyword.note.name)
   bore = read_bore(lines_with(lines, :bore))
   wall = read_length(lines, :wall) else fail missing(:wall)
   gap = read_length(lines, :gap) else default_gap
@@ -78,11 +76,7 @@ pub fn parse(text: Str) -> Flute {
 
   design = Flute { bore, wall, mouth, holes, gap, celsius, notes }
   check_mouth(design, mouth_line)
-  for i, line in hole_lines {
-    invariant every j in 0..i { fits_across_everywhere(design, design.holes[j]) }
-
-    check_width(design, design.holes[i], line)
-  }
+  for i, line in hole_lines { check_width(design, design.holes[i], line) }
 
   design
 }

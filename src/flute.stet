@@ -106,13 +106,7 @@ spec fn is_within(section: Section, diameter: Int, position: Int) -> Bool {
 pub fn Flute.is_wide_enough(self, diameter: Diameter, first: Length, last: Length) -> Bool {
   claim result == every position in first..=last { @fits_across(diameter, position) }
 
-  for i, section in @bore {
-    invariant every done in @bore[..i] {
-      every position in max(first, done.start)..=min(last, done.end) {
-        is_within(done, diameter, position)
-      }
-    }
-
+  for section in @bore {
     (from, to) = (max(first, section.start), min(last, section.end))
     if from > to { continue }
     narrowest = if section.start_diameter < section.end_diameter { from } else { to }
@@ -121,8 +115,6 @@ pub fn Flute.is_wide_enough(self, diameter: Diameter, first: Length, last: Lengt
       prove not @fits_across(diameter, narrowest)
       return false
     }
-
-    prove every position in from..=to { is_within(section, diameter, position) }
   }
 
   true

@@ -94,7 +94,6 @@ pub fn Model.wavenumbers(
   nudged_count = if with_nudges { centers.size } else { 0 }
   var found = List.filled((1 + nudged_count) * @note_count, F32(0))
   for group in 0..max(nudged_count, 1).ceil_div(max_layouts - 1) {
-    invariant found.size == (1 + nudged_count) * @note_count
     invariant every line in 0..=min(group * (max_layouts - 1), nudged_count) {
       group == 0 or @has_line(found, centers, line)
     }
@@ -106,14 +105,12 @@ pub fn Model.wavenumbers(
     if together.nudged.size == end - first { continue }
 
     for hole in first..end {
-      invariant found.size == (1 + nudged_count) * @note_count
       invariant every line in 0..=hole { @has_line(found, centers, line) }
       invariant every each in together.nudged { @has_line(found, centers, 1 + each) }
 
       if together.nudged.has(hole) { continue }
       var moved = copy centers
       moved[hole] += nudge
-      prove moved == with_nudge(centers, hole)
       @solve(edit scratch, Route(@design, @bore, moved), centers, 1 + hole, edit found)
     }
   }
@@ -150,10 +147,6 @@ fn Model.solve(
   }
 
   for number, batch in @batches {
-    invariant every i in 0..found.size {
-      if @has_root(old found, _centers, i) { @has_root(found, _centers, i) }
-    }
-
     invariant every each in 0..=along.nudged.size {
       @has_roots(
         found,
@@ -165,10 +158,6 @@ fn Model.solve(
 
     scratch.solve(@bore, along, batch)
     for layout in 0..along.nudged.size + 1 {
-      invariant every i in 0..found.size {
-        if @has_root(old found, _centers, i) { @has_root(found, _centers, i) }
-      }
-
       invariant every each in 0..=along.nudged.size {
         done = batch.first + if each < layout { batch.size } else { 0 }
         @has_roots(found, _centers, line_of(along, first_line, each), done)
@@ -176,19 +165,12 @@ fn Model.solve(
 
       line = if layout == 0 { first_line } else { 1 + along.nudged[layout - 1] }
       at = line * @note_count + batch.first
-      spec before = found
       found[at..at + batch.size].copy_from(scratch.roots.chunk(layout, batch_size)[..batch.size])
       prove every i in at..at + batch.size { @has_root(found, _centers, i) } by {
-        prove identical(found[i], scratch.roots[layout * batch_size + i - at])
         slot_is_in_table(self, along, _centers, number, layout, line, i - at)
-      }
-
-      prove every i in 0..found.size {
-        if @has_root(before, _centers, i) { @has_root(found, _centers, i) }
       }
     }
   }
 
   prove line_of(along, first_line, 0) == first_line
-  prove every i, hole in along.nudged { line_of(along, first_line, i + 1) == 1 + hole }
 }

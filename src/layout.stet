@@ -97,6 +97,7 @@ pub fn fit(design: Flute, wanted: [Int]) -> List<Int> {
       every k in 0..j { are_apart(design, centers, k, j) }
     }
 
+    // A layout that already fits isn't moved.
     invariant if is_drillable(design, wanted) {
       every j in 0..i { centers[j] == wanted[j] }
     }

@@ -96,10 +96,6 @@ pub fn Memo.get(self, key: Key) -> F64? {
     if stored[3 + i] != center { return none }
   }
 
-  prove every fact: Fact {
-    if fact.says(key, @values[slot]) { @has_in(slot, fact) }
-  }
-
   @values[slot]
 }
 
@@ -152,11 +148,6 @@ pub fn Findings.note(edit self, memo: Memo, key: Key, value: F64) {
     @repeated.extend([key.hash, u32.wrap(value.bits()), u32(value.bits() >> 32)])
     @repeated.extend(key.question)
     for center in key.centers { @repeated.push(u32(center)) }
-    spec start = (old self).repeated.size
-    prove @repeated.size == start + 6 + key.centers.size
-      and @repeated[..start] == (old self).repeated
-    prove identical(value_of(@repeated[start + 1], @repeated[start + 2]), value)
-    prove every i, center in key.centers { @repeated[start + 6 + i] == center }
     proof adds_one(old self, self, key, value)
   } else if @sighted_count < most_sighted {
     @sighted[Int(@sighted_count)] = key.hash
@@ -177,9 +168,6 @@ pub fn Memo.learn(edit self, findings: Findings) {
   }
 
   for number in 0..findings.repeated.size / (3 + @key_size) {
-    invariant @key_size == old @key_size
-      and @fingerprints.size == @values.size
-      and @keys.size == @values.size * @key_size
     invariant every fact: Fact {
       if @has(fact) { (old self).has(fact) or findings.has(@hole_count(), fact) }
     }

@@ -172,8 +172,6 @@ inline fn load_points<rows>(batch: Batch, edit k: [Row; rows], edit inverse_k: [
 
   prove every target in batch.target {
     is_safe(target, batch.short_cone) and is_safe(first_point * target, batch.short_cone)
-  } by {
-    first_points_are_safe(target, batch.short_cone)
   }
 
   for row in 0..rows {
@@ -326,16 +324,7 @@ inline fn cross_hole<rows>(
     cross_branch(edit waves[Int(change.layout)], change.to, batch, k, inverse_k)
   }
 
-  spec before = waves
   for done in 0..count - Int(has_change) {
-    invariant every i in 0..max_layouts {
-      if i < done {
-        is_across_hole(waves[i], before[i], usual, batch, k)
-      } else {
-        identical(waves[i], before[i])
-      }
-    }
-
     cross_branch(edit waves[done], usual, batch, k, inverse_k)
   }
 }
@@ -360,15 +349,5 @@ inline fn cross_branch<rows>(
 inline fn scale_back<rows>(edit waves: [Waves<rows>]) {
   claim every i in 0..waves.size { is_scaled_back(waves[i], (old waves)[i]) }
 
-  for done, edit each in waves {
-    invariant every i in 0..waves.size {
-      if i < done {
-        is_scaled_back(waves[i], (old waves)[i])
-      } else {
-        identical(waves[i], (old waves)[i])
-      }
-    }
-
-    each.scale_back()
-  }
+  for edit each in waves { each.scale_back() }
 }

@@ -60,19 +60,8 @@ pub inline fn order(chosen: u16) -> [u32; width] {
     lanes[lane] = (if lane < 8 { front } else { back }) >> (4 * (lane % 8))
   }
 
-  prove count <= width
   prove every i in 1..count { lanes[i - 1] % width < lanes[i] % width }
-  proof rises(lanes, count)
   lanes
-}
-
-proof fn rises(lanes: [u32; width], count: Int) {
-  require count <= width, every i in 1..count { lanes[i - 1] % width < lanes[i] % width }
-  claim every j in 0..count {
-    every i in 0..j { lanes[i] % width < lanes[j] % width }
-  }
-
-  if count > 1 { rises(lanes, count - 1) }
 }
 
 pub inline fn in_order<T: Plain>(row: [T; width], lanes: [u32; width]) -> [T; width] {

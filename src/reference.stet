@@ -198,9 +198,6 @@ pub proof fn place_in_table(
     root_in_table(design, centers, fingerings, i),
     root_at(design, with_nudge(centers, line - 1), fingerings[note]),
   )
-
-  prove i / fingerings.size == line and i % fingerings.size == note
-  unfold root_in_table(design, centers, fingerings, i)
 }
 
 pub spec fn is_table(

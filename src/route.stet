@@ -209,8 +209,9 @@ pub fn Route.new(
   for index in 0..bore.body.size {
     spec now = at_joint(design, legs, nudged, spans_done, index, holes_left)
 
-    invariant sections_done == index
     invariant now.is_inside(design, bore, centers)
+
+    // For each layout, the legs so far begin the plain tube's chain.
     invariant now.is_faithful(design, bore, centers)
     invariant are_among(nudged, max(first_nudged, holes_left), end_nudged)
     invariant are_numbered(legs) and layouts_in(legs) == 1 + nudged.size
@@ -229,10 +230,10 @@ pub fn Route.new(
     spans_done = index + 1
     var from = Stop { at: section.end }
     while holes_left > 0 and centers[holes_left - 1] >= section.start {
+      // That stays true from one hole of a section to the next.
       invariant inside(legs, nudged, index, holes_left, from).is_inside(design, bore, centers)
-      invariant inside(legs, nudged, index, holes_left, from).is_faithful(design, bore, centers)
+        and inside(legs, nudged, index, holes_left, from).is_faithful(design, bore, centers)
       invariant from.layout == 0 or from.at > max(section.start, design.mouth.center)
-      invariant are_among(nudged, max(first_nudged, holes_left), end_nudged)
       invariant are_numbered(legs) and layouts_in(legs) == 1 + nudged.size
       invariant from.layout == 0 or from.layout == nudged.size
 

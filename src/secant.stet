@@ -56,6 +56,7 @@ pub simd fn Scratch.solve(edit self, bore: Bore, route: Route, batch: Batch) {
   simd512.enable()
   @take_first_step(bore, route, batch)
   for taken in 1..max_steps {
+    // Each slot has its plain root, or a lane that's on its way there.
     invariant @is_after(bore, route, batch, max_steps - taken)
 
     if @lanes.count == 0 { return }
@@ -98,8 +99,6 @@ inline fn Scratch.take_first_step(edit self, bore: Bore, route: Route, batch: Ba
         is_under_way(bore, route, batch, row.slot[lane], row.at(lane), max_steps)
           and walk.is_mismatch(miss[lane], bore, route, batch, row.slot[lane], row.k[lane])
       } by {
-        prove opening.is_done(@miss, opened, bore, route, batch, slot + lane)
-        prove (slot + lane) % batch_size == note + lane
         starts(bore, route, batch, slot + lane, opened[slot + lane])
       }
 
@@ -122,8 +121,6 @@ inline fn Scratch.take_step(edit self, bore: Bore, route: Route, batch: Batch, s
   for row_number in 0..count.ceil_div(width) {
     spec read = row_number * width
 
-    invariant lanes.count <= min(read, count)
-      and lanes.are_under_way(bore, route, batch, steps_left - 1)
     invariant every i in 0..lanes.count { read >= count or lanes.slot[i] < before.slot[read] }
     invariant every i in read..count {
       lanes.slot[i] == before.slot[i]

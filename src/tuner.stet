@@ -118,15 +118,9 @@ simd fn in_cents(air: Air, wavenumbers: [F32], intended: [F64]) -> List<F64> {
   }
 
   for row in 0..errors.size.ceil_div(cents_width) {
-    invariant errors.size == wavenumbers.size
-    invariant every i in 0..min(row * cents_width, errors.size) {
-      identical(errors[i], pitch.cents(air.frequency(wavenumbers[i]), intended[i]))
-    }
-
     // The last row may overlap the one before it.
     at = min(row * cents_width, errors.size - cents_width)
     for lane in 0..cents_width {
-      invariant errors.size == wavenumbers.size
       invariant every i in 0..at + lane {
         identical(errors[i], pitch.cents(air.frequency(wavenumbers[i]), intended[i]))
       }
@@ -144,19 +138,14 @@ fn Tuner.plain_wavenumbers(self, centers: [Int], with_nudges: Bool) -> List<F32>
 
   var found = List<F32>()
   for line in 0..if with_nudges { 1 + centers.size } else { 1 } {
-    invariant found.size == line * @fingerings.size
     invariant every i, root in found {
       identical(root, root_in_table(@design, centers, @fingerings, i))
     }
 
     var moved = copy centers
     if line > 0 { moved[line - 1] += nudge }
-    prove moved == with_nudge(centers, line - 1)
     for note, k in plain.resonances(Tube(@design, moved), @fingerings) {
       invariant found.size == line * @fingerings.size + note
-      invariant every i, root in found {
-        identical(root, root_in_table(@design, centers, @fingerings, i))
-      }
 
       proof reference.place_in_table(@design, centers, @fingerings, line, note)
       found.push(k else F32.nan())

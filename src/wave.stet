@@ -42,13 +42,11 @@ pub proof fn short_cones_need_no_reduction(cone: Cone, k: F32, short_cone: F32) 
   spec x = cone.half_turns * k
   claim identical(trig.sin_cos_within_quarter(x), trig.sin_cos_up_to_sign(x))
 
-  unfold is_safe(k, short_cone)
   if cone.half_turns >= 1e-3 {
     prove 0.0 < x <= 0.49
     prove x.round_half_even() == 0.0
     prove identical(x - x.round_half_even(), x)
   } else {
-    prove identical(x, 0.0)
     prove identical(F32(0) - F32(0).round_half_even(), 0.0)
   }
 }
@@ -175,16 +173,6 @@ pub inline fn Waves.update<rows>(edit self, next: fn(Int, Int, F32, F32) -> (F32
   }
 
   for row in 0..rows {
-    invariant every r in 0..rows {
-      every l in 0..width {
-        was = ((old @pressure)[r][l], (old @flow)[r][l])
-        identical(
-          (@pressure[r][l], @flow[r][l]),
-          if r < row { next(r, l, was.0, was.1) } else { was },
-        )
-      }
-    }
-
     for lane in 0..width {
       invariant every r in 0..rows {
         every l in 0..width {

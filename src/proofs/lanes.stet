@@ -49,15 +49,4 @@ proof fn slot_is_in_table(
   )
 
   prove batch.starts_at(model.fingerings, number * batch_size)
-  prove slot / batch_size == layout and slot % batch_size == note
-  reference.place_in_table(model.design, centers, model.fingerings, line, batch.first + note)
-  unfold Problem.in_slot(model.bore, along, batch, slot)
-  prove identical(
-    Problem.in_slot(model.bore, along, batch, slot),
-    Problem.at(
-      model.design,
-      with_nudge(centers, line - 1),
-      model.fingerings[batch.first + note].is_open,
-    ),
-  )
 }

@@ -22,18 +22,4 @@ proof fn adds_one(was: Findings, now: Findings, key: Key, value: F64) {
   claim every fact: Fact {
     if now.has(holes, fact) { was.has(holes, fact) or fact.says(key, value) }
   }
-
-  count = start / (6 + holes)
-  prove start == count * (6 + holes)
-  prove now.repeated.size == (count + 1) * (6 + holes)
-  prove now.repeated.size / (6 + holes) == count + 1
-  prove every fact: Fact {
-    every number in 0..=count {
-      if fact.centers.size == holes and now.has_at(number, fact) {
-        if number < count { was.has_at(number, fact) } else { fact.says(key, value) }
-      }
-    }
-  } by {
-    chunks_are_apart(number, count, 6 + holes)
-  }
 }

@@ -14,14 +14,6 @@ spec fn are_safe<rows>(k: [Row; rows], short_cone: F32) -> Bool {
   }
 }
 
-proof fn first_points_are_safe(target: F32, short_cone: F32) {
-  require chart.suits(short_cone, target)
-  claim is_safe(target, short_cone) and is_safe(first_point * target, short_cone)
-
-  unfold is_safe(target, short_cone)
-  unfold is_safe(first_point * target, short_cone)
-}
-
 spec fn are_turns_of<rows>(turns: Turns<rows>, cone: Cone, k: [Row; rows]) -> Bool {
   every row in 0..rows {
     every lane in 0..width {

@@ -47,7 +47,6 @@ proof fn spans_are_cones(start: Wave, spans: [Span], is_open: [Bool], k: F32) {
 
   if spans.size == 0 { return }
   spans_are_cones(start, spans[..spans.size - 1], is_open, k)
-  prove identical(cones_of(spans)[..spans.size - 1], cones_of(spans[..spans.size - 1]))
 }
 
 proof fn chains_join(start: Wave, first: [Element], second: [Element], is_open: [Bool], k: F32) {
@@ -58,10 +57,6 @@ proof fn chains_join(start: Wave, first: [Element], second: [Element], is_open: 
 
   if second.size == 0 { return }
   chains_join(start, first, second[..second.size - 1], is_open, k)
-  prove identical(
-    (first + second)[..first.size + second.size - 1],
-    first + second[..second.size - 1],
-  )
 }
 
 proof fn leg_is_elements(start: Wave, bore: Bore, leg: Leg, layout: Int, is_open: [Bool], k: F32) {
@@ -72,8 +67,6 @@ proof fn leg_is_elements(start: Wave, bore: Bore, leg: Leg, layout: Int, is_open
 
   if leg is :spans(first, end) and first <= end <= bore.body.size {
     spans_are_cones(start, bore.body[first..end], is_open, k)
-  } else {
-    unfold start.along(leg.elements(bore, layout), is_open, k) 2
   }
 }
 
@@ -90,7 +83,6 @@ proof fn legs_are_chain(bore: Bore, legs: [Leg], done: Int, layout: Int, is_open
   if done == 0 { return }
   legs_are_chain(bore, legs, done - 1, layout, is_open, k)
   (before, last) = (bore.chain(legs[..done - 1], layout), legs[done - 1].elements(bore, layout))
-  prove identical(bore.chain(legs[..done], layout), before + last)
   chains_join(start, before, last, is_open, k)
   leg_is_elements(start.along(before, is_open, k), bore, legs[done - 1], layout, is_open, k)
 }
@@ -105,8 +97,6 @@ pub proof fn mismatch_by_legs(bore: Bore, route: Route, batch: Batch, slot: Int,
     mismatch_between(bore.ends, k, head, body),
   )
 
-  unfold Problem.in_slot(bore, route, batch, slot)
-  unfold Problem.in_slot(bore, route, batch, slot).mismatch(k)
   spans_are_cones(Wave.at_cork(), bore.head, is_open, k)
   legs_are_chain(bore, route.legs, route.legs.size, slot / batch_size, is_open, k)
 }

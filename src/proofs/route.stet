@@ -102,12 +102,6 @@ spec fn inside(legs: [Leg], nudged: [Int], index: Int, holes_left: Int, from: St
 proof fn starts(design: Flute, bore: Bore, centers: [Int]) {
   spec start = at_joint(design, [], [], 0, 0, centers.size)
   claim start.is_faithful(design, bore, centers)
-
-  prove every layout in 0..max_layouts {
-    every hole in -1..centers.size { start.keeps(design, bore, centers, layout, hole) }
-  } by {
-    unfold start.keeps(design, bore, centers, layout, hole)
-  }
 }
 
 proof fn passes_span(design: Flute, bore: Bore, centers: [Int], now: Progress) {
@@ -152,20 +146,6 @@ proof fn adds_spans(design: Flute, bore: Bore, centers: [Int], now: Progress, le
 
   spec next = Progress { ..now, legs, spans_done: now.sections_done }
   claim next.is_faithful(design, bore, centers)
-
-  prove bore.cones(now.sections_done, now.sections_done).size == 0
-  prove every layout in 0..max_layouts {
-    every hole in -1..centers.size { next.keeps(design, bore, centers, layout, hole) }
-  } by {
-    prove now.keeps(design, bore, centers, layout, hole)
-    unfold now.keeps(design, bore, centers, layout, hole)
-    unfold next.keeps(design, bore, centers, layout, hole)
-    prove now.may_nudge(design, centers, layout, hole)
-    prove identical(
-      bore.chain(legs, layout),
-      bore.chain(now.legs, layout) + bore.cones(now.spans_done, now.sections_done),
-    )
-  }
 }
 
 proof fn adds_hole(
@@ -286,10 +266,6 @@ proof fn rest_is_spans(design: Flute, bore: Bore, centers: [Int], done: Int, hol
   if done == bore.body.size { return }
   rest_is_spans(design, bore, centers, done + 1, holes_left)
   prove end_of_next(design, done + 1) == design.bore[design.bore.size - 1 - done].start
-  prove identical(
-    bore.cones(done, bore.body.size),
-    [Element.cone(bore.body[done].cone)] + bore.cones(done + 1, bore.body.size),
-  )
 }
 
 proof fn finishes(
@@ -308,16 +284,7 @@ proof fn finishes(
   spec legs = now.legs + [Leg.spans(now.spans_done, bore.body.size)]
   claim identical(bore.chain(legs, layout), body_of(design, with_nudge(centers, hole)))
 
-  unfold now.keeps(design, bore, centers, layout, hole)
   rest_is_spans(design, bore, with_nudge(centers, hole), now.sections_done, now.holes_left)
-  prove identical(
-    bore.cones(now.spans_done, bore.body.size),
-    bore.cones(now.spans_done, now.sections_done) + bore.cones(now.sections_done, bore.body.size),
-  )
-  prove identical(
-    bore.chain(legs, layout),
-    bore.chain(now.legs, layout) + bore.cones(now.spans_done, bore.body.size),
-  )
 }
 
 // Where one layout has a stop.

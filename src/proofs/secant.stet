@@ -67,9 +67,6 @@ proof fn starts(bore: Bore, route: Route, batch: Batch, slot: Int, first_miss: F
   )
 
   claim is_under_way(bore, route, batch, slot, Secant.start(target, first_miss), max_steps)
-
-  unfold is_under_way(bore, route, batch, slot, Secant.start(target, first_miss), max_steps)
-  prove chart.suits(batch.short_cone, target)
 }
 
 proof fn stays_around(secant: Secant, ends: Ends, miss: F32, target: F32) {
@@ -77,7 +74,6 @@ proof fn stays_around(secant: Secant, ends: Ends, miss: F32, target: F32) {
   claim is_around(secant.next(ends, miss), target)
 
   (low, high) = if miss < 0.0 { (secant.k, secant.high) } else { (secant.low, secant.k) }
-  prove 1e-7 <= low <= target * reach and 1e-7 <= high <= 2.0 * target
   prove 1e-7 <= 0.5 * (low + high) <= 2.0 * target
 }
 
@@ -99,8 +95,6 @@ proof fn steps(
       and is_under_way(bore, route, batch, slot, secant.next(bore.ends, miss), steps_left - 1)
   }
 
-  unfold is_under_way(bore, route, batch, slot, secant, steps_left)
-  unfold is_under_way(bore, route, batch, slot, secant.next(bore.ends, miss), steps_left - 1)
   unfold Problem.in_slot(bore, route, batch, slot)
   unfold wave.is_safe(secant.k, batch.short_cone)
   target = batch.target[slot % batch_size]
@@ -115,8 +109,6 @@ proof fn steps(
 proof fn runs_out(bore: Bore, route: Route, batch: Batch, slot: Int, secant: Secant) {
   require is_under_way(bore, route, batch, slot, secant, 0)
   claim root_in(bore, route, batch, slot).is_nan()
-
-  unfold is_under_way(bore, route, batch, slot, secant, 0)
 }
 
 spec fn Lanes.are_under_way(self, bore: Bore, route: Route, batch: Batch, steps_left: Int) -> Bool {
