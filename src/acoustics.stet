@@ -246,8 +246,9 @@ pub fn cone(section: Section, from: Int, to: Int) -> Cone {
   var entry = section.radius_at(from), exit = section.radius_at(to)
 
   // Past 45 degrees a cone is really a step, and its taper terms would swamp an F32. A cylinder
-  // with the same mass of moving air stands in for it.
-  if (exit - entry).abs() > length {
+  // with the same mass of moving air stands in for it. This compares whole numbers, so that
+  // rounding can't choose for a cone of exactly 45 degrees.
+  if (section.end_diameter - section.start_diameter).abs() > 2 * (section.end - section.start) {
     entry = (entry * exit).sqrt()
     exit = entry
   }

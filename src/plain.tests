@@ -102,6 +102,31 @@ test "every pitch that's found is a resonance of the textbook model" (
   }
 }
 
+fn finds_only_resonances_of_odd_flute(seed: Int) -> Bool {
+  (design, centers) = samples.odd(seed, 1 + seed % 6, seed % 9, 8)
+  for i, found in frequencies(design, centers) {
+    hertz = found else continue
+    if not textbook.resonates(design, centers, design.notes[i].is_open, hertz, 0.05) {
+      return false
+    }
+  }
+
+  true
+}
+
+test "so it is on an odd flute" (seed: u32) {
+  set_time_limit(120s)
+  expect finds_only_resonances_of_odd_flute(seed)
+}
+
+test "and on one with a cone of exactly 45 degrees, wherever a hole cuts that" {
+  expect finds_only_resonances_of_odd_flute(each(399, 3653, 5074))
+}
+
+test "and on one with two resonances that are 0.02 cents apart" {
+  expect finds_only_resonances_of_odd_flute(41_297)
+}
+
 // The few that are missed are narrow ones, where the steps reach a neighboring resonance instead.
 test "nearly every resonance is found again from 30 cents away" {
   var tried = 0, missed = 0

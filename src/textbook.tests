@@ -1,7 +1,8 @@
 // A slow model that shares no arithmetic with the program. It works in F64 and in meters, with the
-// library's sines and cosines, and treats the bore as a staircase of short cylinders.
+// library's sines and cosines, and treats the bore as a staircase of short cylinders. Like the
+// program, it takes a cone that's steeper than 45 degrees for a cylinder.
 import math { pi }
-import ./flute { Flute }
+import ./flute { Flute, Section }
 
 // The pressure, and the acceleration of the air's volume toward the foot times its density.
 data Wave { pressure: F64, flow: F64 }
@@ -11,6 +12,10 @@ fn meters(length: Int) -> F64 { F64(length) / 100_000.0 }
 fn bore_radius(design: Flute, position: F64) -> F64 {
   section =
     design.bore.last_where(each => meters(each.start) <= position) else panic("off the bore")
+  radius_in(section, position)
+}
+
+fn radius_in(section: Section, position: F64) -> F64 {
   along = (position - meters(section.start)) / meters(section.end - section.start)
   ((1.0 - along) * meters(section.start_diameter) + along * meters(section.end_diameter)) / 2.0
 }
@@ -18,8 +23,8 @@ fn bore_radius(design: Flute, position: F64) -> F64 {
 fn wavenumber(design: Flute, hertz: F64) -> F64 {
   var friction = 0.0
   for section in design.bore {
-    slice = meters(section.end - section.start) / 20.0
-    for i in 0..20 {
+    slice = meters(section.end - section.start) / 100.0
+    for i in 0..100 {
       radius = bore_radius(design, meters(section.start) + (F64(i) + 0.5) * slice)
       friction += 3e-5 * hertz.sqrt() / radius * slice / meters(design.length())
     }
@@ -32,11 +37,18 @@ fn Wave.move_up(edit self, design: Flute, k: F64, from: Int, to: Int) {
   for section in reverse design.bore {
     (top, bottom) = (max(to, section.start), min(from, section.end))
     if top >= bottom { continue }
-    slices = 4 + (bottom - top) / 100
+    (upper, lower) = (radius_in(section, meters(top)), radius_in(section, meters(bottom)))
+    widening = (section.end_diameter - section.start_diameter).abs()
+    is_steep = widening > 2 * (section.end - section.start)
+
+    // A slice is at most a millimeter long, and its radius changes by at most 0.1 percent.
+    taper = (upper - lower).abs() / min(upper, lower)
+    slices = 4 + (bottom - top) / 100 + (1000.0 * taper).to_int_clamped(0, 100_000)
     length = meters(bottom - top) / F64(slices)
     (sine, cosine) = ((k * length).sin(), (k * length).cos())
     for i in 0..slices {
-      area = pi * bore_radius(design, meters(bottom) - (F64(i) + 0.5) * length).powi(2)
+      radius = radius_in(section, meters(bottom) - (F64(i) + 0.5) * length)
+      area = pi * if is_steep { upper * lower } else { radius * radius }
       (@pressure, @flow) = (
         cosine * @pressure + sine / (k * area) * @flow,
         cosine * @flow - sine * k * area * @pressure,
@@ -84,8 +96,13 @@ fn flow_at_cork(design: Flute, centers: [Int], is_open: [Bool], hertz: F64) -> F
 
 // Whether a fingering has a resonance within so many cents of this frequency.
 pub fn resonates(design: Flute, centers: [Int], is_open: [Bool], hertz: F64, cents: F64) -> Bool {
-  ratio = (cents / 1200.0).exp2()
-  below = flow_at_cork(design, centers, is_open, hertz / ratio)
-  above = flow_at_cork(design, centers, is_open, hertz * ratio)
-  below * above <= 0.0
+  below = flow_at_cork(design, centers, is_open, hertz / (cents / 1200.0).exp2())
+
+  // Two resonances in that range change the sign twice, so this looks between its ends too.
+  for tenths in reverse -9..=10 {
+    above = hertz * (cents * F64(tenths) / 12_000.0).exp2()
+    if below * flow_at_cork(design, centers, is_open, above) <= 0.0 { return true }
+  }
+
+  false
 }
