@@ -21,7 +21,9 @@
 ## Other rules
 - A note is `NOT FOUND` if the secant steps don't settle within about half an octave of its intended
   pitch. So is one where they settle on a resonance that's trapped below the open holes, which the
-  mouth hole barely feels.
+  mouth hole barely feels. The steps have settled once the last is under 0.02 cents, and the waves at
+  the mouth hole are within 0.001 radians of each other. A tube of many meters may not get that close.
+- A bore section that's steeper than 45 degrees is modeled as a step. One of exactly 45 is a cone.
 - Where a fingering has two resonances close together, the one that's shown may be the broader one
   and not the nearer.
 - The search counts a `NOT FOUND` note as 700 cents off. A wrong note in the chart that's nearer than

@@ -13,6 +13,10 @@ pub const first_point: F32 = 1.004
 // A step that's under this fraction of the wavenumber, or 0.02 cents, is the last.
 pub const tolerance: F32 = 1e-5
 
+// But not unless the mismatch is this small too. Beside a narrow resonance, a secant can be so much
+// steeper than the curve that its step is tiny while the root is still some way off.
+pub const max_miss: F32 = 1e-3
+
 pub const max_steps = 24
 
 // A step turns the phase by about this many radians at most, so that it doesn't skip a resonance.
@@ -63,7 +67,7 @@ fn resonance(tube: Tube, fingering: Fingering) -> F32? {
     miss = mismatch(tube, fingering.is_open, k)
     slope = (miss - previous_miss) / (k - previous)
     step = -miss / slope
-    if slope > 0.0 and step.abs() <= tolerance * k {
+    if slope > 0.0 and step.abs() <= tolerance * k and miss.abs() <= max_miss {
       root = k + step
       if slope > max_steepness * tube.ends.phase_length { return none }
       return if target / reach <= root <= target * reach { root } else { none }

@@ -127,6 +127,10 @@ test "and on one with two resonances that are 0.02 cents apart" {
   expect finds_only_resonances_of_odd_flute(41_297)
 }
 
+test "and on a 41 m tube, where a steep secant takes a tiny step short of the root" {
+  expect finds_only_resonances_of_odd_flute(55_306)
+}
+
 // The few that are missed are narrow ones, where the steps reach a neighboring resonance instead.
 test "nearly every resonance is found again from 30 cents away" {
   var tried = 0, missed = 0

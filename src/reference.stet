@@ -6,7 +6,9 @@ part proofs/reference
 import ./acoustics { Element, Ends, Fingering, Tube, body_of, head_below }
 import ./chart { Batch, batch_size }
 import ./flute { Flute }
-import ./plain { first_point, max_steepness, max_steps, max_turn, reach, run_size, tolerance }
+import ./plain {
+  first_point, max_miss, max_steepness, max_steps, max_turn, reach, run_size, tolerance,
+}
 import ./route { Bore, Leg, Route, Span, cones_of, with_nudge }
 import ./trig
 import ./wave
@@ -117,7 +119,7 @@ pub spec fn Secant.slope(self, miss: F32) -> F32 { (miss - @previous_miss) / (@k
 pub spec fn Secant.step(self, miss: F32) -> F32 { -miss / @slope(miss) }
 
 pub spec fn Secant.has_settled(self, miss: F32) -> Bool {
-  @slope(miss) > 0.0 and @step(miss).abs() <= tolerance * @k
+  @slope(miss) > 0.0 and @step(miss).abs() <= tolerance * @k and miss.abs() <= max_miss
 }
 
 pub spec fn Secant.found(self, ends: Ends, miss: F32) -> F32 {
@@ -217,15 +219,16 @@ pub spec fn unless_nan(root: F32) -> F32? {
   if root.is_nan() { none } else { root }
 }
 
-// Whether the line through the mismatches at two wavenumbers rises through 0 at `root`, which is
-// within 0.02 cents of one of them, and isn't so steep that the resonance is trapped. The numbers
-// are written out here, so that loosening plain.stet's breaks the proof.
+// Whether the line through the mismatches at two wavenumbers rises through 0 at `root`, and isn't
+// so steep that the resonance is trapped. One of them is within 0.02 cents of it, and has next to
+// no mismatch. The numbers are written out here, so that loosening plain.stet's breaks the proof.
 spec fn Problem.crosses_at(self, previous: F32, k: F32, root: F32) -> Bool {
   slope = (@mismatch(k) - @mismatch(previous)) / (k - previous)
   step = -@mismatch(k) / slope
   slope > 0.0
     and not (slope > 10.0 * @ends.phase_length)
     and step.abs() <= 1e-5 * k
+    and @mismatch(k).abs() <= 1e-3
     and root == k + step
 }
 

@@ -8,7 +8,7 @@ import ./acoustics { Ends }
 import ./chart { Batch, batch_size }
 import ./opening
 import ./packing { is_chosen }
-import ./plain { first_point, max_steepness, max_steps, max_turn, reach, tolerance }
+import ./plain { first_point, max_miss, max_steepness, max_steps, max_turn, reach, tolerance }
 import ./reference { Problem, Secant }
 import ./route { Bore, Route, max_layouts }
 import ./walk
@@ -262,7 +262,7 @@ inline fn Searches.step(edit self, ends: Ends, miss: Row) -> (Row, u16) {
     slope = (miss[lane] - @previous_miss[lane]) / (here - @previous[lane])
     step = -miss[lane] / slope
     root = here + step
-    has_settled = (slope > 0.0) & (step.abs() <= tolerance * here)
+    has_settled = (slope > 0.0) & (step.abs() <= tolerance * here) & (miss[lane].abs() <= max_miss)
     is_note = has_settled & (not (slope > steepest)) & (least <= root) & (root <= most)
     found[lane] = if is_note { root } else { F32.nan() }
 
