@@ -85,18 +85,41 @@ None of those shortcuts changes a plan. These times are for four cores of a serv
 | examples/measured-flute.txt | 109 | 6 | 14 | 0.01 s | 0.45 s | 3.5 MB |
 
 ## What's proved, and what's tested
-Proved, for every design that has been read:
-- No hole in a plan overlaps another or the mouth hole, or runs off either end of the tube. The holes
-  are in order, keep the `gap`, and stay within their `at` ranges.
-- A design is refused for lack of room only if no such layout exists.
-- A plan has a pitch or a flag for each note, predicted at exactly the plan's positions.
+The proofs are about runs that finish, and don't rule out a crash. These are proved for every design:
 
-The proofs are about runs that finish, and don't rule out a crash. These are only tested:
-- Reading the design, which includes refusing a hole that's wider than the bore, and printing the plan.
-- The vector code gives the plain version's pitches to the last bit, for nudged layouts too. The built
-  program also gives the same plans both ways.
-- The search chooses the same positions as a plain one that takes no shortcuts
-  (src/plain_search.tests). slow/long_search.sh checks the two long searches above, and is run by hand.
-- Each pitch is within 0.05 cents of a resonance of a separate, slow model, which uses the same
-  formulas for holes. Neither has been compared with a real flute.
-- The search finds hidden layouts that are in tune. It isn't sure to find the very best one.
+- **The holes.** No hole in a plan overlaps another or the mouth hole, runs off either end of the
+  tube, or is wider than the bore at its center. The holes are in order, keep the `gap`, and stay
+  within their `at` ranges. A design that has been read is refused only if no such layout exists
+  along the tube.
+- **The vector code** gives the plain version's pitches to the last bit, for nudged layouts too, and
+  whatever was left in its scratch space. `--plain` gives the same plan.
+- **The pitches.** A plan has a pitch or a flag for each note, predicted at exactly the plan's
+  positions. A pitch is one where the secant steps settled: the last step was under 0.02 cents, from
+  a mismatch of at most 0.001, and its wavenumber is within half an octave of the intended one.
+- **The search** chooses the same positions as one with no memo and no batches, which tries one start
+  after another (src/plain_descent.stet and src/plain_rounds.stet). More `--rounds` give the same
+  positions or ones with a lower cost, which is the sum of the squared errors, with a `NOT FOUND`
+  note as 700 cents.
+- **Reading.** A design has as many sections, holes and notes as its file has lines for them.
+- **Printing.** Unless it exits with 3, the command prints the report of the plan that it made from
+  the file, and exits with 1 just if a note is flagged. The report's tables have a row for each hole,
+  with its exact diameter and distances, and for each note, with its own error or the flag.
+
+This is where those proofs stop, and what's only tested:
+
+- **That the model is right.** The proofs take its formulas as given, with the sines and cosines and
+  the conversions to hertz and cents. They don't show that steps which have settled are at a true
+  resonance, or that a note is found when it has one. In tests, each pitch is within 0.05 cents of a
+  resonance of a separate, slow model, on ordinary flutes and very odd ones, and nearly every
+  resonance is found. That model has the same formulas for holes and steep cones. Neither has been
+  compared with a real flute.
+- **That the search is any good.** The one in the proofs shares the real one's code for its starts,
+  its steps and its cost. Tests compare it with a separate one (src/plain_search.tests), and check
+  that it finds hidden layouts that are in tune. It isn't sure to find the very best one.
+  slow/long_search.sh checks the two long searches above, and is run by hand.
+- **The real processor.** The proofs rely on the compiler for vector instructions and threads. Scripts
+  check that the built program gives the same plans with `--plain`, and on 1, 2, 3 and 8 cores.
+- **The values that are read,** which include the options, and that a valid design is accepted. Tests
+  write out random designs and read them back.
+- **The finished text.** The proofs stop at the tables' cells. Lining those up, rounding pitches and
+  errors, the signs of errors and the closing summary are tested by reading random reports back.
