@@ -101,9 +101,10 @@ The proofs are about runs that finish, and don't rule out a crash. These are pro
   positions or ones with a lower cost, which is the sum of the squared errors, with a `NOT FOUND`
   note as 700 cents.
 - **Reading.** A design has as many sections, holes and notes as its file has lines for them.
-- **Printing.** Unless it exits with 3, the command prints the report of the plan that it made from
-  the file, and exits with 1 just if a note is flagged. The report's tables have a row for each hole,
-  with its exact diameter and distances, and for each note, with its own error or the flag.
+- **Printing.** Once it has a plan for the file, the command prints that plan's report, or exits
+  with 3. It exits with 1 only if a note is flagged, and with 0 only if none is. The report's tables
+  have a row for each hole, with its exact diameter and distances, and for each note, with its own
+  error or the flag.
 
 This is where those proofs stop, and what's only tested:
 
