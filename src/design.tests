@@ -173,3 +173,8 @@ test "a hole that's wider than a long cone by the least amount is refused" {
   expect refusal("{cone} 100000") == "accepted"
   expect refusal("{cone} 99999.99").starts_with("5: the hole is wider")
 }
+
+test "a large hole isn't refused for a narrow foot that it can't get to" {
+  conical = "bore 150 19\nbore 380 18.5 10.8\nwall 4\nmouth 19 11\n"
+  expect refusal("{conical}hole 11\nhole 6\nnote F#4 oo") == "accepted"
+}
