@@ -1,5 +1,6 @@
 // Reads a design file, whose format is in README.md.
 import ./flute { Diameter, Flute, Hole, Length, Mouth, Note, Section }
+import ./layout
 import ./pitch { Hertz }
 
 pub data Invalid { line_number: Int?, message: Text }
@@ -30,12 +31,14 @@ pub spec fn has_room_across(design: Flute) -> Bool {
   Mouth { center, diameter, .. } = design.mouth
   diameter <= 2 * center <= 2 * design.length() - diameter
     and design.fits_across(diameter, center)
-    and every hole in design.holes { fits_across_everywhere(design, hole) }
+    and holes_fit_across(design)
 }
 
-spec fn fits_across_everywhere(design: Flute, hole: Hole) -> Bool {
-  every position in max(hole.earliest, design.mouth.center)..=hole.latest {
-    design.fits_across(hole.diameter, position)
+spec fn holes_fit_across(design: Flute) -> Bool {
+  every centers: List<Int> {
+    if layout.is_drillable(design, centers) {
+      every i, hole in design.holes { design.fits_across(hole.diameter, centers[i]) }
+    }
   }
 }
 
@@ -76,7 +79,7 @@ pub fn parse(text: Str) -> Flute {
 
   design = Flute { bore, wall, mouth, holes, gap, celsius, notes }
   check_mouth(design, mouth_line)
-  for i, line in hole_lines { check_width(design, design.holes[i], line) }
+  check_widths(design, hole_lines)
 
   design
 }
@@ -224,11 +227,19 @@ fn check_mouth(design: Flute, line: Line) {
 }
 
 // A hole that's wider than the bore would run off the sides of the tube.
-fn check_width(design: Flute, hole: Hole, line: Line) {
-  claim succeeds == fits_across_everywhere(design, hole)
+fn check_widths(design: Flute, hole_lines: [Line]) {
+  require hole_lines.size == design.holes.size
+  claim if succeeds { holes_fit_across(design) }
 
-  first = max(hole.earliest, design.mouth.center)
-  if not design.is_wide_enough(hole.diameter, first, hole.latest) {
-    fail line.invalid("the hole is wider than part of the bore; use 'at' to keep it off that part")
+  // A narrow part of the bore is only held against a hole that some layout puts there.
+  claim if fails { not holes_fit_across(design) }
+
+  for i, hole in design.holes {
+    first = max(hole.earliest, design.mouth.center)
+    if not design.is_wide_enough(hole.diameter, first, hole.latest) {
+      fail hole_lines[i].invalid(
+        "the hole is wider than part of the bore; use 'at' to keep it off that part"
+      )
+    }
   }
 }
