@@ -234,9 +234,16 @@ fn check_widths(design: Flute, hole_lines: [Line]) {
   // A narrow part of the bore is only held against a hole that some layout puts there.
   claim if fails { not holes_fit_across(design) }
 
+  // If the holes don't fit along the tube at all, planning says so.
+  (first, last) = layout.extremes(design) catch _ { return }
   for i, hole in design.holes {
-    first = max(hole.earliest, design.mouth.center)
-    if not design.is_wide_enough(hole.diameter, first, hole.latest) {
+    if not design.is_wide_enough(hole.diameter, first[i], last[i]) {
+      prove every center in first[i]..=last[i] {
+        if holes_fit_across(design) { design.fits_across(hole.diameter, center) }
+      } by {
+        layout.can_go_between(design, first, last, i, center)
+      }
+
       fail hole_lines[i].invalid(
         "the hole is wider than part of the bore; use 'at' to keep it off that part"
       )

@@ -93,10 +93,11 @@ test "the mouth hole has to be on the tube" {
   expect refusal(least.replace("17 10", "17 19.01")) == "3: the mouth hole is wider than the bore"
 }
 
+// A 10.16 mm hole stops 8.08 mm short of the foot, where the bore is 10.1616 mm.
 test "a hole can't be allowed anywhere that it's wider than the bore" {
   tapered = "bore 500 20 10\nwall 3\nmouth 17 10\nnote D4 x\nhole"
-  expect refusal("{tapered} {each("10", "15 at 100 250")}") == "accepted"
-  expect refusal("{tapered} {each("10.01", "15 at 100 251")}").starts_with("5: the hole is wider")
+  expect refusal("{tapered} {each("10", "10.01", "10.16", "15 at 100 250")}") == "accepted"
+  expect refusal("{tapered} {each("10.17", "15 at 100 251")}").starts_with("5: the hole is wider")
 }
 
 // Writes a design as its maker might, with the kinds of line in any order. The lines of one kind
@@ -169,9 +170,9 @@ test "a design that's written out reads back the same" (seed: u32) {
 }
 
 test "a hole that's wider than a long cone by the least amount is refused" {
-  cone = "bore 100000 9.99 10\nwall 3\nmouth 17 9\nnote D4 x\nhole 10 at"
-  expect refusal("{cone} 100000") == "accepted"
-  expect refusal("{cone} 99999.99").starts_with("5: the hole is wider")
+  cone = "bore 99990 9.99 10\nbore 10 10\nwall 3\nmouth 17 9\nnote D4 x\nhole 10 at"
+  expect refusal("{cone} 99990") == "accepted"
+  expect refusal("{cone} 99989.99").starts_with("6: the hole is wider")
 }
 
 test "a large hole isn't refused for a narrow foot that it can't get to" {

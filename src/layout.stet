@@ -32,6 +32,11 @@ pub spec fn is_drillable(design: Flute, centers: [Int]) -> Bool {
     }
 }
 
+// Whether no hole is nearer to the foot in the first layout than it is in the second.
+pub spec fn is_above(upper: [Int], lower: [Int]) -> Bool {
+  upper.size == lower.size and every i in 0..upper.size { upper[i] <= lower[i] }
+}
+
 // The least distance between the centers of two holes.
 pub fn spacing(design: Flute, upper_diameter: Length, lower_diameter: Length) -> Int {
   (upper_diameter + lower_diameter + 1) / 2 + design.gap
@@ -85,6 +90,13 @@ pub fn fit(design: Flute, wanted: [Int]) -> List<Int> {
     every other: List<Int> { not is_drillable(design, other) }
   }
 
+  // No hole is pushed further down than it has to be.
+  claim every other: List<Int> {
+    if succeeds and is_drillable(design, other) and is_above(wanted, other) {
+      is_above(result, other)
+    }
+  }
+
   last = last_centers(design)
   var centers = List<Int>()
   for i, hole in design.holes {
@@ -102,6 +114,12 @@ pub fn fit(design: Flute, wanted: [Int]) -> List<Int> {
       every j in 0..i { centers[j] == wanted[j] }
     }
 
+    invariant every other: List<Int> {
+      if is_drillable(design, other) and is_above(wanted, other) {
+        every j in 0..i { centers[j] <= other[j] }
+      }
+    }
+
     var first = first_center(design, hole)
     if i > 0 {
       first =
@@ -112,4 +130,28 @@ pub fn fit(design: Flute, wanted: [Int]) -> List<Int> {
   }
 
   centers
+}
+
+// The holes packed toward the mouth, and packed toward the foot.
+pub fn extremes(design: Flute) -> (List<Int>, List<Int>) {
+  claim if succeeds {
+    is_drillable(design, result.0) and is_drillable(design, result.1)
+  }
+
+  claim every other: List<Int> {
+    if is_drillable(design, other) {
+      succeeds and is_above(result.0, other) and is_above(other, result.1)
+    }
+  }
+
+  (fit(design, List.filled(design.holes.size, 0)), last_centers(design))
+}
+
+// A hole can go anywhere between its places in two layouts, if the others make way.
+pub proof fn can_go_between(design: Flute, upper: [Int], lower: [Int], hole: Int, center: Int) {
+  require is_drillable(design, upper), is_drillable(design, lower), is_above(upper, lower)
+  require 0 <= hole < upper.size, upper[hole] <= center <= lower[hole]
+
+  spec between = upper[..hole] + [center] + lower[hole + 1..]
+  claim is_drillable(design, between) and between[hole] == center
 }
