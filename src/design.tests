@@ -179,3 +179,7 @@ test "a large hole isn't refused for a narrow foot that it can't get to" {
   conical = "bore 150 19\nbore 380 18.5 10.8\nwall 4\nmouth 19 11\n"
   expect refusal("{conical}hole 11\nhole 6\nnote F#4 oo") == "accepted"
 }
+
+test "a section isn't lost in a comment that ends with a lone carriage return" {
+  expect refusal("{least}\n# The foot joint.\rbore 47 19").starts_with("5: there's a line break")
+}
