@@ -183,3 +183,17 @@ test "a large hole isn't refused for a narrow foot that it can't get to" {
 test "a section isn't lost in a comment that ends with a lone carriage return" {
   expect refusal("{least}\n# The foot joint.\rbore 47 19").starts_with("5: there's a line break")
 }
+
+// These are Unicode's mandatory line breaks, and the pairs that converting a file can leave.
+test "whatever ends its lines, a design is read whole or is refused" (seed: u32) {
+  var rng = random.new(seed)
+  design = any_design(edit rng)
+  lines = written(design, edit rng).lines().map(line => Text(line))
+  at = rng.below(lines.size)
+  for ending in ["\r", "\u{b}", "\u{c}", "\u{85}", "\u{2028}", "\u{2029}"] {
+    text = lines[..at].join("\n") + ending + lines[at..].join("\n")
+    expect refusal(text) != "accepted" or parse(text) == design
+  }
+
+  for ending in ["\n\r", "\r\r\n"] { expect parse(lines.join(ending)) == design }
+}
