@@ -1,4 +1,5 @@
 // Reads a design file, whose format is in README.md.
+import unicode
 import ./flute { Diameter, Flute, Hole, Length, Mouth, Note, Section }
 import ./layout
 import ./pitch { Hertz }
@@ -100,6 +101,11 @@ fn split_lines(text: Str) -> List<Line> {
         == texts[..index].count(each => begins_with(each, keyword.name))
     }
 
+    if has_line_break_inside(line) {
+      message = "there's a line break here that isn't LF or CR LF"
+      fail Invalid { line_number: index + 1, message }
+    }
+
     words = line.words().list()
     end = words.find_where(word => word.starts_with("#")) else words.size
     if end == 0 { continue }
@@ -112,6 +118,12 @@ fn split_lines(text: Str) -> List<Line> {
   }
 
   lines
+}
+
+// An editor may show such a line as two, and a comment in the first would hide the second.
+fn has_line_break_inside(line: Str) -> Bool {
+  unicode.trim(line).chars
+    .any(c => c is '\r' | '\u{b}' | '\u{c}' | '\u{85}' | '\u{2028}' | '\u{2029}')
 }
 
 fn missing(keyword: Keyword) -> Invalid {
