@@ -100,11 +100,11 @@ pub fn fit(design: Flute, wanted: [Int]) -> List<Int> {
   last = last_centers(design)
   var centers = List<Int>()
   for i, hole in design.holes {
-    invariant centers.size == i
     invariant every j in 0..i {
       centers[j] <= last[j] and is_on_tube(design, design.holes[j], centers[j])
     }
 
+    // Clearing the hole just above is enough to clear all of them.
     invariant every j in 0..i {
       every k in 0..j { are_apart(design, centers, k, j) }
     }

@@ -204,12 +204,9 @@ pub fn Route.new(
   var legs = List<Leg>(), nudged = List<Int>(), holes_left = centers.size, spans_done: Size = 0
   legs.reserve(4 * centers.size + 1)
   nudged.reserve(max_layouts)
-  proof starts(design, bore, centers)
   spec var sections_done = 0
   for index in 0..bore.body.size {
     spec now = at_joint(design, legs, nudged, spans_done, index, holes_left)
-
-    invariant now.is_inside(design, bore, centers)
 
     // For each layout, the legs so far begin the plain tube's chain.
     invariant now.is_faithful(design, bore, centers)

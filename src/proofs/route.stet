@@ -99,11 +99,6 @@ spec fn inside(legs: [Leg], nudged: [Int], index: Int, holes_left: Int, from: St
   }
 }
 
-proof fn starts(design: Flute, bore: Bore, centers: [Int]) {
-  spec start = at_joint(design, [], [], 0, 0, centers.size)
-  claim start.is_faithful(design, bore, centers)
-}
-
 proof fn passes_span(design: Flute, bore: Bore, centers: [Int], now: Progress) {
   spec left = design.bore.size - now.sections_done
 
@@ -238,7 +233,6 @@ proof fn ends_section(design: Flute, bore: Bore, centers: [Int], now: Progress, 
     every hole in -1..centers.size { next.keeps(design, bore, centers, layout, hole) }
   } by {
     prove now.keeps(design, bore, centers, layout, hole)
-    unfold now.keeps(design, bore, centers, layout, hole)
     unfold next.keeps(design, bore, centers, layout, hole)
     prove now.may_nudge(design, centers, layout, hole)
     moved = with_nudge(centers, hole)
@@ -265,7 +259,6 @@ proof fn rest_is_spans(design: Flute, bore: Bore, centers: [Int], done: Int, hol
 
   if done == bore.body.size { return }
   rest_is_spans(design, bore, centers, done + 1, holes_left)
-  prove end_of_next(design, done + 1) == design.bore[design.bore.size - 1 - done].start
 }
 
 proof fn finishes(

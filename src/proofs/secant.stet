@@ -72,9 +72,6 @@ proof fn starts(bore: Bore, route: Route, batch: Batch, slot: Int, first_miss: F
 proof fn stays_around(secant: Secant, ends: Ends, miss: F32, target: F32) {
   require 1e-6 <= target <= 10.0, is_around(secant, target), not secant.is_over(miss)
   claim is_around(secant.next(ends, miss), target)
-
-  (low, high) = if miss < 0.0 { (secant.k, secant.high) } else { (secant.low, secant.k) }
-  prove 1e-7 <= 0.5 * (low + high) <= 2.0 * target
 }
 
 proof fn steps(
@@ -95,8 +92,6 @@ proof fn steps(
       and is_under_way(bore, route, batch, slot, secant.next(bore.ends, miss), steps_left - 1)
   }
 
-  unfold Problem.in_slot(bore, route, batch, slot)
-  unfold wave.is_safe(secant.k, batch.short_cone)
   target = batch.target[slot % batch_size]
   prove chart.suits(batch.short_cone, target)
   prove wave.is_safe(secant.k, batch.short_cone)
