@@ -61,8 +61,9 @@ cork. A word that begins with `#` starts a comment.
 | `temperature CELSIUS` | Of the air inside. 22 by default |
 | `lip PERCENT` | How much of the mouth hole the lip covers. 25 by default |
 
-Before you drill, play the bare tube, and adjust `lip` until the all-closed note is predicted right.
-The mouth hole is the least certain part of the model.
+The mouth hole is the least certain part of the model. So before you drill, play the bare tube, and
+adjust `lip` until its note is predicted right. Use a copy of the design with no `hole` lines and one
+note, such as `note D4`, since even closed holes lower the pitch, often by 10 cents or more.
 
 ## How it works
 - **The model** (src/acoustics.stet) is a lossless chain of transfer matrices for cones and tone
