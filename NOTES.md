@@ -1,6 +1,14 @@
 # Notes
 
 ## Open questions
+REVIEWS.md has an example of each of the first four, and what could be done instead.
+- Should the search keep to layouts that a hand can reach and whose notes sound easily? It doesn't,
+  so with a chart of one octave it often puts the top hole beside the mouth hole, to gain a cent.
+- Should the search keep a wide hole off a narrow part of the bore by itself? Here the design is
+  refused until the hole has an `at` range.
+- Should a note be looked for on both sides of its pitch before it's `NOT FOUND`? Here the secant
+  steps get one try.
+- Should a hole have to fit the bore at its edges? Here only its center counts.
 - The spec doesn't say what "most nearly in tune" means. Here it's the least sum of the squared
   errors in cents, with every note counting the same.
 - It doesn't say which of a fingering's resonances is the note. Here it's the one that the secant
@@ -10,7 +18,7 @@
 
 ## Rules that must always hold
 1. No hole that I'm told to drill overlaps another hole or the mouth hole, or runs off the tube.
-2. If my holes can fit on the tube, I get a plan.
+2. If my holes can fit on the tube, and none could land where it's wider than the bore, I get a plan.
 3. Every note in my chart is shown, with its error or with a flag that its resonance wasn't found.
 4. The errors that I'm shown are those of the very positions that I'm told to drill.
 5. A pitch that I'm shown is a real resonance of the modeled flute, and never just where the secant
@@ -32,6 +40,7 @@
 - Positions are whole hundredths of a millimeter. A length is at most 100 m, and so is the bore. A
   diameter is at least 1 mm, and a pitch is from 20 to 20,000 Hz. The temperature is from -50 to 60
   degrees, and the lip covers at most 90 percent.
-- A finger hole is refused if it's wider than the bore anywhere that it's allowed to go, and so is a
-  mouth hole that's wider than the bore or off the tube.
+- A finger hole is refused if it's wider than the bore anywhere that it could go, given its `at`
+  range, the gaps and the other holes. So is a mouth hole that's wider than the bore or off the tube.
+- A line ends with LF or CR LF. One with any other line break inside it is refused, even in a comment.
 - A flute may have no finger holes, but it needs a note. Only `bore`, `hole` and `note` lines repeat.

@@ -42,7 +42,7 @@ These pitches are a model's. Drill undersize, and finish the tuning by hand.
 ```
 `--rounds N` sets how long it searches (32 by default), and `--plain` predicts one fingering at a
 time. The exit code is 0 for a plan, 1 for a plan with a note that's `NOT FOUND`, 2 for a design
-that's refused, and 3 if the plan couldn't be written.
+that's refused, and 3 if the plan couldn't be written (141 if the pipe was closed).
 
 ## The design file
 Lengths are in millimeters, with up to two decimals, and positions are measured from the face of the
@@ -64,6 +64,10 @@ cork. A word that begins with `#` starts a comment.
 The mouth hole is the least certain part of the model. So before you drill, play the bare tube, and
 adjust `lip` until its note is predicted right. Use a copy of the design with no `hole` lines and one
 note, such as `note D4`, since even closed holes lower the pitch, often by 10 cents or more.
+
+The search knows nothing of hands, or of how easily a note sounds. With a chart of just one octave,
+it often puts the top hole beside the mouth hole. Add the second octave, or give that hole an `at`
+range.
 
 ## How it works
 - **The model** (src/acoustics.stet) is a lossless chain of transfer matrices for cones and tone
@@ -90,13 +94,14 @@ The proofs are about runs that finish, and don't rule out a crash. These are pro
 
 - **The holes.** No hole in a plan overlaps another or the mouth hole, runs off either end of the
   tube, or is wider than the bore at its center. The holes are in order, keep the `gap`, and stay
-  within their `at` ranges. A design that has been read is refused only if no such layout exists
-  along the tube.
-- **The vector code** gives the plain version's pitches to the last bit, for nudged layouts too, and
-  whatever was left in its scratch space. `--plain` gives the same plan.
+  within their `at` ranges.
+- **Refusing holes.** You're told that there's no room only if no layout fits along the tube. You're
+  told that a hole is too wide only if some layout would put one where the bore is narrower than it.
+- **The vector code** gives the plain version's pitches to the last bit, for every layout that the
+  search tries. `--plain` gives the same plan.
 - **The pitches.** A plan has a pitch or a flag for each note, predicted at exactly the plan's
-  positions. A pitch is one where the secant steps settled: the last step was under 0.02 cents, from
-  a mismatch of at most 0.001, and its wavenumber is within half an octave of the intended one.
+  positions. A pitch is within about half an octave of the intended one, and the secant steps settled
+  on it: the last was under 0.02 cents, with the waves at the mouth hole within 0.001 radians.
 - **The search** chooses the same positions as one with no memo and no batches, which tries one start
   after another (src/plain_descent.stet and src/plain_rounds.stet). More `--rounds` give the same
   positions or ones with a lower cost, which is the sum of the squared errors, with a `NOT FOUND`
@@ -111,17 +116,18 @@ This is where those proofs stop, and what's only tested:
 
 - **That the model is right.** The proofs take its formulas as given, with the sines and cosines and
   the conversions to hertz and cents. They don't show that steps which have settled are at a true
-  resonance, or that a note is found when it has one. In tests, each pitch is within 0.05 cents of a
-  resonance of a separate, slow model, on ordinary flutes and very odd ones, and nearly every
-  resonance is found. That model has the same formulas for holes and steep cones. Neither has been
-  compared with a real flute.
+  resonance, that it's the nearest or can be played, or that a note is found when it has one. In
+  tests, each pitch is within 0.05 cents of a resonance of a separate, slow model, on ordinary flutes
+  and very odd ones, and a resonance that's 30 cents from the intended pitch is nearly always found.
+  That model has the same formulas for holes and steep cones. Neither has been compared with a real
+  flute.
 - **That the search is any good.** The one in the proofs shares the real one's code for its starts,
   its steps and its cost. Tests compare it with a separate one (src/plain_search.tests), and check
   that it finds hidden layouts that are in tune. It isn't sure to find the very best one.
   slow/long_search.sh checks the two long searches above, and is run by hand.
 - **The real processor.** The proofs rely on the compiler for vector instructions and threads. Scripts
   check that the built program gives the same plans with `--plain`, and on 1, 2, 3 and 8 cores.
-- **The values that are read,** which include the options, and that a valid design is accepted. Tests
-  write out random designs and read them back.
+- **The values that are read,** which include the options, and that a valid design is accepted and
+  one with odd line breaks isn't misread. Tests write out random designs and read them back.
 - **The finished text.** The proofs stop at the tables' cells. Lining those up, rounding pitches and
   errors, the signs of errors and the closing summary are tested by reading random reports back.
