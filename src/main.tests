@@ -54,3 +54,99 @@ test "a reader that goes away ends the tool with 141" with scenarios {
     expect process.wait_for_exit(1m) == 141
   })
 }
+
+const one_octave = """
+  wall 4
+  mouth 19 10.5
+  bore 150 19
+  bore 320 18.5 15.5
+  bore 75 15.5
+  hole 7.5
+  hole 8.5
+  hole 7
+  hole 8
+  hole 9.5
+  hole 6
+  note D4  xxx xxx
+  note E4  xxx xxo
+  note F#4 xxx xoo
+  note G4  xxx ooo
+  note A4  xxo ooo
+  note B4  xoo ooo
+  note C#5 ooo ooo
+  """
+
+const second_octave = """
+  note D5  xxx xxx
+  note E5  xxx xxo
+  note F#5 xxx xoo
+  note G5  xxx ooo
+  note A5  xxo ooo
+  note B5  xoo ooo
+  """
+
+fn expect_plan(design: Str, expected: Str) {
+  expect run_command("-", input: design) == CommandResult { exit_code: 0, stdout: "{expected}\n" }
+}
+
+test "a chart of one octave doesn't put a hole beside the mouth hole" with scenarios {
+  expected = """
+    Drilling plan for a tube of 545.00 mm from cork to foot. Positions are of hole centers.
+
+    hole   diameter  from cork  from mouth  from foot
+    mouth     10.50      19.00        0.00     526.00
+    1          7.50     248.23      229.23     296.77
+    2          8.50     289.52      270.52     255.48
+    3          7.00     324.84      305.84     220.16
+    4          8.00     381.85      362.85     163.15
+    5          9.50     407.60      388.60     137.40
+    6          6.00     447.40      428.40      97.60
+
+    note  fingering  intended Hz  predicted Hz  cents
+    D4    xxxxxx          293.66        293.09   -3.4
+    E4    xxxxxo          329.63        329.63    0.0
+    F#4   xxxxoo          369.99        369.99    0.0
+    G4    xxxooo          392.00        391.99    0.0
+    A4    xxoooo          440.00        440.00    0.0
+    B4    xooooo          493.88        493.88    0.0
+    C#5   oooooo          554.37        554.37    0.0
+
+    Remaining error: 1.3 cents RMS, -3.4 at worst (+ is sharp).
+    These pitches are a model's. Drill undersize, and finish the tuning by hand.
+    """
+  with_tool(() => expect_plan(one_octave, expected))
+}
+
+test "nor does a chart of two octaves" with scenarios {
+  expected = """
+    Drilling plan for a tube of 545.00 mm from cork to foot. Positions are of hole centers.
+
+    hole   diameter  from cork  from mouth  from foot
+    mouth     10.50      19.00        0.00     526.00
+    1          7.50     248.21      229.21     296.79
+    2          8.50     289.77      270.77     255.23
+    3          7.00     324.23      305.23     220.77
+    4          8.00     383.05      364.05     161.95
+    5          9.50     408.37      389.37     136.63
+    6          6.00     446.70      427.70      98.30
+
+    note  fingering  intended Hz  predicted Hz  cents
+    D4    xxxxxx          293.66        293.10   -3.4
+    E4    xxxxxo          329.63        330.01   +2.0
+    F#4   xxxxoo          369.99        369.46   -2.5
+    G4    xxxooo          392.00        391.02   -4.3
+    A4    xxoooo          440.00        440.34   +1.3
+    B4    xooooo          493.88        493.65   -0.8
+    C#5   oooooo          554.37        554.34   -0.1
+    D5    xxxxxx          587.33        588.95   +4.8
+    E5    xxxxxo          659.26        658.34   -2.4
+    F#5   xxxxoo          739.99        741.05   +2.5
+    G5    xxxooo          783.99        786.12   +4.7
+    A5    xxoooo          880.00        879.12   -1.7
+    B5    xooooo          987.77        988.25   +0.8
+
+    Remaining error: 2.8 cents RMS, +4.8 at worst (+ is sharp).
+    These pitches are a model's. Drill undersize, and finish the tuning by hand.
+    """
+  with_tool(() => expect_plan("{one_octave}\n{second_octave}", expected))
+}
