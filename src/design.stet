@@ -211,7 +211,7 @@ fn read_hole(line: Line) -> Hole {
   }
 
   if earliest > latest { fail line.invalid("the first position is past the last one") }
-  Hole { diameter: line.diameter(line.values[0]), earliest, latest }
+  Hole { diameter: line.diameter(line.values[0]), earliest, latest, has_at: line.values.size > 1 }
 }
 
 fn read_note(line: Line, a4: Hertz, hole_count: Int) -> Note {

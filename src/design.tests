@@ -35,8 +35,8 @@ test "every kind of line is read" {
   expect design.mouth == Mouth { center: 17_00, diameter: 10_00, height: 5_00, covered: 0.5 }
   expect design.holes == [
     Hole { diameter: 7_94 },
-    Hole { diameter: 8_00, earliest: 300_00, latest: 300_00 },
-    Hole { diameter: 9_00, earliest: 320_00, latest: 400_00 },
+    Hole { diameter: 8_00, earliest: 300_00, latest: 300_00, has_at: true },
+    Hole { diameter: 9_00, earliest: 320_00, latest: 400_00, has_at: true },
   ]
   expect (design.wall, design.gap, design.celsius) == (3_50, 2_00, 25.0)
   expect design.notes.map(note => note.name) == ["F#4", "440"]
@@ -144,7 +144,8 @@ fn any_design(edit rng: Rng) -> Flute {
 
   holes = List.filled_by(rng.between(1, 5), _ => {
     earliest = rng.below(start)
-    Hole { diameter: rng.between(1_00, 12_00), earliest, latest: rng.between(earliest, start) }
+    diameter = rng.between(1_00, 12_00)
+    Hole { diameter, earliest, latest: rng.between(earliest, start), has_at: true }
   })
 
   notes = List.filled_by(rng.between(1, 5), _ => {

@@ -20,7 +20,12 @@ pub data Mouth {
 }
 
 // A finger hole, whose center may be anywhere from `earliest` to `latest`.
-pub data Hole { diameter: Diameter, earliest: Length = 0, latest: Length = max_length }
+pub data Hole {
+  diameter: Diameter,
+  earliest: Length = 0,
+  latest: Length = max_length,
+  has_at: Bool = false,  // Whether the maker chose that range.
+}
 
 pub data Note { name: Text, pitch: Hertz, is_open: List<Bool> }
 

@@ -4,6 +4,7 @@ import io
 import system
 import ./design as design_file
 import ./layout
+import ./mark
 import ./plan
 import ./report
 import ./tuner { Solver }
@@ -46,6 +47,11 @@ fn main() -> u8 {
   claim every plan.make(design, _, _) returned drilling {
     layout.is_drillable(design, drilling.centers)
       and every i, hole in design.holes { design.fits_across(hole.diameter, drilling.centers[i]) }
+  }
+
+  // No hole without an `at` is above the quarter mark, unless no layout at all keeps to the mark.
+  claim every plan.make(design, _, _) returned drilling {
+    mark.is_kept(design, drilling.centers) or not mark.can_be_kept(design)
   }
 
   // A design that has been read is only refused if `make` finds no room.
