@@ -1,8 +1,12 @@
 import ./design as design_file
 
-fn tube(holes: Str) -> Flute {
-  fingering = "x".repeat(holes.count("hole"))
-  design_file.parse("bore 100 19\nwall 3\nmouth 15 10\ngap 2\n{holes}\nnote D4 {fingering}")
+// A hole with no range of its own may go anywhere on this tube, even above the quarter mark.
+fn tube(lines: Str) -> Flute {
+  holes = lines.lines().map(line => line + if line.contains("at") { "" } else { " at 0 100" })
+  fingering = "x".repeat(holes.size)
+  design_file.parse(
+    "bore 100 19\nwall 3\nmouth 15 10\ngap 2\n{holes.join("\n")}\nnote D4 {fingering}"
+  )
 }
 
 test "holes are pushed clear of the mouth, the foot and each other" {

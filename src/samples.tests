@@ -4,6 +4,9 @@ import ./design as design_file
 import ./flute { Flute }
 import ./layout
 
+// This lets the tests try holes all along the tube, even beside the mouth hole.
+const anywhere = "at 0 100000"
+
 // A flute, and somewhere that its holes could go. Its bore has cones, cylinders and steps. Its
 // fingerings are random, and so are its pitches, which span three octaves.
 pub fn made_up(seed: Int, sections: Int, holes: Int, notes: Int) -> (Flute, List<Int>) {
@@ -18,7 +21,7 @@ pub fn made_up(seed: Int, sections: Int, holes: Int, notes: Int) -> (Flute, List
     text.add("bore {length / sections} {start_diameter} {diameter}\n")
   }
 
-  for _ in 0..holes { text.add("hole {rng.between(4, 11)}\n") }
+  for _ in 0..holes { text.add("hole {rng.between(4, 11)} {anywhere}\n") }
   for _ in 0..notes {
     closed = rng.between(0, holes)
     marks = List.filled_by(holes, i => if i < closed or rng.chance(0.25) { "x" } else { "o" })
@@ -49,7 +52,7 @@ pub fn odd(seed: Int, sections: Int, holes: Int, notes: Int) -> (Flute, List<Int
     text.add("bore {length.ceil_div(sections)} {first} {last}\n")
   }
 
-  text.add("hole 1\n".repeat(holes))
+  text.add("hole 1 {anywhere}\n".repeat(holes))
   for _ in 0..notes {
     marks = List.filled_by(holes, _ => if rng.chance(0.5) { "x" } else { "o" })
     text.add("note {20.0 * 1000.0.pow(rng.float())} {marks.join("")}\n")

@@ -19,7 +19,7 @@ expect_same_plans "$examples/d-flute.txt" 100
 # which starts were tried and in what order they were judged.
 awk 'BEGIN {
   print "bore 600 19"; print "wall 3"; print "mouth 17 10"
-  for (i = 0; i < 7; i++) print "hole", 5 + i * 3 % 7
+  for (i = 0; i < 7; i++) print "hole", 5 + i * 3 % 7, "at 0 600"
   for (n = 1; n <= 12; n++) {
     fingering = ""
     for (i = 0; i < 7; i++) fingering = fingering (int(n * 37 / 2 ^ i) % 2 ? "x" : "o")

@@ -30,7 +30,8 @@ expect_drillable lanes 12
 grep -q '^Remaining error: 10.5 cents RMS' lanes
 
 # A chart that's far too high crowds the holes together, and loses some notes.
-{ cat "$examples/keyed-flute.txt"; echo "a4 1100"; echo "note 30 xxxx xxxx xxxx"; } > crowded.txt
+sed 's/^hole .*/& at 0 1000/' "$examples/keyed-flute.txt" > crowded.txt
+{ echo "a4 1100"; echo "note 30 xxxx xxxx xxxx"; } >> crowded.txt
 for solver in "" --plain; do
   code=0
   "$PROGRAM" --rounds 4 $solver crowded.txt > "crowded$solver" || code=$?
