@@ -2,6 +2,7 @@
 import unicode
 import ./flute { Diameter, Flute, Hole, Length, Mouth, Note, Section }
 import ./layout
+import ./mark
 import ./pitch { Hertz }
 
 pub data Invalid { line_number: Int?, message: Text }
@@ -55,6 +56,7 @@ spec fn begins_with(line: Str, keyword: Str) -> Bool {
 
 pub fn parse(text: Str) -> Flute {
   claim if succeeds { has_room_across(result) }
+  claim if succeeds { mark.is_applied(result) }
 
   // No section, hole or note is dropped or made up.
   claim if succeeds {
@@ -78,7 +80,7 @@ pub fn parse(text: Str) -> Flute {
   notes = lines_with(lines, :note).map(line => read_note(line, a4, holes.size))
   if notes.is_empty() { fail missing(:note) }
 
-  design = Flute { bore, wall, mouth, holes, gap, celsius, notes }
+  design = mark.apply(Flute { bore, wall, mouth, holes, gap, celsius, notes })
   check_mouth(design, mouth_line)
   check_widths(design, hole_lines)
 
