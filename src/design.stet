@@ -243,10 +243,14 @@ fn check_mouth(design: Flute, line: Line) {
 // A hole that's wider than the bore would run off the sides of the tube.
 fn check_widths(design: Flute, hole_lines: [Line]) {
   require hole_lines.size == design.holes.size
+  proved require mark.is_applied(design)
   claim if succeeds { holes_fit_across(design) }
 
   // A narrow part of the bore is only held against a hole that some layout puts there.
   claim if fails { not holes_fit_across(design) }
+
+  // The mark never gets a hole refused.
+  claim if fails { not holes_fit_across(mark.as_written(design)) }
 
   // If the holes don't fit along the tube at all, planning says so.
   (first, last) = layout.extremes(design) catch _ { return }

@@ -32,6 +32,10 @@ pub spec fn is_drillable(design: Flute, centers: [Int]) -> Bool {
     }
 }
 
+pub spec fn has_room(design: Flute) -> Bool {
+  any centers: List<Int> { is_drillable(design, centers) }
+}
+
 // Whether no hole is nearer to the foot in the first layout than it is in the second.
 pub spec fn is_above(upper: [Int], lower: [Int]) -> Bool {
   upper.size == lower.size and every i in 0..upper.size { upper[i] <= lower[i] }

@@ -54,6 +54,11 @@ fn main() -> u8 {
     mark.is_kept(design, drilling.centers) or not mark.can_be_kept(design)
   }
 
+  // The mark is never the reason that there's no room.
+  claim before plan.make(design, _, _) {
+    if layout.has_room(mark.as_written(design)) { layout.has_room(design) }
+  }
+
   // A design that has been read is only refused if `make` finds no room.
   claim not (design_file.parse returned _) or plan.make called
 
