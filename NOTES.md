@@ -1,20 +1,7 @@
 # Notes
 
 ## Open questions
-REVIEWS.md has an example of each of the first four, and what could be done instead.
-- Should the search keep to layouts that a hand can reach and whose notes sound easily? It doesn't,
-  so with a chart of one octave it often puts the top hole beside the mouth hole, to gain a cent.
-- Should the search keep a wide hole off a narrow part of the bore by itself? Here the design is
-  refused until the hole has an `at` range.
-- Should a note be looked for on both sides of its pitch before it's `NOT FOUND`? Here the secant
-  steps get one try.
-- Should a hole have to fit the bore at its edges? Here only its center counts.
-- The spec doesn't say what "most nearly in tune" means. Here it's the least sum of the squared
-  errors in cents, with every note counting the same.
-- It doesn't say which of a fingering's resonances is the note. Here it's the one that the secant
-  steps reach from the intended pitch, so a chart needs no register numbers.
-- It doesn't say whether the search may also move the mouth hole or cut the tube. It does neither,
-  so a note with every hole closed can hardly be tuned, and its error says how far off the tube is.
+None.
 
 ## Rules that must always hold
 1. No hole that I'm told to drill overlaps another hole or the mouth hole, or runs off the tube.
@@ -24,9 +11,19 @@ REVIEWS.md has an example of each of the first four, and what could be done inst
 5. A pitch that I'm shown is a real resonance of the modeled flute, and never just where the secant
    steps happened to stop.
 6. The vector code predicts exactly what the plain version does, one fingering at a time.
-7. If some layout puts my notes in tune, the search gets close to it.
+7. If some layout that my `at` ranges and the quarter mark allow puts my notes in tune, the search
+   gets close to it.
+8. A hole with no `at` is never planned nearer the mouth hole than the quarter mark, unless no layout
+   at all keeps to the mark.
+9. The mark never costs me a plan: every design that would get one without it gets one with it.
 
 ## Other rules
+- "Most nearly in tune" is the least sum of the squared errors in cents, with every note counting the
+  same. That cost takes no account of how strong a resonance is.
+- The search doesn't move the mouth hole or cut the tube. So a note with every hole closed can hardly
+  be tuned, and its error says how far off the tube is.
+- The note is the resonance that the secant steps reach from its intended pitch, so a chart needs no
+  register numbers. The steps get one try before a note is `NOT FOUND`.
 - A note is `NOT FOUND` if the secant steps don't settle within about half an octave of its intended
   pitch. So is one where they settle on a resonance that's trapped below the open holes, which the
   mouth hole barely feels. The steps have settled once the last is under 0.02 cents, and the waves at
@@ -41,6 +38,9 @@ REVIEWS.md has an example of each of the first four, and what could be done inst
   diameter is at least 1 mm, and a pitch is from 20 to 20,000 Hz. The temperature is from -50 to 60
   degrees, and the lip covers at most 90 percent.
 - A finger hole is refused if it's wider than the bore anywhere that it could go, given its `at`
-  range, the gaps and the other holes. So is a mouth hole that's wider than the bore or off the tube.
+  range or the quarter mark, the gaps and the other holes, until an `at` range keeps it off that part.
+  A mouth hole is refused if it's wider than the bore or off the tube.
+- A hole's width is checked only at its center.
+- The quarter mark is kept even if a note is then `NOT FOUND`. That still counts as a plan.
 - A line ends with LF or CR LF. One with any other line break inside it is refused, even in a comment.
 - A flute may have no finger holes, but it needs a note. Only `bore`, `hole` and `note` lines repeat.

@@ -53,7 +53,7 @@ cork. A word that begins with `#` starts a comment.
 | `bore LENGTH DIAMETER [END_DIAMETER]` | The next section, from the cork to the foot: a cylinder or a cone |
 | `wall THICKNESS` | The wall at the finger holes and the foot |
 | `mouth POSITION DIAMETER [HEIGHT]` | The mouth hole. Its height is the wall's unless you give one |
-| `hole DIAMETER` | The next finger hole, from the mouth to the foot |
+| `hole DIAMETER` | The next finger hole, from the mouth to the foot. It keeps to the quarter mark (below) |
 | `hole DIAMETER at POSITION [LAST_POSITION]` | One that's already drilled, or has to stay within a finger's reach |
 | `note PITCH FINGERING` | A pitch such as `F#4`, `Bb4`, `F#4-14` (cents) or `370` (Hz), and an `x` (closed) or `o` (open) for each hole |
 | `gap LENGTH` | The least wall between two holes, and before the foot. 3 by default |
@@ -65,9 +65,19 @@ The mouth hole is the least certain part of the model. So before you drill, play
 adjust `lip` until its note is predicted right. Use a copy of the design with no `hole` lines and one
 note, such as `note D4`, since even closed holes lower the pitch, often by 10 cents or more.
 
-The search knows nothing of hands, or of how easily a note sounds. With a chart of just one octave,
-it often puts the top hole beside the mouth hole. Add the second octave, or give that hole an `at`
-range.
+### The quarter mark
+The search knows nothing of hands, or of how easily a note sounds, so one simple rule keeps it away
+from the mouth hole. The quarter mark is a quarter of the way from the mouth hole's center to the
+foot, rounded toward the foot to a hundredth of a millimeter. A hole with no `at` has its center at
+the mark or beyond it, just as if you'd written `at MARK FOOT`. So it isn't refused for a narrow head
+that's above the mark.
+
+If no layout fits along the tube with the mark, for lack of room or because of another hole's `at`,
+the mark is dropped for the whole design. The report doesn't say so.
+
+The rule won't suit every flute, and it's kept however much tuning it costs. To override it, give a
+hole an `at`, such as `hole 7.5 at 35 300`. That hole goes where you say, and the mark still applies
+to the others.
 
 ## How it works
 - **The model** (src/acoustics.stet) is a lossless chain of transfer matrices for cones and tone
@@ -95,6 +105,9 @@ The proofs are about runs that finish, and don't rule out a crash. These are pro
 - **The holes.** No hole in a plan overlaps another or the mouth hole, runs off either end of the
   tube, or is wider than the bore at its center. The holes are in order, keep the `gap`, and stay
   within their `at` ranges.
+- **The quarter mark.** A hole with no `at` is never planned nearer the mouth hole than the mark,
+  unless no layout at all keeps to it. The mark rules out no other layouts, and none if it's dropped.
+  Holes are only refused, for room or for width, if they would be without the mark too.
 - **Refusing holes.** You're told that there's no room only if no layout fits along the tube. You're
   told that a hole is too wide only if some layout would put one where the bore is narrower than it.
 - **The vector code** gives the plain version's pitches to the last bit, for every layout that the
@@ -127,7 +140,8 @@ This is where those proofs stop, and what's only tested:
   slow/long_search.sh checks the two long searches above, and is run by hand.
 - **The real processor.** The proofs rely on the compiler for vector instructions and threads. Scripts
   check that the built program gives the same plans with `--plain`, and on 1, 2, 3 and 8 cores.
-- **The values that are read,** which include the options, and that a valid design is accepted and
-  one with odd line breaks isn't misread. Tests write out random designs and read them back.
+- **The values that are read,** which include the options and whether a hole has an `at`, and that a
+  valid design is accepted and one with odd line breaks isn't misread. Tests write out random designs
+  and read them back, and check that the mark gives the very same answer as `at MARK FOOT`.
 - **The finished text.** The proofs stop at the tables' cells. Lining those up, rounding pitches and
   errors, the signs of errors and the closing summary are tested by reading random reports back.

@@ -22,6 +22,9 @@
    bore is at least 11.15 mm wherever it can go, so the design should get a plan.
 
 ### For the owner to decide
+The owner has since settled the first with the quarter mark (README.md), and kept the others as they
+are (NOTES.md).
+
 1. **A chart of one octave often gets a plan that no maker would drill.** Keep only D4 to B4 and C#5
    in examples/d-flute.txt, and hole 1 goes 24 mm from the mouth hole, and not 229 mm. The error is
    0.3 cents RMS and not 1.3, so it's what the spec asks for. But with losses added to the model, that
