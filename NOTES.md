@@ -1,7 +1,12 @@
 # Notes
 
 ## Open questions
-None.
+1. Should a shorter cut have to gain something that can be heard? The ticket goes by the cost, so any
+   gain counts. If every length can be tuned, as for a chart with no all-closed note, a hundredth of a
+   cent may decide the cut.
+2. Widths go by the blank, as the ticket says, but a cut cone's rounded end can make the tube up to
+   0.005 mm narrower on paper. A hole that's within that of the bore's width gets a plan (rule 2), yet
+   is refused once the tube is written out (rule 10). Should it be refused from the start?
 
 ## Rules that must always hold
 1. No hole that I'm told to drill overlaps another hole or the mouth hole, or runs off the tube.
@@ -11,17 +16,29 @@ None.
 5. A pitch that I'm shown is a real resonance of the modeled flute, and never just where the secant
    steps happened to stop.
 6. The vector code predicts exactly what the plain version does, one fingering at a time.
-7. If some layout that my `at` ranges and the quarter mark allow puts my notes in tune, the search
-   gets close to it.
+7. If some length and layout that my `cut`, my `at` ranges and the quarter mark allow put my notes in
+   tune, the search gets close.
 8. A hole with no `at` is never planned nearer the mouth hole than the quarter mark, unless no layout
-   at all keeps to the mark.
+   at all keeps to the mark, at any length that I allow.
 9. The mark never costs me a plan: every design that would get one without it gets one with it.
+10. The pitches shown are exactly those of the tube as I'm told to cut and drill it. If I write that
+    tube out with each hole `at` its position, I get the same tables.
+11. The cut is within my range, and leaves every hole on the tube with its gap. I'm told that there's
+    no room only if no length in the range has any.
+12. Unless LONGEST is passed over, I'm told a shorter length only if it's better in tune than the plan
+    for `cut LONGEST` with the same options.
 
 ## Other rules
 - "Most nearly in tune" is the least sum of the squared errors in cents, with every note counting the
   same. That cost takes no account of how strong a resonance is.
-- The search doesn't move the mouth hole or cut the tube. So a note with every hole closed can hardly
-  be tuned, and its error says how far off the tube is.
+- The search doesn't move the mouth hole, and only cuts the tube if there's a `cut` line. Without one,
+  a note with every hole closed can hardly be tuned, and its error says how far off the tube is.
+- A `cut` line is refused if it's misshapen or repeated, if SHORTEST is past LONGEST, if either is past
+  the blank's foot, or if the mouth hole would run off a tube of SHORTEST. A mouth hole that doesn't
+  fit even the blank is blamed on the `mouth` line.
+- If the holes fit at no length, the message about room is the one for a tube of LONGEST.
+- The report's "end of the range" means SHORTEST or LONGEST as written, and not the last length that
+  isn't passed over.
 - The note is the resonance that the secant steps reach from its intended pitch, so a chart needs no
   register numbers. The steps get one try before a note is `NOT FOUND`.
 - A note is `NOT FOUND` if the secant steps don't settle within about half an octave of its intended
@@ -39,7 +56,8 @@ None.
   degrees, and the lip covers at most 90 percent.
 - A finger hole is refused if it's wider than the bore anywhere that it could go, given its `at`
   range or the quarter mark, the gaps and the other holes, until an `at` range keeps it off that part.
-  A mouth hole is refused if it's wider than the bore or off the tube.
+  A mouth hole is refused if it's wider than the bore or off the tube. With a `cut`, both go by the
+  blank's bore, and every length that isn't passed over counts.
 - A hole's width is checked only at its center.
 - The quarter mark is kept even if a note is then `NOT FOUND`. That still counts as a plan.
 - A line ends with LF or CR LF. One with any other line break inside it is refused, even in a comment.
