@@ -58,6 +58,23 @@ pub fn Flute.length(self) -> Length {
   @bore[@bore.size - 1].end
 }
 
+// The tube that's left when everything beyond `length` is cut off.
+pub fn Flute.cut_to(self, length: Length) -> Flute {
+  require 0 < length <= @length()
+
+  last = @bore.find_where(section => section.end >= length) else panic("it's short of the foot")
+  Flute { ..self, bore: @bore[..last] + [@bore[last].cut_to(length)] }
+}
+
+// The new end's diameter is rounded to the nearest unit, with halves going up.
+fn Section.cut_to(self, end: Length) -> Section {
+  require @start < end <= @end
+
+  weighted = @start_diameter * (@end - end) + @end_diameter * (end - @start)
+  span = @end - @start
+  Section { ..self, end, end_diameter: (2 * weighted + span) / (2 * span) }
+}
+
 pub fn mm(length: Int) -> F64 { F64(length) / F64(units_per_mm) }
 
 // Rounds a proposed distance, and shortens one that's longer than any tube.
