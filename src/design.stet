@@ -38,7 +38,7 @@ pub spec fn has_room_across(design: Flute) -> Bool {
 
 spec fn holes_fit_across(design: Flute) -> Bool {
   every centers: List<Int> {
-    if layout.is_drillable(design, centers) {
+    if mark.allows(design, centers) {
       every i, hole in design.holes { design.fits_across(hole.diameter, centers[i]) }
     }
   }
@@ -56,7 +56,11 @@ spec fn begins_with(line: Str, keyword: Str) -> Bool {
 
 pub fn parse(text: Str) -> Flute {
   claim if succeeds { has_room_across(result) }
-  claim if succeeds { mark.is_applied(result) }
+
+  // A hole has no limits but the ones that its maker wrote.
+  claim if succeeds {
+    every hole in result.holes { hole.has_at or hole == Hole { diameter: hole.diameter } }
+  }
 
   // No section, hole or note is dropped or made up.
   claim if succeeds {
@@ -80,7 +84,7 @@ pub fn parse(text: Str) -> Flute {
   notes = lines_with(lines, :note).map(line => read_note(line, a4, holes.size))
   if notes.is_empty() { fail missing(:note) }
 
-  design = mark.apply(Flute { bore, wall, mouth, holes, gap, celsius, notes })
+  design = Flute { bore, wall, mouth, holes, gap, celsius, notes }
   check_mouth(design, mouth_line)
   check_widths(design, hole_lines)
 
@@ -243,17 +247,14 @@ fn check_mouth(design: Flute, line: Line) {
 // A hole that's wider than the bore would run off the sides of the tube.
 fn check_widths(design: Flute, hole_lines: [Line]) {
   require hole_lines.size == design.holes.size
-  proved require mark.is_applied(design)
   claim if succeeds { holes_fit_across(design) }
 
-  // A narrow part of the bore is only held against a hole that some layout puts there.
+  // A narrow part of the bore is only held against a hole that some layout puts there. That
+  // layout fits without the mark too, so the mark never gets a hole refused.
   claim if fails { not holes_fit_across(design) }
 
-  // The mark never gets a hole refused.
-  claim if fails { not holes_fit_across(mark.as_written(design)) }
-
   // If the holes don't fit along the tube at all, planning says so.
-  (first, last) = layout.extremes(design) catch _ { return }
+  (first, last) = layout.extremes(mark.apply(design)) catch _ { return }
   for i, hole in design.holes {
     if not design.is_wide_enough(hole.diameter, first[i], last[i]) {
       prove every center in first[i]..=last[i] {

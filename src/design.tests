@@ -34,10 +34,11 @@ test "every kind of line is read" {
   ]
   expect design.mouth == Mouth { center: 17_00, diameter: 10_00, height: 5_00, covered: 0.5 }
   expect design.holes == [
-    Hole { diameter: 7_94, earliest: 150_32, latest: 550_25 },
+    Hole { diameter: 7_94 },
     Hole { diameter: 8_00, earliest: 300_00, latest: 300_00, has_at: true },
     Hole { diameter: 9_00, earliest: 320_00, latest: 400_00, has_at: true },
   ]
+  expect mark.apply(design).holes[0].earliest == 150_32
   expect (design.wall, design.gap, design.celsius) == (3_50, 2_00, 25.0)
   expect design.notes.map(note => note.name) == ["F#4", "440"]
   expect design.notes[0].is_open == [false, false, true]

@@ -37,9 +37,9 @@ fn main() -> u8 {
     last design_file.parse returned read and identical(read, design)
   }
 
-  claim every plan.make(design, _, _) returned drilling {
+  claim every plan.make(_, _, _) returned drilling {
     result == exit_output_lost
-      or (io.printed() == report.text(design, drilling)
+      or (io.printed() == report.text(drilling)
         and result == if drilling.frequencies.has(none) { exit_note_not_found } else { 0 })
   }
 
@@ -54,12 +54,7 @@ fn main() -> u8 {
     mark.is_kept(design, drilling.centers) or not mark.can_be_kept(design)
   }
 
-  // The mark is never the reason that there's no room.
-  claim before plan.make(design, _, _) {
-    if layout.has_room(mark.as_written(design)) { layout.has_room(design) }
-  }
-
-  // A design that has been read is only refused if `make` finds no room.
+  // A design that has been read is only refused if `make` finds no room, even without the mark.
   claim not (design_file.parse returned _) or plan.make called
 
   options = cli.read<Options>("flute") catch e { return cli.report(e) }
@@ -76,7 +71,7 @@ fn main() -> u8 {
     return refuse("the holes don't fit on the tube: there's no room for hole {e.hole + 1}")
   }
 
-  io.with_stdout(add => add(report.text(design, drilling))) catch e {
+  io.with_stdout(add => add(report.text(drilling))) catch e {
     return io.report(exit_output_lost, "flute: the plan is incomplete: {e}")
   }
 

@@ -10,38 +10,24 @@ pub spec fn is_kept(design: Flute, centers: [Int]) -> Bool {
   }
 }
 
-// The design with no limits on its holes but the ones that its maker wrote.
-pub spec fn as_written(design: Flute) -> Flute {
-  holes =
-    design.holes.map(hole => if hole.has_at { hole } else { Hole { diameter: hole.diameter } })
-  Flute { ..design, holes }
-}
-
 pub spec fn can_be_kept(design: Flute) -> Bool {
-  any centers: List<Int> {
-    is_drillable(as_written(design), centers) and is_kept(design, centers)
-  }
+  any centers: List<Int> { is_drillable(design, centers) and is_kept(design, centers) }
 }
 
-// Whether the design allows just those of its maker's layouts that keep to the mark, or all of them
-// if none does.
-pub spec fn is_applied(design: Flute) -> Bool {
-  every centers: List<Int> {
-    is_allowed = is_kept(design, centers) or not can_be_kept(design)
-    is_drillable(design, centers) == (is_drillable(as_written(design), centers) and is_allowed)
-  }
+// The mark allows just those layouts that keep to it, or all of them if none does.
+pub spec fn allows(design: Flute, centers: [Int]) -> Bool {
+  is_drillable(design, centers) and (is_kept(design, centers) or not can_be_kept(design))
 }
 
-// Gives each hole with no `at` the range from the mark to the foot, unless that leaves no layout.
+// Starts the range of each hole with no `at` at the mark, unless that leaves no layout.
 pub fn apply(design: Flute) -> Flute {
-  proved require identical(as_written(design), design)
-  claim identical(as_written(result), design)
-  claim is_applied(result)
+  claim identical(result, Flute { ..design, holes: result.holes })
+  claim every centers: List<Int> { is_drillable(result, centers) == allows(design, centers) }
 
   (mouth, foot) = (design.mouth.center, design.length())
   mark = mouth + (foot - mouth).ceil_div(4)
   holes = design.holes.map(hole => {
-    if hole.has_at { hole } else { Hole { ..hole, earliest: mark, latest: foot } }
+    if hole.has_at { hole } else { Hole { ..hole, earliest: max(hole.earliest, mark) } }
   })
 
   marked = Flute { ..design, holes }

@@ -7,7 +7,7 @@ import ./report
 fn answer(text: Str) -> Text {
   design = design_file.parse(text) catch e { return "{e.line_number else 0}: {e.message}" }
   drilling = plan.make(design, :lanes, 1) catch e { return "no room for hole {e.hole + 1}" }
-  report.text(design, drilling)
+  report.text(drilling)
 }
 
 fn with_range(holes: [Text], range: Str) -> Text {
@@ -50,7 +50,7 @@ const pipe = "bore 340 19\nwall 3\nmouth 20 10\n"
 
 test "even the widest `at` overrides the mark, and only for its own hole" {
   design = design_file.parse("{pipe}hole 8 at 0 100000\nhole 8\nnote A4 xx")
-  expect layout.fit(design, [0, 0]) == [32_00, 100_00]
+  expect layout.fit(apply(design), [0, 0]) == [32_00, 100_00]
 }
 
 test "a narrow head counts against a hole if it reaches the mark, or if the mark is dropped" {

@@ -4,6 +4,7 @@ import ./descent { cost_at }
 import ./flute { Flute, Note }
 import ./guess
 import ./layout
+import ./mark
 import ./reference { Problem }
 import ./search
 import ./tuner { Solver, Tuner, pitch_of }
@@ -11,6 +12,7 @@ import ./tuner { Solver, Tuner, pitch_of }
 pub const default_rounds = 32
 
 pub data Plan {
+  tube: Flute,  // What's to be drilled, with the quarter mark in its holes' ranges.
   centers: List<Int>,
   frequencies: List<F64?>,  // For each note, or none if its resonance wasn't found.
 }
@@ -27,6 +29,14 @@ spec fn is_settled(design: Flute, centers: [Int], note: Note, hertz: F64) -> Boo
 }
 
 pub fn make(design: Flute, solver: Solver, rounds: Size) -> Plan {
+  claim if succeeds { mark.allows(design, result.centers) }
+  claim if fails { not layout.has_room(design) }
+
+  drill(mark.apply(design), solver, rounds)
+}
+
+fn drill(design: Flute, solver: Solver, rounds: Size) -> Plan {
+  claim if succeeds { identical(result.tube, design) }
   claim if succeeds { layout.is_drillable(design, result.centers) }
   claim if succeeds { result.frequencies.size == design.notes.size }
 
@@ -63,7 +73,7 @@ pub fn make(design: Flute, solver: Solver, rounds: Size) -> Plan {
     )
   }
 
-  Plan { centers, frequencies: tuner.frequencies(centers) }
+  Plan { tube: design, centers, frequencies: tuner.frequencies(centers) }
 }
 
 fn first_layout(design: Flute) -> List<Int> {
@@ -81,8 +91,9 @@ pub proof fn solvers_agree(design: Flute, rounds: Size) {
 pub proof fn searching_longer_never_hurts(design: Flute, solver: Solver, fewer: Size, more: Size) {
   require fewer <= more
   claim if make(design, solver, fewer) returns early and make(design, solver, more) returns late {
-    late.centers == early.centers or cost_at(design, late.centers) < cost_at(design, early.centers)
+    late.centers == early.centers
+      or cost_at(late.tube, late.centers) < cost_at(early.tube, early.centers)
   } by {
-    search.more_rounds_never_hurt(design, first_layout(design), fewer, more)
+    search.more_rounds_never_hurt(mark.apply(design), first_layout(mark.apply(design)), fewer, more)
   }
 }

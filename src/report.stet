@@ -7,14 +7,16 @@ import ./plan { Plan }
 const hole_headings: List<Text> = ["hole", "diameter", "from cork", "from mouth", "from foot"]
 const note_headings: List<Text> = ["note", "fingering", "intended Hz", "predicted Hz", "cents"]
 
-pub fn text(design: Flute, plan: Plan) -> Text {
-  require plan.centers.size == design.holes.size, plan.frequencies.size == design.notes.size
-  claim result.contains(hole_table(design, plan)) and result.contains(note_table(design, plan))
+pub fn text(plan: Plan) -> Text {
+  require plan.centers.size == plan.tube.holes.size, plan.frequencies.size == plan.tube.notes.size
+  claim result.contains(hole_table(plan.tube, plan))
+    and result.contains(note_table(plan.tube, plan))
 
-  length = mm_text(design.length())
+  tube = plan.tube
+  length = mm_text(tube.length())
   heading =
     "Drilling plan for a tube of {length} mm from cork to foot. Positions are of hole centers.\n"
-  "{heading}\n{hole_table(design, plan)}\n{note_table(design, plan)}\n{summary(design, plan)}"
+  "{heading}\n{hole_table(tube, plan)}\n{note_table(tube, plan)}\n{summary(tube, plan)}"
 }
 
 fn hole_table(design: Flute, plan: Plan) -> Text {
