@@ -38,7 +38,7 @@ pub spec fn has_room_across(design: Flute) -> Bool {
 
 spec fn holes_fit_across(design: Flute) -> Bool {
   every centers: List<Int> {
-    if mark.allows(design, centers) {
+    if mark.allows(design, design.foot(), centers) {
       every i, hole in design.holes { design.fits_across(hole.diameter, centers[i]) }
     }
   }

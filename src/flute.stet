@@ -29,6 +29,11 @@ pub data Hole {
 
 pub data Note { name: Text, pitch: Hertz, is_open: List<Bool> }
 
+// The lengths that the finished tube may have, including both ends.
+pub data Cut { shortest: Length, longest: Length } where 0 < shortest <= longest
+
+pub spec fn Cut.has(self, length: Int) -> Bool { @shortest <= length <= @longest }
+
 pub data Flute {
   bore: List<Section>,  // From the cork to the foot.
   wall: Length,
@@ -37,11 +42,13 @@ pub data Flute {
   gap: Length,        // The least wall to leave between two holes, and before the foot.
   celsius: F64,
   notes: List<Note>,
+  cut: Cut? = none,  // If there is one, the bore is a blank's.
 }
   where bore.size > 0,
     is_joined(bore),
     notes.size > 0,
-    every note in notes { note.is_open.size == holes.size }
+    every note in notes { note.is_open.size == holes.size },
+    if cut is some(range) { range.longest <= bore[bore.size - 1].end }
 
 // Whether each section starts where the last one ends, and the first at the cork.
 pub fn is_joined(bore: [Section]) -> Bool {
@@ -58,12 +65,14 @@ pub fn Flute.length(self) -> Length {
   @bore[@bore.size - 1].end
 }
 
+pub fn Flute.lengths(self) -> Cut { @cut else Cut { shortest: @length(), longest: @length() } }
+
 // The tube that's left when everything beyond `length` is cut off.
 pub fn Flute.cut_to(self, length: Length) -> Flute {
   require 0 < length <= @length()
 
   last = @bore.find_where(section => section.end >= length) else panic("it's short of the foot")
-  Flute { ..self, bore: @bore[..last] + [@bore[last].cut_to(length)] }
+  Flute { ..self, bore: @bore[..last] + [@bore[last].cut_to(length)], cut: none }
 }
 
 // The new end's diameter is rounded to the nearest unit, with halves going up.

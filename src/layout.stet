@@ -13,10 +13,10 @@ spec fn is_clear(upper: Int, upper_size: Int, lower: Int, lower_size: Int, gap: 
 }
 
 // Whether a hole is where the design allows, past the mouth hole and short of the foot.
-spec fn is_on_tube(design: Flute, hole: Hole, center: Int) -> Bool {
+spec fn is_on_tube(design: Flute, foot: Int, hole: Hole, center: Int) -> Bool {
   hole.earliest <= center <= hole.latest
     and is_clear(design.mouth.center, design.mouth.diameter, center, hole.diameter, design.gap)
-    and is_clear(center, hole.diameter, design.foot(), 0, design.gap)
+    and is_clear(center, hole.diameter, foot, 0, design.gap)
 }
 
 spec fn are_apart(design: Flute, centers: [Int], upper: Int, lower: Int) -> Bool {
@@ -25,15 +25,23 @@ spec fn are_apart(design: Flute, centers: [Int], upper: Int, lower: Int) -> Bool
 }
 
 pub spec fn is_drillable(design: Flute, centers: [Int]) -> Bool {
+  fits_along(design, design.foot(), centers)
+}
+
+// Whether the holes could be drilled if the tube ended at `foot`.
+pub spec fn fits_along(design: Flute, foot: Int, centers: [Int]) -> Bool {
   centers.size == design.holes.size
-    and every i in 0..centers.size { is_on_tube(design, design.holes[i], centers[i]) }
+    and every i in 0..centers.size { is_on_tube(design, foot, design.holes[i], centers[i]) }
     and every i in 0..centers.size {
       every j in 0..i { are_apart(design, centers, j, i) }
     }
 }
 
+// Whether the holes fit at some length that the tube may have.
 pub spec fn has_room(design: Flute) -> Bool {
-  any centers: List<Int> { is_drillable(design, centers) }
+  any length: Int {
+    design.lengths().has(length) and any centers: List<Int> { fits_along(design, length, centers) }
+  }
 }
 
 // Whether no hole is nearer to the foot in the first layout than it is in the second.
@@ -105,7 +113,7 @@ pub fn fit(design: Flute, wanted: [Int]) -> List<Int> {
   var centers = List<Int>()
   for i, hole in design.holes {
     invariant every j in 0..i {
-      centers[j] <= last[j] and is_on_tube(design, design.holes[j], centers[j])
+      centers[j] <= last[j] and is_on_tube(design, design.foot(), design.holes[j], centers[j])
     }
 
     // Clearing the hole just above is enough to clear all of them.

@@ -51,7 +51,7 @@ fn main() -> u8 {
 
   // No hole without an `at` is above the quarter mark, unless no layout at all keeps to the mark.
   claim every plan.make(design, _, _) returned drilling {
-    mark.is_kept(design, drilling.centers) or not mark.can_be_kept(design)
+    mark.is_kept(design, drilling.tube.foot(), drilling.centers) or not mark.can_be_kept(design)
   }
 
   // A design that has been read is only refused if `make` finds no room, even without the mark.

@@ -29,7 +29,7 @@ spec fn is_settled(design: Flute, centers: [Int], note: Note, hertz: F64) -> Boo
 }
 
 pub fn make(design: Flute, solver: Solver, rounds: Size) -> Plan {
-  claim if succeeds { mark.allows(design, result.centers) }
+  claim if succeeds { mark.allows(design, result.tube.foot(), result.centers) }
   claim if fails { not layout.has_room(design) }
 
   drill(mark.apply(design), solver, rounds)
