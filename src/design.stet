@@ -1,7 +1,7 @@
 // Reads a design file, whose format is in README.md.
 import unicode
-import ./flute { Diameter, Flute, Hole, Length, Mouth, Note, Section }
-import ./layout
+import ./flute { Cut, Diameter, Flute, Hole, Length, Mouth, Note, Section }
+import ./lengths
 import ./mark
 import ./pitch { Hertz }
 
@@ -14,6 +14,7 @@ const default_lip_percent = 25.0
 
 table Keyword | usage: Str {
   bore        | "LENGTH DIAMETER [END_DIAMETER]"
+  cut         | "SHORTEST [LONGEST]"
   wall        | "THICKNESS"
   mouth       | "POSITION DIAMETER [HEIGHT]"
   hole        | "DIAMETER [at POSITION [LAST_POSITION]]"
@@ -28,18 +29,21 @@ type Line { number: Int, keyword: Keyword, values: List<Text> }
 
 type Millimeters = Decimal(2)
 
-// The mouth hole is between the tube's ends, and no hole can go where it's wider than the bore.
+// The mouth hole is between the ends of the shortest tube, and no hole can go where it's wider than
+// the bore.
 pub spec fn has_room_across(design: Flute) -> Bool {
   Mouth { center, diameter, .. } = design.mouth
-  diameter <= 2 * center <= 2 * design.length() - diameter
+  diameter <= 2 * center <= 2 * design.lengths().shortest - diameter
     and design.fits_across(diameter, center)
     and holes_fit_across(design)
 }
 
 spec fn holes_fit_across(design: Flute) -> Bool {
-  every centers: List<Int> {
-    if mark.allows(design, design.foot(), centers) {
-      every i, hole in design.holes { design.fits_across(hole.diameter, centers[i]) }
+  every length: Int {
+    every centers: List<Int> {
+      if mark.allows(design, length, centers) {
+        every i, hole in design.holes { design.fits_across(hole.diameter, centers[i]) }
+      }
     }
   }
 }
@@ -84,8 +88,10 @@ pub fn parse(text: Str) -> Flute {
   notes = lines_with(lines, :note).map(line => read_note(line, a4, holes.size))
   if notes.is_empty() { fail missing(:note) }
 
-  design = Flute { bore, wall, mouth, holes, gap, celsius, notes }
-  check_mouth(design, mouth_line)
+  blank = Flute { bore, wall, mouth, holes, gap, celsius, notes }
+  check_mouth(blank, mouth_line)
+  cut = read_cut(lines, blank)
+  design = Flute { ..blank, cut }
   check_widths(design, hole_lines)
 
   design
@@ -233,6 +239,29 @@ fn read_note(line: Line, a4: Hertz, hole_count: Int) -> Note {
   Note { name, pitch: frequency, is_open: fingering.bytes.map(mark => mark == 'o') }
 }
 
+fn read_cut(lines: [Line], blank: Flute) -> Cut? {
+  line = try only_line(lines, :cut)
+  (shortest, longest) = match line.values {
+    [length] => (line.length(length), line.length(length))
+    [first, last] => (line.length(first), line.length(last))
+    else => fail line.misshapen()
+  }
+
+  if shortest > longest {
+    fail line.invalid("the shortest length is past the longest one")
+  }
+
+  if longest > blank.length() {
+    fail line.invalid("the cut is past the foot of the {flute.mm_text(blank.length())} mm blank")
+  }
+
+  if blank.mouth.diameter > 2 * (shortest - blank.mouth.center) {
+    fail line.invalid("the mouth hole would run off a tube of {flute.mm_text(shortest)} mm")
+  }
+
+  Cut { shortest, longest }
+}
+
 fn check_mouth(design: Flute, line: Line) {
   Mouth { center, diameter, .. } = design.mouth
   if diameter > 2 * min(center, design.length() - center) {
@@ -254,15 +283,9 @@ fn check_widths(design: Flute, hole_lines: [Line]) {
   claim if fails { not holes_fit_across(design) }
 
   // If the holes don't fit along the tube at all, planning says so.
-  (first, last) = layout.extremes(mark.apply(design)) catch _ { return }
+  (first, last) = lengths.extremes(design) catch _ { return }
   for i, hole in design.holes {
     if not design.is_wide_enough(hole.diameter, first[i], last[i]) {
-      prove every center in first[i]..=last[i] {
-        if holes_fit_across(design) { design.fits_across(hole.diameter, center) }
-      } by {
-        layout.can_go_between(design, first, last, i, center)
-      }
-
       fail hole_lines[i].invalid(
         "the hole is wider than part of the bore; use 'at' to keep it off that part"
       )

@@ -64,7 +64,7 @@ test "a required line can't be left out" {
 
 test "a bad line is named, with what's wrong" {
   (line, message) = each(
-    ("hloe 8", "'hloe' isn't one of bore, wall,"),
+    ("hloe 8", "'hloe' isn't one of bore, cut, wall,"),
     ("wall 4", "'wall' is on line 2 too"),
     ("gap", "expected 'gap LENGTH'"),
     ("gap -1", "'-1' isn't a length from 0.00 to 100000.00 mm"),
@@ -73,6 +73,14 @@ test "a bad line is named, with what's wrong" {
     ("bore 99999 19", "the bore is longer than 100000.00 mm"),
     ("bore 10 19 0.5", "'0.5' isn't a length from 1.00 to"),
     ("bore 10.125 19", "'10.125' isn't a length"),
+    ("cut", "expected 'cut SHORTEST [LONGEST]'"),
+    ("cut 300 400 500", "expected 'cut "),
+    ("cut 400.125", "'400.125' isn't a length"),
+    ("cut 400.01 400", "the shortest length is past the longest one"),
+    ("cut 500.01", "the cut is past the foot of the 500.00 mm blank"),
+    ("cut 400 500.01", "the cut is past the foot"),
+    ("cut 21.99 400", "the mouth hole would run off a tube of 21.99 mm"),
+    ("cut 0", "the mouth hole would run off"),
     ("hole 8 300", "expected 'hole "),
     ("hole 8 at 300 200", "the first position is past the last one"),
     ("temperature nan", "'nan' isn't a number from -50 to 60"),
@@ -81,6 +89,35 @@ test "a bad line is named, with what's wrong" {
     ("note E4 o", "the flute has 0 holes, so"),
   )
   expect refusal("{least}\n{line}").starts_with("5: {message}")
+}
+
+test "a cut is one length or a range, and is given once" {
+  expect parse(least).cut is none
+  expect parse("cut 450.5\n{least}").cut == Cut { shortest: 450_50, longest: 450_50 }
+  expect parse("{least}\ncut 22 500").cut == Cut { shortest: 22_00, longest: 500_00 }
+  expect refusal("{least}\ncut 400\ncut 400") == "6: 'cut' is on line 5 too"
+}
+
+// The narrow head ends at the mark of a 340 mm tube, and a hole stops 9 mm short of the foot.
+test "a narrow part counts against a hole at any length that isn't passed over" {
+  blank = "hole 12\nbore 100 10\nbore 300 19\nbore 100 10\nwall 3\nmouth 20 8\nnote A4 x"
+  expect refusal("{blank}\ncut 340.01 408.99") == "accepted"
+  expect refusal("{blank}\ncut {each("340 408.99", "340.01 409")}")
+    .starts_with("1: the hole is wider")
+}
+
+// The holes fit on 126 mm, but only keep to the mark on 144 mm or more, where it's at 51 mm.
+test "a length that's passed over for its mark gets no hole refused" {
+  blank = "hole 12\nhole 12\nbore 50.99 10\nbore 300 19\nwall 3\nmouth 20 8\ngap 3\n"
+  rest = "{"hole 15\n".repeat(3)}hole 12\nnote A4 xxxxxx\n"
+  expect refusal("{blank}{rest}cut 100 144") == "accepted"
+  expect refusal("{blank}{rest}cut 100 143.99").starts_with("1: the hole is wider")
+}
+
+test "a hole's width goes by the blank, and not by the rounded end of a cut cone" {
+  rest = "wall 3\nmouth 17 8\nnote A4 x\nbore 1000 10 10.1\n"
+  expect refusal("hole 10.02 at 200\n{rest}cut 240") == "accepted"
+  expect refusal("hole 10.02 at 199.99\n{rest}cut 260").starts_with("1: the hole is wider")
 }
 
 test "a fingering has only x and o" {
@@ -107,20 +144,22 @@ fn written(design: Flute, edit rng: Rng) -> Text {
   mouth = design.mouth
   var kinds: List<List<Text>> = [
     design.bore.map(each => {
-      "bore {lengths([each.end - each.start, each.start_diameter, each.end_diameter])}"
+      "bore {in_mm([each.end - each.start, each.start_diameter, each.end_diameter])}"
     }),
     design.holes.map(each => {
-      "hole {lengths([each.diameter])} at {lengths([each.earliest, each.latest])}"
+      "hole {in_mm([each.diameter])} at {in_mm([each.earliest, each.latest])}"
     }),
     design.notes.map(each => {
       "note {each.name} {each.is_open.map(is_open => if is_open { "o" } else { "x" }).join("")}"
     }),
-    ["wall {lengths([design.wall])}"],
-    ["gap {lengths([design.gap])}"],
-    ["mouth {lengths([mouth.center, mouth.diameter, mouth.height])}"],
+    ["wall {in_mm([design.wall])}"],
+    ["gap {in_mm([design.gap])}"],
+    ["mouth {in_mm([mouth.center, mouth.diameter, mouth.height])}"],
     ["lip {mouth.covered * 100.0}"],
     ["temperature {design.celsius}"],
   ]
+
+  if design.cut is some(cut) { kinds.push(["cut {in_mm([cut.shortest, cut.longest])}"]) }
 
   var text = ""
   while not kinds.is_empty() {
@@ -132,7 +171,7 @@ fn written(design: Flute, edit rng: Rng) -> Text {
   text
 }
 
-fn lengths(values: [Int]) -> Text { values.map(units => "{F64(units) / 100.0}").join(" ") }
+fn in_mm(values: [Int]) -> Text { values.map(units => "{F64(units) / 100.0}").join(" ") }
 
 fn any_design(edit rng: Rng) -> Flute {
   var bore = List<Section>(), start: Length = 0
@@ -162,7 +201,14 @@ fn any_design(edit rng: Rng) -> Flute {
   }
 
   celsius = F64(rng.between(-500, 600)) / 10.0
-  Flute { bore, wall: rng.below(9_00), mouth, holes, gap: rng.below(9_00), celsius, notes }
+  shortest = rng.between(36_00, start)
+  cut: Cut? = if rng.chance(0.5) {
+    Cut { shortest, longest: rng.between(shortest, start) }
+  } else {
+    none
+  }
+
+  Flute { bore, wall: rng.below(9_00), mouth, holes, gap: rng.below(9_00), celsius, notes, cut }
 }
 
 test "a design that's written out reads back the same" (seed: u32) {

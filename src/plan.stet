@@ -4,6 +4,7 @@ import ./descent { cost_at }
 import ./flute { Flute, Note }
 import ./guess
 import ./layout
+import ./lengths
 import ./mark
 import ./reference { Problem }
 import ./search
@@ -32,7 +33,7 @@ pub fn make(design: Flute, solver: Solver, rounds: Size) -> Plan {
   claim if succeeds { mark.allows(design, result.tube.foot(), result.centers) }
   claim if fails { not layout.has_room(design) }
 
-  drill(mark.apply(design), solver, rounds)
+  drill(lengths.tube(design, lengths.usable(design).longest), solver, rounds)
 }
 
 fn drill(design: Flute, solver: Solver, rounds: Size) -> Plan {
