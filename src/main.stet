@@ -37,9 +37,9 @@ fn main() -> u8 {
     last design_file.parse returned read and identical(read, design)
   }
 
-  claim every plan.make(_, _, _) returned drilling {
+  claim every plan.make(design, _, _) returned drilling {
     result == exit_output_lost
-      or (io.printed() == report.text(drilling)
+      or (io.printed() == report.text(design, drilling)
         and result == if drilling.frequencies.has(none) { exit_note_not_found } else { 0 })
   }
 
@@ -71,7 +71,7 @@ fn main() -> u8 {
     return refuse("the holes don't fit on the tube: there's no room for hole {e.hole + 1}")
   }
 
-  io.with_stdout(add => add(report.text(drilling))) catch e {
+  io.with_stdout(add => add(report.text(design, drilling))) catch e {
     return io.report(exit_output_lost, "flute: the plan is incomplete: {e}")
   }
 

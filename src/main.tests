@@ -303,3 +303,161 @@ test "a hole isn't refused for a narrow head that's above the mark" with scenari
     """
   with_tool(() => expect_plan(narrow_head, expected))
 }
+
+test "the mark and the distances go by the cut tube, and not the blank" with scenarios {
+  design = """
+    wall 3
+    mouth 17 10
+    bore 1200 19
+    cut 550
+    hole 8
+    hole 9
+    hole 8
+    hole 8
+    hole 10
+    hole 7
+    note D4 xxxxxx
+    note E4 xxxxxo
+    note F#4 xxxxoo
+    note G4 xxxooo
+    note A4 xxoooo
+    note B4 xooooo
+    note C#5 oooooo
+    note D5 xxxxxx
+    note E5 xxxxxo
+    note F#5 xxxxoo
+    note G5 xxxooo
+    note A5 xxoooo
+    note B5 xooooo
+    """
+  expected = """
+    Drilling plan for a tube of 550.00 mm from cork to foot. Positions are of hole centers.
+    Cut 650.00 mm off the foot of the 1200.00 mm blank.
+    With no finger holes, the cut tube sounds 293.52 Hz.
+
+    hole   diameter  from cork  from mouth  from foot
+    mouth     10.00      17.00        0.00     533.00
+    1          8.00     255.47      238.47     294.53
+    2          9.00     293.08      276.08     256.92
+    3          8.00     330.51      313.51     219.49
+    4          8.00     384.26      367.26     165.74
+    5         10.00     410.35      393.35     139.65
+    6          7.00     451.76      434.76      98.24
+
+    note  fingering  intended Hz  predicted Hz  cents
+    D4    xxxxxx          293.66        292.34   -7.8
+    E4    xxxxxo          329.63        330.69   +5.6
+    F#4   xxxxoo          369.99        371.02   +4.8
+    G4    xxxooo          392.00        393.24   +5.5
+    A4    xxoooo          440.00        442.76  +10.8
+    B4    xooooo          493.88        497.27  +11.8
+    C#5   oooooo          554.37        554.42   +0.2
+    D5    xxxxxx          587.33        586.85   -1.4
+    E5    xxxxxo          659.26        656.77   -6.5
+    F#5   xxxxoo          739.99        737.81   -5.1
+    G5    xxxooo          783.99        782.63   -3.0
+    A5    xxoooo          880.00        873.83  -12.2
+    B5    xooooo          987.77        979.40  -14.7
+
+    Remaining error: 8.1 cents RMS, -14.7 at worst (+ is sharp).
+    These pitches are a model's. Drill undersize, and finish the tuning by hand.
+    """
+  with_tool(() => expect_plan(design, expected))
+}
+
+test "a cone can be cut" with scenarios {
+  design = """
+    wall 4
+    mouth 19 10.5
+    bore 150 19
+    bore 320 18.5 15.5
+    bore 75 15.5
+    cut 450
+    hole 7.5
+    hole 8.5
+    hole 7
+    hole 8
+    hole 9.5
+    hole 6
+    note F4 xxxxxx
+    note G4 xxxxxo
+    note A4 xxxxoo
+    note Bb4 xxxooo
+    note C5 xxoooo
+    note D5 xooooo
+    note E5 oooooo
+    note F5 xxxxxx
+    note G5 xxxxxo
+    """
+  expected = """
+    Drilling plan for a tube of 450.00 mm from cork to foot. Positions are of hole centers.
+    Cut 95.00 mm off the foot of the 545.00 mm blank.
+    With no finger holes, the cut tube sounds 350.63 Hz.
+
+    hole   diameter  from cork  from mouth  from foot
+    mouth     10.50      19.00        0.00     431.00
+    1          7.50     200.65      181.65     249.35
+    2          8.50     235.30      216.30     214.70
+    3          7.00     263.51      244.51     186.49
+    4          8.00     313.03      294.03     136.97
+    5          9.50     333.95      314.95     116.05
+    6          6.00     363.52      344.52      86.48
+
+    note  fingering  intended Hz  predicted Hz  cents
+    F4    xxxxxx          349.23        348.19   -5.2
+    G4    xxxxxo          392.00        392.45   +2.0
+    A4    xxxxoo          440.00        439.98   -0.1
+    Bb4   xxxooo          466.16        466.14   -0.1
+    C5    xxoooo          523.25        523.22   -0.1
+    D5    xooooo          587.33        587.32    0.0
+    E5    oooooo          659.26        659.27    0.0
+    F5    xxxxxx          698.46        702.64  +10.3
+    G5    xxxxxo          783.99        782.82   -2.6
+
+    Remaining error: 4.0 cents RMS, +10.3 at worst (+ is sharp).
+    These pitches are a model's. Drill undersize, and finish the tuning by hand.
+    """
+  with_tool(() => expect_plan(design, expected))
+}
+
+const three_pinned = """
+  hole 8 at 385.2
+  hole 9 at 409.35
+  hole 7 at 455
+  note E4 xxo
+  note F#4 xoo
+  note G4 ooo
+  """
+
+test "a cut that's past the foot, or leaves no room, is refused" with scenarios {
+  blank = "wall 3\nmouth 17 10\nbore 570 19\n"
+  with_tool(() => {
+    expect run_command("-", input: "{blank}cut 540 570.01\n{three_pinned}")
+      == refusal("line 4: the cut is past the foot of the 570.00 mm blank")
+    expect run_command("-", input: "{blank}cut 440 461.49\n{three_pinned}")
+      == refusal("the holes don't fit on the tube: there's no room for hole 3")
+
+    // On the shortest tube, it would be hole 3 that had no room.
+    expect run_command("-", input: "{blank}cut 440 500\n{three_pinned}\ngap 20")
+      == refusal("the holes don't fit on the tube: there's no room for hole 1")
+  })
+}
+
+// These deep holes bring the note within reach of 190 Hz, which the bare tube's isn't.
+test "a bare tube's pitch that isn't found is left out, and doesn't change the exit code"
+    with scenarios {
+  design = """
+    wall 40
+    mouth 17 10 3
+    bore 600 19
+    cut 547
+    hole 18 at 240
+    hole 18 at 270
+    note 190 xx
+    note D5 xx
+    """
+  with_tool(() => {
+    planned = run_command("-", input: design)
+    expect planned.exit_code == 0 and planned.stdout.contains(" 600.00 mm blank.\n\nhole ")
+  })
+}

@@ -7,7 +7,7 @@ import ./report
 fn answer(text: Str) -> Text {
   design = design_file.parse(text) catch e { return "{e.line_number else 0}: {e.message}" }
   drilling = plan.make(design, :lanes, 1) catch e { return "no room for hole {e.hole + 1}" }
-  report.text(drilling)
+  report.text(design, drilling)
 }
 
 fn with_range(holes: [Text], range: Str) -> Text {

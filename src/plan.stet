@@ -16,6 +16,7 @@ pub data Plan {
   tube: Flute,  // What's to be drilled, with the quarter mark in its holes' ranges.
   centers: List<Int>,
   frequencies: List<F64?>,  // For each note, or none if its resonance wasn't found.
+  undrilled: F64?,          // The first all-closed note, on the tube with no finger holes.
 }
 
 // Whether the secant steps settled on this pitch, within half an octave of the note's wavenumber.
@@ -74,7 +75,18 @@ fn drill(design: Flute, solver: Solver, rounds: Size) -> Plan {
     )
   }
 
-  Plan { tube: design, centers, frequencies: tuner.frequencies(centers) }
+  Plan {
+    tube: design,
+    centers,
+    frequencies: tuner.frequencies(centers),
+    undrilled: undrilled_pitch(design, solver),
+  }
+}
+
+fn undrilled_pitch(tube: Flute, solver: Solver) -> F64? {
+  closed = try tube.notes.first_where(note => not note.is_open.has(true))
+  bare = Flute { ..tube, holes: [], notes: [Note { ..closed, is_open: [] }] }
+  Tuner(bare, solver).frequencies([])[0]
 }
 
 fn first_layout(design: Flute) -> List<Int> {

@@ -7,7 +7,7 @@ import ./plan { Plan }
 const hole_headings: List<Text> = ["hole", "diameter", "from cork", "from mouth", "from foot"]
 const note_headings: List<Text> = ["note", "fingering", "intended Hz", "predicted Hz", "cents"]
 
-pub fn text(plan: Plan) -> Text {
+pub fn text(design: Flute, plan: Plan) -> Text {
   require plan.centers.size == plan.tube.holes.size, plan.frequencies.size == plan.tube.notes.size
   claim result.contains(hole_table(plan.tube, plan))
     and result.contains(note_table(plan.tube, plan))
@@ -16,7 +16,24 @@ pub fn text(plan: Plan) -> Text {
   length = mm_text(tube.length())
   heading =
     "Drilling plan for a tube of {length} mm from cork to foot. Positions are of hole centers.\n"
-  "{heading}\n{hole_table(tube, plan)}\n{note_table(tube, plan)}\n{summary(tube, plan)}"
+  cutting = cutting_lines(design, plan)
+  "{heading}{cutting}\n{hole_table(tube, plan)}\n{note_table(tube, plan)}\n{summary(tube, plan)}"
+}
+
+fn cutting_lines(design: Flute, plan: Plan) -> Text {
+  cut = design.cut else return ""
+  (blank, length) = (design.length(), plan.tube.length())
+  var lines = "Cut {mm_text(blank - length)} mm off the foot of the {mm_text(blank)} mm blank."
+  if cut.shortest < cut.longest {
+    if length == cut.shortest { lines.add(" That is the short end of the range.") }
+    if length == cut.longest { lines.add(" That is the long end of the range.") }
+  }
+
+  if plan.undrilled is some(hertz) {
+    lines.add("\nWith no finger holes, the cut tube sounds {hertz.to_fixed(2)} Hz.")
+  }
+
+  lines + "\n"
 }
 
 fn hole_table(design: Flute, plan: Plan) -> Text {

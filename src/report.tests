@@ -16,8 +16,14 @@ const two_holes = """
 
 test "a report has every hole and every note" {
   tube = design_file.parse(two_holes)
-  plan = Plan { tube, centers: [300_05, 410_00], frequencies: [439.999, 882.0, 990.0, none] }
-  expect text(plan) == """
+  plan = Plan {
+    tube,
+    centers: [300_05, 410_00],
+    frequencies: [439.999, 882.0, 990.0, none],
+    undrilled: 441.0,
+  }
+
+  expect text(tube, plan) == """
     Drilling plan for a tube of 500.00 mm from cork to foot. Positions are of hole centers.
 
     hole   diameter  from cork  from mouth  from foot
@@ -40,8 +46,14 @@ test "a report has every hole and every note" {
 
 test "if no note was found, no error is claimed" {
   tube = design_file.parse(two_holes)
-  plan = Plan { tube, centers: [300_00, 410_00], frequencies: [none, none, none, none] }
-  report = text(plan)
+  plan = Plan {
+    tube,
+    centers: [300_00, 410_00],
+    frequencies: [none, none, none, none],
+    undrilled: none,
+  }
+
+  report = text(tube, plan)
   expect report.contains("near 4 notes") and not report.contains("Remaining error")
 }
 
@@ -62,7 +74,7 @@ test "every number in a report reads back as the plan's" (seed: u32, holes: u8, 
     errors[i].map(cents => design.notes[i].pitch * (cents / 1200.0).exp2())
   })
 
-  report = text(Plan { tube: design, centers, frequencies })
+  report = text(design, Plan { tube: design, centers, frequencies, undrilled: none })
   parts = report.split_text("\n\n").map(part => part.lines().map(line => line.words().list()))
   (hole_lines, note_lines) = (parts[1][2..], parts[2][1..])
   expect hole_lines.size == centers.size and note_lines.size == errors.size
