@@ -190,6 +190,14 @@ fn Descent.trial(edit self, take centers: List<Int>, with_nudges: Bool) -> Trial
   Trial { centers, errors, cost }
 }
 
+pub fn cost_of_layout(tuner: Tuner, centers: [Int]) -> F64 {
+  proved require is_drillable(tuner.design, centers)
+  claim identical(result, cost_at(tuner.design, centers))
+
+  var scratch = Scratch.new()
+  cost_of(tuner.errors(edit scratch, centers, with_nudges: false))
+}
+
 fn cost_of(errors: [F64]) -> F64 { errors.sum(error => known(error, lost_cents).powi(2)) }
 
 fn known(error: F64, otherwise: F64) -> F64 {

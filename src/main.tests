@@ -461,3 +461,130 @@ test "a bare tube's pitch that isn't found is left out, and doesn't change the e
     expect planned.exit_code == 0 and planned.stdout.contains(" 600.00 mm blank.\n\nhole ")
   })
 }
+
+test "a tube with no holes is cut to its note" with scenarios {
+  design = """
+    wall 3
+    mouth 17 10
+    bore 600 19
+    cut 400 600
+    note E4
+    """
+  expected = """
+    Drilling plan for a tube of 486.61 mm from cork to foot. Positions are of hole centers.
+    Cut 113.39 mm off the foot of the 600.00 mm blank.
+    With no finger holes, the cut tube sounds 329.63 Hz.
+
+    hole   diameter  from cork  from mouth  from foot
+    mouth     10.00      17.00        0.00     469.61
+
+    note  fingering  intended Hz  predicted Hz  cents
+    E4                    329.63        329.63    0.0
+
+    Remaining error: 0.0 cents RMS, 0.0 at worst (+ is sharp).
+    These pitches are a model's. Drill undersize, and finish the tuning by hand.
+    """
+  with_tool(() => expect_plan(design, expected))
+}
+
+test "a cut stops a gap below the last hole, however flat that leaves it" with scenarios {
+  design = """
+    wall 3
+    mouth 17 10
+    bore 600 19
+    cut 500 600
+    hole 7 at 556
+    note D4 x
+    note D5 x
+    """
+  expected = """
+    Drilling plan for a tube of 562.50 mm from cork to foot. Positions are of hole centers.
+    Cut 37.50 mm off the foot of the 600.00 mm blank.
+    With no finger holes, the cut tube sounds 287.31 Hz.
+
+    hole   diameter  from cork  from mouth  from foot
+    mouth     10.00      17.00        0.00     545.50
+    1          7.00     556.00      539.00       6.50
+
+    note  fingering  intended Hz  predicted Hz  cents
+    D4    x               293.66        287.38  -37.5
+    D5    x               587.33        576.05  -33.6
+
+    Remaining error: 35.6 cents RMS, -37.5 at worst (+ is sharp).
+    These pitches are a model's. Drill undersize, and finish the tuning by hand.
+    """
+  with_tool(() => expect_plan(design, expected))
+}
+
+test "the long end of the range is named, with the first all-closed note" with scenarios {
+  design = """
+    wall 3
+    mouth 17 10
+    bore 540 19
+    cut 500 540
+    hole 8 at 385.2
+    hole 9 at 409.35
+    hole 7 at 455
+    note E4 xxo
+    note F#4 xoo
+    note G4 ooo
+    note D5 xxx
+    note D4 xxx
+    """
+  expected = """
+    Drilling plan for a tube of 540.00 mm from cork to foot. Positions are of hole centers.
+    Cut 0.00 mm off the foot of the 540.00 mm blank. That is the long end of the range.
+    With no finger holes, the cut tube sounds 598.65 Hz.
+
+    hole   diameter  from cork  from mouth  from foot
+    mouth     10.00      17.00        0.00     523.00
+    1          8.00     385.20      368.20     154.80
+    2          9.00     409.35      392.35     130.65
+    3          7.00     455.00      438.00      85.00
+
+    note  fingering  intended Hz  predicted Hz  cents
+    E4    xxo             329.63        330.88   +6.5
+    F#4   xoo             369.99        370.19   +0.9
+    G4    ooo             392.00        392.80   +3.5
+    D5    xxx             587.33        597.04  +28.4
+    D4    xxx             293.66        298.45  +28.0
+
+    Remaining error: 18.1 cents RMS, +28.4 at worst (+ is sharp).
+    These pitches are a model's. Drill undersize, and finish the tuning by hand.
+    """
+  with_tool(() => expect_plan(design, expected))
+}
+
+test "the short end of the range is named, with no all-closed note" with scenarios {
+  design = """
+    wall 3
+    mouth 17 10
+    bore 620 19
+    cut 570 600
+    hole 8 at 385.2
+    hole 9 at 409.35
+    hole 7 at 455
+    note E4 xxo
+    note F#4 xoo
+    note G4 ooo
+    """
+  expected = """
+    Drilling plan for a tube of 570.00 mm from cork to foot. Positions are of hole centers.
+    Cut 50.00 mm off the foot of the 620.00 mm blank. That is the short end of the range.
+
+    hole   diameter  from cork  from mouth  from foot
+    mouth     10.00      17.00        0.00     553.00
+    1          8.00     385.20      368.20     184.80
+    2          9.00     409.35      392.35     160.65
+    3          7.00     455.00      438.00     115.00
+
+    note  fingering  intended Hz  predicted Hz  cents
+    E4    xxo             329.63        328.03   -8.4
+    F#4   xoo             369.99        369.75   -1.1
+    G4    ooo             392.00        392.67   +3.0
+
+    Remaining error: 5.2 cents RMS, -8.4 at worst (+ is sharp).
+    These pitches are a model's. Drill undersize, and finish the tuning by hand.
+    """
+  with_tool(() => expect_plan(design, expected))
+}

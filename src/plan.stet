@@ -1,7 +1,8 @@
 // Makes a drilling plan.
 import ./acoustics { Air }
+import ./cutting { Choice }
 import ./descent { cost_at }
-import ./flute { Flute, Note }
+import ./flute { Flute, Length, Note }
 import ./guess
 import ./layout
 import ./lengths
@@ -32,55 +33,61 @@ spec fn is_settled(design: Flute, centers: [Int], note: Note, hertz: F64) -> Boo
 
 pub fn make(design: Flute, solver: Solver, rounds: Size) -> Plan {
   claim if succeeds { mark.allows(design, result.tube.foot(), result.centers) }
-  claim if fails { not layout.has_room(design) }
-
-  drill(lengths.tube(design, lengths.usable(design).longest), solver, rounds)
-}
-
-fn drill(design: Flute, solver: Solver, rounds: Size) -> Plan {
-  claim if succeeds { identical(result.tube, design) }
-  claim if succeeds { layout.is_drillable(design, result.centers) }
+  claim if succeeds { layout.is_drillable(result.tube, result.centers) }
   claim if succeeds { result.frequencies.size == design.notes.size }
 
-  // The search's shortcuts never change the positions.
-  claim if succeeds {
-    result.centers == search.plain_centers(design, first_layout(design), rounds)
-  }
-
-  // Whichever solver is used, each pitch is the plain version's at the very positions in the plan.
+  // Whichever solver is used, each pitch is the plain version's for the very tube and positions in
+  // the plan.
   claim if succeeds {
     every i, note in design.notes {
-      identical(result.frequencies[i], pitch_of(design, result.centers, note))
+      identical(result.frequencies[i], pitch_of(result.tube, result.centers, note))
     }
   }
 
   claim if succeeds {
     every i, note in design.notes {
-      if result.frequencies[i] is some(hertz) { is_settled(design, result.centers, note, hertz) }
+      if result.frequencies[i] is some(hertz) {
+        is_settled(result.tube, result.centers, note, hertz)
+      }
     }
   }
 
-  claim if fails {
-    every centers: List<Int> { not layout.is_drillable(design, centers) }
-  }
+  claim if fails { not layout.has_room(design) }
 
-  tuner = Tuner(design, solver)
-  centers = layout.fit(design, search.best_centers(tuner, first_layout(design), rounds))
+  Choice { length, centers, .. } = choose(design, solver, rounds)
+  tube = lengths.tube(design, length)
   prove every note in design.notes {
-    if pitch_of(design, centers, note) is some(hertz) { is_settled(design, centers, note, hertz) }
+    if pitch_of(tube, centers, note) is some(hertz) { is_settled(tube, centers, note, hertz) }
   } by {
     reference.roots_have_settled(
-      Problem.at(design, centers, note.is_open),
-      Air.inside(design).wavenumber(note.pitch),
+      Problem.at(tube, centers, note.is_open),
+      Air.inside(tube).wavenumber(note.pitch),
     )
   }
 
-  Plan {
-    tube: design,
-    centers,
-    frequencies: tuner.frequencies(centers),
-    undrilled: undrilled_pitch(design, solver),
+  frequencies = Tuner(tube, solver).frequencies(centers)
+  Plan { tube, centers, frequencies, undrilled: undrilled_pitch(tube, solver) }
+}
+
+// A cut can't be undone, so a shorter tube has to beat the plan that the longest would get alone.
+fn choose(design: Flute, solver: Solver, rounds: Size) -> Choice {
+  usable = lengths.usable(design)
+  longest = choose_at(design, usable.longest, solver, rounds)
+  if usable.shortest == usable.longest { return longest }
+  cutting.better_of(longest, cutting.best_choice(design, usable, solver, rounds))
+}
+
+fn choose_at(design: Flute, length: Length, solver: Solver, rounds: Size) -> Choice {
+  // The search's shortcuts never change the positions.
+  claim if succeeds {
+    cut = lengths.tube(design, length)
+    result.centers == search.plain_centers(cut, first_layout(cut), rounds)
   }
+
+  tube = lengths.tube(design, length)
+  tuner = Tuner(tube, solver)
+  centers = layout.fit(tube, search.best_centers(tuner, first_layout(tube), rounds))
+  Choice { length, centers, cost: descent.cost_of_layout(tuner, centers) }
 }
 
 fn undrilled_pitch(tube: Flute, solver: Solver) -> F64? {

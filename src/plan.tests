@@ -1,5 +1,5 @@
 import ./design as design_file
-import ./flute { Note }
+import ./flute { Cut, Note, Section }
 import ./pitch
 import ./samples
 import ./textbook
@@ -34,6 +34,21 @@ test "it does so with thirty fingerings and fifty sections" {
   set_time_limit(120s)
   design = tunable(1, 50, 10, 30)
   expect is_in_tune(design, make(design, :lanes, 8))
+}
+
+// A tube of twice the hidden length nearly plays the chart too, in a higher register.
+test "it finds a hidden length too, in a range of over an octave" {
+  set_time_limit(120s)
+  hidden = tunable(each(0..4), 3, 4, 10)
+  (start, end) = (hidden.length(), hidden.length() * 11 / 5)
+  extra = Section { start, end, start_diameter: 19_00, end_diameter: 19_00 }
+  blank = Flute {
+    ..hidden,
+    bore: hidden.bore + [extra],
+    cut: Cut { shortest: start * 2 / 3, longest: end },
+  }
+
+  expect is_in_tune(blank, make(blank, :lanes, 16))
 }
 
 // These charts are random, so the search presses the holes against each other and the tube's ends.

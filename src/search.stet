@@ -25,6 +25,8 @@ const shakes: List<Shake> = [
   :move_one,
 ]
 
+pub const starts_per_round = shakes.size
+
 // The search is repeatable: each start has its own random stream, whichever core runs it.
 const seed = 1
 
@@ -91,7 +93,7 @@ pub fn best_centers(tuner: Tuner, first: [Int], rounds: Size) -> List<Int> {
 }
 
 // The starts are numbered from the beginning of the search.
-fn start_from(design: Flute, best: [Int], number: Int) -> List<Int> {
+pub fn start_from(design: Flute, best: [Int], number: Int) -> List<Int> {
   var rng = random.stream(seed, number)
   shaken(design, best, shakes[number % shakes.size], edit rng)
 }

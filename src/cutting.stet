@@ -1,0 +1,110 @@
+// Looks for the best length to cut a blank to, along with its layout. Each length that's tried is
+// a tube of its own, whose holes are tuned by an ordinary descent.
+import parallel
+import random
+import ./acoustics { Air }
+import ./descent
+import ./flute { Cut, Flute, Length }
+import ./guess
+import ./lengths
+import ./search { starts_per_round }
+import ./tuner { Solver, Tuner }
+
+// The lengths of the starts have their own random streams, apart from those of their layouts.
+const seed = 2
+
+// A length, a layout that's allowed on it, and the sum of their squared errors.
+pub data Choice { length: Length, centers: List<Int>, cost: F64 }
+
+pub fn Choice.beats(self, other: Choice) -> Bool {
+  @cost < other.cost or (@cost == other.cost and @length > other.length)
+}
+
+pub fn better_of(earlier: Choice, later: Choice) -> Choice {
+  if later.beats(earlier) { later } else { earlier }
+}
+
+// Its layout needn't fit.
+data Start { length: Length, centers: List<Int> }
+
+// A much longer tube can play a chart in a higher register, well enough to draw the starts away
+// from the right length. So a wide range is split into bands of a musical fifth, searched apart.
+pub fn best_choice(design: Flute, usable: Cut, solver: Solver, rounds: Size) -> Choice {
+  band = longest_band(usable)
+  best = best_in_band(design, band, solver, rounds)
+  if band.shortest == usable.shortest { return best }
+  rest = Cut { ..usable, longest: band.shortest - 1 }
+  better_of(best, best_choice(design, rest, solver, rounds))
+}
+
+fn longest_band(range: Cut) -> Cut {
+  Cut { ..range, shortest: max(range.shortest, range.longest - range.longest / 3) }
+}
+
+// Round 0 is a survey of the band, which is made even if no more rounds are asked for.
+fn best_in_band(design: Flute, band: Cut, solver: Solver, rounds: Size) -> Choice {
+  var best = tuned(design, solver, guess_at(design, band.longest))
+  for round in 0..rounds + 1 {
+    ends = parallel.filled_by(starts_per_round, i => {
+      slide(design, band, solver, start_from(design, band, best, round, i), best.cost)
+    })
+
+    for end in ends { best = better_of(best, end) }
+  }
+
+  best
+}
+
+fn start_from(design: Flute, band: Cut, best: Choice, round: Int, i: Int) -> Start {
+  if round == 0 {
+    width = band.longest - band.shortest
+    return guess_at(design, band.shortest + width * i / (starts_per_round - 1))
+  }
+
+  number = round * starts_per_round + i
+  var rng = random.stream(seed, number)
+  length = if rng.chance(0.5) { best.length } else { rng.between(band.shortest, band.longest) }
+  if best.centers.is_empty() { return Start { length, centers: [] } }
+  Start { length, centers: search.start_from(design.cut_to(length), best.centers, number) }
+}
+
+fn guess_at(design: Flute, length: Length) -> Start {
+  tube = design.cut_to(length)
+  Start { length, centers: guess.centers(tube, Air.inside(tube)) }
+}
+
+// Closes in on the best length near a start, by trying a step to each side and then halving it.
+// Slopes would mislead, since a cut cone's diameter is rounded and the foot and mark push holes.
+fn slide(design: Flute, band: Cut, solver: Solver, start: Start, bar: F64) -> Choice {
+  var best = tuned(design, solver, start), step = first_step(band)
+  while step > 0 {
+    shorter = tuned(design, solver, best.moved(band, -step))
+    longer = tuned(design, solver, best.moved(band, step))
+    best = better_of(better_of(best, shorter), longer)
+    if is_too_shallow(best.cost, max(shorter.cost, longer.cost), bar) { break }
+    step /= 2
+  }
+
+  best
+}
+
+// About half a semitone at most. It's a power of two, so that halving it skips no length.
+fn first_step(band: Cut) -> Length {
+  var step: Length = 1
+  while 2 * step <= min(band.longest / 32, band.longest - band.shortest) { step *= 2 }
+  step
+}
+
+// A smooth valley falls less below its lowest sample than it rises to those beside that one.
+fn is_too_shallow(lowest: F64, beside: F64, bar: F64) -> Bool { lowest - bar > beside - lowest }
+
+// A step stops at the end of the band.
+fn Choice.moved(self, band: Cut, step: Int) -> Start {
+  Start { length: (@length + step).clamp(band.shortest, band.longest), centers: @centers }
+}
+
+fn tuned(design: Flute, solver: Solver, start: Start) -> Choice {
+  tube = lengths.tube(design, start.length)
+  end = descent.descend(Tuner(tube, solver), start.centers)
+  Choice { length: start.length, centers: end.centers, cost: end.cost }
+}
