@@ -1,6 +1,8 @@
+import random
 import ./design as design_file
-import ./flute { Cut, Note, Section }
+import ./flute { Cut, Note, Section, mm_text }
 import ./pitch
+import ./report
 import ./samples
 import ./textbook
 
@@ -78,4 +80,59 @@ test "holes with no room to move, or no note to tune, still get a plan" {
 test "an odd flute gets a plan too, and the same one from both solvers" (seed: u32, holes: u8) {
   (design, _) = samples.odd(seed, 3, holes % 4, 3)
   expect make(design, :lanes, 1) == make(design, :plain, 1)
+}
+
+// A made-up or odd flute, with a range that often begins where its holes have no room.
+fn any_blank(seed: Int, holes: Int) -> Flute {
+  var rng = random.new(seed)
+  (design, _) = if rng.chance(0.5) {
+    samples.odd(seed, 3, holes, 2)
+  } else {
+    samples.made_up(seed, 3, holes, 2)
+  }
+
+  least = design.mouth.center + design.mouth.diameter / 2
+  roomy = lengths.usable(Flute { ..design, cut: Cut { shortest: least, longest: design.length() } })
+  longest = roomy.shortest + (rng.between(0, roomy.longest - roomy.shortest) >> rng.below(8))
+  Flute { ..design, cut: Cut { shortest: rng.between(max(least, longest / 2), longest), longest } }
+}
+
+fn cost(plan: Plan) -> F64 {
+  descent.cost_of_layout(Tuner(plan.tube, :plain), plan.centers)
+}
+
+test "a cut is the same from both solvers, and is only shorter if it's better" (
+  seed: u32,
+  holes: u8,
+) {
+  blank = any_blank(seed, holes % 3)
+  Cut { shortest, longest } = blank.lengths()
+  plan = make(blank, :lanes, 1)
+  expect plan == make(blank, :plain, 1)
+  expect shortest <= plan.tube.length() <= longest
+  expect cost(plan) <= cost(make(blank, :lanes, 0))
+
+  uncut = make(Flute { ..blank, cut: Cut { shortest: longest, longest } }, :lanes, 1)
+  expect plan == uncut or cost(plan) < cost(uncut)
+}
+
+fn tables(text: Str) -> List<Text> {
+  design = design_file.parse(text)
+  report.text(design, make(design, :lanes, 0)).split_text("\n\n").map(part => Text(part))[1..]
+}
+
+test "the cut tube, written out, gets the same tables" (seed: u32) {
+  var rng = random.new(seed)
+  taper = rng.between(-5, 5)
+  common = "wall 3\nmouth 17 10\nbore 200 19\nnote {rng.between(300, 500)} xx\nnote 560 xo\n"
+  blank = "{common}bore 400 18 {18 + taper}\nhole 7\nhole 8\n"
+  ranged = "{blank}cut 320 450"
+  plan = make(design_file.parse(ranged), :lanes, 0)
+
+  cone = plan.tube.length() - 200_00
+  diameter = 18_00 + (taper * cone + 200).floor_div(400)
+  written = "{common}bore {mm_text(cone)} 18 {mm_text(diameter)}\n"
+  pinned = "hole 7 at {mm_text(plan.centers[0])}\nhole 8 at {mm_text(plan.centers[1])}"
+  expect tables(ranged) == tables(written + pinned)
+  expect tables("{blank}cut {mm_text(plan.tube.length())}") == tables("{written}hole 7\nhole 8")
 }

@@ -32,3 +32,6 @@ if cmp -s early one_core; then
   echo "the later rounds gained nothing, so this chart no longer tests their order"
   exit 1
 fi
+
+echo "cut 380 600" >> hopeless.txt
+expect_same_plans hopeless.txt 4

@@ -29,6 +29,21 @@ expect_drillable lanes 12
 # A search that's a hundred times as long does no better than this.
 grep -q '^Remaining error: 10.5 cents RMS' lanes
 
+# The same flute as a blank that's 30 mm too long is cut back to about its own length.
+{ cat "$examples/keyed-flute.txt"; echo "bore 30 18"; echo "cut 575 635"; } > blank.txt
+"$PROGRAM" blank.txt > cut
+expect_drillable cut 12
+grep -q '^Drilling plan for a tube of 605\.' cut
+grep -q '^Remaining error: 10.5 cents RMS' cut
+"$PROGRAM" --rounds 1 blank.txt > cut
+"$PROGRAM" --rounds 1 --plain blank.txt | diff cut -
+
+# The widest range that there can be.
+printf '%s\n' "wall 3" "mouth 0.5 1" "bore 100000 19" "cut 1 100000" "hole 8" \
+  "note D4 x" "note E4 o" | "$PROGRAM" --rounds 1 - > widest
+expect_drillable widest 1
+grep -q '^Remaining error: 0.0 cents RMS' widest
+
 # A chart that's far too high crowds the holes together, and loses some notes.
 sed 's/^hole .*/& at 0 1000/' "$examples/keyed-flute.txt" > crowded.txt
 { echo "a4 1100"; echo "note 30 xxxx xxxx xxxx"; } >> crowded.txt
