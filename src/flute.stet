@@ -67,9 +67,27 @@ pub fn Flute.length(self) -> Length {
 
 pub fn Flute.lengths(self) -> Cut { @cut else Cut { shortest: @length(), longest: @length() } }
 
+// Whether a bore is a blank's as far as it goes, but for the rounding of its last diameter.
+pub spec fn is_cut_from(bore: [Section], blank: [Section]) -> Bool {
+  last = bore.size - 1
+  0 <= last < blank.size and bore[..last] == blank[..last] and is_top_of(bore[last], blank[last])
+}
+
+spec fn is_top_of(top: Section, whole: Section) -> Bool {
+  (above, below) = (top.end - whole.start, whole.end - top.end)
+  span = whole.end - whole.start
+  excess = top.end_diameter * span - (whole.start_diameter * below + whole.end_diameter * above)
+  top.start == whole.start
+    and top.start_diameter == whole.start_diameter
+    and below >= 0
+    and -span < 2 * excess <= span
+}
+
 // The tube that's left when everything beyond `length` is cut off.
 pub fn Flute.cut_to(self, length: Length) -> Flute {
   require 0 < length <= @length()
+  claim result.foot() == length and is_cut_from(result.bore, @bore)
+  claim identical(result, Flute { ..self, bore: result.bore, cut: none })
 
   last = @bore.find_where(section => section.end >= length) else panic("it's short of the foot")
   Flute { ..self, bore: @bore[..last] + [@bore[last].cut_to(length)], cut: none }
@@ -78,6 +96,7 @@ pub fn Flute.cut_to(self, length: Length) -> Flute {
 // The new end's diameter is rounded to the nearest unit, with halves going up.
 fn Section.cut_to(self, end: Length) -> Section {
   require @start < end <= @end
+  claim result.end == end and is_top_of(result, self)
 
   weighted = @start_diameter * (@end - end) + @end_diameter * (end - @start)
   span = @end - @start

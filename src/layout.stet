@@ -77,6 +77,14 @@ fn last_centers(design: Flute) -> List<Int> {
       below == centers[i] and below_diameter == design.holes[i].diameter
     }
 
+    invariant every j in i..centers.size {
+      is_on_tube(design, design.foot(), design.holes[j], centers[j])
+    }
+
+    invariant every j in i..centers.size {
+      every k in i..j { are_apart(design, centers, k, j) }
+    }
+
     // No layout has a hole further down than these, so if one of them has no room, none fits.
     invariant every other: List<Int> {
       if is_drillable(design, other) {
@@ -157,13 +165,4 @@ pub fn extremes(design: Flute) -> (List<Int>, List<Int>) {
   }
 
   (fit(design, List.filled(design.holes.size, 0)), last_centers(design))
-}
-
-// A hole can go anywhere between its places in two layouts, if the others make way.
-pub proof fn can_go_between(design: Flute, upper: [Int], lower: [Int], hole: Int, center: Int) {
-  require is_drillable(design, upper), is_drillable(design, lower), is_above(upper, lower)
-  require 0 <= hole < upper.size, upper[hole] <= center <= lower[hole]
-
-  spec between = upper[..hole] + [center] + lower[hole + 1..]
-  claim is_drillable(design, between) and between[hole] == center
 }

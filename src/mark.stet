@@ -28,6 +28,8 @@ pub spec fn allows(design: Flute, length: Int, centers: [Int]) -> Bool {
 pub fn apply(design: Flute) -> Flute {
   proved require design.cut is none
   claim identical(result, Flute { ..design, holes: result.holes })
+  claim result.holes.size == design.holes.size
+    and every i, hole in design.holes { result.holes[i].diameter == hole.diameter }
   claim every centers: List<Int> {
     is_drillable(result, centers) == allows(design, design.foot(), centers)
   }
@@ -39,6 +41,13 @@ pub fn apply(design: Flute) -> Flute {
   })
 
   marked = Flute { ..design, holes }
+
+  // The new ranges say just what the mark does.
+  prove every centers: List<Int> {
+    is_drillable(marked, centers)
+      == (fits_along(design, foot, centers) and is_kept(design, foot, centers))
+  }
+
   _ = layout.extremes(marked) catch _ { return design }
   marked
 }
