@@ -1,5 +1,7 @@
 // Looks for the best length to cut a blank to, along with its layout. Each length that's tried is
 // a tube of its own, whose holes are tuned by an ordinary descent.
+part plain_cutting
+
 import parallel
 import random
 import ./acoustics { Air }
@@ -7,6 +9,7 @@ import ./descent
 import ./flute { Cut, Flute, Length }
 import ./guess
 import ./lengths
+import ./mark
 import ./search { starts_per_round }
 import ./tuner { Solver, Tuner }
 
@@ -15,6 +18,20 @@ const seed = 2
 
 // A length, a layout that's allowed on it, and the sum of their squared errors.
 pub data Choice { length: Length, centers: List<Int>, cost: F64 }
+
+pub spec fn Choice.is_right(self, design: Flute) -> Bool {
+  mark.allows(design, @length, @centers)
+    and lengths.try_tube(design, @length) is some(tube)
+    and identical(@cost, descent.cost_at(tube, @centers))
+}
+
+pub spec fn Choice.is_as_good_as(self, other: Choice) -> Bool {
+  identical(self, other) or @cost <= other.cost
+}
+
+spec fn are_usable(design: Flute, range: Cut) -> Bool {
+  every length in range.shortest..=range.longest { lengths.is_usable(design, length) }
+}
 
 pub fn Choice.beats(self, other: Choice) -> Bool {
   @cost < other.cost or (@cost == other.cost and @length > other.length)
@@ -30,6 +47,9 @@ data Start { length: Length, centers: List<Int> }
 // A much longer tube can play a chart in a higher register, well enough to draw the starts away
 // from the right length. So a wide range is split into bands of a musical fifth, searched apart.
 pub fn best_choice(design: Flute, usable: Cut, solver: Solver, rounds: Size) -> Choice {
+  proved require are_usable(design, usable)
+  claim result.is_right(design) and identical(result, plain_choice(design, usable, rounds))
+
   band = longest_band(usable)
   best = best_in_band(design, band, solver, rounds)
   if band.shortest == usable.shortest { return best }
@@ -43,19 +63,41 @@ fn longest_band(range: Cut) -> Cut {
 
 // Round 0 is a survey of the band, which is made even if no more rounds are asked for.
 fn best_in_band(design: Flute, band: Cut, solver: Solver, rounds: Size) -> Choice {
+  proved require are_usable(design, band)
+  claim result.is_right(design) and identical(result, best_after(design, band, rounds + 1))
+
   var best = tuned(design, solver, guess_at(design, band.longest))
   for round in 0..rounds + 1 {
+    invariant best.is_right(design) and band.has(best.length)
+    invariant identical(best, best_after(design, band, round))
+
+    spec base = best
     ends = parallel.filled_by(starts_per_round, i => {
       slide(design, band, solver, start_from(design, band, best, round, i), best.cost)
     })
 
-    for end in ends { best = better_of(best, end) }
+    prove every i, end in ends {
+      end.is_right(design)
+        and band.has(end.length)
+        and identical(end, end_of_start(design, band, base, round, i))
+    }
+
+    for i, end in ends {
+      invariant best.is_right(design) and band.has(best.length)
+      invariant identical(best, best_of_round(design, band, base, round, i))
+
+      best = better_of(best, end)
+    }
   }
 
   best
 }
 
 fn start_from(design: Flute, band: Cut, best: Choice, round: Int, i: Int) -> Start {
+  require 0 <= i < starts_per_round
+  claim if band.has(best.length) { band.has(result.length) }
+  claim if best.centers.size == design.holes.size { result.centers.size == design.holes.size }
+
   if round == 0 {
     width = band.longest - band.shortest
     return guess_at(design, band.shortest + width * i / (starts_per_round - 1))
@@ -69,6 +111,8 @@ fn start_from(design: Flute, band: Cut, best: Choice, round: Int, i: Int) -> Sta
 }
 
 fn guess_at(design: Flute, length: Length) -> Start {
+  claim result.length == length and result.centers.size == design.holes.size
+
   tube = design.cut_to(length)
   Start { length, centers: guess.centers(tube, Air.inside(tube)) }
 }
@@ -76,8 +120,16 @@ fn guess_at(design: Flute, length: Length) -> Start {
 // Closes in on the best length near a start, by trying a step to each side and then halving it.
 // Slopes would mislead, since a cut cone's diameter is rounded and the foot and mark push holes.
 fn slide(design: Flute, band: Cut, solver: Solver, start: Start, bar: F64) -> Choice {
+  proved require are_usable(design, band), band.has(start.length)
+  proved require start.centers.size == design.holes.size
+  claim result.is_right(design) and band.has(result.length)
+  claim identical(result, end_of(design, band, start, bar))
+
   var best = tuned(design, solver, start), step = first_step(band)
   while step > 0 {
+    invariant best.is_right(design) and band.has(best.length)
+    invariant identical(end_from(design, band, best, step, bar), end_of(design, band, start, bar))
+
     shorter = tuned(design, solver, best.moved(band, -step))
     longer = tuned(design, solver, best.moved(band, step))
     best = better_of(better_of(best, shorter), longer)
@@ -104,6 +156,10 @@ fn Choice.moved(self, band: Cut, step: Int) -> Start {
 }
 
 fn tuned(design: Flute, solver: Solver, start: Start) -> Choice {
+  proved require lengths.is_usable(design, start.length), start.centers.size == design.holes.size
+  claim result.is_right(design) and result.length == start.length
+  claim identical(result, plain_tuned(design, start))
+
   tube = lengths.tube(design, start.length)
   end = descent.descend(Tuner(tube, solver), start.centers)
   Choice { length: start.length, centers: end.centers, cost: end.cost }

@@ -215,6 +215,10 @@ fn read_mouth(line: Line, wall: Length, covered: F64) -> Mouth {
 }
 
 fn read_hole(line: Line) -> Hole {
+  claim if succeeds {
+    result.has_at or result == Hole { diameter: result.diameter }
+  }
+
   (earliest, latest) = match line.values {
     [_] => (0, flute.max_length)
     [_, "at", position] => (line.length(position), line.length(position))

@@ -44,6 +44,9 @@ pub fn tube(design: Flute, length: Length) -> Flute {
   mark.apply(cut)
 }
 
+// To a proof, this is none if the call doesn't return.
+pub fn try_tube(design: Flute, length: Length) -> Flute? { tube(design, length) }
+
 // The lengths that aren't passed over. If the holes fit at none, it fails as for the longest.
 pub fn usable(design: Flute) -> Cut {
   claim fails == not layout.has_room(design)

@@ -4,6 +4,7 @@ import io
 import system
 import ./design as design_file
 import ./layout
+import ./lengths
 import ./mark
 import ./plan
 import ./report
@@ -43,9 +44,14 @@ fn main() -> u8 {
         and result == if drilling.frequencies.has(none) { exit_note_not_found } else { 0 })
   }
 
+  // Its tube is the design's, cut to a length that the design allows.
+  claim every plan.make(design, _, _) returned drilling {
+    design.lengths().has(drilling.tube.foot()) and lengths.is_made_from(drilling.tube, design)
+  }
+
   // No hole in it overlaps another, or runs off the ends or the sides of the tube.
   claim every plan.make(design, _, _) returned drilling {
-    layout.is_drillable(design, drilling.centers)
+    layout.fits_along(design, drilling.tube.foot(), drilling.centers)
       and every i, hole in design.holes { design.fits_across(hole.diameter, drilling.centers[i]) }
   }
 

@@ -1,8 +1,10 @@
 // Makes a drilling plan.
+part proofs/plan
+
 import ./acoustics { Air }
 import ./cutting { Choice }
 import ./descent { cost_at }
-import ./flute { Flute, Length, Note }
+import ./flute { Cut, Flute, Length, Note }
 import ./guess
 import ./layout
 import ./lengths
@@ -33,8 +35,17 @@ spec fn is_settled(design: Flute, centers: [Int], note: Note, hertz: F64) -> Boo
 
 pub fn make(design: Flute, solver: Solver, rounds: Size) -> Plan {
   claim if succeeds { mark.allows(design, result.tube.foot(), result.centers) }
+  claim if succeeds { lengths.is_made_from(result.tube, design) }
   claim if succeeds { layout.is_drillable(result.tube, result.centers) }
   claim if succeeds { result.frequencies.size == design.notes.size }
+
+  // The search's shortcuts never change the length or the positions.
+  claim if succeeds {
+    plain_choice(design, rounds) is some(choice)
+      and identical(lengths.try_tube(design, choice.length), some(result.tube))
+      and result.centers == choice.centers
+      and identical(result.cost(), choice.cost)
+  }
 
   // Whichever solver is used, each pitch is the plain version's for the very tube and positions in
   // the plan.
@@ -71,6 +82,9 @@ pub fn make(design: Flute, solver: Solver, rounds: Size) -> Plan {
 
 // A cut can't be undone, so a shorter tube has to beat the plan that the longest would get alone.
 fn choose(design: Flute, solver: Solver, rounds: Size) -> Choice {
+  claim if succeeds { result.is_right(design) } else { not layout.has_room(design) }
+  claim if succeeds { identical(plain_choice(design, rounds), some(result)) }
+
   usable = lengths.usable(design)
   longest = choose_at(design, usable.longest, solver, rounds)
   if usable.shortest == usable.longest { return longest }
@@ -78,10 +92,11 @@ fn choose(design: Flute, solver: Solver, rounds: Size) -> Choice {
 }
 
 fn choose_at(design: Flute, length: Length, solver: Solver, rounds: Size) -> Choice {
-  // The search's shortcuts never change the positions.
+  proved require lengths.is_usable(design, length)
+  claim succeeds and result.is_right(design) and result.length == length
   claim if succeeds {
-    cut = lengths.tube(design, length)
-    result.centers == search.plain_centers(cut, first_layout(cut), rounds)
+    lengths.try_tube(design, length) is some(cut)
+      and identical(plain_choice_at(cut, rounds), some(result))
   }
 
   tube = lengths.tube(design, length)
@@ -91,9 +106,21 @@ fn choose_at(design: Flute, length: Length, solver: Solver, rounds: Size) -> Cho
 }
 
 fn undrilled_pitch(tube: Flute, solver: Solver) -> F64? {
-  closed = try tube.notes.first_where(note => not note.is_open.has(true))
-  bare = Flute { ..tube, holes: [], notes: [Note { ..closed, is_open: [] }] }
+  claim identical(result, plain_undrilled(tube))
+
+  bare = try undrilled(tube)
   Tuner(bare, solver).frequencies([])[0]
+}
+
+spec fn plain_undrilled(tube: Flute) -> F64? {
+  bare = try undrilled(tube)
+  pitch_of(bare, [], bare.notes[0])
+}
+
+// The tube with no finger holes, and just the first of its notes that has none open.
+fn undrilled(tube: Flute) -> Flute? {
+  closed = try tube.notes.first_where(note => not note.is_open.has(true))
+  Flute { ..tube, holes: [], notes: [Note { ..closed, is_open: [] }] }
 }
 
 fn first_layout(design: Flute) -> List<Int> {
@@ -107,13 +134,33 @@ pub proof fn solvers_agree(design: Flute, rounds: Size) {
   }
 }
 
-// A higher `--rounds` gives the same positions, or ones that are better in tune.
+spec fn Plan.cost(self) -> F64 { cost_at(@tube, @centers) }
+
+// A higher `--rounds` gives the same plan, or one that's at least as well in tune. If there's only
+// one length, it's better.
 pub proof fn searching_longer_never_hurts(design: Flute, solver: Solver, fewer: Size, more: Size) {
   require fewer <= more
+
+  spec has_range = design.lengths().shortest < design.lengths().longest
   claim if make(design, solver, fewer) returns early and make(design, solver, more) returns late {
-    late.centers == early.centers
-      or cost_at(late.tube, late.centers) < cost_at(early.tube, early.centers)
+    (identical(late.tube, early.tube) and late.centers == early.centers)
+      or late.cost() < early.cost()
+      or (has_range and late.cost() == early.cost())
   } by {
-    search.more_rounds_never_hurt(mark.apply(design), first_layout(mark.apply(design)), fewer, more)
+    choice_never_gets_worse(design, fewer, more)
+  }
+}
+
+// Unless LONGEST is passed over, a shorter tube is better in tune than the plan for `cut LONGEST`.
+pub proof fn only_cuts_for_a_gain(design: Flute, solver: Solver, rounds: Size) {
+  spec longest = design.lengths().longest
+  spec fixed = Flute { ..design, cut: Cut { shortest: longest, longest } }
+
+  require lengths.is_usable(design, longest)
+
+  claim if make(design, solver, rounds) returns plan and make(fixed, solver, rounds) returns long {
+    plan.tube.foot() == longest or plan.cost() < long.cost()
+  } by {
+    choice_is_only_shorter_for_a_gain(design, fixed, rounds)
   }
 }

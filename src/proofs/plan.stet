@@ -1,0 +1,77 @@
+part of plan
+
+// What `choose` should give. No solver, memo, batch or core comes into it.
+spec fn plain_choice(design: Flute, rounds: Size) -> Choice? {
+  usable = try try_usable(design)
+  longest = try plain_choice_at(try lengths.try_tube(design, usable.longest), rounds)
+  if usable.shortest == usable.longest { return longest }
+  cutting.better_of(longest, cutting.plain_choice(design, usable, rounds))
+}
+
+spec fn plain_choice_at(tube: Flute, rounds: Size) -> Choice? {
+  centers = search.plain_centers(tube, try try_first_layout(tube), rounds)
+  Choice { length: tube.length(), centers, cost: cost_at(tube, centers) }
+}
+
+// To a proof, each of these is none if the call doesn't return.
+fn try_usable(design: Flute) -> Cut? {
+  lengths.usable(design) catch _ { return none }
+}
+
+fn try_first_layout(tube: Flute) -> List<Int>? {
+  first_layout(tube) catch _ { return none }
+}
+
+proof fn choice_at_never_gets_worse(tube: Flute, fewer: Size, more: Size) {
+  require fewer <= more
+  claim if plain_choice_at(tube, fewer) is some(early)
+      and plain_choice_at(tube, more) is some(late) {
+    identical(late, early) or late.cost < early.cost
+  }
+
+  if try_first_layout(tube) is some(first) {
+    search.more_rounds_never_hurt(tube, first, fewer, more)
+  }
+}
+
+proof fn choice_never_gets_worse(design: Flute, fewer: Size, more: Size) {
+  require fewer <= more
+
+  spec has_range = design.lengths().shortest < design.lengths().longest
+  claim if plain_choice(design, fewer) is some(early) and plain_choice(design, more) is some(late) {
+    identical(late, early) or late.cost < early.cost or (has_range and late.cost == early.cost)
+  }
+
+  if try_usable(design) is some(usable) and lengths.try_tube(design, usable.longest) is some(tube) {
+    prove lengths.is_usable(design, usable.shortest) and lengths.is_usable(design, usable.longest)
+    choice_at_never_gets_worse(tube, fewer, more)
+    cutting.more_rounds_never_hurt(design, usable, fewer, more)
+  }
+}
+
+proof fn choice_is_only_shorter_for_a_gain(design: Flute, fixed: Flute, rounds: Size) {
+  spec longest = design.lengths().longest
+
+  require identical(fixed, Flute { ..design, cut: Cut { shortest: longest, longest } })
+  require lengths.is_usable(design, longest)
+
+  claim if plain_choice(design, rounds) is some(choice)
+      and plain_choice(fixed, rounds) is some(long) {
+    choice.length >= longest or choice.cost < long.cost
+  }
+
+  prove if try_usable(design) is some(usable) {
+    lengths.is_usable(design, usable.longest) and usable.longest == longest
+  }
+
+  prove if try_usable(fixed) is some(usable) {
+    lengths.is_usable(fixed, usable.shortest)
+      and lengths.is_usable(fixed, usable.longest)
+      and usable == fixed.lengths()
+  }
+
+  prove if lengths.try_tube(design, longest) is some(tube)
+      and lengths.try_tube(fixed, longest) is some(same) {
+    identical(tube, same)
+  }
+}
