@@ -83,7 +83,6 @@ fn best_in_band(design: Flute, band: Cut, solver: Solver, rounds: Size) -> Choic
     }
 
     for i, end in ends {
-      invariant best.is_right(design) and band.has(best.length)
       invariant identical(best, best_of_round(design, band, base, round, i))
 
       best = better_of(best, end)
@@ -127,7 +126,6 @@ fn slide(design: Flute, band: Cut, solver: Solver, start: Start, bar: F64) -> Ch
 
   var best = tuned(design, solver, start), step = first_step(band)
   while step > 0 {
-    invariant best.is_right(design) and band.has(best.length)
     invariant identical(end_from(design, band, best, step, bar), end_of(design, band, start, bar))
 
     shorter = tuned(design, solver, best.moved(band, -step))

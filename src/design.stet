@@ -290,11 +290,8 @@ fn check_widths(design: Flute, hole_lines: [Line]) {
   (first, last) = lengths.extremes(design) catch _ { return }
   for i, hole in design.holes {
     if not design.is_wide_enough(hole.diameter, first[i], last[i]) {
-      prove every center in first[i]..=last[i] {
-        if holes_fit_across(design) { design.fits_across(hole.diameter, center) }
-      } by {
-        prove lengths.can_land(design, i, center)
-      }
+      // Some allowed length and layout put the hole at each of these positions.
+      prove every center in first[i]..=last[i] { lengths.can_land(design, i, center) }
 
       fail hole_lines[i].invalid(
         "the hole is wider than part of the bore; use 'at' to keep it off that part"

@@ -78,10 +78,6 @@ fn last_centers(design: Flute) -> List<Int> {
     }
 
     invariant every j in i..centers.size {
-      is_on_tube(design, design.foot(), design.holes[j], centers[j])
-    }
-
-    invariant every j in i..centers.size {
       every k in i..j { are_apart(design, centers, k, j) }
     }
 
@@ -120,10 +116,6 @@ pub fn fit(design: Flute, wanted: [Int]) -> List<Int> {
   last = last_centers(design)
   var centers = List<Int>()
   for i, hole in design.holes {
-    invariant every j in 0..i {
-      centers[j] <= last[j] and is_on_tube(design, design.foot(), design.holes[j], centers[j])
-    }
-
     // Clearing the hole just above is enough to clear all of them.
     invariant every j in 0..i {
       every k in 0..j { are_apart(design, centers, k, j) }

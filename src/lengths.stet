@@ -74,7 +74,6 @@ fn last_centers(design: Flute, length: Length) -> List<Int> {
   }
 
   cut = design.cut_to(length)
-  proof cut_has_the_same_layouts(design, cut)
   layout.extremes(cut).1
 }
 

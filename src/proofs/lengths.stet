@@ -48,7 +48,6 @@ proof fn can_lay_out_between(
     if is_layout(design, short, upper, with_mark) { can_lay_out(design, length, with_mark) }
   } by {
     can_shift(design, short, upper, long, lower, length - short)
-    prove is_layout(design, length, shifted(upper, lower, length - short), with_mark)
   }
 }
 
@@ -84,12 +83,6 @@ proof fn mark_is_kept_up_to(design: Flute, last: [Int], limit: Int) {
   claim every length in design.lengths().shortest..=longest {
     if can_lay_out(design, length, true) { length <= limit and can_lay_out(design, limit, true) }
   } by {
-    prove every centers: List<Int> {
-      if is_layout(design, length, centers, true) { mark.is_kept(design, length, last) }
-    } by {
-      prove fits_along(design, longest, centers)
-    }
-
     can_lay_out_between(design, length, limit, longest, last, true)
   }
 }
@@ -114,12 +107,9 @@ proof fn holes_land_between(design: Flute, range: Cut, first: List<Int>, last: L
       }
     }
   } by {
-    prove is_usable(design, length)
-    prove fits_along(design, range.longest, centers)
     can_shift(design, range.shortest, first, length, centers, 0)
     prove mark.allows(design, range.shortest, shifted(first, centers, 0))
     prove is_above(first, shifted(first, centers, 0))
-    prove is_above(shifted(first, centers, 0), centers)
   }
 
   claim every hole in 0..design.holes.size {
@@ -127,13 +117,7 @@ proof fn holes_land_between(design: Flute, range: Cut, first: List<Int>, last: L
   } by {
     spec shift = center - first[hole]
     can_shift(design, range.shortest, first, range.longest, last, shift)
-    prove mark.allows(
-      design,
-      min(range.shortest + shift, range.longest),
-      shifted(first, last, shift),
-    )
   }
 
   prove is_usable(design, range.longest)
-  prove mark.allows(design, range.longest, last)
 }

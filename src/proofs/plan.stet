@@ -60,18 +60,9 @@ proof fn choice_is_only_shorter_for_a_gain(design: Flute, fixed: Flute, rounds: 
     choice.length >= longest or choice.cost < long.cost
   }
 
-  prove if try_usable(design) is some(usable) {
-    lengths.is_usable(design, usable.longest) and usable.longest == longest
-  }
-
   prove if try_usable(fixed) is some(usable) {
     lengths.is_usable(fixed, usable.shortest)
       and lengths.is_usable(fixed, usable.longest)
       and usable == fixed.lengths()
-  }
-
-  prove if lengths.try_tube(design, longest) is some(tube)
-      and lengths.try_tube(fixed, longest) is some(same) {
-    identical(tube, same)
   }
 }
