@@ -588,3 +588,13 @@ test "the short end of the range is named, with no all-closed note" with scenari
     """
   with_tool(() => expect_plan(design, expected))
 }
+
+// The first hole can't keep to the mark of a tube that's over 340 mm, and the note wants a longer
+// one.
+test "the last length that isn't passed over isn't called the end of the range" with scenarios {
+  design = "wall 3\nmouth 20 10\nbore 600 19\ncut 300 600\nhole 8\nhole 8 at 111\nnote G4 xx"
+  with_tool(() => {
+    expect run_command("--rounds 0 -", input: design).stdout.lines()[1]
+      == "Cut 260.00 mm off the foot of the 600.00 mm blank."
+  })
+}
