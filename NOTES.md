@@ -3,7 +3,8 @@
 ## Open questions
 1. Should a shorter cut have to gain something that can be heard? The ticket goes by the cost, so any
    gain counts. If every length can be tuned, as for a chart with no all-closed note, a hundredth of a
-   cent may decide the cut.
+   cent may decide the cut. And a very wide range may get a tube of twice the usual length, which
+   plays the lowest note in its second register.
 2. Widths go by the blank, as the ticket says, but a cut cone's rounded end can make the tube up to
    0.005 mm narrower on paper. A hole that's within that of the bore's width gets a plan (rule 2), yet
    is refused once the tube is written out (rule 10). Should it be refused from the start?

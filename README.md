@@ -2,6 +2,7 @@
 
 Given a flute's bore, wall, hole sizes and fingering chart, `flute` searches for the hole positions
 that put the notes most nearly in tune. It prints a drilling plan, and each note's remaining error.
+It can also choose where to cut a blank that's too long.
 
 ```sh
 stet build -o tmp/flute
@@ -51,6 +52,7 @@ cork. A word that begins with `#` starts a comment.
 | Line | Meaning |
 |-|-|
 | `bore LENGTH DIAMETER [END_DIAMETER]` | The next section, from the cork to the foot: a cylinder or a cone |
+| `cut SHORTEST [LONGEST]` | The `bore` lines are a blank, to be cut to this length or to the best in this range (below) |
 | `wall THICKNESS` | The wall at the finger holes and the foot |
 | `mouth POSITION DIAMETER [HEIGHT]` | The mouth hole. Its height is the wall's unless you give one |
 | `hole DIAMETER` | The next finger hole, from the mouth to the foot. It keeps to the quarter mark (below) |
@@ -79,6 +81,48 @@ The rule won't suit every flute, and it's kept however much tuning it costs. To 
 hole an `at`, such as `hole 7.5 at 35 300`. That hole goes where you say, and the mark still applies
 to the others.
 
+### Cutting the tube
+No finger hole can tune the lowest note, but the tube's length can. In the example at the top, replace
+the `bore` line with a longer blank and a range for the finished length:
+```text
+bore 570 19
+cut 520 570
+```
+The search then chooses the length along with the holes:
+```text
+Drilling plan for a tube of 549.17 mm from cork to foot. Positions are of hole centers.
+Cut 20.83 mm off the foot of the 570.00 mm blank.
+With no finger holes, the cut tube sounds 293.95 Hz.
+
+hole   diameter  from cork  from mouth  from foot
+mouth     10.00      17.00        0.00     532.17
+1          8.00     385.22      368.22     163.95
+2          9.00     409.34      392.34     139.83
+3          7.00     455.51      438.51      93.66
+
+note  fingering  intended Hz  predicted Hz  cents
+D4    xxx             293.66        293.67    0.0
+E4    xxo             329.63        329.64   +0.1
+F#4   xoo             369.99        370.01   +0.1
+G4    ooo             392.00        392.73   +3.2
+G5    ooo             783.99        782.41   -3.5
+
+Remaining error: 2.1 cents RMS, -3.5 at worst (+ is sharp).
+These pitches are a model's. Drill undersize, and finish the tuning by hand.
+```
+The third line lets you trim against a tuner before you drill. It's for the chart's first note with no
+open hole, and is left out if there's none or its pitch isn't found. The second line says so if the
+cut is at either end of your range.
+
+- The `gap`, the quarter mark and "from foot" go by the cut tube. A cone that's cut ends at the
+  diameter that it has there, to the nearest hundredth, with halves going up.
+- A length is passed over if the holes don't fit on it. So is one where no layout keeps to its mark,
+  unless that's so of every length. Only then is the mark dropped.
+- You're only told a shorter length if it's better in tune than the plan for the longest that isn't
+  passed over. Any gain counts, however small. Of two equal costs, the search takes the longer tube.
+- Keep the range near the length that you have in mind. A tube about twice as long can play the same
+  chart in a higher register, and it's chosen if it's better in tune.
+
 ## How it works
 - **The model** (src/acoustics.stet) is a lossless chain of transfer matrices for cones and tone
   holes, with a cavity under the cork and an end correction at the foot. The mouth hole is an open
@@ -91,34 +135,41 @@ to the others.
   (src/opening.stet), and a lane is dropped as soon as it has settled (src/secant.stet).
 - **The search** (src/search.stet) runs damped least squares from many starts, on all cores. A start
   that runs into the track of an earlier one stops there (src/memo.stet).
+- **The cut** (src/cutting.stet) is found from many starts too. Each closes in on a length by ever
+  shorter steps, and tunes the holes at every one. src/lengths.stet says which lengths it may try.
 
 None of those shortcuts changes a plan. These times are for four cores of a server with AVX-512:
 
 | Example | Sections | Holes | Fingerings | By default | `--rounds 4000` | Its memory |
 |-|-|-|-|-|-|-|
 | examples/keyed-flute.txt | 50 | 12 | 30 | 0.01 s | 0.85 s | 3.6 MB |
+| The same, with `cut 545 605` | 50 | 12 | 30 | 0.14 s | 16 s | 4.3 MB |
 | examples/measured-flute.txt | 109 | 6 | 14 | 0.01 s | 0.45 s | 3.5 MB |
 
 ## What's proved, and what's tested
 The proofs are about runs that finish, and don't rule out a crash. These are proved for every design:
 
 - **The holes.** No hole in a plan overlaps another or the mouth hole, runs off either end of the
-  tube, or is wider than the bore at its center. The holes are in order, keep the `gap`, and stay
-  within their `at` ranges.
+  tube, or is wider than the bore at its center, which for a cut is the blank's. The holes are in
+  order, keep the `gap`, and stay within their `at` ranges.
+- **The cut** is within your range, and the planned tube is the blank up to there, with a cone's end
+  rounded as above. Unless LONGEST is passed over, a shorter tube has a lower cost than the plan for
+  `cut LONGEST` with the same options.
 - **The quarter mark.** A hole with no `at` is never planned nearer the mouth hole than the mark,
-  unless no layout at all keeps to it. The mark rules out no other layouts, and none if it's dropped.
-  Holes are only refused, for room or for width, if they would be without the mark too.
-- **Refusing holes.** You're told that there's no room only if no layout fits along the tube. You're
-  told that a hole is too wide only if some layout would put one where the bore is narrower than it.
+  unless no layout keeps to it at any length. The mark rules out no other layouts, and none if it's
+  dropped. Holes are only refused, for room or for width, if they would be without the mark too.
+- **Refusing holes.** You're told that there's no room only if no layout fits at any length. You're
+  told that a hole is too wide only if some layout, at a length that isn't passed over, would put one
+  where the bore is narrower than it.
 - **The vector code** gives the plain version's pitches to the last bit, for every layout that the
   search tries. `--plain` gives the same plan.
-- **The pitches.** A plan has a pitch or a flag for each note, predicted at exactly the plan's
+- **The pitches.** A plan has a pitch or a flag for each note, predicted for exactly its tube and
   positions. A pitch is within about half an octave of the intended one, and the secant steps settled
   on it: the last was under 0.02 cents, with the waves at the mouth hole within 0.001 radians.
-- **The search** chooses the same positions as one with no memo and no batches, which tries one start
-  after another (src/plain_descent.stet and src/plain_rounds.stet). More `--rounds` give the same
-  positions or ones with a lower cost, which is the sum of the squared errors, with a `NOT FOUND`
-  note as 700 cents.
+- **The search** chooses the same length and positions as one with no memo and no batches, which tries
+  one start after another (src/plain_descent.stet, src/plain_rounds.stet and src/plain_cutting.stet).
+  More `--rounds` give the same plan or one with a lower cost, or with a range to cut, an equal one.
+  The cost is the sum of the squared errors, with a `NOT FOUND` note as 700 cents.
 - **Reading.** A design has as many sections, holes and notes as its file has lines for them.
 - **Printing.** Once it has a plan for the file, the command prints that plan's report, or exits
   with 3. It exits with 1 only if a note is flagged, and with 0 only if none is. The report's tables
@@ -136,8 +187,12 @@ This is where those proofs stop, and what's only tested:
   flute.
 - **That the search is any good.** The one in the proofs shares the real one's code for its starts,
   its steps and its cost. Tests compare it with a separate one (src/plain_search.tests), and check
-  that it finds hidden layouts that are in tune. It isn't sure to find the very best one.
-  slow/long_search.sh checks the two long searches above, and is run by hand.
+  that it finds hidden layouts and lengths that are in tune. With the holes pinned, they compare its
+  cut with trying every length, and check that a tie goes to the longest. It isn't sure to find the
+  very best plan. slow/long_search.sh checks the two long searches with no cut, and is run by hand.
+- **Writing a cut tube out** as `bore` lines gives the same tables in tests, both with each hole `at`
+  its position and, for a single length, with the holes left free. NOTES.md has the one exception, a
+  hole that's within 0.005 mm of a cut cone's width.
 - **The real processor.** The proofs rely on the compiler for vector instructions and threads. Scripts
   check that the built program gives the same plans with `--plain`, and on 1, 2, 3 and 8 cores.
 - **The values that are read,** which include the options and whether a hole has an `at`, and that a
@@ -145,3 +200,4 @@ This is where those proofs stop, and what's only tested:
   and read them back, and check that the mark gives the very same answer as `at MARK FOOT`.
 - **The finished text.** The proofs stop at the tables' cells. Lining those up, rounding pitches and
   errors, the signs of errors and the closing summary are tested by reading random reports back.
+  The lines above the tables, with the cut and the undrilled tube's pitch, are tested on examples.
