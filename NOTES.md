@@ -1,13 +1,12 @@
 # Notes
 
 ## Open questions
-1. Should a shorter cut have to gain something that can be heard? The ticket goes by the cost, so any
-   gain counts. If every length can be tuned, as for a chart with no all-closed note, a hundredth of a
-   cent may decide the cut. And a very wide range may get a tube of twice the usual length, which
-   plays the lowest note in its second register.
-2. Widths go by the blank, as the ticket says, but a cut cone's rounded end can make the tube up to
-   0.005 mm narrower on paper. A hole that's within that of the bore's width gets a plan (rule 2), yet
-   is refused once the tube is written out (rule 10). Should it be refused from the start?
+1. What should happen where the ruler's nearest position would break rule 1, 8 or 11? The ticket
+   doesn't say, so those rules win, as the line on crowded holes says below. A hole may then be left
+   off the ruler, and the report doesn't point it out. Should holes go a step or more to avoid that?
+2. Should a shorter cut still have to be better once the holes are rounded? The ticket keeps the cut
+   as it is with no `ruler`, so rule 12 goes by the tuning before rounding. If the gain is small,
+   the rounded plan can be worse than the rounded plan for `cut LONGEST`.
 
 ## Rules that must always hold
 1. No hole that I'm told to drill overlaps another hole or the mouth hole, or runs off the tube.
@@ -23,11 +22,15 @@
    at all keeps to the mark, at any length that I allow.
 9. The mark never costs me a plan: every design that would get one without it gets one with it.
 10. The pitches shown are exactly those of the tube as I'm told to cut and drill it. If I write that
-    tube out with each hole `at` its position, I get the same tables.
+    tube out with each hole `at` its position, I get the same tables. The one exception is a hole
+    that's refused then, for being wider than a cut cone's rounded end makes the tube on paper.
 11. The cut is within my range, and leaves every hole on the tube with its gap. I'm told that there's
     no room only if no length in the range has any.
 12. Unless LONGEST is passed over, I'm told a shorter length only if it's better in tune than the plan
-    for `cut LONGEST` with the same options.
+    for `cut LONGEST` with the same options. Both are judged before a `ruler` moves their holes.
+13. A hole that's already drilled never moves.
+14. With no `ruler` line, I get the very positions that the search found. With one, the search and
+    the cut are the same, and no hole moves by as much as a step.
 
 ## Other rules
 - "Most nearly in tune" is the least sum of the squared errors in cents, with every note counting the
@@ -37,6 +40,15 @@
 - A `cut` line is refused if it's misshapen or repeated, if SHORTEST is past LONGEST, if either is past
   the blank's foot, or if the mouth hole would run off a tube of SHORTEST. A mouth hole that doesn't
   fit even the blank is blamed on the `mouth` line.
+- Any gain earns a shorter cut, even one that can't be heard. A very wide range may get a tube that
+  plays the chart in a higher register.
+- With a `ruler`, each finger hole goes to the nearest position in its `at` range that's a whole
+  number of steps from the finished tube's foot, or stays if there's none. Halfway goes toward the
+  foot. The mouth hole and the length aren't rounded, and the pitches are for the rounded positions.
+- If that would crowd a hole against another, the mouth hole or the foot, or put it above the quarter
+  mark, holes may take the ruler's position on their other side, or stay. As few as possible are left
+  off the ruler, and then they move as little as possible in all.
+- A `ruler` line is refused if it's misshapen or repeated, or if STEP isn't from 0.01 to 5 mm.
 - If the holes fit at no length, the message about room is the one for a tube of LONGEST.
 - The report's "end of the range" means SHORTEST or LONGEST as written, and not the last length that
   isn't passed over.
@@ -58,7 +70,8 @@
 - A finger hole is refused if it's wider than the bore anywhere that it could go, given its `at`
   range or the quarter mark, the gaps and the other holes, until an `at` range keeps it off that part.
   A mouth hole is refused if it's wider than the bore or off the tube. With a `cut`, both go by the
-  blank's bore, and every length that isn't passed over counts.
+  blank's bore, even where a cut cone's rounded end is narrower on paper, and every length that isn't
+  passed over counts.
 - A hole's width is checked only at its center.
 - The quarter mark is kept even if a note is then `NOT FOUND`. That still counts as a plan.
 - A line ends with LF or CR LF. One with any other line break inside it is refused, even in a comment.
