@@ -1,6 +1,6 @@
 // Reads a design file, whose format is in README.md.
 import unicode
-import ./flute { Cut, Diameter, Flute, Hole, Length, Mouth, Note, Section }
+import ./flute { Cut, Diameter, Flute, Hole, Length, Mouth, Note, Section, Step }
 import ./lengths
 import ./mark
 import ./pitch { Hertz }
@@ -20,6 +20,7 @@ table Keyword | usage: Str {
   hole        | "DIAMETER [at POSITION [LAST_POSITION]]"
   note        | "PITCH FINGERING"
   gap         | "LENGTH"
+  ruler       | "STEP"
   a4          | "HERTZ"
   temperature | "CELSIUS"
   lip         | "PERCENT"
@@ -77,6 +78,7 @@ pub fn parse(text: Str) -> Flute {
   bore = read_bore(lines_with(lines, :bore))
   wall = read_length(lines, :wall) else fail missing(:wall)
   gap = read_length(lines, :gap) else default_gap
+  ruler = read_ruler(lines) else flute.finest_step
   celsius = read_number(lines, :temperature, -50.0, 60.0) else default_celsius
   a4 = read_number(lines, :a4, 20.0, 20_000.0) else default_a4
   lip_percent = read_number(lines, :lip, 0.0, 90.0) else default_lip_percent
@@ -88,7 +90,7 @@ pub fn parse(text: Str) -> Flute {
   notes = lines_with(lines, :note).map(line => read_note(line, a4, holes.size))
   if notes.is_empty() { fail missing(:note) }
 
-  blank = Flute { bore, wall, mouth, holes, gap, celsius, notes }
+  blank = Flute { bore, wall, mouth, holes, gap, celsius, notes, ruler }
   check_mouth(blank, mouth_line)
   cut = read_cut(lines, blank)
   design = Flute { ..blank, cut }
@@ -146,12 +148,12 @@ fn Line.invalid(self, message: Str) -> Invalid { Invalid { line_number: @number,
 
 fn Line.misshapen(self) -> Invalid { @invalid("expected '{@keyword.name} {@keyword.usage}'") }
 
-fn Line.length(self, word: Str, least: Length = 0) -> Length {
-  if Millimeters.read(word) is some(length) and least <= length.units <= flute.max_length {
+fn Line.length(self, word: Str, least: Length = 0, most: Length = flute.max_length) -> Length {
+  if Millimeters.read(word) is some(length) and least <= length.units <= most {
     return length.units
   }
 
-  range = "{flute.mm_text(least)} to {flute.mm_text(flute.max_length)}"
+  range = "{flute.mm_text(least)} to {flute.mm_text(most)}"
   fail @invalid("'{word}' isn't a length from {range} mm, with at most two decimals")
 }
 
@@ -176,6 +178,12 @@ fn read_length(lines: [Line], keyword: Keyword) -> Length? {
   line = try only_line(lines, keyword)
   [word] = line.values else fail line.misshapen()
   line.length(word)
+}
+
+fn read_ruler(lines: [Line]) -> Step? {
+  line = try only_line(lines, :ruler)
+  [word] = line.values else fail line.misshapen()
+  line.length(word, least: flute.finest_step, most: flute.coarsest_step)
 }
 
 fn read_number(lines: [Line], keyword: Keyword, low: F64, high: F64) -> F64? {

@@ -13,6 +13,7 @@ const everything = """
   hole 9 at 320 400
   note 440 ooo
   gap 2
+  ruler 0.5
   a4 415
   temperature 25
   lip 50
@@ -40,6 +41,7 @@ test "every kind of line is read" {
   ]
   expect mark.apply(design).holes[0].earliest == 150_32
   expect (design.wall, design.gap, design.celsius) == (3_50, 2_00, 25.0)
+  expect design.ruler == 50
   expect design.notes.map(note => note.name) == ["F#4", "440"]
   expect design.notes[0].is_open == [false, false, true]
   expect (design.notes[0].pitch - 348.97).abs() < 0.01
@@ -50,6 +52,7 @@ test "the optional lines have defaults" {
   design = parse(least)
   expect design.mouth == Mouth { center: 17_00, diameter: 10_00, height: 3_00, covered: 0.25 }
   expect (design.gap, design.celsius) == (3_00, 22.0)
+  expect design.ruler == 1
   expect (design.notes[0].pitch - 293.66).abs() < 0.01
 }
 
@@ -81,6 +84,13 @@ test "a bad line is named, with what's wrong" {
     ("cut 400 500.01", "the cut is past the foot"),
     ("cut 21.99 400", "the mouth hole would run off a tube of 21.99 mm"),
     ("cut 0", "the mouth hole would run off"),
+    ("ruler", "expected 'ruler STEP'"),
+    ("ruler 0.5 mm", "expected 'ruler STEP'"),
+    ("ruler 0", "'0' isn't a length from 0.01 to 5.00 mm, with at most two decimals"),
+    ("ruler 5.01", "'5.01' isn't a length from 0.01 to 5.00 mm"),
+    ("ruler -1", "'-1' isn't a length"),
+    ("ruler 0.125", "'0.125' isn't a length"),
+    ("ruler 1/2", "'1/2' isn't a length"),
     ("hole 8 300", "expected 'hole "),
     ("hole 8 at 300 200", "the first position is past the last one"),
     ("temperature nan", "'nan' isn't a number from -50 to 60"),
@@ -96,6 +106,12 @@ test "a cut is one length or a range, and is given once" {
   expect parse("cut 450.5\n{least}").cut == Cut { shortest: 450_50, longest: 450_50 }
   expect parse("{least}\ncut 22 500").cut == Cut { shortest: 22_00, longest: 500_00 }
   expect refusal("{least}\ncut 400\ncut 400") == "6: 'cut' is on line 5 too"
+}
+
+test "a ruler's step is from 0.01 to 5 mm, and is given once" {
+  expect parse("ruler 0.01\n{least}").ruler == 1
+  expect parse("{least}\nruler 5").ruler == 5_00
+  expect refusal("{least}\nruler 1\nruler 1") == "6: 'ruler' is on line 5 too"
 }
 
 // The narrow head ends at the mark of a 340 mm tube, and a hole stops 9 mm short of the foot.
@@ -154,6 +170,7 @@ fn written(design: Flute, edit rng: Rng) -> Text {
     }),
     ["wall {in_mm([design.wall])}"],
     ["gap {in_mm([design.gap])}"],
+    ["ruler {in_mm([design.ruler])}"],
     ["mouth {in_mm([mouth.center, mouth.diameter, mouth.height])}"],
     ["lip {mouth.covered * 100.0}"],
     ["temperature {design.celsius}"],
@@ -208,7 +225,8 @@ fn any_design(edit rng: Rng) -> Flute {
     none
   }
 
-  Flute { bore, wall: rng.below(9_00), mouth, holes, gap: rng.below(9_00), celsius, notes, cut }
+  (wall, gap, ruler) = (rng.below(9_00), rng.below(9_00), rng.between(1, 5_00))
+  Flute { bore, wall, mouth, holes, gap, celsius, notes, cut, ruler }
 }
 
 test "a design that's written out reads back the same" (seed: u32) {

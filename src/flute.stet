@@ -8,6 +8,11 @@ pub const max_length = 100_000 * units_per_mm
 pub type Length = Int where 0 <= it <= max_length
 pub type Diameter = Int where units_per_mm <= it <= max_length
 
+// The distance between a ruler's ticks. Every position is on a tick of the finest.
+pub const finest_step = 1
+pub const coarsest_step = 5 * units_per_mm
+pub type Step = Int where finest_step <= it <= coarsest_step
+
 // A cone, or a cylinder if its diameters are equal.
 pub data Section { start: Length, end: Length, start_diameter: Diameter, end_diameter: Diameter }
   where start < end
@@ -43,6 +48,7 @@ pub data Flute {
   celsius: F64,
   notes: List<Note>,
   cut: Cut? = none,  // If there is one, the bore is a blank's.
+  ruler: Step = finest_step,
 }
   where bore.size > 0,
     is_joined(bore),
