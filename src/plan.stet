@@ -10,6 +10,7 @@ import ./layout
 import ./lengths
 import ./mark
 import ./reference { Problem }
+import ./ruler
 import ./search
 import ./tuner { Solver, Tuner, pitch_of }
 
@@ -18,6 +19,7 @@ pub const default_rounds = 32
 pub data Plan {
   tube: Flute,  // What's to be drilled, with the quarter mark in its holes' ranges.
   centers: List<Int>,
+  unrounded: List<Int>,     // Where the search put the holes, before the ruler moved them.
   frequencies: List<F64?>,  // For each note, or none if its resonance wasn't found.
   undrilled: F64?,          // The first all-closed note, on the tube with no finger holes.
 }
@@ -43,7 +45,7 @@ pub fn make(design: Flute, solver: Solver, rounds: Size) -> Plan {
   claim if succeeds {
     plain_choice(design, rounds) is some(choice)
       and identical(lengths.try_tube(design, choice.length), some(result.tube))
-      and result.centers == choice.centers
+      and result.unrounded == choice.centers
       and identical(result.cost(), choice.cost)
   }
 
@@ -65,8 +67,9 @@ pub fn make(design: Flute, solver: Solver, rounds: Size) -> Plan {
 
   claim if fails { not layout.has_room(design) }
 
-  Choice { length, centers, .. } = choose(design, solver, rounds)
+  Choice { length, centers: unrounded, .. } = choose(design, solver, rounds)
   tube = lengths.tube(design, length)
+  centers = ruler.round(tube, design.ruler, unrounded)
   prove every note in design.notes {
     if pitch_of(tube, centers, note) is some(hertz) { is_settled(tube, centers, note, hertz) }
   } by {
@@ -77,7 +80,7 @@ pub fn make(design: Flute, solver: Solver, rounds: Size) -> Plan {
   }
 
   frequencies = Tuner(tube, solver).frequencies(centers)
-  Plan { tube, centers, frequencies, undrilled: undrilled_pitch(tube, solver) }
+  Plan { tube, centers, unrounded, frequencies, undrilled: undrilled_pitch(tube, solver) }
 }
 
 // A cut can't be undone, so a shorter tube has to beat the plan that the longest would get alone.
@@ -134,7 +137,8 @@ pub proof fn solvers_agree(design: Flute, rounds: Size) {
   }
 }
 
-spec fn Plan.cost(self) -> F64 { cost_at(@tube, @centers) }
+// The search and the cut go by this, and take no account of what a ruler then loses.
+spec fn Plan.cost(self) -> F64 { cost_at(@tube, @unrounded) }
 
 // A higher `--rounds` gives the same plan, or one that's at least as well in tune. If there's only
 // one length, it's better.

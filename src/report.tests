@@ -19,6 +19,7 @@ test "a report has every hole and every note" {
   plan = Plan {
     tube,
     centers: [300_05, 410_00],
+    unrounded: [300_07, 409_98],
     frequencies: [439.999, 882.0, 990.0, none],
     undrilled: 441.0,
   }
@@ -49,6 +50,7 @@ test "if no note was found, no error is claimed" {
   plan = Plan {
     tube,
     centers: [300_00, 410_00],
+    unrounded: [300_00, 410_00],
     frequencies: [none, none, none, none],
     undrilled: none,
   }
@@ -74,7 +76,8 @@ test "every number in a report reads back as the plan's" (seed: u32, holes: u8, 
     errors[i].map(cents => design.notes[i].pitch * (cents / 1200.0).exp2())
   })
 
-  report = text(design, Plan { tube: design, centers, frequencies, undrilled: none })
+  plan = Plan { tube: design, centers, unrounded: centers, frequencies, undrilled: none }
+  report = text(design, plan)
   parts = report.split_text("\n\n").map(part => part.lines().map(line => line.words().list()))
   (hole_lines, note_lines) = (parts[1][2..], parts[2][1..])
   expect hole_lines.size == centers.size and note_lines.size == errors.size
