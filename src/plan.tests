@@ -1,6 +1,6 @@
 import random
 import ./design as design_file
-import ./flute { Cut, Note, Section, mm_text }
+import ./flute { Cut, Hole, Note, Section, mm_text }
 import ./pitch
 import ./report
 import ./samples
@@ -135,4 +135,24 @@ test "the cut tube, written out, gets the same tables" (seed: u32) {
   pinned = "hole 7 at {mm_text(plan.centers[0])}\nhole 8 at {mm_text(plan.centers[1])}"
   expect tables(ranged) == tables(written + pinned)
   expect tables("{blank}cut {mm_text(plan.tube.length())}") == tables("{written}hole 7\nhole 8")
+}
+
+// Random charts press the holes against each other and the ends, where rounding has least room.
+test "a ruler leaves the search and the cut alone, and its plan can be written out" (
+  seed: u32,
+  holes: u8,
+  step: flute.Step,
+) {
+  blank = any_blank(seed, holes % 4)
+  (unruled, plan) = (make(blank, :lanes, 0), make(Flute { ..blank, ruler: step }, :lanes, 0))
+  expect plan.tube == Flute { ..unruled.tube, ruler: step }
+  expect plan.unrounded == unruled.centers and plan.undrilled == unruled.undrilled
+
+  var written = copy plan.tube
+  for i, center in plan.centers {
+    written.holes[i] = Hole { ..written.holes[i], earliest: center, latest: center }
+  }
+
+  again = make(written, :plain, 0)
+  expect again.centers == plan.centers and again.frequencies == plan.frequencies
 }
