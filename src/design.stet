@@ -67,6 +67,9 @@ pub fn parse(text: Str) -> Flute {
     every hole in result.holes { hole.has_at or hole == Hole { diameter: hole.diameter } }
   }
 
+  // With no `ruler` line, every position counts as a tick, so no hole is moved.
+  claim if succeeds and count_lines(text, "ruler") == 0 { result.ruler == flute.finest_step }
+
   // No section, hole or note is dropped or made up.
   claim if succeeds {
     result.bore.size == count_lines(text, "bore")

@@ -32,6 +32,11 @@ pub data Hole {
   has_at: Bool = false,  // Whether the maker chose that range.
 }
 
+// Whether this hole's range is all or part of another's.
+pub spec fn Hole.is_within(self, other: Hole) -> Bool {
+  other.earliest <= @earliest and @latest <= other.latest
+}
+
 pub data Note { name: Text, pitch: Hertz, is_open: List<Bool> }
 
 // The lengths that the finished tube may have, including both ends.

@@ -30,7 +30,12 @@ pub spec fn is_drillable(design: Flute, centers: [Int]) -> Bool {
 
 // Whether the holes could be drilled if the tube ended at `foot`.
 pub spec fn fits_along(design: Flute, foot: Int, centers: [Int]) -> Bool {
-  centers.size == design.holes.size
+  centers.size == design.holes.size and starts_to_fit(design, foot, centers)
+}
+
+// The same, for just the first few holes.
+pub spec fn starts_to_fit(design: Flute, foot: Int, centers: [Int]) -> Bool {
+  centers.size <= design.holes.size
     and every i in 0..centers.size { is_on_tube(design, foot, design.holes[i], centers[i]) }
     and every i in 0..centers.size {
       every j in 0..i { are_apart(design, centers, j, i) }

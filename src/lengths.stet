@@ -33,6 +33,7 @@ spec fn can_lay_out(design: Flute, length: Int, with_mark: Bool) -> Bool {
 // The blank cut to this length, with that tube's mark in the ranges of its holes.
 pub fn tube(design: Flute, length: Length) -> Flute {
   claim result.foot() == length and is_made_from(result, design)
+  claim every i, hole in design.holes { result.holes[i].is_within(hole) }
   claim every centers: List<Int> {
     if is_usable(design, length) {
       is_drillable(result, centers) == mark.allows(design, length, centers)

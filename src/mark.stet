@@ -30,6 +30,7 @@ pub fn apply(design: Flute) -> Flute {
   claim identical(result, Flute { ..design, holes: result.holes })
   claim result.holes.size == design.holes.size
     and every i, hole in design.holes { result.holes[i].diameter == hole.diameter }
+  claim every i, hole in design.holes { result.holes[i].is_within(hole) }
   claim every centers: List<Int> {
     is_drillable(result, centers) == allows(design, design.foot(), centers)
   }

@@ -49,6 +49,32 @@ pub fn make(design: Flute, solver: Solver, rounds: Size) -> Plan {
       and identical(result.cost(), choice.cost)
   }
 
+  // Each hole goes to the nearest tick in the range that its maker wrote, if that's allowed.
+  claim every nearest: List<Int> {
+    if succeeds
+        and ruler.are_nearest(
+          result.tube.foot(),
+          design.ruler,
+          design.holes,
+          result.unrounded,
+          nearest,
+        )
+        and mark.allows(design, result.tube.foot(), nearest) {
+      result.centers == nearest
+    }
+  }
+
+  // Even if it isn't, a hole only moves to a tick beside it, and not at all if it's already
+  // drilled.
+  claim if succeeds {
+    every i, hole in design.holes {
+      ruler.is_close(result.tube.foot(), design.ruler, result.unrounded[i], result.centers[i])
+        and if hole.earliest == hole.latest { result.centers[i] == hole.earliest }
+    }
+  }
+
+  claim if succeeds and design.ruler == flute.finest_step { result.centers == result.unrounded }
+
   // Whichever solver is used, each pitch is the plain version's for the very tube and positions in
   // the plan.
   claim if succeeds {
