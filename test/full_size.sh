@@ -74,3 +74,27 @@ awk 'BEGIN {
 "$PROGRAM" --rounds 0 large.txt > large
 "$PROGRAM" --rounds 0 --plain large.txt | diff - large
 expect_drillable large 17
+
+# Prints how many finger holes aren't a whole number of half millimeters from the foot.
+count_off_ruler() {
+  awk '$1 == "note" { exit } $1 ~ /^[0-9]+$/ && $5 !~ /[05]0$/ { n += 1 } END { print n + 0 }' "$1"
+}
+
+# A ruler leaves the cut alone, and has a tick for every hole of the keyed flute.
+echo "ruler 0.5" | cat blank.txt - | "$PROGRAM" --rounds 1 - > ruled
+expect_drillable ruled 12
+[ "$(head -n 3 ruled)" = "$(head -n 3 cut)" ]
+[ "$(count_off_ruler ruled)" = 0 ]
+
+# Each of these 200 holes has a tick in its range, but no room to get there, since they're packed
+# between two that are already drilled.
+awk 'BEGIN {
+  print "wall 3"; print "mouth 17 10"; print "bore 900 19"; print "ruler 0.5"
+  print "hole 1 at 36.2"
+  for (i = 0; i < 200; i++) { print "hole 1 at", 40 + 4 * i, 40.4 + 4 * i; closed = closed "x" }
+  print "hole 1 at 840.2"
+  print "note 540 xx" closed
+}' > packed.txt
+"$PROGRAM" --rounds 0 packed.txt > packed
+expect_drillable packed 202
+[ "$(count_off_ruler packed)" = 202 ]
