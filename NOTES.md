@@ -6,7 +6,8 @@
    off the ruler, and the report doesn't point it out. Should holes go a step or more to avoid that?
 2. Should a shorter cut still have to be better once the holes are rounded? The ticket keeps the cut
    as it is with no `ruler`, so rule 12 goes by the tuning before rounding. If the gain is small,
-   the rounded plan can be worse than the rounded plan for `cut LONGEST`.
+   the rounded plan can be worse than the rounded plan for `cut LONGEST`. With `ruler 5`, the
+   README's first flute gets 3.5 cents RMS from `cut 520 550`, and 2.6 from `cut 550`.
 
 ## Rules that must always hold
 1. No hole that I'm told to drill overlaps another hole or the mouth hole, or runs off the tube.

@@ -2,7 +2,7 @@
 
 Given a flute's bore, wall, hole sizes and fingering chart, `flute` searches for the hole positions
 that put the notes most nearly in tune. It prints a drilling plan, and each note's remaining error.
-It can also choose where to cut a blank that's too long.
+It can also choose where to cut a blank that's too long, and round the positions to suit your ruler.
 
 ```sh
 stet build -o tmp/flute
@@ -59,6 +59,7 @@ cork. A word that begins with `#` starts a comment.
 | `hole DIAMETER at POSITION [LAST_POSITION]` | One that's already drilled, or has to stay within a finger's reach |
 | `note PITCH FINGERING` | A pitch such as `F#4`, `Bb4`, `F#4-14` (cents) or `370` (Hz), and an `x` (closed) or `o` (open) for each hole |
 | `gap LENGTH` | The least wall between two holes, and before the foot. 3 by default |
+| `ruler STEP` | Round each finger hole to a whole number of steps from the foot (below). From 0.01 to 5 |
 | `a4 HERTZ` | The reference for note names. 440 by default |
 | `temperature CELSIUS` | Of the air inside. 22 by default |
 | `lip PERCENT` | How much of the mouth hole the lip covers. 25 by default |
@@ -123,6 +124,29 @@ cut is at either end of your range.
 - Keep the range near the length that you have in mind. A tube about twice as long can play the same
   chart in a higher register, and it's chosen if it's better in tune.
 
+### Rounding to your ruler
+If you scribe the holes from a ruler that's hooked over the foot, give the distance between its ticks.
+Add `ruler 0.5` to the cut above, and the tube is the same, but its holes become:
+```text
+hole   diameter  from cork  from mouth  from foot
+mouth     10.00      17.00        0.00     532.17
+1          8.00     385.17      368.17     164.00
+2          9.00     409.17      392.17     140.00
+3          7.00     455.67      438.67      93.50
+```
+The search and the cut are as they'd be without it. Then each finger hole moves to the nearest tick,
+counting from the finished tube's foot. The pitches shown are for the rounded positions, so a little
+tuning may be lost. Here the error goes from 2.1 to 2.2 cents RMS.
+
+- A hole that's exactly halfway goes toward the foot, since widening it will sharpen a flat note.
+- A hole with one `at` position stays there. One with a range takes the nearest tick in its range, or
+  stays if there's none. The mouth hole and the tube's length aren't rounded.
+- Rounding never uses up the `gap` or crosses the quarter mark. Where it would, holes may take the tick
+  on their other side, or stay where the search put them. As few as possible are left off the ruler,
+  and then they move as little as possible in all. The report doesn't point those out.
+- Lengths and layouts are compared before they're rounded. So with a coarse ruler, a shorter cut or more
+  `--rounds` can end up a little worse in tune.
+
 ## How it works
 - **The model** (src/acoustics.stet) is a lossless chain of transfer matrices for cones and tone
   holes, with a cavity under the cork and an end correction at the foot. The mouth hole is an open
@@ -137,6 +161,7 @@ cut is at either end of your range.
   that runs into the track of an earlier one stops there (src/memo.stet).
 - **The cut** (src/cutting.stet) is found from many starts too. Each closes in on a length by ever
   shorter steps, and tunes the holes at every one. src/lengths.stet says which lengths it may try.
+- **The ruler** (src/ruler.stet) rounds the search's layout, before the plan's pitches are predicted.
 
 None of those shortcuts changes a plan. These times are for four cores of a server with AVX-512:
 
@@ -154,7 +179,12 @@ The proofs are about runs that finish, and don't rule out a crash. These are pro
   order, keep the `gap`, and stay within their `at` ranges.
 - **The cut** is within your range, and the planned tube is the blank up to there, with a cone's end
   rounded as above. Unless LONGEST is passed over, a shorter tube has a lower cost than the plan for
-  `cut LONGEST` with the same options.
+  `cut LONGEST` with the same options, both before any rounding to a ruler.
+- **The ruler.** If the holes fit and keep to the mark with each at the nearest tick in its range, they
+  go there, with ties toward the foot and a hole whose range has no tick left alone. In any case, a hole
+  either stays or moves less than a step to a tick, and all that's said here of the holes, the mark and
+  the pitches holds for the rounded plan. A hole that's already drilled never moves, and with no `ruler`
+  line, none is moved from where the search put it.
 - **The quarter mark.** A hole with no `at` is never planned nearer the mouth hole than the mark,
   unless no layout keeps to it at any length. The mark rules out no other layouts, and none if it's
   dropped. Holes are only refused, for room or for width, if they would be without the mark too.
@@ -169,7 +199,8 @@ The proofs are about runs that finish, and don't rule out a crash. These are pro
 - **The search** chooses the same length and positions as one with no memo and no batches, which tries
   one start after another (src/plain_descent.stet, src/plain_rounds.stet and src/plain_cutting.stet).
   More `--rounds` give the same plan or one with a lower cost, or with a range to cut, an equal one.
-  The cost is the sum of the squared errors, with a `NOT FOUND` note as 700 cents.
+  The cost is the sum of the squared errors, with a `NOT FOUND` note as 700 cents. All of that is
+  before any rounding to a ruler.
 - **Reading.** A design has as many sections, holes and notes as its file has lines for them.
 - **Printing.** Once it has a plan for the file, the command prints that plan's report, or exits
   with 3. It exits with 1 only if a note is flagged, and with 0 only if none is. The report's tables
@@ -190,6 +221,9 @@ This is where those proofs stop, and what's only tested:
   that it finds hidden layouts and lengths that are in tune. With the holes pinned, they compare its
   cut with trying every length, and check that a tie goes to the longest. It isn't sure to find the
   very best plan. slow/long_search.sh checks the two long searches with no cut, and is run by hand.
+- **Rounding crowded holes.** That the fewest are left off the ruler, with the least movement, is
+  tested against trying every choice. Tests also check that a `ruler` doesn't change the search or the
+  cut, and that pinning the holes where they were rounded gives the same pitches.
 - **Writing a cut tube out** as `bore` lines gives the same tables in tests, both with each hole `at`
   its position and, for a single length, with the holes left free. NOTES.md has the one exception, a
   hole that's within 0.005 mm of a cut cone's width.

@@ -64,8 +64,7 @@ pub fn make(design: Flute, solver: Solver, rounds: Size) -> Plan {
     }
   }
 
-  // Even if it isn't, a hole only moves to a tick beside it, and not at all if it's already
-  // drilled.
+  // In any case, a hole only moves to a tick beside it, and not at all if it's already drilled.
   claim if succeeds {
     every i, hole in design.holes {
       ruler.is_close(result.tube.foot(), design.ruler, result.unrounded[i], result.centers[i])
