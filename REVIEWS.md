@@ -42,3 +42,47 @@ are (NOTES.md).
 4. **A hole's width is only checked at its center.** With `bore 400 19` and `bore 100 6`,
    `hole 16 at 399.99` gets a plan, though half of it is over the 6 mm bore. It could be refused, or
    holes could be kept clear of steps.
+
+## 2027-01-07: a review after the quarter mark, `cut` and `ruler`
+
+### What was tried
+- About 3,500 charts that a hidden length and layout play, on cones, stepped and bamboo bores and
+  overtone flutes, with holes free, pinned or in ranges. All came out in tune. On 500 ordinary flutes,
+  none of 26 fixed cuts in the range beat the range's plan by over 0.2 cents RMS.
+- 5,500 rounded plans, many of them crowded, against trying every choice of ticks. All were the best,
+  kept their gaps, ranges and mark, and had the same cut as with no `ruler`.
+- 1,171 pitches of cut and rounded flutes, and their undrilled tubes, against a separate model in
+  doubles. Each was within 0.1 cents of a resonance.
+- 5,000 extreme designs with a `cut` and a `ruler`, half of them valid. None crashed, and `--plain`
+  always agreed. A cut took 5 s on 6,000 sections, and 1 s over a range of 99 m.
+- Odd `cut` and `ruler` lines, CR LF, a design given twice, a plan as input, a link and a full disk.
+
+### Bugs
+None was found in the plans themselves. This one is in the README's instructions.
+
+1. **The README's way to set `lip` goes wrong for a design with a `cut`, and the tube is cut too
+   short.** It says to play the bare tube, and match it with a copy of the design that has no `hole`
+   lines and one note. For the README's own cut, that copy is `wall 3`, `mouth 17 10`, `bore 570 19`,
+   `cut 520 570` and `note D4`. For a player whose `lip` is really 25, the blank sounds 283.71 Hz, so
+   the steps should lead to 25, and a tube of 549.17 mm. But the copy's pitch is for a tube that's
+   been cut to suit the note. It's 293.66 Hz, give or take 0.01, for `lip` from 0 to 60, and only
+   matches the blank between 75 and 76. With `lip 76`, the plan is a tube of 520.00 mm, whose bare D4
+   is 91 cents sharp for that player. The copy's report does show a cut, which is the only hint.
+
+### For the owner to decide
+1. **Rounding by a quarter of a millimeter can lose a note, or show it over 150 cents away.** Add
+   `note Eb6 oooooo` to examples/d-flute.txt, and it's shown at -3.9 cents. With `ruler 0.5` too, it's
+   `NOT FOUND` and the exit code is 1. `note C#6 xooooo` goes from +11.0 to -158.3. In a separate model,
+   both resonances move under a cent, but each has a neighbor that's over ten times as strong. The
+   search stops just where the weak one is still reported, so the plan with no `ruler` may be the
+   misleading one. NOTES.md allows both answers, and this is like item 3 above, but with a resonance
+   within a few cents. A note jumped by over 20 cents for 43 of 1,024 arbitrary fingerings added to
+   that flute, and on 8 of 400 flutes with seven extra cross or high fingerings. It did for none of 575
+   sets of likelier ones on that flute. The report could mark such a note as doubtful.
+2. **A cut can leave a sliver of the next section, and count on it.** With `wall 3`, `mouth 17 10`,
+   `bore 548 19`, `bore 5 14`, `bore 50 19`, `cut 500 599` and `note D4`, as for a bamboo node, the plan
+   is 548.01 mm, at -2.1 cents. At 548.00 it's +5.2, and no saw can tell those apart. Cuts could be
+   kept clear of steps in the bore, like the holes in item 4 above.
+3. **The two open questions in NOTES.md are as it says.** With `ruler 1`, 5 of 500 ordinary flutes had
+   a crowded hole left off the ruler, which shows only in its "from foot" figure. With `ruler 5`, the
+   README's first flute is cut to 549.16 mm for 3.5 cents RMS, where 550 mm would give 2.6.
