@@ -172,25 +172,26 @@ None of those shortcuts changes a plan. These times are for four cores of a serv
 | examples/measured-flute.txt | 109 | 6 | 14 | 0.01 s | 0.45 s | 3.5 MB |
 
 ## What's proved, and what's tested
-The proofs are about runs that finish, and don't rule out a crash. These are proved for every design:
+The proofs are about runs that finish, and don't rule out a crash. Where they compare two plans, they
+go by the *cost* before any rounding to a ruler. That's the sum of the squared errors, with a
+`NOT FOUND` note as 700 cents. These are proved for every design, with or without a ruler:
 
 - **The holes.** No hole in a plan overlaps another or the mouth hole, runs off either end of the
   tube, or is wider than the bore at its center, which for a cut is the blank's. The holes are in
   order, keep the `gap`, and stay within their `at` ranges.
 - **The cut** is within your range, and the planned tube is the blank up to there, with a cone's end
-  rounded as above. Unless LONGEST is passed over, a shorter tube has a lower cost than the plan for
-  `cut LONGEST` with the same options, both before any rounding to a ruler.
-- **The ruler.** If the holes fit and keep to the mark with each at the nearest tick in its range, they
-  go there, with ties toward the foot and a hole whose range has no tick left alone. In any case, a hole
-  either stays or moves less than a step to a tick, and all that's said here of the holes, the mark and
-  the pitches holds for the rounded plan. A hole that's already drilled never moves, and with no `ruler`
-  line, none is moved from where the search put it.
+  rounded as above. Unless LONGEST is passed over, you're only told a shorter length if its cost is
+  lower than that of the plan for `cut LONGEST` with the same options.
+- **The ruler.** Each hole goes to the nearest tick in its range, as long as all the holes then fit and
+  keep to the mark. A tie goes toward the foot, and a hole with no tick in its range stays. If they
+  wouldn't fit, each still either stays or moves less than a step to a tick. A hole that's already
+  drilled never moves. With no `ruler` line, every hole stays where the search put it.
 - **The quarter mark.** A hole with no `at` is never planned nearer the mouth hole than the mark,
-  unless no layout keeps to it at any length. The mark rules out no other layouts, and none if it's
-  dropped. Holes are only refused, for room or for width, if they would be without the mark too.
-- **Refusing holes.** You're told that there's no room only if no layout fits at any length. You're
-  told that a hole is too wide only if some layout, at a length that isn't passed over, would put one
-  where the bore is narrower than it.
+  unless no layout keeps to it at any length that you allow. The mark only rules out layouts that
+  break it, and never gets a design refused for room or for width.
+- **Refusing finger holes.** You're told that there's no room only if no layout fits at any length that
+  you allow. You're told that a hole is too wide only if some hole could land where the bore is
+  narrower than it. Which hole the message names is only tested.
 - **The vector code** gives the plain version's pitches to the last bit, for every layout that the
   search tries. `--plain` gives the same plan.
 - **The pitches.** A plan has a pitch or a flag for each note, predicted for exactly its tube and
@@ -198,9 +199,8 @@ The proofs are about runs that finish, and don't rule out a crash. These are pro
   on it: the last was under 0.02 cents, with the waves at the mouth hole within 0.001 radians.
 - **The search** chooses the same length and positions as one with no memo and no batches, which tries
   one start after another (src/plain_descent.stet, src/plain_rounds.stet and src/plain_cutting.stet).
-  More `--rounds` give the same plan or one with a lower cost, or with a range to cut, an equal one.
-  The cost is the sum of the squared errors, with a `NOT FOUND` note as 700 cents. All of that is
-  before any rounding to a ruler.
+  More `--rounds` never raise the cost. Unless there's a range to cut, they only change the plan for
+  one with a lower cost.
 - **Reading.** A design has as many sections, holes and notes as its file has lines for them.
 - **Printing.** Once it has a plan for the file, the command prints that plan's report, or exits
   with 3. It exits with 1 only if a note is flagged, and with 0 only if none is. The report's tables
@@ -224,6 +224,9 @@ This is where those proofs stop, and what's only tested:
 - **Rounding crowded holes.** That the fewest are left off the ruler, with the least movement, is
   tested against trying every choice. Tests also check that a `ruler` doesn't change the search or the
   cut, and that pinning the holes where they were rounded gives the same pitches.
+- **How much tuning a ruler loses.** No proof limits that. If a note relies on a weak resonance,
+  even `ruler 0.5` can show it on another that's over 100 cents away, or as `NOT FOUND`. If a note jumps
+  like that, doubt it in the unrounded plan too. REVIEWS.md has examples.
 - **Writing a cut tube out** as `bore` lines gives the same tables in tests, both with each hole `at`
   its position and, for a single length, with the holes left free. NOTES.md has the one exception, a
   hole that's within 0.005 mm of a cut cone's width.
