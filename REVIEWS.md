@@ -86,3 +86,42 @@ None was found in the plans themselves. This one is in the README's instructions
 3. **The two open questions in NOTES.md are as it says.** With `ruler 1`, 5 of 500 ordinary flutes had
    a crowded hole left off the ruler, which shows only in its "from foot" figure. With `ruler 5`, the
    README's first flute is cut to 549.16 mm for 3.5 cents RMS, where 550 mm would give 2.6.
+
+## 2027-01-07: a second review, of other kinds of flute, processors and options
+
+### What was tried
+- About 2,900 charts that a separate model in doubles made from hidden layouts: tubes of 120 mm to 5 m,
+  up to 20 holes, sparse charts, forks, high registers, vents, thumb holes, bells, choked feet, narrow
+  heads and deep corks. With the holes pinned, every pitch agreed to about 0.1 cents. With them free,
+  every plan was within 2 cents RMS, and about 500 more, with a `cut` and `at` ranges, were within 1.
+  Another 109 were refused for a hole that could land on a narrow part, as NOTES.md says.
+- About 500 of those flutes with equal-tempered charts. `--rounds 1000` never gained 2 cents RMS.
+- 84 rough, finely measured bores, with sections down to 0.1 mm and up to 9,700 of them. No note was
+  lost, and all came out in tune, in 3 s at most. With a `cut`, 53 holes and 108 notes took 4 s.
+- 360 designs with no `ruler`. Each got the same report from the program as it was before the ruler
+  ticket and from a build with no AVX-512, and the same positions with its notes shuffled. Two long
+  searches were as fast as before the ticket, and took up to 1.6 times as long with no AVX-512.
+- Odd options, a folder as the design, closed input and output, decimal commas, Unicode spaces and
+  accidentals, control characters, and names such as `B#3` and `Cb5`. Each was read right or refused.
+
+### Bugs
+No new one was found. The last review's is still there: README.md's way to set `lip` doesn't say to
+take the `cut` line out of the copy.
+
+### For the owner to decide
+1. **The pitch to trim to leaves out holes that are already drilled.** Pin the holes of
+   examples/d-flute.txt where its plan has them, and add `bore 30 15.5` and `cut 500 575`. The plan is
+   546.01 mm, and "With no finger holes, the cut tube sounds 294.40 Hz." That's true, but this tube has
+   holes, and with them closed it sounds 292.62 Hz. A maker who covers them and trims to 294.40 ends at
+   542.26 mm, which is 3.75 mm too short and 11 cents sharper. For examples/keyed-flute.txt, it's 5.9 mm
+   and 17 cents. The line could count drilled holes as closed, or be left out when there are any.
+2. **One wrong `x` or `o` can spoil the whole plan, and the report may point at another note.** In
+   examples/d-flute.txt, write E4 as `oxx xxo`. On the right layout, that note is `NOT FOUND`. But the
+   search moves two holes by over 90 mm to find it, so nothing is flagged and the exit code is 0. The
+   error is 150 cents RMS, and the worst is D5's +315.3, though D5 was written right. Of 112 slips of
+   one hole or one octave in that chart, 51 put another note over 30 cents out, and in 10 of those it
+   was worse than the wrong note. NOTES.md allows this, and the errors are shown. The report could name
+   a note without which the rest would be in tune.
+3. **"No room" can name a hole that isn't at fault.** In examples/d-flute.txt, `hole 6 at 44.67`, a slip
+   for 446.7 on the last hole, gets "there's no room for hole 4", with no line number. Hole 4 has no
+   `at`. The message could also name the `at` that crowds it.
