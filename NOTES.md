@@ -1,10 +1,7 @@
 # Notes
 
 ## Open questions
-1. What should happen where the ruler's nearest position would break rule 1, 8 or 11? The ticket
-   doesn't say, so those rules win, as the line on crowded holes says below. A hole may then be left
-   off the ruler, and the report doesn't point it out. Should holes go a step or more to avoid that?
-2. Should a shorter cut still have to be better once the holes are rounded? The ticket keeps the cut
+1. Should a shorter cut still have to be better once the holes are rounded? The ticket keeps the cut
    as it is with no `ruler`, so rule 12 goes by the tuning before rounding. If the gain is small,
    the rounded plan can be worse than the rounded plan for `cut LONGEST`. With `ruler 5`, the
    README's first flute gets 3.5 cents RMS from `cut 520 550`, and 2.6 from `cut 550`.
@@ -42,13 +39,13 @@
   the blank's foot, or if the mouth hole would run off a tube of SHORTEST. A mouth hole that doesn't
   fit even the blank is blamed on the `mouth` line.
 - Any gain earns a shorter cut, even one that can't be heard. A very wide range may get a tube that
-  plays the chart in a higher register.
+  plays the chart in a higher register. A cut may leave a sliver of a section, and count on it.
 - With a `ruler`, each finger hole goes to the nearest position in its `at` range that's a whole
   number of steps from the finished tube's foot, or stays if there's none. Halfway goes toward the
   foot. The mouth hole and the length aren't rounded, and the pitches are for the rounded positions.
 - If that would crowd a hole against another, the mouth hole or the foot, or put it above the quarter
   mark, holes may take the ruler's position on their other side, or stay. As few as possible are left
-  off the ruler, and then they move as little as possible in all.
+  off the ruler, and then they move as little as possible in all. The report doesn't point them out.
 - A `ruler` line is refused if it's misshapen or repeated, or if STEP isn't from 0.01 to 5 mm.
 - If the holes fit at no length, the message about room is the one for a tube of LONGEST.
 - The report's "end of the range" means SHORTEST or LONGEST as written, and not the last length that
@@ -63,7 +60,8 @@
 - Where a fingering has two resonances close together, the one that's shown may be the broader one
   and not the nearer.
 - The search counts a `NOT FOUND` note as 700 cents off. A wrong note in the chart that's nearer than
-  that pulls the others out of tune. The printed RMS error covers only the notes that were found.
+  that pulls the others out of tune, and the worst error may then be on a note that was written right.
+  The printed RMS error covers only the notes that were found.
 - The same design and options always give the same plan, on any number of cores.
 - Positions are whole hundredths of a millimeter. A length is at most 100 m, and so is the bore. A
   diameter is at least 1 mm, and a pitch is from 20 to 20,000 Hz. The temperature is from -50 to 60
