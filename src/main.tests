@@ -2,6 +2,7 @@
 import server/scenarios { CommandResult, run_command, start_command }
 
 const d_flute: [u8] = embed "../examples/d-flute.txt"
+const readme: [u8] = embed "../README.md"
 
 const pipe = "bore 547 19\nwall 3\nmouth 17 10\n"
 
@@ -860,4 +861,30 @@ test "a ruler's step that's out of range is refused" with scenarios {
     expect run_command("-", input: "{tube}{holes}ruler 5.01\n{notes}")
       == refusal("line 7: '5.01' {reason}")
   })
+}
+
+// The copies of a design that README.md shows in its steps for setting `lip`.
+fn lip_copies() -> List<Text> {
+  text = readme.utf8_lossy()
+  steps = text.cut_text("\n### Setting `lip`\n").1 else return []
+  blocks = steps.cut_text("\n### ").0.split_text("```text\n")
+  blocks[1..].map(block => Text(block.cut_text("```").0))
+}
+
+test "the README's copy for setting `lip` predicts the 570 mm blank" with scenarios {
+  blank = "wall 3\nmouth 17 10\nbore 570 19\nnote D4\n"
+  expected = """
+    Drilling plan for a tube of 570.00 mm from cork to foot. Positions are of hole centers.
+
+    hole   diameter  from cork  from mouth  from foot
+    mouth     10.00      17.00        0.00     553.00
+
+    note  fingering  intended Hz  predicted Hz  cents
+    D4                    293.66        283.71  -59.7
+
+    Remaining error: 59.7 cents RMS, -59.7 at worst (+ is sharp).
+    These pitches are a model's. Drill undersize, and finish the tuning by hand.
+    """
+  expect lip_copies().has(blank)
+  with_tool(() => expect_plan(blank, expected))
 }
