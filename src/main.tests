@@ -1,5 +1,6 @@
 // These tests run the real main on a simulated machine.
 import server/scenarios { CommandResult, run_command, start_command }
+import ./textbook
 
 const d_flute: [u8] = embed "../examples/d-flute.txt"
 const readme: [u8] = embed "../README.md"
@@ -887,4 +888,35 @@ test "the README's copy for setting `lip` predicts the 570 mm blank" with scenar
     """
   expect lip_copies().has(blank)
   with_tool(() => expect_plan(blank, expected))
+}
+
+// The blank from the README's cut, as it would be played at each stage of the work.
+const tubes_as_played: List<Text> = [
+  "bore 570 19\nnote D4",
+  "bore 555 19\nnote D4",
+  "bore 555 19\nhole 8 at 385.2\nnote D4 x",
+]
+
+test "whatever the lip, each of the README's copies predicts the tube as it's played" (percent: u8)
+    with scenarios {
+  lip = "lip {percent % 91}\n"
+  copies = lip_copies()
+  expect copies.size == tubes_as_played.size
+  with_tool(
+    () => for i, lines in tubes_as_played {
+      played = design_file.parse("{lip}wall 3\nmouth 17 10\n{lines}")
+      centers: List<Int> = played.holes.map(hole => Int(hole.earliest))
+      printed = run_command("--rounds 0 -", input: lip + copies[i]).stdout
+      expect predictions(printed) is [some(hertz)]
+        and textbook.resonates(played, centers, played.notes[0].is_open, hertz, 0.1)
+    }
+  )
+}
+
+// A report's column of predicted pitches.
+fn predictions(printed: Str) -> List<F64?> {
+  printed.split_text("\n\n")[2].lines()[1..].map(line => {
+    words = line.words().list()
+    words[words.size - 2].to_float()
+  })
 }
