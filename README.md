@@ -62,11 +62,48 @@ cork. A word that begins with `#` starts a comment.
 | `ruler STEP` | Round each finger hole to a whole number of steps from the foot (below). From 0.01 to 5 |
 | `a4 HERTZ` | The reference for note names. 440 by default |
 | `temperature CELSIUS` | Of the air inside. 22 by default |
-| `lip PERCENT` | How much of the mouth hole the lip covers. 25 by default |
+| `lip PERCENT` | How much of the mouth hole the lip covers (below). 25 by default |
 
-The mouth hole is the least certain part of the model. So before you drill, play the bare tube, and
-adjust `lip` until its note is predicted right. Use a copy of the design with no `hole` lines and one
-note, such as `note D4`, since even closed holes lower the pitch, often by 10 cents or more.
+### Setting `lip`
+The mouth hole is the least certain part of the model. So before you cut or drill, play the tube's
+lowest note against a tuner, covering any holes that it already has. Then make a copy of the design
+that describes the tube just as you played it, and leaves the search nothing to choose:
+
+1. If the tube is still the whole blank, take out any `cut` line. If you've cut it since you wrote the
+   `bore` lines, write `cut LENGTH`, with the one length that it has now.
+2. Keep a `hole` line for each hole that's drilled, `at` its one position, and take out the others.
+   Even closed holes change the pitch, often by 10 cents or more.
+3. Replace the notes with the one that's nearest to what you heard, with an `x` for each hole that
+   you kept.
+
+Adjust `lip` in the copy until its predicted pitch is the one that you heard, whatever its error in
+cents. Then put that `lip` in your design.
+
+This is the copy for the 570 mm blank in "Cutting the tube", below. If that sounds 283.71 Hz, the
+default of `lip 25` is right.
+```text
+wall 3
+mouth 17 10
+bore 570 19
+note D4
+```
+If you had already cut it to 555 mm, the copy would be:
+```text
+wall 3
+mouth 17 10
+bore 570 19
+cut 555
+note D4
+```
+And if you had drilled its first hole too:
+```text
+wall 3
+mouth 17 10
+bore 570 19
+cut 555
+hole 8 at 385.2
+note D4 x
+```
 
 ### The quarter mark
 The search knows nothing of hands, or of how easily a note sounds, so one simple rule keeps it away
