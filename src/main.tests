@@ -502,7 +502,7 @@ test "a cut stops a gap below the last hole, however flat that leaves it" with s
   expected = """
     Drilling plan for a tube of 562.50 mm from cork to foot. Positions are of hole centers.
     Cut 37.50 mm off the foot of the 600.00 mm blank.
-    With no finger holes, the cut tube sounds 287.31 Hz.
+    With only its drilled holes, all closed, the cut tube sounds 287.38 Hz.
 
     hole   diameter  from cork  from mouth  from foot
     mouth     10.00      17.00        0.00     545.50
@@ -536,7 +536,7 @@ test "the long end of the range is named, with the first all-closed note" with s
   expected = """
     Drilling plan for a tube of 540.00 mm from cork to foot. Positions are of hole centers.
     Cut 0.00 mm off the foot of the 540.00 mm blank. That is the long end of the range.
-    With no finger holes, the cut tube sounds 598.65 Hz.
+    With only its drilled holes, all closed, the cut tube sounds 597.04 Hz.
 
     hole   diameter  from cork  from mouth  from foot
     mouth     10.00      17.00        0.00     523.00
@@ -862,6 +862,112 @@ test "a ruler's step that's out of range is refused" with scenarios {
     expect run_command("-", input: "{tube}{holes}ruler 5.01\n{notes}")
       == refusal("line 7: '5.01' {reason}")
   })
+}
+
+test "the pitch to trim to counts the holes that are already drilled" with scenarios {
+  design = """
+    wall 4
+    mouth 19 10.5
+    bore 150 19
+    bore 320 18.5 15.5
+    bore 75 15.5
+    bore 30 15.5
+    cut 500 575
+    hole 7.5 at 250.17
+    hole 8.5 at 289.49
+    hole 7 at 324.2
+    hole 8 at 383.25
+    hole 9.5 at 408.36
+    hole 6 at 446.7
+    note D4 xxx xxx
+    note E4 xxx xxo
+    note F#4 xxx xoo
+    note G4 xxx ooo
+    note A4 xxo ooo
+    note B4 xoo ooo
+    note C5 oxx ooo
+    note C#5 ooo ooo
+    note D5 oxx xxx
+    note E5 xxx xxo
+    note F#5 xxx xoo
+    note G5 xxx ooo
+    note A5 xxo ooo
+    note B5 xoo ooo
+    """
+  expected = """
+    Drilling plan for a tube of 546.01 mm from cork to foot. Positions are of hole centers.
+    Cut 28.99 mm off the foot of the 575.00 mm blank.
+    With only its drilled holes, all closed, the cut tube sounds 292.62 Hz.
+
+    hole   diameter  from cork  from mouth  from foot
+    mouth     10.50      19.00        0.00     527.01
+    1          7.50     250.17      231.17     295.84
+    2          8.50     289.49      270.49     256.52
+    3          7.00     324.20      305.20     221.81
+    4          8.00     383.25      364.25     162.76
+    5          9.50     408.36      389.36     137.65
+    6          6.00     446.70      427.70      99.31
+
+    note  fingering  intended Hz  predicted Hz  cents
+    D4    xxxxxx          293.66        292.62   -6.2
+    E4    xxxxxo          329.63        329.92   +1.5
+    F#4   xxxxoo          369.99        369.46   -2.5
+    G4    xxxooo          392.00        390.88   -4.9
+    A4    xxoooo          440.00        440.35   +1.4
+    B4    xooooo          493.88        494.00   +0.4
+    C5    oxxooo          523.25        524.96   +5.7
+    C#5   oooooo          554.37        551.75   -8.2
+    D5    oxxxxx          587.33        590.15   +8.3
+    E5    xxxxxo          659.26        658.02   -3.2
+    F#5   xxxxoo          739.99        740.98   +2.3
+    G5    xxxooo          783.99        785.78   +3.9
+    A5    xxoooo          880.00        879.00   -2.0
+    B5    xooooo          987.77        988.79   +1.8
+
+    Remaining error: 4.5 cents RMS, +8.3 at worst (+ is sharp).
+    These pitches are a model's. Drill undersize, and finish the tuning by hand.
+    """
+  with_tool(() => expect_plan(design, expected))
+}
+
+test "it doesn't count a hole that has a range or no `at`" with scenarios {
+  design = """
+    wall 3
+    mouth 17 10
+    bore 570 19
+    cut 549.5
+    ruler 0.5
+    hole 8 at 385.2
+    hole 9 at 400 420
+    hole 7
+    note D4 xxx
+    note E4 xxo
+    note F#4 xoo
+    note G4 ooo
+    note G5 ooo
+    """
+  expected = """
+    Drilling plan for a tube of 549.50 mm from cork to foot. Positions are of hole centers.
+    Cut 20.50 mm off the foot of the 570.00 mm blank.
+    With only its drilled holes, all closed, the cut tube sounds 293.63 Hz.
+
+    hole   diameter  from cork  from mouth  from foot
+    mouth     10.00      17.00        0.00     532.50
+    1          8.00     385.20      368.20     164.30
+    2          9.00     409.50      392.50     140.00
+    3          7.00     455.50      438.50      94.00
+
+    note  fingering  intended Hz  predicted Hz  cents
+    D4    xxx             293.66        293.50   -0.9
+    E4    xxo             329.63        329.61   -0.1
+    F#4   xoo             369.99        369.89   -0.5
+    G4    ooo             392.00        392.71   +3.2
+    G5    ooo             783.99        782.36   -3.6
+
+    Remaining error: 2.2 cents RMS, -3.6 at worst (+ is sharp).
+    These pitches are a model's. Drill undersize, and finish the tuning by hand.
+    """
+  with_tool(() => expect_plan(design, expected))
 }
 
 // The copies of a design that README.md shows in its steps for setting `lip`.
