@@ -29,6 +29,7 @@
 13. A hole that's already drilled never moves.
 14. With no `ruler` line, I get the very positions that the search found. With one, the search and
     the cut are the same, and no hole moves by as much as a step.
+15. The pitch to trim to is the model's for the cut tube with just its drilled holes, closed.
 
 ## Other rules
 - "Most nearly in tune" is the least sum of the squared errors in cents, with every note counting the

@@ -148,9 +148,11 @@ G5    ooo             783.99        782.41   -3.5
 Remaining error: 2.1 cents RMS, -3.5 at worst (+ is sharp).
 These pitches are a model's. Drill undersize, and finish the tuning by hand.
 ```
-The third line lets you trim against a tuner before you drill. It's for the chart's first note with no
-open hole, and is left out if there's none or its pitch isn't found. The second line says so if the
-cut is at either end of your range.
+The second line says so if the cut is at either end of your range. The third lets you trim against a
+tuner before you drill. It's for the chart's first note with no open hole, and is left out if there's
+none or its pitch isn't found. A hole with just one position in its `at` counts as already drilled.
+If there are any, cover them as you trim. The line then counts those holes and no others, and begins
+"With only its drilled holes, all closed".
 
 - The `gap`, the quarter mark and "from foot" go by the cut tube. A cone that's cut ends at the
   diameter that it has there, to the nearest hundredth, with halves going up.

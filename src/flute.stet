@@ -32,6 +32,9 @@ pub data Hole {
   has_at: Bool = false,  // Whether the maker chose that range.
 }
 
+// A hole with just one position is taken to be in the tube already.
+pub fn Hole.is_drilled(self) -> Bool { @earliest == @latest }
+
 // Whether this hole's range is all or part of another's.
 pub spec fn Hole.is_within(self, other: Hole) -> Bool {
   other.earliest <= @earliest and @latest <= other.latest

@@ -49,6 +49,26 @@ pub spec fn has_room(design: Flute) -> Bool {
   }
 }
 
+// Whether each of these holes that's already drilled is clear of those above it that are too.
+pub spec fn are_drilled_apart(holes: [Hole], gap: Int) -> Bool {
+  every i, lower in holes {
+    every j in 0..i {
+      if holes[j].is_drilled() and lower.is_drilled() {
+        is_clear(holes[j].earliest, holes[j].diameter, lower.earliest, lower.diameter, gap)
+      }
+    }
+  }
+}
+
+// Leaving out the other holes keeps them so.
+pub proof fn drilled_holes_stay_apart(holes: [Hole], gap: Int) {
+  require are_drilled_apart(holes, gap)
+  decreases holes.size
+  claim are_drilled_apart(holes.filter(hole => hole.is_drilled()), gap)
+
+  if holes.size > 0 { drilled_holes_stay_apart(holes[..holes.size - 1], gap) }
+}
+
 // Whether no hole is nearer to the foot in the first layout than it is in the second.
 pub spec fn is_above(upper: [Int], lower: [Int]) -> Bool {
   upper.size == lower.size and every i in 0..upper.size { upper[i] <= lower[i] }

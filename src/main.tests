@@ -453,13 +453,23 @@ test "a bare tube's pitch that isn't found is left out, and doesn't change the e
     mouth 17 10 3
     bore 600 19
     cut 547
-    hole 18 at 240
-    hole 18 at 270
+    hole 18 at 240 240.01
+    hole 18 at 270 270.01
     note 190 xx
     note D5 xx
     """
   with_tool(() => {
     planned = run_command("-", input: design)
+    expect planned.exit_code == 0 and planned.stdout.contains(" 600.00 mm blank.\n\nhole ")
+  })
+}
+
+test "once both of those holes are drilled, it's found, but not with just one" with scenarios {
+  tube = "wall 40\nmouth 17 10 3\nbore 600 19\ncut 547\nnote 190 xx\nnote D5 xx\nhole 18 at 240\n"
+  with_tool(() => {
+    expect run_command("-", input: "{tube}hole 18 at 270").stdout.lines()[2]
+      == "With only its drilled holes, all closed, the cut tube sounds 262.02 Hz."
+    planned = run_command("-", input: "{tube}hole 18 at 270 270.01")
     expect planned.exit_code == 0 and planned.stdout.contains(" 600.00 mm blank.\n\nhole ")
   })
 }

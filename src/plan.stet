@@ -4,7 +4,7 @@ part proofs/plan
 import ./acoustics { Air }
 import ./cutting { Choice }
 import ./descent { cost_at }
-import ./flute { Cut, Flute, Length, Note }
+import ./flute { Cut, Flute, Hole, Length, Note }
 import ./guess
 import ./layout
 import ./lengths
@@ -21,7 +21,7 @@ pub data Plan {
   centers: List<Int>,
   unrounded: List<Int>,     // Where the search put the holes, before the ruler moved them.
   frequencies: List<F64?>,  // For each note, or none if its resonance wasn't found.
-  undrilled: F64?,          // The first all-closed note, on the tube with no finger holes.
+  trim_pitch: F64?,         // The first all-closed note, on the tube with just its drilled holes.
 }
 
 // Whether the secant steps settled on this pitch, within half an octave of the note's wavenumber.
@@ -90,6 +90,10 @@ pub fn make(design: Flute, solver: Solver, rounds: Size) -> Plan {
     }
   }
 
+  claim if succeeds {
+    identical(result.trim_pitch, plain_trim_pitch(design, result.tube))
+  }
+
   claim if fails { not layout.has_room(design) }
 
   Choice { length, centers: unrounded, .. } = choose(design, solver, rounds)
@@ -105,7 +109,7 @@ pub fn make(design: Flute, solver: Solver, rounds: Size) -> Plan {
   }
 
   frequencies = Tuner(tube, solver).frequencies(centers)
-  Plan { tube, centers, unrounded, frequencies, undrilled: undrilled_pitch(tube, solver) }
+  Plan { tube, centers, unrounded, frequencies, trim_pitch: trim_pitch(design, tube, solver) }
 }
 
 // A cut can't be undone, so a shorter tube has to beat the plan that the longest would get alone.
@@ -133,23 +137,45 @@ fn choose_at(design: Flute, length: Length, solver: Solver, rounds: Size) -> Cho
   Choice { length, centers, cost: descent.cost_of_layout(tuner, centers) }
 }
 
-fn undrilled_pitch(tube: Flute, solver: Solver) -> F64? {
-  claim identical(result, plain_undrilled(tube))
+fn trim_pitch(design: Flute, tube: Flute, solver: Solver) -> F64? {
+  proved require lengths.is_usable(design, tube.foot()), lengths.is_made_from(tube, design)
+  claim identical(result, plain_trim_pitch(design, tube))
 
-  bare = try undrilled(tube)
-  Tuner(bare, solver).frequencies([])[0]
+  trimmed = try as_trimmed(design, tube)
+  prove every centers: List<Int> {
+    if layout.fits_along(design, tube.foot(), centers) {
+      layout.are_drilled_apart(trimmed.holes, design.gap)
+    }
+  } by {
+    layout.drilled_holes_stay_apart(design.holes, design.gap)
+  }
+
+  Tuner(trimmed, solver).frequencies(drilled_centers(trimmed))[0]
 }
 
-spec fn plain_undrilled(tube: Flute) -> F64? {
-  bare = try undrilled(tube)
-  pitch_of(bare, [], bare.notes[0])
+spec fn plain_trim_pitch(design: Flute, tube: Flute) -> F64? {
+  trimmed = try as_trimmed(design, tube)
+  pitch_of(trimmed, drilled_centers(trimmed), trimmed.notes[0])
 }
 
-// The tube with no finger holes, and just the first of its notes that has none open.
-fn undrilled(tube: Flute) -> Flute? {
-  closed = try tube.notes.first_where(note => not note.is_open.has(true))
-  Flute { ..tube, holes: [], notes: [Note { ..closed, is_open: [] }] }
+// The cut tube as it's played while it's trimmed. It has just the holes that are already drilled,
+// and the first of the notes that has none open.
+fn as_trimmed(design: Flute, tube: Flute) -> Flute? {
+  claim (result is none) == design.notes.all(note => note.is_open.has(true))
+  claim if result is some(trimmed) {
+    identical(trimmed, Flute { ..tube, holes: trimmed.holes, notes: trimmed.notes })
+      and not trimmed.notes[0].is_open.has(true)
+      and every hole: Hole {
+        trimmed.holes.has(hole) == (design.holes.has(hole) and hole.earliest == hole.latest)
+      }
+  }
+
+  closed = try design.notes.first_where(note => not note.is_open.has(true))
+  holes = design.holes.filter(hole => hole.is_drilled())
+  Flute { ..tube, holes, notes: [Note { ..closed, is_open: List.filled(holes.size, false) }] }
 }
+
+fn drilled_centers(trimmed: Flute) -> List<Int> { trimmed.holes.map(hole => Int(hole.earliest)) }
 
 fn first_layout(design: Flute) -> List<Int> {
   layout.fit(design, guess.centers(design, Air.inside(design)))

@@ -146,7 +146,7 @@ test "a ruler leaves the search and the cut alone, and its plan can be written o
   blank = any_blank(seed, holes % 4)
   (unruled, plan) = (make(blank, :lanes, 0), make(Flute { ..blank, ruler: step }, :lanes, 0))
   expect plan.tube == Flute { ..unruled.tube, ruler: step }
-  expect plan.unrounded == unruled.centers and plan.undrilled == unruled.undrilled
+  expect plan.unrounded == unruled.centers and plan.trim_pitch == unruled.trim_pitch
 
   var written = copy plan.tube
   for i, center in plan.centers {

@@ -21,7 +21,7 @@ test "a report has every hole and every note" {
     centers: [300_05, 410_00],
     unrounded: [300_07, 409_98],
     frequencies: [439.999, 882.0, 990.0, none],
-    undrilled: 441.0,
+    trim_pitch: 441.0,
   }
 
   expect text(tube, plan) == """
@@ -52,7 +52,7 @@ test "if no note was found, no error is claimed" {
     centers: [300_00, 410_00],
     unrounded: [300_00, 410_00],
     frequencies: [none, none, none, none],
-    undrilled: none,
+    trim_pitch: none,
   }
 
   report = text(tube, plan)
@@ -76,7 +76,7 @@ test "every number in a report reads back as the plan's" (seed: u32, holes: u8, 
     errors[i].map(cents => design.notes[i].pitch * (cents / 1200.0).exp2())
   })
 
-  plan = Plan { tube: design, centers, unrounded: centers, frequencies, undrilled: none }
+  plan = Plan { tube: design, centers, unrounded: centers, frequencies, trim_pitch: none }
   report = text(design, plan)
   parts = report.split_text("\n\n").map(part => part.lines().map(line => line.words().list()))
   (hole_lines, note_lines) = (parts[1][2..], parts[2][1..])
