@@ -980,6 +980,46 @@ test "it doesn't count a hole that has a range or no `at`" with scenarios {
   with_tool(() => expect_plan(design, expected))
 }
 
+test "a shorter cut isn't made if it's worse once the holes are rounded" with scenarios {
+  design = """
+    wall 3
+    mouth 17 10
+    bore 570 19
+    cut 520 550
+    ruler 5
+    hole 8
+    hole 9
+    hole 7
+    note D4 xxx
+    note E4 xxo
+    note F#4 xoo
+    note G4 ooo
+    note G5 ooo
+    """
+  expected = """
+    Drilling plan for a tube of 550.00 mm from cork to foot. Positions are of hole centers.
+    Cut 20.00 mm off the foot of the 570.00 mm blank. That is the long end of the range.
+    With no finger holes, the cut tube sounds 293.52 Hz.
+
+    hole   diameter  from cork  from mouth  from foot
+    mouth     10.00      17.00        0.00     533.00
+    1          8.00     385.00      368.00     165.00
+    2          9.00     410.00      393.00     140.00
+    3          7.00     455.00      438.00      95.00
+
+    note  fingering  intended Hz  predicted Hz  cents
+    D4    xxx             293.66        293.25   -2.5
+    E4    xxo             329.63        329.84   +1.1
+    F#4   xoo             369.99        369.57   -2.0
+    G4    ooo             392.00        392.76   +3.4
+    G5    ooo             783.99        782.44   -3.4
+
+    Remaining error: 2.6 cents RMS, -3.4 at worst (+ is sharp).
+    These pitches are a model's. Drill undersize, and finish the tuning by hand.
+    """
+  with_tool(() => expect_plan(design, expected))
+}
+
 // The copies of a design that README.md shows in its steps for setting `lip`.
 fn lip_copies() -> List<Text> {
   text = readme.utf8_lossy()
