@@ -22,6 +22,10 @@ pub spec fn is_usable(design: Flute, length: Int) -> Bool {
   any centers: List<Int> { mark.allows(design, length, centers) }
 }
 
+pub spec fn is_longest_usable(design: Flute, length: Int) -> Bool {
+  is_usable(design, length) and every other: Int { other <= length or not is_usable(design, other) }
+}
+
 spec fn is_layout(design: Flute, length: Int, centers: [Int], with_mark: Bool) -> Bool {
   fits_along(design, length, centers) and (not with_mark or mark.is_kept(design, length, centers))
 }

@@ -46,7 +46,7 @@ pub fn make(design: Flute, solver: Solver, rounds: Size) -> Plan {
     plain_choice(design, rounds) is some(choice)
       and identical(lengths.try_tube(design, choice.length), some(result.tube))
       and result.unrounded == choice.centers
-      and identical(result.cost(), choice.cost)
+      and identical(result.unrounded_cost(), choice.cost)
   }
 
   // Each hole goes to the nearest tick in the range that its maker wrote, if that's allowed.
@@ -188,8 +188,11 @@ pub proof fn solvers_agree(design: Flute, rounds: Size) {
   }
 }
 
-// The search and the cut go by this, and take no account of what a ruler then loses.
-spec fn Plan.cost(self) -> F64 { cost_at(@tube, @unrounded) }
+// The cost of the plan as it would be drilled.
+spec fn Plan.cost(self) -> F64 { cost_at(@tube, @centers) }
+
+// The search goes by this, and takes no account of what a ruler then loses.
+spec fn Plan.unrounded_cost(self) -> F64 { cost_at(@tube, @unrounded) }
 
 // A higher `--rounds` gives the same plan, or one that's at least as well in tune. If there's only
 // one length, it's better.
@@ -199,23 +202,28 @@ pub proof fn searching_longer_never_hurts(design: Flute, solver: Solver, fewer: 
   spec has_range = design.lengths().shortest < design.lengths().longest
   claim if make(design, solver, fewer) returns early and make(design, solver, more) returns late {
     (identical(late.tube, early.tube) and late.centers == early.centers)
-      or late.cost() < early.cost()
-      or (has_range and late.cost() == early.cost())
+      or late.unrounded_cost() < early.unrounded_cost()
+      or (has_range and late.unrounded_cost() == early.unrounded_cost())
   } by {
     choice_never_gets_worse(design, fewer, more)
   }
 }
 
-// Unless LONGEST is passed over, a shorter tube is better in tune than the plan for `cut LONGEST`.
-pub proof fn only_cuts_for_a_gain(design: Flute, solver: Solver, rounds: Size) {
-  spec longest = design.lengths().longest
-  spec fixed = Flute { ..design, cut: Cut { shortest: longest, longest } }
-
-  require lengths.is_usable(design, longest)
+// As it would be drilled, a shorter tube is better in tune than the plan for the longest length
+// that isn't passed over.
+pub proof fn only_cuts_for_a_gain(
+  design: Flute,
+  fixed: Flute,
+  longest: Length,
+  solver: Solver,
+  rounds: Size,
+) {
+  require lengths.is_longest_usable(design, longest)
+  require identical(fixed, Flute { ..design, cut: Cut { shortest: longest, longest } })
 
   claim if make(design, solver, rounds) returns plan and make(fixed, solver, rounds) returns long {
     plan.tube.foot() == longest or plan.cost() < long.cost()
   } by {
-    choice_is_only_shorter_for_a_gain(design, fixed, rounds)
+    choice_is_only_shorter_for_a_gain(design, fixed, longest, rounds)
   }
 }

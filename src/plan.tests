@@ -194,3 +194,33 @@ test "the pitch to trim to is the cut tube's, with just its drilled holes, close
     and textbook.resonates(played, centers, note.is_open, hertz, 0.1)
     and pitch.cents(hertz, note.pitch).abs() < 100.0
 }
+
+// With a range this near to the best length, a cut gains about as much as a ruler can lose.
+test "with a ruler, the cut is kept if it's better as drilled, and else the longest is planned" (
+  seed: u32,
+  step: flute.Step,
+) {
+  var rng = random.new(seed)
+  longest: Length = rng.between(549_00, 552_00)
+  text = "wall 3\nmouth 17 10\nbore 570 19\nhole 8\nhole 7\nnote D4 xx\nnote E4 xo\nnote F#4 oo\n"
+  blank = Flute { ..design_file.parse(text), cut: Cut { shortest: 548_00, longest } }
+  check_ruled_cut(blank, step)
+}
+
+fn check_ruled_cut(blank: Flute, step: flute.Step) {
+  ruled = Flute { ..blank, ruler: step }
+  longest = lengths.usable(blank).longest
+  uncut = make(Flute { ..ruled, cut: Cut { shortest: longest, longest } }, :lanes, 0)
+
+  unruled = make(blank, :lanes, 0)
+  tube = Flute { ..unruled.tube, ruler: step }
+  rounded = Plan { ..unruled, tube, centers: ruler.round(tube, step, unruled.centers) }
+
+  plan = make(ruled, :lanes, 0)
+  if tube.length() < longest and cost(rounded) >= cost(uncut) {
+    expect plan == uncut
+  } else {
+    expect plan.tube == tube and plan.centers == rounded.centers
+    expect plan.unrounded == unruled.centers and plan.trim_pitch == unruled.trim_pitch
+  }
+}

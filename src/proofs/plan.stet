@@ -49,15 +49,22 @@ proof fn choice_never_gets_worse(design: Flute, fewer: Size, more: Size) {
   }
 }
 
-proof fn choice_is_only_shorter_for_a_gain(design: Flute, fixed: Flute, rounds: Size) {
-  spec longest = design.lengths().longest
-
+proof fn choice_is_only_shorter_for_a_gain(
+  design: Flute,
+  fixed: Flute,
+  longest: Length,
+  rounds: Size,
+) {
+  require lengths.is_longest_usable(design, longest)
   require identical(fixed, Flute { ..design, cut: Cut { shortest: longest, longest } })
-  require lengths.is_usable(design, longest)
 
   claim if plain_choice(design, rounds) is some(choice)
       and plain_choice(fixed, rounds) is some(long) {
     choice.length >= longest or choice.cost < long.cost
+  }
+
+  prove if try_usable(design) is some(usable) {
+    lengths.is_usable(design, usable.longest) and usable.longest == longest
   }
 
   prove if try_usable(fixed) is some(usable) {
