@@ -1,10 +1,7 @@
 # Notes
 
 ## Open questions
-1. Should a shorter cut still have to be better once the holes are rounded? The ticket keeps the cut
-   as it is with no `ruler`, so rule 12 goes by the tuning before rounding. If the gain is small,
-   the rounded plan can be worse than the rounded plan for `cut LONGEST`. With `ruler 5`, the
-   README's first flute gets 3.5 cents RMS from `cut 520 550`, and 2.6 from `cut 550`.
+None.
 
 ## Rules that must always hold
 1. No hole that I'm told to drill overlaps another hole or the mouth hole, or runs off the tube.
@@ -24,11 +21,12 @@
     that's refused then, for being wider than a cut cone's rounded end makes the tube on paper.
 11. The cut is within my range, and leaves every hole on the tube with its gap. I'm told that there's
     no room only if no length in the range has any.
-12. Unless LONGEST is passed over, I'm told a shorter length only if it's better in tune than the plan
-    for `cut LONGEST` with the same options. Both are judged before a `ruler` moves their holes.
+12. Unless LONGEST is passed over, I'm told a shorter length only if its plan as drilled is better in
+    tune than that for `cut LONGEST`, with the same `ruler` and options.
 13. A hole that's already drilled never moves.
-14. With no `ruler` line, I get the very positions that the search found. With one, the search and
-    the cut are the same, and no hole moves by as much as a step.
+14. With no `ruler` line, I get the very positions that the search found. With one, the search is
+    the same, and no hole moves by as much as a step. So is the cut, unless its rounded plan is no
+    better than that for the longest length that isn't passed over, and then I get that plan.
 15. The pitch to trim to is the model's for the cut tube with just its drilled holes, closed.
 
 ## Other rules
@@ -47,6 +45,8 @@
 - If that would crowd a hole against another, the mouth hole or the foot, or put it above the quarter
   mark, holes may take the ruler's position on their other side, or stay. As few as possible are left
   off the ruler, and then they move as little as possible in all. The report doesn't point them out.
+- Two layouts for the same length are only compared before rounding. So with a `ruler`, a range whose
+  search ends on LONGEST may get a different plan from `cut LONGEST`, and not always a better one.
 - A `ruler` line is refused if it's misshapen or repeated, or if STEP isn't from 0.01 to 5 mm.
 - If the holes fit at no length, the message about room is the one for a tube of LONGEST.
 - The report's "end of the range" means SHORTEST or LONGEST as written, and not the last length that

@@ -173,7 +173,7 @@ mouth     10.00      17.00        0.00     532.17
 2          9.00     409.17      392.17     140.00
 3          7.00     455.67      438.67      93.50
 ```
-The search and the cut are as they'd be without it. Then each finger hole moves to the nearest tick,
+The search is as it would be without it. Then each finger hole moves to the nearest tick,
 counting from the finished tube's foot. The pitches shown are for the rounded positions, so a little
 tuning may be lost. Here the error goes from 2.1 to 2.2 cents RMS.
 
@@ -183,8 +183,11 @@ tuning may be lost. Here the error goes from 2.1 to 2.2 cents RMS.
 - Rounding never uses up the `gap` or crosses the quarter mark. Where it would, holes may take the tick
   on their other side, or stay where the search put them. As few as possible are left off the ruler,
   and then they move as little as possible in all. The report doesn't point those out.
-- Lengths and layouts are compared before they're rounded. So with a coarse ruler, a shorter cut or more
-  `--rounds` can end up a little worse in tune.
+- If the search chooses a shorter cut, its rounded plan has to be better in tune than the rounded plan
+  for the longest length that isn't passed over. If it isn't, you get that longer plan. So with
+  `ruler 5` and `cut 520 550`, this flute is cut to 550 mm, and not to 549.16.
+- The search itself compares lengths and layouts before they're rounded. So with a ruler, more
+  `--rounds` can end up worse in tune.
 
 ## How it works
 - **The model** (src/acoustics.stet) is a lossless chain of transfer matrices for cones and tone
@@ -201,6 +204,7 @@ tuning may be lost. Here the error goes from 2.1 to 2.2 cents RMS.
 - **The cut** (src/cutting.stet) is found from many starts too. Each closes in on a length by ever
   shorter steps, and tunes the holes at every one. src/lengths.stet says which lengths it may try.
 - **The ruler** (src/ruler.stet) rounds the search's layout, before the plan's pitches are predicted.
+  src/plan.stet then checks that a shorter cut is still a gain.
 
 None of those shortcuts changes a plan. These times are for four cores of a server with AVX-512:
 
@@ -212,15 +216,19 @@ None of those shortcuts changes a plan. These times are for four cores of a serv
 
 ## What's proved, and what's tested
 The proofs are about runs that finish, and don't rule out a crash. Where they compare two plans, they
-go by the *cost* before any rounding to a ruler. That's the sum of the squared errors, with a
-`NOT FOUND` note as 700 cents. These are proved for every design, with or without a ruler:
+go by the *cost*. That's the sum of the squared errors, with a `NOT FOUND` note as 700 cents. These
+are proved for every design, with or without a ruler:
 
 - **The holes.** No hole in a plan overlaps another or the mouth hole, runs off either end of the
   tube, or is wider than the bore at its center, which for a cut is the blank's. The holes are in
   order, keep the `gap`, and stay within their `at` ranges.
 - **The cut** is within your range, and the planned tube is the blank up to there, with a cone's end
-  rounded as above. Unless LONGEST is passed over, you're only told a shorter length if its cost is
-  lower than that of the plan for `cut LONGEST` with the same options.
+  rounded as above. You're only told a shorter length than the longest that isn't passed over if its
+  plan costs less than the plan for that length alone, with the same `ruler` and options. Both are
+  judged as you'd drill them, after rounding. The search's choice is only turned down for failing
+  that test, which it never does with no `ruler`.
+- **The pitch to trim to** is the plain version's for the cut tube with just its drilled holes, all
+  closed.
 - **The ruler.** Each hole goes to the nearest tick in its range, as long as all the holes then fit and
   keep to the mark. A tie goes toward the foot, and a hole with no tick in its range stays. If they
   wouldn't fit, each still either stays or moves less than a step to a tick. A hole that's already
@@ -238,8 +246,8 @@ go by the *cost* before any rounding to a ruler. That's the sum of the squared e
   on it: the last was under 0.02 cents, with the waves at the mouth hole within 0.001 radians.
 - **The search** chooses the same length and positions as one with no memo and no batches, which tries
   one start after another (src/plain_descent.stet, src/plain_rounds.stet and src/plain_cutting.stet).
-  More `--rounds` never raise the cost. Unless there's a range to cut, they only change the plan for
-  one with a lower cost.
+  More `--rounds` never raise the cost of its choice, before rounding. Unless there's a range to cut,
+  they only change the plan for one with a lower such cost.
 - **Reading.** A design has as many sections, holes and notes as its file has lines for them.
 - **Printing.** Once it has a plan for the file, the command prints that plan's report, or exits
   with 3. It exits with 1 only if a note is flagged, and with 0 only if none is. The report's tables
@@ -261,8 +269,8 @@ This is where those proofs stop, and what's only tested:
   cut with trying every length, and check that a tie goes to the longest. It isn't sure to find the
   very best plan. slow/long_search.sh checks the two long searches with no cut, and is run by hand.
 - **Rounding crowded holes.** That the fewest are left off the ruler, with the least movement, is
-  tested against trying every choice. Tests also check that a `ruler` doesn't change the search or the
-  cut, and that pinning the holes where they were rounded gives the same pitches.
+  tested against trying every choice. Tests also check that a `ruler` doesn't change the search, and
+  that pinning the holes where they were rounded gives the same pitches.
 - **How much tuning a ruler loses.** No proof limits that. If a note relies on a weak resonance,
   even `ruler 0.5` can show it on another that's over 100 cents away, or as `NOT FOUND`. If a note jumps
   like that, doubt it in the unrounded plan too. REVIEWS.md has examples.
@@ -276,4 +284,5 @@ This is where those proofs stop, and what's only tested:
   and read them back, and check that the mark gives the very same answer as `at MARK FOOT`.
 - **The finished text.** The proofs stop at the tables' cells. Lining those up, rounding pitches and
   errors, the signs of errors and the closing summary are tested by reading random reports back.
-  The lines above the tables, with the cut and the undrilled tube's pitch, are tested on examples.
+  The line with the cut is tested on examples. The printed pitch to trim to, and the copies for
+  setting `lip` above, are tested against the slow model.

@@ -4,7 +4,7 @@ part proofs/plan
 import ./acoustics { Air }
 import ./cutting { Choice }
 import ./descent { cost_at }
-import ./flute { Cut, Flute, Hole, Length, Note }
+import ./flute { Cut, Flute, Hole, Length, Note, Step }
 import ./guess
 import ./layout
 import ./lengths
@@ -47,6 +47,12 @@ pub fn make(design: Flute, solver: Solver, rounds: Size) -> Plan {
       and identical(lengths.try_tube(design, choice.length), some(result.tube))
       and result.unrounded == choice.centers
       and identical(result.unrounded_cost(), choice.cost)
+      and identical(plain_rounding(design, choice), some(result.centers))
+  }
+
+  // With no ruler, nothing overrules the search.
+  claim if succeeds and design.ruler == flute.finest_step {
+    identical(plain_search(design, rounds), plain_choice(design, rounds))
   }
 
   // Each hole goes to the nearest tick in the range that its maker wrote, if that's allowed.
@@ -112,15 +118,31 @@ pub fn make(design: Flute, solver: Solver, rounds: Size) -> Plan {
   Plan { tube, centers, unrounded, frequencies, trim_pitch: trim_pitch(design, tube, solver) }
 }
 
-// A cut can't be undone, so a shorter tube has to beat the plan that the longest would get alone.
+// A cut can't be undone, so a shorter tube has to beat the plan that the longest would get alone,
+// both before and after their holes are rounded.
 fn choose(design: Flute, solver: Solver, rounds: Size) -> Choice {
   claim if succeeds { result.is_right(design) } else { not layout.has_room(design) }
   claim if succeeds { identical(plain_choice(design, rounds), some(result)) }
+  claim if succeeds and design.ruler == flute.finest_step {
+    identical(plain_search(design, rounds), some(result))
+  }
 
   usable = lengths.usable(design)
   longest = choose_at(design, usable.longest, solver, rounds)
   if usable.shortest == usable.longest { return longest }
-  cutting.better_of(longest, cutting.best_choice(design, usable, solver, rounds))
+  best = cutting.better_of(longest, cutting.best_choice(design, usable, solver, rounds))
+  if best.length == longest.length { return best }
+  is_gain = rounded_cost(design, best, solver) < rounded_cost(design, longest, solver)
+  if is_gain { best } else { longest }
+}
+
+fn rounded_cost(design: Flute, choice: Choice, solver: Solver) -> F64 {
+  proved require choice.is_right(design)
+  claim succeeds and identical(plain_rounded_cost(design, choice), some(result))
+  claim if succeeds and design.ruler == flute.finest_step { identical(result, choice.cost) }
+
+  tube = lengths.tube(design, choice.length)
+  descent.cost_of_layout(Tuner(tube, solver), ruler.round(tube, design.ruler, choice.centers))
 }
 
 fn choose_at(design: Flute, length: Length, solver: Solver, rounds: Size) -> Choice {
@@ -194,8 +216,9 @@ spec fn Plan.cost(self) -> F64 { cost_at(@tube, @centers) }
 // The search goes by this, and takes no account of what a ruler then loses.
 spec fn Plan.unrounded_cost(self) -> F64 { cost_at(@tube, @unrounded) }
 
-// A higher `--rounds` gives the same plan, or one that's at least as well in tune. If there's only
-// one length, it's better.
+// A higher `--rounds` gives the same plan, or one that's at least as well in tune before rounding.
+// If there's only one length, it's better. With a ruler and a range, the search's better choice may
+// be turned down for the longest tube.
 pub proof fn searching_longer_never_hurts(design: Flute, solver: Solver, fewer: Size, more: Size) {
   require fewer <= more
 
@@ -204,8 +227,13 @@ pub proof fn searching_longer_never_hurts(design: Flute, solver: Solver, fewer: 
     (identical(late.tube, early.tube) and late.centers == early.centers)
       or late.unrounded_cost() < early.unrounded_cost()
       or (has_range and late.unrounded_cost() == early.unrounded_cost())
+      or (has_range
+        and design.ruler > flute.finest_step
+        and lengths.is_longest_usable(design, late.tube.foot()))
   } by {
-    choice_never_gets_worse(design, fewer, more)
+    search_never_gets_worse(design, fewer, more)
+    choice_is_the_best_or_the_longest(design, fewer)
+    choice_is_the_best_or_the_longest(design, more)
   }
 }
 

@@ -138,16 +138,15 @@ test "the cut tube, written out, gets the same tables" (seed: u32) {
 }
 
 // Random charts press the holes against each other and the ends, where rounding has least room.
-test "a ruler leaves the search and the cut alone, and its plan can be written out" (
+test "a ruler only changes a cut that would gain nothing, and its plan can be written out" (
   seed: u32,
   holes: u8,
   step: flute.Step,
 ) {
   blank = any_blank(seed, holes % 4)
-  (unruled, plan) = (make(blank, :lanes, 0), make(Flute { ..blank, ruler: step }, :lanes, 0))
-  expect plan.tube == Flute { ..unruled.tube, ruler: step }
-  expect plan.unrounded == unruled.centers and plan.trim_pitch == unruled.trim_pitch
+  check_ruled_cut(blank, step)
 
+  plan = make(Flute { ..blank, ruler: step }, :lanes, 0)
   var written = copy plan.tube
   for i, center in plan.centers {
     written.holes[i] = Hole { ..written.holes[i], earliest: center, latest: center }

@@ -80,7 +80,7 @@ count_off_ruler() {
   awk '$1 == "note" { exit } $1 ~ /^[0-9]+$/ && $5 !~ /[05]0$/ { n += 1 } END { print n + 0 }' "$1"
 }
 
-# A ruler leaves the cut alone, and has a tick for every hole of the keyed flute.
+# The keyed flute's cut is still a gain with a ruler, which has a tick for every hole.
 echo "ruler 0.5" | cat blank.txt - | "$PROGRAM" --rounds 1 - > ruled
 expect_drillable ruled 12
 [ "$(head -n 3 ruled)" = "$(head -n 3 cut)" ]

@@ -2,10 +2,32 @@ part of plan
 
 // What `choose` should give. No solver, memo, batch or core comes into it.
 spec fn plain_choice(design: Flute, rounds: Size) -> Choice? {
-  usable = try try_usable(design)
-  longest = try plain_choice_at(try lengths.try_tube(design, usable.longest), rounds)
+  (best, longest) = (try plain_search(design, rounds), try plain_longest(design, rounds))
+  if best.length == longest.length { return best }
+  is_gain = try plain_rounded_cost(design, best) < try plain_rounded_cost(design, longest)
+  if is_gain { best } else { longest }
+}
+
+// The best that the search finds, before any rounding.
+spec fn plain_search(design: Flute, rounds: Size) -> Choice? {
+  (usable, longest) = (try try_usable(design), try plain_longest(design, rounds))
   if usable.shortest == usable.longest { return longest }
   cutting.better_of(longest, cutting.plain_choice(design, usable, rounds))
+}
+
+spec fn plain_longest(design: Flute, rounds: Size) -> Choice? {
+  usable = try try_usable(design)
+  plain_choice_at(try lengths.try_tube(design, usable.longest), rounds)
+}
+
+spec fn plain_rounded_cost(design: Flute, choice: Choice) -> F64? {
+  cost_at(try lengths.try_tube(design, choice.length), try plain_rounding(design, choice))
+}
+
+spec fn plain_rounding(design: Flute, choice: Choice) -> List<Int>? {
+  tube = try lengths.try_tube(design, choice.length)
+  if not layout.is_drillable(tube, choice.centers) { return none }
+  try_round(tube, design.ruler, choice.centers)
 }
 
 spec fn plain_choice_at(tube: Flute, rounds: Size) -> Choice? {
@@ -22,6 +44,12 @@ fn try_first_layout(tube: Flute) -> List<Int>? {
   first_layout(tube) catch _ { return none }
 }
 
+fn try_round(tube: Flute, step: Step, centers: [Int]) -> List<Int>? {
+  proved require layout.is_drillable(tube, centers)
+
+  ruler.round(tube, step, centers) catch _ { return none }
+}
+
 proof fn choice_at_never_gets_worse(tube: Flute, fewer: Size, more: Size) {
   require fewer <= more
   claim if plain_choice_at(tube, fewer) is some(early)
@@ -34,11 +62,12 @@ proof fn choice_at_never_gets_worse(tube: Flute, fewer: Size, more: Size) {
   }
 }
 
-proof fn choice_never_gets_worse(design: Flute, fewer: Size, more: Size) {
+// This holds whatever the ruler.
+pub proof fn search_never_gets_worse(design: Flute, fewer: Size, more: Size) {
   require fewer <= more
 
   spec has_range = design.lengths().shortest < design.lengths().longest
-  claim if plain_choice(design, fewer) is some(early) and plain_choice(design, more) is some(late) {
+  claim if plain_search(design, fewer) is some(early) and plain_search(design, more) is some(late) {
     identical(late, early) or late.cost < early.cost or (has_range and late.cost == early.cost)
   }
 
@@ -46,6 +75,22 @@ proof fn choice_never_gets_worse(design: Flute, fewer: Size, more: Size) {
     prove lengths.is_usable(design, usable.shortest) and lengths.is_usable(design, usable.longest)
     choice_at_never_gets_worse(tube, fewer, more)
     cutting.more_rounds_never_hurt(design, usable, fewer, more)
+  }
+}
+
+proof fn choice_is_the_best_or_the_longest(design: Flute, rounds: Size) {
+  spec has_range = design.lengths().shortest < design.lengths().longest
+  claim if plain_choice(design, rounds) is some(choice) {
+    plain_search(design, rounds) is some(best)
+      and (identical(choice, best)
+        or (has_range
+          and lengths.is_longest_usable(design, choice.length)
+          and best.cost <= choice.cost))
+  }
+
+  if try_usable(design) is some(usable) {
+    prove lengths.is_usable(design, usable.shortest)
+      and lengths.is_longest_usable(design, usable.longest)
   }
 }
 
@@ -60,7 +105,10 @@ proof fn choice_is_only_shorter_for_a_gain(
 
   claim if plain_choice(design, rounds) is some(choice)
       and plain_choice(fixed, rounds) is some(long) {
-    choice.length >= longest or choice.cost < long.cost
+    choice.length == longest
+      or (plain_rounded_cost(design, choice) is some(cost)
+        and plain_rounded_cost(fixed, long) is some(long_cost)
+        and cost < long_cost)
   }
 
   prove if try_usable(design) is some(usable) {
