@@ -189,6 +189,20 @@ tuning may be lost. Here the error goes from 2.1 to 2.2 cents RMS.
 - The search itself compares lengths and layouts before they're rounded. So with a ruler, more
   `--rounds` can end up worse in tune.
 
+#### Doubtful notes
+A note that relies on a weak resonance can jump to another, or be lost, when a hole moves by a fraction
+of a millimeter. Add `note Eb6 oooooo` to examples/d-flute.txt, and it's at -3.9 cents. With `ruler 0.5`
+too, it's `NOT FOUND`, and this comes just before the report's last line:
+```text
+Doubtful: Eb6 oooooo changes greatly when the holes are rounded.
+```
+There's such a line, in the chart's order, for each note that's found only before the plan's holes are
+rounded or only after, or that rounding moves by over 50 cents. Trust neither of its figures, with the
+ruler or without. The tables and the exit code don't change.
+
+This is no full check of which notes will sound. It only compares those two layouts, so a note with no
+such line may still be weak or unplayable, and with no `ruler` no note gets one.
+
 ## How it works
 - **The model** (src/acoustics.stet) is a lossless chain of transfer matrices for cones and tone
   holes, with a cavity under the cork and an end correction at the foot. The mouth hole is an open
@@ -272,8 +286,10 @@ This is where those proofs stop, and what's only tested:
   tested against trying every choice. Tests also check that a `ruler` doesn't change the search, and
   that pinning the holes where they were rounded gives the same pitches.
 - **How much tuning a ruler loses.** No proof limits that. If a note relies on a weak resonance,
-  even `ruler 0.5` can show it on another that's over 100 cents away, or as `NOT FOUND`. If a note jumps
-  like that, doubt it in the unrounded plan too. REVIEWS.md has examples.
+  even `ruler 0.5` can show it on another that's over 100 cents away, or as `NOT FOUND`.
+- **Which notes are called doubtful.** The two pitches that are compared are proved to be the plain
+  version's, before and after rounding. Comparing them and printing the lines is tested, on random
+  charts and on either side of 50 cents.
 - **Writing a cut tube out** as `bore` lines gives the same tables in tests, both with each hole `at`
   its position and, for a single length, with the holes left free. NOTES.md has the one exception, a
   hole that's within 0.005 mm of a cut cone's width.

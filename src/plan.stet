@@ -19,9 +19,10 @@ pub const default_rounds = 32
 pub data Plan {
   tube: Flute,  // What's to be drilled, with the quarter mark in its holes' ranges.
   centers: List<Int>,
-  unrounded: List<Int>,     // Where the search put the holes, before the ruler moved them.
+  unrounded: List<Int>,  // Where the search put the holes, before the ruler moved them.
   frequencies: List<F64?>,  // For each note, or none if its resonance wasn't found.
-  trim_pitch: F64?,         // The first all-closed note, on the tube with just its drilled holes.
+  unrounded_frequencies: List<F64?>,  // The same, before the ruler moved the holes.
+  trim_pitch: F64?,  // The first all-closed note, on the tube with just its drilled holes.
 }
 
 // Whether the secant steps settled on this pitch, within half an octave of the note's wavenumber.
@@ -40,6 +41,7 @@ pub fn make(design: Flute, solver: Solver, rounds: Size) -> Plan {
   claim if succeeds { lengths.is_made_from(result.tube, design) }
   claim if succeeds { layout.is_drillable(result.tube, result.centers) }
   claim if succeeds { result.frequencies.size == design.notes.size }
+  claim if succeeds { result.unrounded_frequencies.size == design.notes.size }
 
   // The search's shortcuts never change the length or the positions.
   claim if succeeds {
@@ -85,6 +87,10 @@ pub fn make(design: Flute, solver: Solver, rounds: Size) -> Plan {
   claim if succeeds {
     every i, note in design.notes {
       identical(result.frequencies[i], pitch_of(result.tube, result.centers, note))
+        and identical(
+          result.unrounded_frequencies[i],
+          pitch_of(result.tube, result.unrounded, note),
+        )
     }
   }
 
@@ -114,8 +120,22 @@ pub fn make(design: Flute, solver: Solver, rounds: Size) -> Plan {
     )
   }
 
-  frequencies = Tuner(tube, solver).frequencies(centers)
-  Plan { tube, centers, unrounded, frequencies, trim_pitch: trim_pitch(design, tube, solver) }
+  tuner = Tuner(tube, solver)
+  frequencies = tuner.frequencies(centers)
+  unrounded_frequencies = if unrounded == centers {
+    frequencies
+  } else {
+    tuner.frequencies(unrounded)
+  }
+
+  Plan {
+    tube,
+    centers,
+    unrounded,
+    frequencies,
+    unrounded_frequencies,
+    trim_pitch: trim_pitch(design, tube, solver),
+  }
 }
 
 // A cut can't be undone, so a shorter tube has to beat the plan that the longest would get alone,

@@ -7,8 +7,12 @@ import ./plan { Plan }
 const hole_headings: List<Text> = ["hole", "diameter", "from cork", "from mouth", "from foot"]
 const note_headings: List<Text> = ["note", "fingering", "intended Hz", "predicted Hz", "cents"]
 
+// A note is doubtful if rounding the holes moves it further than this.
+const most_steady_cents = 50.0
+
 pub fn text(design: Flute, plan: Plan) -> Text {
   require plan.centers.size == plan.tube.holes.size, plan.frequencies.size == plan.tube.notes.size
+  require plan.unrounded_frequencies.size == plan.tube.notes.size
   claim result.contains(hole_table(plan.tube, plan))
     and result.contains(note_table(plan.tube, plan))
 
@@ -108,14 +112,19 @@ fn note_rows(design: Flute, plan: Plan) -> List<List<Text>> {
 fn note_row(note: Note, frequency: F64?) -> List<Text> {
   claim shows_note(result, note, frequency)
 
+  fingering = fingering_text(note)
+  intended = note.pitch.to_fixed(2)
+  hertz = frequency else return [note.name, fingering, intended, "NOT FOUND", "?"]
+  [note.name, fingering, intended, hertz.to_fixed(2), signed(pitch.cents(hertz, note.pitch))]
+}
+
+fn fingering_text(note: Note) -> Text {
   var fingering = ""
   for is_open in note.is_open {
     fingering.push(if is_open { 'o' } else { 'x' })
   }
 
-  intended = note.pitch.to_fixed(2)
-  hertz = frequency else return [note.name, fingering, intended, "NOT FOUND", "?"]
-  [note.name, fingering, intended, hertz.to_fixed(2), signed(pitch.cents(hertz, note.pitch))]
+  fingering
 }
 
 fn signed(cents: F64) -> Text {
@@ -144,5 +153,20 @@ fn summary(design: Flute, plan: Plan) -> Text {
     )
   }
 
+  for i, note in design.notes {
+    if is_doubtful(plan.unrounded_frequencies[i], plan.frequencies[i]) {
+      named = "{note.name} {fingering_text(note)}"
+      lines.add("Doubtful: {named} changes greatly when the holes are rounded.\n")
+    }
+  }
+
   lines + "These pitches are a model's. Drill undersize, and finish the tuning by hand.\n"
+}
+
+fn is_doubtful(unrounded: F64?, rounded: F64?) -> Bool {
+  match (unrounded, rounded) {
+    (some(before), some(after)) => pitch.cents(after, before).abs() > most_steady_cents
+    (none, none) => false
+    else => true
+  }
 }

@@ -21,6 +21,7 @@ test "a report has every hole and every note" {
     centers: [300_05, 410_00],
     unrounded: [300_07, 409_98],
     frequencies: [439.999, 882.0, 990.0, none],
+    unrounded_frequencies: [440.0, 882.1, 989.9, none],
     trim_pitch: 441.0,
   }
 
@@ -52,11 +53,37 @@ test "if no note was found, no error is claimed" {
     centers: [300_00, 410_00],
     unrounded: [300_00, 410_00],
     frequencies: [none, none, none, none],
+    unrounded_frequencies: [none, none, none, none],
     trim_pitch: none,
   }
 
   report = text(tube, plan)
   expect report.contains("near 4 notes") and not report.contains("Remaining error")
+}
+
+// 50 cents above 880 Hz is 905.786 Hz, and 50 below 1000 is 971.532.
+test "a note is doubtful if rounding finds it, loses it or moves it over 50 cents either way" {
+  tube = design_file.parse(two_holes)
+  plan = Plan {
+    tube,
+    centers: [300_00, 410_00],
+    unrounded: [300_07, 409_98],
+    frequencies: [440.0, 905.79, 971.53, none],
+    unrounded_frequencies: [none, 880.0, 1000.0, 220.0],
+    trim_pitch: none,
+  }
+
+  expect text(tube, plan).ends_with("""
+    NOT FOUND: no playable resonance was found near 1 note.
+    Doubtful: A4 xx changes greatly when the holes are rounded.
+    Doubtful: A5 xo changes greatly when the holes are rounded.
+    Doubtful: 1000 oo changes greatly when the holes are rounded.
+    Doubtful: A3 ox changes greatly when the holes are rounded.
+    These pitches are a model's. Drill undersize, and finish the tuning by hand.
+
+    """)
+  steady = Plan { ..plan, frequencies: [none, 905.78, 971.54, 220.0] }
+  expect not text(tube, steady).contains("Doubtful")
 }
 
 // Whether a printed number is this value, rounded to the nearest `unit`.
@@ -76,7 +103,15 @@ test "every number in a report reads back as the plan's" (seed: u32, holes: u8, 
     errors[i].map(cents => design.notes[i].pitch * (cents / 1200.0).exp2())
   })
 
-  plan = Plan { tube: design, centers, unrounded: centers, frequencies, trim_pitch: none }
+  plan = Plan {
+    tube: design,
+    centers,
+    unrounded: centers,
+    frequencies,
+    unrounded_frequencies: frequencies,
+    trim_pitch: none,
+  }
+
   report = text(design, plan)
   parts = report.split_text("\n\n").map(part => part.lines().map(line => line.words().list()))
   (hole_lines, note_lines) = (parts[1][2..], parts[2][1..])
