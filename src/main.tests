@@ -15,6 +15,10 @@ fn refusal(message: Str) -> CommandResult {
   CommandResult { exit_code: 2, stderr: "flute: {message}\n" }
 }
 
+fn refusal_of_at(line: Int, hole: Int) -> CommandResult {
+  refusal("line {line}: the 'at' of hole {hole} leaves no room for the holes to fit on the tube")
+}
+
 test "the example gets a plan, and the same one from the plain version" with scenarios {
   with_tool(() => {
     planned = run_command("--rounds 1 d-flute")
@@ -45,7 +49,7 @@ test "bad input gets a message and no plan" with scenarios {
     expect run_command("-", input: pipe) == refusal("there's no line 'note PITCH FINGERING'")
     expect run_command("-", input: "{pipe}gap") == refusal("line 4: expected 'gap LENGTH'")
     expect run_command("-", input: "{pipe}hole 8 at 545\nnote D4 x")
-      == refusal("the holes don't fit on the tube: there's no room for hole 1")
+      == refusal_of_at(line: 4, hole: 1)
   })
 }
 
@@ -437,11 +441,11 @@ test "a cut that's past the foot, or leaves no room, is refused" with scenarios 
     expect run_command("-", input: "{blank}cut 540 570.01\n{three_pinned}")
       == refusal("line 4: the cut is past the foot of the 570.00 mm blank")
     expect run_command("-", input: "{blank}cut 440 461.49\n{three_pinned}")
-      == refusal("the holes don't fit on the tube: there's no room for hole 3")
+      == refusal_of_at(line: 7, hole: 3)
 
-    // On the shortest tube, it would be hole 3 that had no room.
+    // On the shortest tube, it would be hole 1 that left no room.
     expect run_command("-", input: "{blank}cut 440 500\n{three_pinned}\ngap 20")
-      == refusal("the holes don't fit on the tube: there's no room for hole 1")
+      == refusal_of_at(line: 6, hole: 2)
   })
 }
 
@@ -1097,6 +1101,34 @@ test "so is one that rounding moves to another resonance" with scenarios {
     """
   design = "{d_flute.utf8_lossy()}note C#6 xooooo\nruler 0.5"
   with_tool(() => expect_plan(design, expected))
+}
+
+test "a mistyped `at` is blamed for the lack of room, and of two that clash, the later"
+    with scenarios {
+  mistyped = one_octave.replace("hole 6", "hole 6 at 44.67")
+  clashing = one_octave
+    .replace("hole 8.5", "hole 8.5 at 389.49")
+    .replace("hole 8\n", "hole 8 at 380 390\n")
+    .replace("hole 6", "hole 6 at 446.7")
+  with_tool(() => {
+    expect run_command("-", input: mistyped) == refusal_of_at(line: 11, hole: 6)
+    expect run_command("-", input: clashing) == refusal_of_at(line: 9, hole: 4)
+    expect run_command("-", input: "\u{feff}# hole 1\r\n\r\n{mistyped}")
+      == refusal_of_at(line: 13, hole: 6)
+  })
+}
+
+// On the shortest tube, it would be hole 3 that had no room.
+test "no `at` is blamed if the holes wouldn't fit without any" with scenarios {
+  holes = "hole 8\nhole 8\nhole 8 at 30 99\nnote A4 xxx\n"
+  with_tool(() => {
+    expect run_command("-", input: "{pipe}{holes}cut 30 57.99")
+      == refusal("the holes don't fit on the tube: there's no room for hole 1")
+    expect run_command("-", input: "{pipe}{holes.replace(" 99", " 40")}cut 30 57.99")
+      == refusal("the holes don't fit on the tube: there's no room for hole 1")
+    expect run_command("-", input: "{pipe}{holes.replace(" 99", " 40")}cut 30 58")
+      == refusal_of_at(line: 6, hole: 3)
+  })
 }
 
 // The copies of a design that README.md shows in its steps for setting `lip`.
