@@ -48,7 +48,9 @@ None.
 - Two layouts for the same length are only compared before rounding. So with a `ruler`, a range whose
   search ends on LONGEST may get a different plan from `cut LONGEST`, and not always a better one.
 - A `ruler` line is refused if it's misshapen or repeated, or if STEP isn't from 0.01 to 5 mm.
-- If the holes fit at no length, the message about room is the one for a tube of LONGEST.
+- If the holes fit at no length, the message about room is the one for a tube of LONGEST. If they
+  wouldn't fit even with no `at`, it has no line number, and names the hole where packing them from
+  the foot stops.
 - The report's "end of the range" means SHORTEST or LONGEST as written, and not the last length that
   isn't passed over.
 - The note is the resonance that the secant steps reach from its intended pitch, so a chart needs no

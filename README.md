@@ -64,6 +64,10 @@ cork. A word that begins with `#` starts a comment.
 | `temperature CELSIUS` | Of the air inside. 22 by default |
 | `lip PERCENT` | How much of the mouth hole the lip covers (below). 25 by default |
 
+If the holes don't fit, but would with no `at`, the refusal gives the number and line of the first hole
+whose `at` leaves no room, counting the `at`s before it and none after. So of two that clash, the later
+is named, though the slip may be in the earlier. With a `cut`, this goes by LONGEST.
+
 ### Setting `lip`
 The mouth hole is the least certain part of the model. So before you cut or drill, play the tube's
 lowest note against a tuner, covering any holes that it already has. Then make a copy of the design
@@ -252,7 +256,9 @@ are proved for every design, with or without a ruler:
   break it, and never gets a design refused for room or for width.
 - **Refusing finger holes.** You're told that there's no room only if no layout fits at any length that
   you allow. You're told that a hole is too wide only if some hole could land where the bore is
-  narrower than it. Which hole the message names is only tested.
+  narrower than it. The `at` that's found to blame for a lack of room is the first that leaves none,
+  and one is found whenever the holes would fit without any. Putting that hole and its line in the
+  message is only tested, and so is which hole any other refusal names.
 - **The vector code** gives the plain version's pitches to the last bit, for every layout that the
   search tries. `--plain` gives the same plan.
 - **The pitches.** A plan has a pitch or a flag for each note, predicted for exactly its tube and

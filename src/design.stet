@@ -102,6 +102,12 @@ pub fn parse(text: Str) -> Flute {
   design
 }
 
+// The number of the line that a hole is on, in a design that `parse` has accepted.
+pub fn line_of_hole(text: Str, hole: Int) -> Int {
+  lines = split_lines(text) catch _ { panic("the design has been read") }
+  lines_with(lines, :hole)[hole].number
+}
+
 // A comment starts at a word that begins with #, so that F#4 isn't one.
 fn split_lines(text: Str) -> List<Line> {
   claim every keyword: Keyword {

@@ -35,6 +35,8 @@ pub data Hole {
 // A hole with just one position is taken to be in the tube already.
 pub fn Hole.is_drilled(self) -> Bool { @earliest == @latest }
 
+pub fn Hole.without_at(self) -> Hole { Hole { diameter: @diameter } }
+
 // Whether this hole's range is all or part of another's.
 pub spec fn Hole.is_within(self, other: Hole) -> Bool {
   other.earliest <= @earliest and @latest <= other.latest

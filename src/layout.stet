@@ -13,13 +13,13 @@ spec fn is_clear(upper: Int, upper_size: Int, lower: Int, lower_size: Int, gap: 
 }
 
 // Whether a hole is where the design allows, past the mouth hole and short of the foot.
-spec fn is_on_tube(design: Flute, foot: Int, hole: Hole, center: Int) -> Bool {
+pub spec fn is_on_tube(design: Flute, foot: Int, hole: Hole, center: Int) -> Bool {
   hole.earliest <= center <= hole.latest
     and is_clear(design.mouth.center, design.mouth.diameter, center, hole.diameter, design.gap)
     and is_clear(center, hole.diameter, foot, 0, design.gap)
 }
 
-spec fn are_apart(design: Flute, centers: [Int], upper: Int, lower: Int) -> Bool {
+pub spec fn are_apart(design: Flute, centers: [Int], upper: Int, lower: Int) -> Bool {
   (holes, gap) = (design.holes, design.gap)
   is_clear(centers[upper], holes[upper].diameter, centers[lower], holes[lower].diameter, gap)
 }

@@ -2,8 +2,10 @@
 import cli
 import io
 import system
+import ./blame
 import ./design as design_file
-import ./layout
+import ./flute { Flute }
+import ./layout { NoRoom }
 import ./lengths
 import ./mark
 import ./plan
@@ -25,6 +27,13 @@ const exit_output_lost: u8 = 3
 
 fn refuse(message: Str) -> u8 {
   io.report(exit_bad_input, "flute: {system.unquoted_line(message)}")
+}
+
+fn no_room_message(text: Str, design: Flute, failure: NoRoom) -> Text {
+  hole = blame.hole_at_fault(design)
+    else return "the holes don't fit on the tube: there's no room for hole {failure.hole + 1}"
+  line = design_file.line_of_hole(text, hole)
+  "line {line}: the 'at' of hole {hole + 1} leaves no room for the holes to fit on the tube"
 }
 
 fn main() -> u8 {
@@ -74,7 +83,7 @@ fn main() -> u8 {
 
   solver: Solver = if options.plain { :plain } else { :lanes }
   drilling = plan.make(design, solver, options.rounds) catch e {
-    return refuse("the holes don't fit on the tube: there's no room for hole {e.hole + 1}")
+    return refuse(no_room_message(text, design, e))
   }
 
   io.with_stdout(add => add(report.text(design, drilling))) catch e {

@@ -98,3 +98,14 @@ awk 'BEGIN {
 "$PROGRAM" --rounds 0 packed.txt > packed
 expect_drillable packed 202
 [ "$(count_off_ruler packed)" = 202 ]
+
+# The longest tube has room for about 25,000 holes. The `at` to blame is found among them all.
+awk 'BEGIN {
+  print "wall 3"; print "mouth 17 10"; print "bore 100000 19"
+  for (i = 1; i <= 24990; i++) { print "hole 1 at", (i == 20000 ? 900 : 30 + 4 * i); closed = closed "x" }
+  print "note D4", closed
+}' > mistyped.txt
+code=0
+"$PROGRAM" mistyped.txt 2> refusal || code=$?
+[ "$code" = 2 ]
+grep -q "^flute: line 20003: the 'at' of hole 20000 leaves no room" refusal

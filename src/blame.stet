@@ -1,0 +1,60 @@
+// Finds the `at` to blame when the holes don't fit. It goes by the longest tube, and takes no
+// account of the quarter mark, which never gets a design refused.
+import ./flute { Flute, Hole }
+import ./layout { are_apart, is_on_tube }
+
+// Whether this layout would fit if only the first `count` holes kept their ranges.
+spec fn fits_with_ats(design: Flute, count: Int, centers: [Int]) -> Bool {
+  foot = design.lengths().longest
+  centers.size == design.holes.size and every i, hole in design.holes {
+    is_on_tube(design, foot, if i < count { hole } else { hole.without_at() }, centers[i])
+      and every j in 0..i { are_apart(design, centers, j, i) }
+  }
+}
+
+spec fn can_fit_with_ats(design: Flute, count: Int) -> Bool {
+  any centers: List<Int> { fits_with_ats(design, count, centers) }
+}
+
+// The first hole, counting from 0, whose `at` leaves no room along with the `at`s before it.
+// There's none if the holes fit, or if they wouldn't even with no `at`.
+pub fn hole_at_fault(design: Flute) -> Int? {
+  spec hole_count = design.holes.size
+  claim (result is none)
+    == (can_fit_with_ats(design, hole_count) or not can_fit_with_ats(design, 0))
+  claim if result is some(hole) {
+    0 <= hole < hole_count
+      and every count in 0..=hole_count { can_fit_with_ats(design, count) == (count <= hole) }
+  }
+
+  // A hole that could go anywhere is never blamed.
+  claim if result is some(hole) { design.holes[hole] != design.holes[hole].without_at() }
+
+  var fitting = 0, too_many: Int = design.holes.size
+  if has_room(design, too_many) or not has_room(design, fitting) { return none }
+  while too_many - fitting > 1 {
+    invariant 0 <= fitting < too_many <= hole_count
+    invariant can_fit_with_ats(design, fitting) and not can_fit_with_ats(design, too_many)
+
+    middle = (fitting + too_many) / 2
+    if has_room(design, middle) { fitting = middle } else { too_many = middle }
+  }
+
+  fitting
+}
+
+fn has_room(design: Flute, count: Int) -> Bool {
+  claim result == can_fit_with_ats(design, count)
+
+  holes = List.filled_by(design.holes.size, i => {
+    if i < count { design.holes[i] } else { design.holes[i].without_at() }
+  })
+
+  tube = Flute { ..design.cut_to(design.lengths().longest), holes }
+  prove every centers: List<Int> {
+    layout.is_drillable(tube, centers) == fits_with_ats(design, count, centers)
+  }
+
+  _ = layout.extremes(tube) catch _ { return false }
+  true
+}
