@@ -58,7 +58,7 @@ are (NOTES.md).
 - Odd `cut` and `ruler` lines, CR LF, a design given twice, a plan as input, a link and a full disk.
 
 ### Bugs
-None was found in the plans themselves. This one is in the README's instructions.
+None was found in the plans themselves. This one was in the README's instructions, and is fixed.
 
 1. **The README's way to set `lip` goes wrong for a design with a `cut`, and the tube is cut too
    short.** It says to play the bare tube, and match it with a copy of the design that has no `hole`
@@ -70,6 +70,9 @@ None was found in the plans themselves. This one is in the README's instructions
    is 91 cents sharp for that player. The copy's report does show a cut, which is the only hint.
 
 ### For the owner to decide
+The owner has since had doubtful notes marked and a shorter cut judged after rounding (README.md), and
+kept the rest as it is (NOTES.md).
+
 1. **Rounding by a quarter of a millimeter can lose a note, or show it over 150 cents away.** Add
    `note Eb6 oooooo` to examples/d-flute.txt, and it's shown at -3.9 cents. With `ruler 0.5` too, it's
    `NOT FOUND` and the exit code is 1. `note C#6 xooooo` goes from +11.0 to -158.3. In a separate model,
@@ -105,10 +108,13 @@ None was found in the plans themselves. This one is in the README's instructions
   accidentals, control characters, and names such as `B#3` and `Cb5`. Each was read right or refused.
 
 ### Bugs
-No new one was found. The last review's is still there: README.md's way to set `lip` doesn't say to
-take the `cut` line out of the copy.
+No new one was found. The last review's was still there: README.md's way to set `lip` didn't say to
+take the `cut` line out of the copy. It has since been fixed.
 
 ### For the owner to decide
+The owner has since had the first and the third changed (README.md), and kept the second as it is
+(NOTES.md).
+
 1. **The pitch to trim to leaves out holes that are already drilled.** Pin the holes of
    examples/d-flute.txt where its plan has them, and add `bore 30 15.5` and `cut 500 575`. The plan is
    546.01 mm, and "With no finger holes, the cut tube sounds 294.40 Hz." That's true, but this tube has
