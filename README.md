@@ -246,7 +246,7 @@ are proved for every design, with or without a ruler:
   judged as you'd drill them, after rounding. The search's choice is only turned down for failing
   that test, which it never does with no `ruler`.
 - **The pitch to trim to** is the plain version's for the cut tube with just its drilled holes, all
-  closed.
+  closed. That it's for the chart's first such note is only tested.
 - **The ruler.** Each hole goes to the nearest tick in its range, as long as all the holes then fit and
   keep to the mark. A tie goes toward the foot, and a hole with no tick in its range stays. If they
   wouldn't fit, each still either stays or moves less than a step to a tick. A hole that's already
