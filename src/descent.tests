@@ -1,8 +1,7 @@
 import ./design as design_file
 import ./plain_search
-import ./samples
-
-const pipe = "bore 547 19\nwall 3\nmouth 17 10\n"
+import ./helpers/designs { pipe }
+import ./helpers/samples
 
 fn descend_from(text: Str, start: [Int]) -> plain_search.Trial {
   design = design_file.parse(pipe + text)

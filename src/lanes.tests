@@ -1,6 +1,6 @@
 import ./acoustics { Air }
 import ./design as design_file
-import ./samples
+import ./helpers/samples
 
 fn agrees(design: Flute, centers: [Int], count: Int) -> Bool {
   fingerings = acoustics.fingerings(design, Air.inside(design))

@@ -2,24 +2,14 @@
 import random
 import server/scenarios { CommandResult, run_command, start_command }
 import ./flute { Flute }
+import ./helpers/command { expect_plan, refusal, refusal_of_at, with_tool }
+import ./helpers/designs {
+  d_bore, d_chart, d_flute, d_holes, d_wall_and_mouth, one_octave, pipe, three_hole_chart,
+  three_holes, wall_and_mouth,
+}
 import ./textbook
 
-const d_flute: [u8] = embed "../examples/d-flute.txt"
 const readme: [u8] = embed "../README.md"
-
-const pipe = "bore 547 19\nwall 3\nmouth 17 10\n"
-
-fn with_tool(scene: fn()) {
-  scenarios.run(main, autostart: false, files: [("d-flute", d_flute.utf8_lossy())], scene)
-}
-
-fn refusal(message: Str) -> CommandResult {
-  CommandResult { exit_code: 2, stderr: "flute: {message}\n" }
-}
-
-fn refusal_of_at(line: Int, hole: Int) -> CommandResult {
-  refusal("line {line}: the 'at' of hole {hole} leaves no room for the holes to fit on the tube")
-}
 
 test "the example gets a plan, and the same one from the plain version" with scenarios {
   with_tool(() => {
@@ -63,27 +53,6 @@ test "a reader that goes away ends the tool with 141" with scenarios {
   })
 }
 
-const one_octave = """
-  wall 4
-  mouth 19 10.5
-  bore 150 19
-  bore 320 18.5 15.5
-  bore 75 15.5
-  hole 7.5
-  hole 8.5
-  hole 7
-  hole 8
-  hole 9.5
-  hole 6
-  note D4  xxx xxx
-  note E4  xxx xxo
-  note F#4 xxx xoo
-  note G4  xxx ooo
-  note A4  xxo ooo
-  note B4  xoo ooo
-  note C#5 ooo ooo
-  """
-
 const second_octave = """
   note D5  xxx xxx
   note E5  xxx xxo
@@ -92,10 +61,6 @@ const second_octave = """
   note A5  xxo ooo
   note B5  xoo ooo
   """
-
-fn expect_plan(design: Str, expected: Str) {
-  expect run_command("-", input: design) == CommandResult { exit_code: 0, stdout: "{expected}\n" }
-}
 
 test "a chart of one octave doesn't put a hole beside the mouth hole" with scenarios {
   expected = """
@@ -122,7 +87,7 @@ test "a chart of one octave doesn't put a hole beside the mouth hole" with scena
     Remaining error: 1.3 cents RMS, -3.4 at worst (+ is sharp).
     These pitches are a model's. Drill undersize, and finish the tuning by hand.
     """
-  with_tool(() => expect_plan(one_octave, expected))
+  expect_plan(one_octave, expected)
 }
 
 test "nor does a chart of two octaves" with scenarios {
@@ -156,7 +121,7 @@ test "nor does a chart of two octaves" with scenarios {
     Remaining error: 2.8 cents RMS, +4.8 at worst (+ is sharp).
     These pitches are a model's. Drill undersize, and finish the tuning by hand.
     """
-  with_tool(() => expect_plan("{one_octave}\n{second_octave}", expected))
+  expect_plan("{one_octave}\n{second_octave}", expected)
 }
 
 test "a hole with an `at` range may go beside the mouth hole" with scenarios {
@@ -184,7 +149,7 @@ test "a hole with an `at` range may go beside the mouth hole" with scenarios {
     Remaining error: 0.3 cents RMS, -0.9 at worst (+ is sharp).
     These pitches are a model's. Drill undersize, and finish the tuning by hand.
     """
-  with_tool(() => expect_plan(one_octave.replace("hole 7.5", "hole 7.5 at 35 60"), expected))
+  expect_plan(one_octave.replace("hole 7.5", "hole 7.5 at 35 60"), expected)
 }
 
 // A quarter of the way from its mouth hole to its foot is 35.0025 mm from the cork.
@@ -224,7 +189,7 @@ test "the mark is rounded toward the foot, and kept at any cost in tuning" with 
     Remaining error: 84.0 cents RMS, -123.7 at worst (+ is sharp).
     These pitches are a model's. Drill undersize, and finish the tuning by hand.
     """
-  with_tool(() => expect_plan("{short_tube}\ngap 7", expected))
+  expect_plan("{short_tube}\ngap 7", expected)
 }
 
 test "the mark is dropped if it leaves too little room" with scenarios {
@@ -248,7 +213,7 @@ test "the mark is dropped if it leaves too little room" with scenarios {
     Remaining error: 0.0 cents RMS, 0.0 at worst (+ is sharp).
     These pitches are a model's. Drill undersize, and finish the tuning by hand.
     """
-  with_tool(() => expect_plan("{short_tube}\ngap 7.01", expected))
+  expect_plan("{short_tube}\ngap 7.01", expected)
 }
 
 const pinned_high = """
@@ -281,7 +246,7 @@ test "the mark is dropped if another hole's `at` rules it out" with scenarios {
     Remaining error: 22.0 cents RMS, +37.4 at worst (+ is sharp).
     These pitches are a model's. Drill undersize, and finish the tuning by hand.
     """
-  with_tool(() => expect_plan(pinned_high, expected))
+  expect_plan(pinned_high, expected)
 }
 
 const narrow_head = """
@@ -309,13 +274,12 @@ test "a hole isn't refused for a narrow head that's above the mark" with scenari
     Remaining error: 8.9 cents RMS, -12.6 at worst (+ is sharp).
     These pitches are a model's. Drill undersize, and finish the tuning by hand.
     """
-  with_tool(() => expect_plan(narrow_head, expected))
+  expect_plan(narrow_head, expected)
 }
 
 test "the mark and the distances go by the cut tube, and not the blank" with scenarios {
   design = """
-    wall 3
-    mouth 17 10
+    {wall_and_mouth}
     bore 1200 19
     cut 550
     hole 8
@@ -370,23 +334,15 @@ test "the mark and the distances go by the cut tube, and not the blank" with sce
     Remaining error: 8.1 cents RMS, -14.7 at worst (+ is sharp).
     These pitches are a model's. Drill undersize, and finish the tuning by hand.
     """
-  with_tool(() => expect_plan(design, expected))
+  expect_plan(design, expected)
 }
 
 test "a cone can be cut" with scenarios {
   design = """
-    wall 4
-    mouth 19 10.5
-    bore 150 19
-    bore 320 18.5 15.5
-    bore 75 15.5
+    {d_wall_and_mouth}
+    {d_bore}
     cut 450
-    hole 7.5
-    hole 8.5
-    hole 7
-    hole 8
-    hole 9.5
-    hole 6
+    {d_holes}
     note F4 xxxxxx
     note G4 xxxxxo
     note A4 xxxxoo
@@ -425,7 +381,7 @@ test "a cone can be cut" with scenarios {
     Remaining error: 4.0 cents RMS, +10.3 at worst (+ is sharp).
     These pitches are a model's. Drill undersize, and finish the tuning by hand.
     """
-  with_tool(() => expect_plan(design, expected))
+  expect_plan(design, expected)
 }
 
 const three_pinned = """
@@ -438,7 +394,7 @@ const three_pinned = """
   """
 
 test "a cut that's past the foot, or leaves no room, is refused" with scenarios {
-  blank = "wall 3\nmouth 17 10\nbore 570 19\n"
+  blank = "{wall_and_mouth}\nbore 570 19\n"
   with_tool(() => {
     expect run_command("-", input: "{blank}cut 540 570.01\n{three_pinned}")
       == refusal("line 4: the cut is past the foot of the 570.00 mm blank")
@@ -482,8 +438,7 @@ test "once both of those holes are drilled, it's found, but not with just one" w
 
 test "a tube with no holes is cut to its note" with scenarios {
   design = """
-    wall 3
-    mouth 17 10
+    {wall_and_mouth}
     bore 600 19
     cut 400 600
     note E4
@@ -502,13 +457,12 @@ test "a tube with no holes is cut to its note" with scenarios {
     Remaining error: 0.0 cents RMS, 0.0 at worst (+ is sharp).
     These pitches are a model's. Drill undersize, and finish the tuning by hand.
     """
-  with_tool(() => expect_plan(design, expected))
+  expect_plan(design, expected)
 }
 
 test "a cut stops a gap below the last hole, however flat that leaves it" with scenarios {
   design = """
-    wall 3
-    mouth 17 10
+    {wall_and_mouth}
     bore 600 19
     cut 500 600
     hole 7 at 556
@@ -531,21 +485,15 @@ test "a cut stops a gap below the last hole, however flat that leaves it" with s
     Remaining error: 35.6 cents RMS, -37.5 at worst (+ is sharp).
     These pitches are a model's. Drill undersize, and finish the tuning by hand.
     """
-  with_tool(() => expect_plan(design, expected))
+  expect_plan(design, expected)
 }
 
 test "the long end of the range is named, with the first all-closed note" with scenarios {
   design = """
-    wall 3
-    mouth 17 10
+    {wall_and_mouth}
     bore 540 19
     cut 500 540
-    hole 8 at 385.2
-    hole 9 at 409.35
-    hole 7 at 455
-    note E4 xxo
-    note F#4 xoo
-    note G4 ooo
+    {three_pinned}
     note D5 xxx
     note D4 xxx
     """
@@ -570,21 +518,15 @@ test "the long end of the range is named, with the first all-closed note" with s
     Remaining error: 18.1 cents RMS, +28.4 at worst (+ is sharp).
     These pitches are a model's. Drill undersize, and finish the tuning by hand.
     """
-  with_tool(() => expect_plan(design, expected))
+  expect_plan(design, expected)
 }
 
 test "the short end of the range is named, with no all-closed note" with scenarios {
   design = """
-    wall 3
-    mouth 17 10
+    {wall_and_mouth}
     bore 620 19
     cut 570 600
-    hole 8 at 385.2
-    hole 9 at 409.35
-    hole 7 at 455
-    note E4 xxo
-    note F#4 xoo
-    note G4 ooo
+    {three_pinned}
     """
   expected = """
     Drilling plan for a tube of 570.00 mm from cork to foot. Positions are of hole centers.
@@ -604,7 +546,7 @@ test "the short end of the range is named, with no all-closed note" with scenari
     Remaining error: 5.2 cents RMS, -8.4 at worst (+ is sharp).
     These pitches are a model's. Drill undersize, and finish the tuning by hand.
     """
-  with_tool(() => expect_plan(design, expected))
+  expect_plan(design, expected)
 }
 
 // The first hole can't keep to the mark of a tube that's over 340 mm, and the note wants a longer
@@ -619,32 +561,11 @@ test "the last length that isn't passed over isn't called the end of the range" 
 
 test "six holes are rounded to half millimeters" with scenarios {
   design = """
-    wall 4
-    mouth 19 10.5
+    {d_wall_and_mouth}
     ruler 0.5
-    bore 150 19
-    bore 320 18.5 15.5
-    bore 75 15.5
-    hole 7.5
-    hole 8.5
-    hole 7
-    hole 8
-    hole 9.5
-    hole 6
-    note D4  xxx xxx
-    note E4  xxx xxo
-    note F#4 xxx xoo
-    note G4  xxx ooo
-    note A4  xxo ooo
-    note B4  xoo ooo
-    note C5  oxx ooo
-    note C#5 ooo ooo
-    note D5  oxx xxx
-    note E5  xxx xxo
-    note F#5 xxx xoo
-    note G5  xxx ooo
-    note A5  xxo ooo
-    note B5  xoo ooo
+    {d_bore}
+    {d_holes}
+    {d_chart}
     """
   expected = """
     Drilling plan for a tube of 545.00 mm from cork to foot. Positions are of hole centers.
@@ -677,24 +598,17 @@ test "six holes are rounded to half millimeters" with scenarios {
     Remaining error: 4.6 cents RMS, +10.8 at worst (+ is sharp).
     These pitches are a model's. Drill undersize, and finish the tuning by hand.
     """
-  with_tool(() => expect_plan(design, expected))
+  expect_plan(design, expected)
 }
 
 test "a ruler measures from the foot of the cut tube" with scenarios {
   design = """
-    wall 3
-    mouth 17 10
+    {wall_and_mouth}
     ruler 0.5
     bore 570 19
     cut 520 570
-    hole 8
-    hole 9
-    hole 7
-    note D4 xxx
-    note E4 xxo
-    note F#4 xoo
-    note G4 ooo
-    note G5 ooo
+    {three_holes}
+    {three_hole_chart}
     """
   expected = """
     Drilling plan for a tube of 549.17 mm from cork to foot. Positions are of hole centers.
@@ -717,23 +631,16 @@ test "a ruler measures from the foot of the cut tube" with scenarios {
     Remaining error: 2.2 cents RMS, +3.5 at worst (+ is sharp).
     These pitches are a model's. Drill undersize, and finish the tuning by hand.
     """
-  with_tool(() => expect_plan(design, expected))
+  expect_plan(design, expected)
 }
 
 test "the pitches are for the rounded positions" with scenarios {
   design = """
-    wall 3
-    mouth 17 10
+    {wall_and_mouth}
     ruler 2
     bore 552 19
-    hole 8
-    hole 9
-    hole 7
-    note D4 xxx
-    note E4 xxo
-    note F#4 xoo
-    note G4 ooo
-    note G5 ooo
+    {three_holes}
+    {three_hole_chart}
     """
   expected = """
     Drilling plan for a tube of 552.00 mm from cork to foot. Positions are of hole centers.
@@ -754,23 +661,18 @@ test "the pitches are for the rounded positions" with scenarios {
     Remaining error: 5.1 cents RMS, -8.5 at worst (+ is sharp).
     These pitches are a model's. Drill undersize, and finish the tuning by hand.
     """
-  with_tool(() => expect_plan(design, expected))
+  expect_plan(design, expected)
 }
 
 test "a hole that's already drilled isn't rounded" with scenarios {
   design = """
-    wall 3
-    mouth 17 10
+    {wall_and_mouth}
     ruler 1
     bore 550.3 19
     hole 8
     hole 9
     hole 7 at 455.12
-    note D4 xxx
-    note E4 xxo
-    note F#4 xoo
-    note G4 ooo
-    note G5 ooo
+    {three_hole_chart}
     """
   expected = """
     Drilling plan for a tube of 550.30 mm from cork to foot. Positions are of hole centers.
@@ -791,23 +693,18 @@ test "a hole that's already drilled isn't rounded" with scenarios {
     Remaining error: 2.6 cents RMS, -3.7 at worst (+ is sharp).
     These pitches are a model's. Drill undersize, and finish the tuning by hand.
     """
-  with_tool(() => expect_plan(design, expected))
+  expect_plan(design, expected)
 }
 
 test "a hole is only rounded within its range" with scenarios {
   design = """
-    wall 3
-    mouth 17 10
+    {wall_and_mouth}
     ruler 1
     bore 552 19
     hole 8 at 380 383.8
     hole 9 at 405.2 405.9
     hole 7 at 440 470
-    note D4 xxx
-    note E4 xxo
-    note F#4 xoo
-    note G4 ooo
-    note G5 ooo
+    {three_hole_chart}
     """
   expected = """
     Drilling plan for a tube of 552.00 mm from cork to foot. Positions are of hole centers.
@@ -828,23 +725,16 @@ test "a hole is only rounded within its range" with scenarios {
     Remaining error: 8.9 cents RMS, +12.8 at worst (+ is sharp).
     These pitches are a model's. Drill undersize, and finish the tuning by hand.
     """
-  with_tool(() => expect_plan(design, expected))
+  expect_plan(design, expected)
 }
 
 test "the coarsest ruler has a tick every 5 mm" with scenarios {
   design = """
-    wall 3
-    mouth 17 10
+    {wall_and_mouth}
     ruler 5
     bore 552 19
-    hole 8
-    hole 9
-    hole 7
-    note D4 xxx
-    note E4 xxo
-    note F#4 xoo
-    note G4 ooo
-    note G5 ooo
+    {three_holes}
+    {three_hole_chart}
     """
   expected = """
     Drilling plan for a tube of 552.00 mm from cork to foot. Positions are of hole centers.
@@ -865,28 +755,24 @@ test "the coarsest ruler has a tick every 5 mm" with scenarios {
     Remaining error: 6.4 cents RMS, -8.5 at worst (+ is sharp).
     These pitches are a model's. Drill undersize, and finish the tuning by hand.
     """
-  with_tool(() => expect_plan(design, expected))
+  expect_plan(design, expected)
 }
 
 test "a ruler's step that's out of range is refused" with scenarios {
-  (tube, holes) = ("wall 3\nmouth 17 10\nbore 552 19\n", "hole 8\nhole 9\nhole 7\n")
-  notes = "note D4 xxx\nnote E4 xxo\nnote F#4 xoo\nnote G4 ooo\nnote G5 ooo\n"
+  tube = "{wall_and_mouth}\nbore 552 19"
   reason = "isn't a length from 0.01 to 5.00 mm, with at most two decimals"
   with_tool(() => {
-    expect run_command("-", input: "{tube}ruler 0\n{holes}{notes}")
+    expect run_command("-", input: "{tube}\nruler 0\n{three_holes}\n{three_hole_chart}\n")
       == refusal("line 4: '0' {reason}")
-    expect run_command("-", input: "{tube}{holes}ruler 5.01\n{notes}")
+    expect run_command("-", input: "{tube}\n{three_holes}\nruler 5.01\n{three_hole_chart}\n")
       == refusal("line 7: '5.01' {reason}")
   })
 }
 
 test "the pitch to trim to counts the holes that are already drilled" with scenarios {
   design = """
-    wall 4
-    mouth 19 10.5
-    bore 150 19
-    bore 320 18.5 15.5
-    bore 75 15.5
+    {d_wall_and_mouth}
+    {d_bore}
     bore 30 15.5
     cut 500 575
     hole 7.5 at 250.17
@@ -895,20 +781,7 @@ test "the pitch to trim to counts the holes that are already drilled" with scena
     hole 8 at 383.25
     hole 9.5 at 408.36
     hole 6 at 446.7
-    note D4 xxx xxx
-    note E4 xxx xxo
-    note F#4 xxx xoo
-    note G4 xxx ooo
-    note A4 xxo ooo
-    note B4 xoo ooo
-    note C5 oxx ooo
-    note C#5 ooo ooo
-    note D5 oxx xxx
-    note E5 xxx xxo
-    note F#5 xxx xoo
-    note G5 xxx ooo
-    note A5 xxo ooo
-    note B5 xoo ooo
+    {d_chart}
     """
   expected = """
     Drilling plan for a tube of 546.01 mm from cork to foot. Positions are of hole centers.
@@ -943,24 +816,19 @@ test "the pitch to trim to counts the holes that are already drilled" with scena
     Remaining error: 4.5 cents RMS, +8.3 at worst (+ is sharp).
     These pitches are a model's. Drill undersize, and finish the tuning by hand.
     """
-  with_tool(() => expect_plan(design, expected))
+  expect_plan(design, expected)
 }
 
 test "it doesn't count a hole that has a range or no `at`" with scenarios {
   design = """
-    wall 3
-    mouth 17 10
+    {wall_and_mouth}
     bore 570 19
     cut 549.5
     ruler 0.5
     hole 8 at 385.2
     hole 9 at 400 420
     hole 7
-    note D4 xxx
-    note E4 xxo
-    note F#4 xoo
-    note G4 ooo
-    note G5 ooo
+    {three_hole_chart}
     """
   expected = """
     Drilling plan for a tube of 549.50 mm from cork to foot. Positions are of hole centers.
@@ -983,24 +851,17 @@ test "it doesn't count a hole that has a range or no `at`" with scenarios {
     Remaining error: 2.2 cents RMS, -3.6 at worst (+ is sharp).
     These pitches are a model's. Drill undersize, and finish the tuning by hand.
     """
-  with_tool(() => expect_plan(design, expected))
+  expect_plan(design, expected)
 }
 
 test "a shorter cut isn't made if it's worse once the holes are rounded" with scenarios {
   design = """
-    wall 3
-    mouth 17 10
+    {wall_and_mouth}
     bore 570 19
     cut 520 550
     ruler 5
-    hole 8
-    hole 9
-    hole 7
-    note D4 xxx
-    note E4 xxo
-    note F#4 xoo
-    note G4 ooo
-    note G5 ooo
+    {three_holes}
+    {three_hole_chart}
     """
   expected = """
     Drilling plan for a tube of 550.00 mm from cork to foot. Positions are of hole centers.
@@ -1023,7 +884,7 @@ test "a shorter cut isn't made if it's worse once the holes are rounded" with sc
     Remaining error: 2.6 cents RMS, -3.4 at worst (+ is sharp).
     These pitches are a model's. Drill undersize, and finish the tuning by hand.
     """
-  with_tool(() => expect_plan(design, expected))
+  expect_plan(design, expected)
 }
 
 test "a note that's lost by rounding is doubtful" with scenarios {
@@ -1062,9 +923,7 @@ test "a note that's lost by rounding is doubtful" with scenarios {
     These pitches are a model's. Drill undersize, and finish the tuning by hand.
     """
   design = "{d_flute.utf8_lossy()}note Eb6 oooooo\nruler 0.5"
-  with_tool(() => {
-    expect run_command("-", input: design) == CommandResult { exit_code: 1, stdout: "{expected}\n" }
-  })
+  expect_plan(design, expected, exit_code: 1)
 }
 
 test "so is one that rounding moves to another resonance" with scenarios {
@@ -1102,7 +961,7 @@ test "so is one that rounding moves to another resonance" with scenarios {
     These pitches are a model's. Drill undersize, and finish the tuning by hand.
     """
   design = "{d_flute.utf8_lossy()}note C#6 xooooo\nruler 0.5"
-  with_tool(() => expect_plan(design, expected))
+  expect_plan(design, expected)
 }
 
 test "a mistyped `at` is blamed for the lack of room, and of two that clash, the later"
@@ -1198,7 +1057,7 @@ test "the README's copy for setting `lip` predicts the 570 mm blank" with scenar
     These pitches are a model's. Drill undersize, and finish the tuning by hand.
     """
   expect lip_copies().has(blank)
-  with_tool(() => expect_plan(blank, expected))
+  expect_plan(blank, expected)
 }
 
 // The blank from the README's cut, as it would be played at each stage of the work.

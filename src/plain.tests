@@ -2,7 +2,8 @@ import ./acoustics { Air }
 import ./design as design_file
 import ./flute { Flute }
 import ./pitch
-import ./samples
+import ./helpers/designs { pipe }
+import ./helpers/samples
 import ./textbook
 
 fn frequencies(design: Flute, centers: [Int]) -> List<F64?> {
@@ -18,8 +19,6 @@ fn frequency(text: Str, centers: [Int] = []) -> F64? {
 fn is_within(cents: F64, actual: F64?, expected: F64) -> Bool {
   actual is some(hertz) and pitch.cents(hertz, expected).abs() <= cents
 }
-
-const pipe = "bore 547 19\nwall 3\nmouth 17 10\n"
 
 // By a maker's rule of thumb, half a wave is the 530 mm below the mouth hole, plus about 44 mm for
 // that hole and 6 mm for the foot.

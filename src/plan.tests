@@ -3,7 +3,7 @@ import ./design as design_file
 import ./flute { Cut, Hole, Note, Section, mm_text }
 import ./pitch
 import ./report
-import ./samples
+import ./helpers/samples
 import ./textbook
 
 // A made-up flute whose notes are just what some hidden layout plays, so it can be tuned exactly.

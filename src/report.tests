@@ -1,6 +1,6 @@
 import random
 import ./design as design_file
-import ./samples
+import ./helpers/samples
 
 const two_holes = """
   bore 500 19

@@ -1,5 +1,5 @@
 import ./plain_search
-import ./samples
+import ./helpers/samples
 
 test "the search chooses just what the plain one does" (
   seed: u32,

@@ -1,6 +1,6 @@
 import ./design as design_file
 import ./plain_search
-import ./samples
+import ./helpers/samples
 
 // Whether the table has just what the plain search works out for each layout by itself.
 fn has_plain_errors(design: Flute, centers: [Int], solver: Solver = :lanes) -> Bool {

@@ -1,8 +1,8 @@
 // Made-up flutes, for the tests of several modules.
 import random
-import ./design as design_file
-import ./flute { Flute }
-import ./layout
+import ../design as design_file
+import ../flute { Flute }
+import ../layout
 
 // This lets the tests try holes all along the tube, even beside the mouth hole.
 const anywhere = "at 0 100000"
