@@ -335,216 +335,6 @@ test "the last length that isn't passed over isn't called the end of the range" 
   })
 }
 
-test "six holes are rounded to half millimeters" with scenarios {
-  design = """
-    {d_wall_and_mouth}
-    ruler 0.5
-    {d_bore}
-    {d_holes}
-    {d_chart}
-    """
-  expected = """
-    Drilling plan for a tube of 545.00 mm from cork to foot. Positions are of hole centers.
-
-    hole   diameter  from cork  from mouth  from foot
-    mouth     10.50      19.00        0.00     526.00
-    1          7.50     250.00      231.00     295.00
-    2          8.50     289.50      270.50     255.50
-    3          7.00     324.00      305.00     221.00
-    4          8.00     383.50      364.50     161.50
-    5          9.50     408.50      389.50     136.50
-    6          6.00     446.50      427.50      98.50
-
-    note  fingering  intended Hz  predicted Hz  cents
-    D4    xxxxxx          293.66        293.09   -3.4
-    E4    xxxxxo          329.63        330.12   +2.6
-    F#4   xxxxoo          369.99        369.38   -2.9
-    G4    xxxooo          392.00        390.69   -5.8
-    A4    xxoooo          440.00        440.49   +1.9
-    B4    xooooo          493.88        494.02   +0.5
-    C5    oxxooo          523.25        525.11   +6.1
-    C#5   oooooo          554.37        551.98   -7.5
-    D5    oxxxxx          587.33        591.01  +10.8
-    E5    xxxxxo          659.26        658.52   -1.9
-    F#5   xxxxoo          739.99        740.88   +2.1
-    G5    xxxooo          783.99        785.42   +3.1
-    A5    xxoooo          880.00        879.15   -1.7
-    B5    xooooo          987.77        988.80   +1.8
-
-    Remaining error: 4.6 cents RMS, +10.8 at worst (+ is sharp).
-    These pitches are a model's. Drill undersize, and finish the tuning by hand.
-    """
-  expect_plan(design, expected)
-}
-
-test "a ruler measures from the foot of the cut tube" with scenarios {
-  design = """
-    {wall_and_mouth}
-    ruler 0.5
-    bore 570 19
-    cut 520 570
-    {three_holes}
-    {three_hole_chart}
-    """
-  expected = """
-    Drilling plan for a tube of 549.17 mm from cork to foot. Positions are of hole centers.
-    Cut 20.83 mm off the foot of the 570.00 mm blank.
-    With no finger holes, the cut tube sounds 293.95 Hz.
-
-    hole   diameter  from cork  from mouth  from foot
-    mouth     10.00      17.00        0.00     532.17
-    1          8.00     385.17      368.17     164.00
-    2          9.00     409.17      392.17     140.00
-    3          7.00     455.67      438.67      93.50
-
-    note  fingering  intended Hz  predicted Hz  cents
-    D4    xxx             293.66        293.67    0.0
-    E4    xxo             329.63        329.55   -0.4
-    F#4   xoo             369.99        370.12   +0.6
-    G4    ooo             392.00        392.79   +3.5
-    G5    ooo             783.99        782.53   -3.2
-
-    Remaining error: 2.2 cents RMS, +3.5 at worst (+ is sharp).
-    These pitches are a model's. Drill undersize, and finish the tuning by hand.
-    """
-  expect_plan(design, expected)
-}
-
-test "the pitches are for the rounded positions" with scenarios {
-  design = """
-    {wall_and_mouth}
-    ruler 2
-    bore 552 19
-    {three_holes}
-    {three_hole_chart}
-    """
-  expected = """
-    Drilling plan for a tube of 552.00 mm from cork to foot. Positions are of hole centers.
-
-    hole   diameter  from cork  from mouth  from foot
-    mouth     10.00      17.00        0.00     535.00
-    1          8.00     386.00      369.00     166.00
-    2          9.00     410.00      393.00     142.00
-    3          7.00     456.00      439.00      96.00
-
-    note  fingering  intended Hz  predicted Hz  cents
-    D4    xxx             293.66        292.23   -8.5
-    E4    xxo             329.63        329.10   -2.8
-    F#4   xoo             369.99        369.46   -2.5
-    G4    ooo             392.00        392.05   +0.2
-    G5    ooo             783.99        781.03   -6.5
-
-    Remaining error: 5.1 cents RMS, -8.5 at worst (+ is sharp).
-    These pitches are a model's. Drill undersize, and finish the tuning by hand.
-    """
-  expect_plan(design, expected)
-}
-
-test "a hole that's already drilled isn't rounded" with scenarios {
-  design = """
-    {wall_and_mouth}
-    ruler 1
-    bore 550.3 19
-    hole 8
-    hole 9
-    hole 7 at 455.12
-    {three_hole_chart}
-    """
-  expected = """
-    Drilling plan for a tube of 550.30 mm from cork to foot. Positions are of hole centers.
-
-    hole   diameter  from cork  from mouth  from foot
-    mouth     10.00      17.00        0.00     533.30
-    1          8.00     385.30      368.30     165.00
-    2          9.00     409.30      392.30     141.00
-    3          7.00     455.12      438.12      95.18
-
-    note  fingering  intended Hz  predicted Hz  cents
-    D4    xxx             293.66        293.09   -3.4
-    E4    xxo             329.63        329.74   +0.6
-    F#4   xoo             369.99        370.05   +0.3
-    G4    ooo             392.00        392.69   +3.1
-    G5    ooo             783.99        782.31   -3.7
-
-    Remaining error: 2.6 cents RMS, -3.7 at worst (+ is sharp).
-    These pitches are a model's. Drill undersize, and finish the tuning by hand.
-    """
-  expect_plan(design, expected)
-}
-
-test "a hole is only rounded within its range" with scenarios {
-  design = """
-    {wall_and_mouth}
-    ruler 1
-    bore 552 19
-    hole 8 at 380 383.8
-    hole 9 at 405.2 405.9
-    hole 7 at 440 470
-    {three_hole_chart}
-    """
-  expected = """
-    Drilling plan for a tube of 552.00 mm from cork to foot. Positions are of hole centers.
-
-    hole   diameter  from cork  from mouth  from foot
-    mouth     10.00      17.00        0.00     535.00
-    1          8.00     383.00      366.00     169.00
-    2          9.00     405.90      388.90     146.10
-    3          7.00     456.00      439.00      96.00
-
-    note  fingering  intended Hz  predicted Hz  cents
-    D4    xxx             293.66        292.22   -8.6
-    E4    xxo             329.63        329.08   -2.9
-    F#4   xoo             369.99        372.38  +11.1
-    G4    ooo             392.00        394.91  +12.8
-    G5    ooo             783.99        786.43   +5.4
-
-    Remaining error: 8.9 cents RMS, +12.8 at worst (+ is sharp).
-    These pitches are a model's. Drill undersize, and finish the tuning by hand.
-    """
-  expect_plan(design, expected)
-}
-
-test "the coarsest ruler has a tick every 5 mm" with scenarios {
-  design = """
-    {wall_and_mouth}
-    ruler 5
-    bore 552 19
-    {three_holes}
-    {three_hole_chart}
-    """
-  expected = """
-    Drilling plan for a tube of 552.00 mm from cork to foot. Positions are of hole centers.
-
-    hole   diameter  from cork  from mouth  from foot
-    mouth     10.00      17.00        0.00     535.00
-    1          8.00     387.00      370.00     165.00
-    2          9.00     407.00      390.00     145.00
-    3          7.00     457.00      440.00      95.00
-
-    note  fingering  intended Hz  predicted Hz  cents
-    D4    xxx             293.66        292.23   -8.5
-    E4    xxo             329.63        328.55   -5.7
-    F#4   xoo             369.99        371.52   +7.1
-    G4    ooo             392.00        391.94   -0.2
-    G5    ooo             783.99        780.87   -6.9
-
-    Remaining error: 6.4 cents RMS, -8.5 at worst (+ is sharp).
-    These pitches are a model's. Drill undersize, and finish the tuning by hand.
-    """
-  expect_plan(design, expected)
-}
-
-test "a ruler's step that's out of range is refused" with scenarios {
-  tube = "{wall_and_mouth}\nbore 552 19"
-  reason = "isn't a length from 0.01 to 5.00 mm, with at most two decimals"
-  with_tool(() => {
-    expect run_command("-", input: "{tube}\nruler 0\n{three_holes}\n{three_hole_chart}\n")
-      == refusal("line 4: '0' {reason}")
-    expect run_command("-", input: "{tube}\n{three_holes}\nruler 5.01\n{three_hole_chart}\n")
-      == refusal("line 7: '5.01' {reason}")
-  })
-}
-
 test "the pitch to trim to counts the holes that are already drilled" with scenarios {
   design = """
     {d_wall_and_mouth}
@@ -660,83 +450,6 @@ test "a shorter cut isn't made if it's worse once the holes are rounded" with sc
     Remaining error: 2.6 cents RMS, -3.4 at worst (+ is sharp).
     These pitches are a model's. Drill undersize, and finish the tuning by hand.
     """
-  expect_plan(design, expected)
-}
-
-test "a note that's lost by rounding is doubtful" with scenarios {
-  expected = """
-    Drilling plan for a tube of 545.00 mm from cork to foot. Positions are of hole centers.
-
-    hole   diameter  from cork  from mouth  from foot
-    mouth     10.50      19.00        0.00     526.00
-    1          7.50     250.00      231.00     295.00
-    2          8.50     288.50      269.50     256.50
-    3          7.00     323.00      304.00     222.00
-    4          8.00     385.50      366.50     159.50
-    5          9.50     408.50      389.50     136.50
-    6          6.00     447.50      428.50      97.50
-
-    note  fingering  intended Hz  predicted Hz  cents
-    D4    xxxxxx          293.66        293.10   -3.3
-    E4    xxxxxo          329.63        329.59   -0.2
-    F#4   xxxxoo          369.99        369.33   -3.1
-    G4    xxxooo          392.00        389.27  -12.1
-    A4    xxoooo          440.00        441.08   +4.3
-    B4    xooooo          493.88        495.32   +5.0
-    C5    oxxooo          523.25        524.69   +4.7
-    C#5   oooooo          554.37        552.35   -6.3
-    D5    oxxxxx          587.33        591.01  +10.8
-    E5    xxxxxo          659.26        657.67   -4.2
-    F#5   xxxxoo          739.99        740.83   +2.0
-    G5    xxxooo          783.99        782.69   -2.9
-    A5    xxoooo          880.00        879.43   -1.1
-    B5    xooooo          987.77        990.63   +5.0
-    Eb6   oooooo         1244.51     NOT FOUND      ?
-
-    Remaining error: 5.6 cents RMS, -12.1 at worst (+ is sharp).
-    NOT FOUND: no playable resonance was found near 1 note.
-    Doubtful: Eb6 oooooo changes greatly when the holes are rounded.
-    These pitches are a model's. Drill undersize, and finish the tuning by hand.
-    """
-  design = "{d_flute.utf8_lossy()}note Eb6 oooooo\nruler 0.5"
-  expect_plan(design, expected, exit_code: 1)
-}
-
-test "so is one that rounding moves to another resonance" with scenarios {
-  expected = """
-    Drilling plan for a tube of 545.00 mm from cork to foot. Positions are of hole centers.
-
-    hole   diameter  from cork  from mouth  from foot
-    mouth     10.50      19.00        0.00     526.00
-    1          7.50     253.00      234.00     292.00
-    2          8.50     276.00      257.00     269.00
-    3          7.00     323.50      304.50     221.50
-    4          8.00     389.00      370.00     156.00
-    5          9.50     401.50      382.50     143.50
-    6          6.00     418.50      399.50     126.50
-
-    note  fingering  intended Hz  predicted Hz   cents
-    D4    xxxxxx          293.66        293.02    -3.8
-    E4    xxxxxo          329.63        345.93   +83.6
-    F#4   xxxxoo          369.99        376.34   +29.5
-    G4    xxxooo          392.00        388.89   -13.8
-    A4    xxoooo          440.00        440.44    +1.7
-    B4    xooooo          493.88        510.81   +58.3
-    C5    oxxooo          523.25        520.99    -7.5
-    C#5   oooooo          554.37        552.93    -4.5
-    D5    oxxxxx          587.33        589.93    +7.6
-    E5    xxxxxo          659.26        682.84   +60.9
-    F#5   xxxxoo          739.99        754.31   +33.2
-    G5    xxxooo          783.99        782.18    -4.0
-    A5    xxoooo          880.00        877.94    -4.0
-    B5    xooooo          987.77       1011.87   +41.7
-    C#6   xooooo         1108.73       1011.87  -158.3
-
-    Remaining error: 53.7 cents RMS, -158.3 at worst (+ is sharp).
-    Doubtful: C#6 xooooo changes greatly when the holes are rounded.
-    These pitches are a model's. Drill undersize, and finish the tuning by hand.
-    """
-  design = "{d_flute.utf8_lossy()}note C#6 xooooo\nruler 0.5"
   expect_plan(design, expected)
 }
 

@@ -223,31 +223,3 @@ fn check_ruled_cut(blank: Flute, step: flute.Step) {
     expect plan.unrounded == unruled.centers and plan.trim_pitch == unruled.trim_pitch
   }
 }
-
-// High notes with random fingerings rely on weak resonances, which rounding may lose or bring out.
-test "a report doubts just the notes that rounding finds, loses or moves by over 50 cents" (
-  seed: u32,
-  step: flute.Step,
-) {
-  (made_up, _) = samples.made_up(seed, 2, 4, 12)
-  design = Flute { ..made_up, ruler: step }
-  plan = make(design, :lanes, 0)
-  unrounded = make(made_up, :lanes, 0).frequencies
-
-  var doubts = List<Text>()
-  for i, note in design.notes {
-    is_steady = match (unrounded[i], plan.frequencies[i]) {
-      (some(before), some(after)) => max(before / after, after / before) <= (1.0 / 24.0).exp2()
-      (none, none) => true
-      else => false
-    }
-
-    if is_steady { continue }
-    marks = note.is_open.map(is_open => if is_open { "o" } else { "x" }).join("")
-    doubts.push("Doubtful: {note.name} {marks} changes greatly when the holes are rounded.")
-  }
-
-  lines = report.text(design, plan).lines().map(line => Text(line))
-  expect lines.count(line => line.starts_with("Doubtful")) == doubts.size
-  expect lines[..lines.size - 1].last_items(doubts.size) == doubts
-}

@@ -2,7 +2,7 @@ import random
 import ./design as design_file
 import ./helpers/samples
 
-const two_holes = """
+pub const two_holes = """
   bore 500 19
   wall 3
   mouth 17 10
@@ -59,31 +59,6 @@ test "if no note was found, no error is claimed" {
 
   report = text(tube, plan)
   expect report.contains("near 4 notes") and not report.contains("Remaining error")
-}
-
-// 50 cents above 880 Hz is 905.786 Hz, and 50 below 1000 is 971.532.
-test "a note is doubtful if rounding finds it, loses it or moves it over 50 cents either way" {
-  tube = design_file.parse(two_holes)
-  plan = Plan {
-    tube,
-    centers: [300_00, 410_00],
-    unrounded: [300_07, 409_98],
-    frequencies: [440.0, 905.79, 971.53, none],
-    unrounded_frequencies: [none, 880.0, 1000.0, 220.0],
-    trim_pitch: none,
-  }
-
-  expect text(tube, plan).ends_with("""
-    NOT FOUND: no playable resonance was found near 1 note.
-    Doubtful: A4 xx changes greatly when the holes are rounded.
-    Doubtful: A5 xo changes greatly when the holes are rounded.
-    Doubtful: 1000 oo changes greatly when the holes are rounded.
-    Doubtful: A3 ox changes greatly when the holes are rounded.
-    These pitches are a model's. Drill undersize, and finish the tuning by hand.
-
-    """)
-  steady = Plan { ..plan, frequencies: [none, 905.78, 971.54, 220.0] }
-  expect not text(tube, steady).contains("Doubtful")
 }
 
 // Whether a printed number is this value, rounded to the nearest `unit`.
