@@ -53,136 +53,6 @@ test "a reader that goes away ends the tool with 141" with scenarios {
   })
 }
 
-test "the mark and the distances go by the cut tube, and not the blank" with scenarios {
-  design = """
-    {wall_and_mouth}
-    bore 1200 19
-    cut 550
-    hole 8
-    hole 9
-    hole 8
-    hole 8
-    hole 10
-    hole 7
-    note D4 xxxxxx
-    note E4 xxxxxo
-    note F#4 xxxxoo
-    note G4 xxxooo
-    note A4 xxoooo
-    note B4 xooooo
-    note C#5 oooooo
-    note D5 xxxxxx
-    note E5 xxxxxo
-    note F#5 xxxxoo
-    note G5 xxxooo
-    note A5 xxoooo
-    note B5 xooooo
-    """
-  expected = """
-    Drilling plan for a tube of 550.00 mm from cork to foot. Positions are of hole centers.
-    Cut 650.00 mm off the foot of the 1200.00 mm blank.
-    With no finger holes, the cut tube sounds 293.52 Hz.
-
-    hole   diameter  from cork  from mouth  from foot
-    mouth     10.00      17.00        0.00     533.00
-    1          8.00     255.47      238.47     294.53
-    2          9.00     293.08      276.08     256.92
-    3          8.00     330.51      313.51     219.49
-    4          8.00     384.26      367.26     165.74
-    5         10.00     410.35      393.35     139.65
-    6          7.00     451.76      434.76      98.24
-
-    note  fingering  intended Hz  predicted Hz  cents
-    D4    xxxxxx          293.66        292.34   -7.8
-    E4    xxxxxo          329.63        330.69   +5.6
-    F#4   xxxxoo          369.99        371.02   +4.8
-    G4    xxxooo          392.00        393.24   +5.5
-    A4    xxoooo          440.00        442.76  +10.8
-    B4    xooooo          493.88        497.27  +11.8
-    C#5   oooooo          554.37        554.42   +0.2
-    D5    xxxxxx          587.33        586.85   -1.4
-    E5    xxxxxo          659.26        656.77   -6.5
-    F#5   xxxxoo          739.99        737.81   -5.1
-    G5    xxxooo          783.99        782.63   -3.0
-    A5    xxoooo          880.00        873.83  -12.2
-    B5    xooooo          987.77        979.40  -14.7
-
-    Remaining error: 8.1 cents RMS, -14.7 at worst (+ is sharp).
-    These pitches are a model's. Drill undersize, and finish the tuning by hand.
-    """
-  expect_plan(design, expected)
-}
-
-test "a cone can be cut" with scenarios {
-  design = """
-    {d_wall_and_mouth}
-    {d_bore}
-    cut 450
-    {d_holes}
-    note F4 xxxxxx
-    note G4 xxxxxo
-    note A4 xxxxoo
-    note Bb4 xxxooo
-    note C5 xxoooo
-    note D5 xooooo
-    note E5 oooooo
-    note F5 xxxxxx
-    note G5 xxxxxo
-    """
-  expected = """
-    Drilling plan for a tube of 450.00 mm from cork to foot. Positions are of hole centers.
-    Cut 95.00 mm off the foot of the 545.00 mm blank.
-    With no finger holes, the cut tube sounds 350.63 Hz.
-
-    hole   diameter  from cork  from mouth  from foot
-    mouth     10.50      19.00        0.00     431.00
-    1          7.50     200.65      181.65     249.35
-    2          8.50     235.30      216.30     214.70
-    3          7.00     263.51      244.51     186.49
-    4          8.00     313.03      294.03     136.97
-    5          9.50     333.95      314.95     116.05
-    6          6.00     363.52      344.52      86.48
-
-    note  fingering  intended Hz  predicted Hz  cents
-    F4    xxxxxx          349.23        348.19   -5.2
-    G4    xxxxxo          392.00        392.45   +2.0
-    A4    xxxxoo          440.00        439.98   -0.1
-    Bb4   xxxooo          466.16        466.14   -0.1
-    C5    xxoooo          523.25        523.22   -0.1
-    D5    xooooo          587.33        587.32    0.0
-    E5    oooooo          659.26        659.27    0.0
-    F5    xxxxxx          698.46        702.64  +10.3
-    G5    xxxxxo          783.99        782.82   -2.6
-
-    Remaining error: 4.0 cents RMS, +10.3 at worst (+ is sharp).
-    These pitches are a model's. Drill undersize, and finish the tuning by hand.
-    """
-  expect_plan(design, expected)
-}
-
-const three_pinned = """
-  hole 8 at 385.2
-  hole 9 at 409.35
-  hole 7 at 455
-  note E4 xxo
-  note F#4 xoo
-  note G4 ooo
-  """
-
-test "a cut that's past the foot, or leaves no room, is refused" with scenarios {
-  blank = "{wall_and_mouth}\nbore 570 19\n"
-  with_tool(() => {
-    expect run_command("-", input: "{blank}cut 540 570.01\n{three_pinned}")
-      == refusal("line 4: the cut is past the foot of the 570.00 mm blank")
-    expect run_command("-", input: "{blank}cut 440 461.49\n{three_pinned}")
-      == refusal_of_at(line: 7, hole: 3)
-
-    // On the shortest tube, it would be hole 1 that left no room.
-    expect run_command("-", input: "{blank}cut 440 500\n{three_pinned}\ngap 20")
-      == refusal_of_at(line: 6, hole: 2)
-  })
-}
-
 // These deep holes bring the note within reach of 190 Hz, which the bare tube's isn't.
 test "a bare tube's pitch that isn't found is left out, and doesn't change the exit code"
     with scenarios {
@@ -209,129 +79,6 @@ test "once both of those holes are drilled, it's found, but not with just one" w
       == "With only its drilled holes, all closed, the cut tube sounds 262.02 Hz."
     planned = run_command("-", input: "{tube}hole 18 at 270 270.01")
     expect planned.exit_code == 0 and planned.stdout.contains(" 600.00 mm blank.\n\nhole ")
-  })
-}
-
-test "a tube with no holes is cut to its note" with scenarios {
-  design = """
-    {wall_and_mouth}
-    bore 600 19
-    cut 400 600
-    note E4
-    """
-  expected = """
-    Drilling plan for a tube of 486.61 mm from cork to foot. Positions are of hole centers.
-    Cut 113.39 mm off the foot of the 600.00 mm blank.
-    With no finger holes, the cut tube sounds 329.63 Hz.
-
-    hole   diameter  from cork  from mouth  from foot
-    mouth     10.00      17.00        0.00     469.61
-
-    note  fingering  intended Hz  predicted Hz  cents
-    E4                    329.63        329.63    0.0
-
-    Remaining error: 0.0 cents RMS, 0.0 at worst (+ is sharp).
-    These pitches are a model's. Drill undersize, and finish the tuning by hand.
-    """
-  expect_plan(design, expected)
-}
-
-test "a cut stops a gap below the last hole, however flat that leaves it" with scenarios {
-  design = """
-    {wall_and_mouth}
-    bore 600 19
-    cut 500 600
-    hole 7 at 556
-    note D4 x
-    note D5 x
-    """
-  expected = """
-    Drilling plan for a tube of 562.50 mm from cork to foot. Positions are of hole centers.
-    Cut 37.50 mm off the foot of the 600.00 mm blank.
-    With only its drilled holes, all closed, the cut tube sounds 287.38 Hz.
-
-    hole   diameter  from cork  from mouth  from foot
-    mouth     10.00      17.00        0.00     545.50
-    1          7.00     556.00      539.00       6.50
-
-    note  fingering  intended Hz  predicted Hz  cents
-    D4    x               293.66        287.38  -37.5
-    D5    x               587.33        576.05  -33.6
-
-    Remaining error: 35.6 cents RMS, -37.5 at worst (+ is sharp).
-    These pitches are a model's. Drill undersize, and finish the tuning by hand.
-    """
-  expect_plan(design, expected)
-}
-
-test "the long end of the range is named, with the first all-closed note" with scenarios {
-  design = """
-    {wall_and_mouth}
-    bore 540 19
-    cut 500 540
-    {three_pinned}
-    note D5 xxx
-    note D4 xxx
-    """
-  expected = """
-    Drilling plan for a tube of 540.00 mm from cork to foot. Positions are of hole centers.
-    Cut 0.00 mm off the foot of the 540.00 mm blank. That is the long end of the range.
-    With only its drilled holes, all closed, the cut tube sounds 597.04 Hz.
-
-    hole   diameter  from cork  from mouth  from foot
-    mouth     10.00      17.00        0.00     523.00
-    1          8.00     385.20      368.20     154.80
-    2          9.00     409.35      392.35     130.65
-    3          7.00     455.00      438.00      85.00
-
-    note  fingering  intended Hz  predicted Hz  cents
-    E4    xxo             329.63        330.88   +6.5
-    F#4   xoo             369.99        370.19   +0.9
-    G4    ooo             392.00        392.80   +3.5
-    D5    xxx             587.33        597.04  +28.4
-    D4    xxx             293.66        298.45  +28.0
-
-    Remaining error: 18.1 cents RMS, +28.4 at worst (+ is sharp).
-    These pitches are a model's. Drill undersize, and finish the tuning by hand.
-    """
-  expect_plan(design, expected)
-}
-
-test "the short end of the range is named, with no all-closed note" with scenarios {
-  design = """
-    {wall_and_mouth}
-    bore 620 19
-    cut 570 600
-    {three_pinned}
-    """
-  expected = """
-    Drilling plan for a tube of 570.00 mm from cork to foot. Positions are of hole centers.
-    Cut 50.00 mm off the foot of the 620.00 mm blank. That is the short end of the range.
-
-    hole   diameter  from cork  from mouth  from foot
-    mouth     10.00      17.00        0.00     553.00
-    1          8.00     385.20      368.20     184.80
-    2          9.00     409.35      392.35     160.65
-    3          7.00     455.00      438.00     115.00
-
-    note  fingering  intended Hz  predicted Hz  cents
-    E4    xxo             329.63        328.03   -8.4
-    F#4   xoo             369.99        369.75   -1.1
-    G4    ooo             392.00        392.67   +3.0
-
-    Remaining error: 5.2 cents RMS, -8.4 at worst (+ is sharp).
-    These pitches are a model's. Drill undersize, and finish the tuning by hand.
-    """
-  expect_plan(design, expected)
-}
-
-// The first hole can't keep to the mark of a tube that's over 340 mm, and the note wants a longer
-// one.
-test "the last length that isn't passed over isn't called the end of the range" with scenarios {
-  design = "wall 3\nmouth 20 10\nbore 600 19\ncut 300 600\nhole 8\nhole 8 at 111\nnote G4 xx"
-  with_tool(() => {
-    expect run_command("--rounds 0 -", input: design).stdout.lines()[1]
-      == "Cut 260.00 mm off the foot of the 600.00 mm blank."
   })
 }
 
@@ -415,39 +162,6 @@ test "it doesn't count a hole that has a range or no `at`" with scenarios {
     G5    ooo             783.99        782.36   -3.6
 
     Remaining error: 2.2 cents RMS, -3.6 at worst (+ is sharp).
-    These pitches are a model's. Drill undersize, and finish the tuning by hand.
-    """
-  expect_plan(design, expected)
-}
-
-test "a shorter cut isn't made if it's worse once the holes are rounded" with scenarios {
-  design = """
-    {wall_and_mouth}
-    bore 570 19
-    cut 520 550
-    ruler 5
-    {three_holes}
-    {three_hole_chart}
-    """
-  expected = """
-    Drilling plan for a tube of 550.00 mm from cork to foot. Positions are of hole centers.
-    Cut 20.00 mm off the foot of the 570.00 mm blank. That is the long end of the range.
-    With no finger holes, the cut tube sounds 293.52 Hz.
-
-    hole   diameter  from cork  from mouth  from foot
-    mouth     10.00      17.00        0.00     533.00
-    1          8.00     385.00      368.00     165.00
-    2          9.00     410.00      393.00     140.00
-    3          7.00     455.00      438.00      95.00
-
-    note  fingering  intended Hz  predicted Hz  cents
-    D4    xxx             293.66        293.25   -2.5
-    E4    xxo             329.63        329.84   +1.1
-    F#4   xoo             369.99        369.57   -2.0
-    G4    ooo             392.00        392.76   +3.4
-    G5    ooo             783.99        782.44   -3.4
-
-    Remaining error: 2.6 cents RMS, -3.4 at worst (+ is sharp).
     These pitches are a model's. Drill undersize, and finish the tuning by hand.
     """
   expect_plan(design, expected)

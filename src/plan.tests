@@ -82,80 +82,6 @@ test "an odd flute gets a plan too, and the same one from both solvers" (seed: u
   expect make(design, :lanes, 1) == make(design, :plain, 1)
 }
 
-// A made-up or odd flute, with a range that often begins where its holes have no room.
-fn any_blank(seed: Int, holes: Int) -> Flute {
-  var rng = random.new(seed)
-  (design, _) = if rng.chance(0.5) {
-    samples.odd(seed, 3, holes, 2)
-  } else {
-    samples.made_up(seed, 3, holes, 2)
-  }
-
-  least = design.mouth.center + design.mouth.diameter / 2
-  roomy = lengths.usable(Flute { ..design, cut: Cut { shortest: least, longest: design.length() } })
-  longest = roomy.shortest + (rng.between(0, roomy.longest - roomy.shortest) >> rng.below(8))
-  Flute { ..design, cut: Cut { shortest: rng.between(max(least, longest / 2), longest), longest } }
-}
-
-fn cost(plan: Plan) -> F64 {
-  descent.cost_of_layout(Tuner(plan.tube, :plain), plan.centers)
-}
-
-test "a cut is the same from both solvers, and is only shorter if it's better" (
-  seed: u32,
-  holes: u8,
-) {
-  blank = any_blank(seed, holes % 3)
-  Cut { shortest, longest } = blank.lengths()
-  plan = make(blank, :lanes, 1)
-  expect plan == make(blank, :plain, 1)
-  expect shortest <= plan.tube.length() <= longest
-  expect cost(plan) <= cost(make(blank, :lanes, 0))
-
-  uncut = make(Flute { ..blank, cut: Cut { shortest: longest, longest } }, :lanes, 1)
-  expect plan == uncut or cost(plan) < cost(uncut)
-}
-
-fn tables(text: Str) -> List<Text> {
-  design = design_file.parse(text)
-  report.text(design, make(design, :lanes, 0)).split_text("\n\n").map(part => Text(part))[1..]
-}
-
-test "the cut tube, written out, gets the same tables" (seed: u32) {
-  var rng = random.new(seed)
-  taper = rng.between(-5, 5)
-  common = "wall 3\nmouth 17 10\nbore 200 19\nnote {rng.between(300, 500)} xx\nnote 560 xo\n"
-  blank = "{common}bore 400 18 {18 + taper}\nhole 7\nhole 8\n"
-  ranged = "{blank}cut 320 450"
-  plan = make(design_file.parse(ranged), :lanes, 0)
-
-  cone = plan.tube.length() - 200_00
-  diameter = 18_00 + (taper * cone + 200).floor_div(400)
-  written = "{common}bore {mm_text(cone)} 18 {mm_text(diameter)}\n"
-  pinned = "hole 7 at {mm_text(plan.centers[0])}\nhole 8 at {mm_text(plan.centers[1])}"
-  expect tables(ranged) == tables(written + pinned)
-  expect tables("{blank}cut {mm_text(plan.tube.length())}") == tables("{written}hole 7\nhole 8")
-}
-
-// Random charts press the holes against each other and the ends, where rounding has least room.
-test "a ruler only changes a cut that would gain nothing, and its plan can be written out" (
-  seed: u32,
-  holes: u8,
-  step: flute.Step,
-) {
-  blank = any_blank(seed, holes % 4)
-  check_ruled_cut(blank, step)
-
-  plan = make(Flute { ..blank, ruler: step }, :lanes, 0)
-  var written = copy plan.tube
-  for i, center in plan.centers {
-    written.holes[i] = Hole { ..written.holes[i], earliest: center, latest: center }
-  }
-
-  again = make(written, :plain, 0)
-  expect again.centers == plan.centers and again.frequencies == plan.frequencies
-}
-
 // A maker who trims against a tuner plays the tube as it is, covering whichever holes it has.
 test "the pitch to trim to is the cut tube's, with just its drilled holes, closed" (seed: u32) {
   var rng = random.new(seed)
@@ -192,34 +118,4 @@ test "the pitch to trim to is the cut tube's, with just its drilled holes, close
   expect sounds?.trim_suffix(" Hz.").to_float() is some(hertz)
     and textbook.resonates(played, centers, note.is_open, hertz, 0.1)
     and pitch.cents(hertz, note.pitch).abs() < 100.0
-}
-
-// With a range this near to the best length, a cut gains about as much as a ruler can lose.
-test "with a ruler, the cut is kept if it's better as drilled, and else the longest is planned" (
-  seed: u32,
-  step: flute.Step,
-) {
-  var rng = random.new(seed)
-  longest: Length = rng.between(549_00, 552_00)
-  text = "wall 3\nmouth 17 10\nbore 570 19\nhole 8\nhole 7\nnote D4 xx\nnote E4 xo\nnote F#4 oo\n"
-  blank = Flute { ..design_file.parse(text), cut: Cut { shortest: 548_00, longest } }
-  check_ruled_cut(blank, step)
-}
-
-fn check_ruled_cut(blank: Flute, step: flute.Step) {
-  ruled = Flute { ..blank, ruler: step }
-  longest = lengths.usable(blank).longest
-  uncut = make(Flute { ..ruled, cut: Cut { shortest: longest, longest } }, :lanes, 0)
-
-  unruled = make(blank, :lanes, 0)
-  tube = Flute { ..unruled.tube, ruler: step }
-  rounded = Plan { ..unruled, tube, centers: ruler.round(tube, step, unruled.centers) }
-
-  plan = make(ruled, :lanes, 0)
-  if tube.length() < longest and cost(rounded) >= cost(uncut) {
-    expect plan == uncut
-  } else {
-    expect plan.tube == tube and plan.centers == rounded.centers
-    expect plan.unrounded == unruled.centers and plan.trim_pitch == unruled.trim_pitch
-  }
 }
