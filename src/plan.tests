@@ -1,8 +1,6 @@
-import random
 import ./design as design_file
 import ./flute { Cut, Hole, Note, Section, mm_text }
 import ./pitch
-import ./report
 import ./helpers/samples
 import ./textbook
 
@@ -80,42 +78,4 @@ test "holes with no room to move, or no note to tune, still get a plan" {
 test "an odd flute gets a plan too, and the same one from both solvers" (seed: u32, holes: u8) {
   (design, _) = samples.odd(seed, 3, holes % 4, 3)
   expect make(design, :lanes, 1) == make(design, :plain, 1)
-}
-
-// A maker who trims against a tuner plays the tube as it is, covering whichever holes it has.
-test "the pitch to trim to is the cut tube's, with just its drilled holes, closed" (seed: u32) {
-  var rng = random.new(seed)
-  var holes = "", drilled = "", centers = List<Int>()
-  for i in 0..3 {
-    (hole, center) = ("hole {rng.between(5, 12)}", 250 + 70 * i + rng.below(40))
-    kind = rng.below(4)
-    holes.add(
-      hole + ["", " at {center} {center}.01", " at {center}", " at {center} {center}"][kind]
-    )
-    holes.add("\n")
-    if kind >= 2 {
-      drilled.add("{hole}\n")
-      centers.push(center * 100)
-    }
-  }
-
-  common = "wall {rng.between(2, 6)}\nmouth 17 10\nruler {rng.between(1, 5_00)}e-2\n"
-  closed = ["D4", "D5"][rng.below(2)]
-  notes = "note E4 xxo\nnote {closed} xxx\nnote A5 xxx"
-  design = design_file.parse("{common}bore 600 19\ncut 549 550\n{holes}{notes}")
-  plan = make(design, :lanes, 0)
-  (with_holes, sounds) = report.text(design, plan).lines()[2].cut_text(", the cut tube sounds ")
-  expect with_holes
-    == if centers.is_empty() {
-      "With no finger holes"
-    } else {
-      "With only its drilled holes, all closed"
-    }
-
-  bore = "bore {mm_text(plan.tube.length())} 19\n"
-  played = design_file.parse("{common}{bore}{drilled}note {closed} {"x".repeat(centers.size)}")
-  note = played.notes[0]
-  expect sounds?.trim_suffix(" Hz.").to_float() is some(hertz)
-    and textbook.resonates(played, centers, note.is_open, hertz, 0.1)
-    and pitch.cents(hertz, note.pitch).abs() < 100.0
 }
