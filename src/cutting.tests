@@ -92,12 +92,12 @@ test "with the holes pinned, the search does as well as trying every length" {
   expect not every_length.any(choice => choice.beats(found))
 }
 
-test "of equal costs it takes the longest tube, even across bands" {
+test "of equal costs the search takes the longest tube, even across bands" {
   design = design_file.parse("wall 3\nmouth 17 10\nbore 600 19\ncut 100 555.55\nnote 20")
   expect chosen(design, each(0, 3)).length == 555_55
 }
 
-test "it reaches each length in a tiny range, and on either side of a band's end" {
+test "the search reaches each length in a tiny range, and on either side of a band's end" {
   range = each("486.6 486.61", "486.61 486.62", "486.55 486.7", "400 729.91", "400 729.93")
   design = design_file.parse("wall 3\nmouth 17 10\nbore 800 19\ncut {range}\nnote E4")
   expect chosen(design, 0).length == 486_61

@@ -18,14 +18,14 @@ test "the lanes give the plain version's answers exactly" (
   expect agrees(design, centers, design.notes.size)
 }
 
-test "they agree for full and partial batches, where some notes are found and some aren't" {
+test "the lanes match the plain version in full and partial batches, with some notes not found" {
   (design, centers) = samples.made_up(1, 50, 12, 3 * batch_size)
   found = resonances(design, centers, acoustics.fingerings(design, Air.inside(design)))
   expect found.has(none) and found.count(root => root is not none) > 2 * batch_size
   for count in 0..=design.notes.size { expect agrees(design, centers, count) }
 }
 
-test "they agree when sections differ in length, and holes are on or beside their joints" {
+test "the lanes match the plain version with holes on or beside the joints of unequal sections" {
   bore =
     "bore 17 19\n{"bore 50 19 18\nbore 50 18 19\nbore 0.05 19 17\nbore 19.95 17 19\n".repeat(4)}"
   design = design_file.parse(

@@ -8,7 +8,7 @@ fn is_near(step: [F64], expected: [F64]) -> Bool {
 // Two independent unknowns, which would like to move by 3 and by -1.
 fn two_unknowns() -> Equations { Equations([1.0, 0.0, 0.0, 1.0], [-3.0, 1.0]) }
 
-test "with no limits, it removes the errors" {
+test "with no limits, a step removes the errors" {
   expect is_near(two_unknowns().step(1e-9, []), [3.0, -1.0])
 }
 

@@ -15,7 +15,7 @@ test "a length with no room for the holes is passed over" {
 }
 
 // The first hole can't be past 100 mm, which is the mark of a 340 mm tube.
-test "so is one whose mark can't be kept, unless that's so of them all" {
+test "a length whose mark can't be kept is passed over, unless that's so of them all" {
   holes: List<Text> = ["hole 8", "hole 8 at 111"]
   expect usable(blank(holes, 300_00, 600_00)) == Cut { shortest: 300_00, longest: 340_00 }
   expect usable(blank(holes, 340_00, 600_00)) == Cut { shortest: 340_00, longest: 340_00 }

@@ -13,7 +13,7 @@ test "a number is remembered once it has been found twice" {
   expect memo.get(key) == 7.5
 }
 
-test "another key with the very same hash doesn't get it" {
+test "a key doesn't get the number of another with the very same hash" {
   var memo = Memo(2, 100)
   key = Key([100, 200], [1, 2, 3])
   for _ in 0..2 { memo.tell(key, 7.5) }

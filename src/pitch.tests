@@ -24,7 +24,7 @@ test "an offset is in cents" {
   expect reads_as("F#4-13.7", 367.08)
 }
 
-test "anything else is refused" {
+test "a word that isn't a note's name or an audible frequency is refused" {
   word = each("", "A", "H4", "A#", "A44", "A4+", "A4+nan", "A4+1e9", "0", "-440", "nan", "inf", "é")
   expect read(word, 440.0) is none
 }

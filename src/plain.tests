@@ -20,6 +20,18 @@ fn is_within(cents: F64, actual: F64?, expected: F64) -> Bool {
   actual is some(hertz) and pitch.cents(hertz, expected).abs() <= cents
 }
 
+fn finds_only_resonances_of_odd_flute(seed: Int) -> Bool {
+  (design, centers) = samples.odd(seed, 1 + seed % 6, seed % 9, 8)
+  for i, found in frequencies(design, centers) {
+    hertz = found else continue
+    if not textbook.resonates(design, centers, design.notes[i].is_open, hertz, 0.05) {
+      return false
+    }
+  }
+
+  true
+}
+
 // By a maker's rule of thumb, half a wave is the 530 mm below the mouth hole, plus about 44 mm for
 // that hole and 6 mm for the foot.
 test "a plain pipe sounds the harmonics that its length suggests" {
@@ -30,7 +42,7 @@ test "a plain pipe sounds the harmonics that its length suggests" {
   }
 }
 
-test "the answer doesn't depend on the intended pitch, within half an octave" {
+test "the pitch that's found doesn't depend on the intended pitch, within half an octave" {
   exact = frequency("{pipe}note D4") else panic("the pipe is in D")
   expect is_within(0.005, frequency("{pipe}note {each("A3", "C4", "E4", "G4")}"), exact)
 }
@@ -101,32 +113,20 @@ test "every pitch that's found is a resonance of the textbook model" (
   }
 }
 
-fn finds_only_resonances_of_odd_flute(seed: Int) -> Bool {
-  (design, centers) = samples.odd(seed, 1 + seed % 6, seed % 9, 8)
-  for i, found in frequencies(design, centers) {
-    hertz = found else continue
-    if not textbook.resonates(design, centers, design.notes[i].is_open, hertz, 0.05) {
-      return false
-    }
-  }
-
-  true
-}
-
-test "so it is on an odd flute" (seed: u32) {
+test "every pitch that's found on an odd flute is a resonance" (seed: u32) {
   set_time_limit(120s)
   expect finds_only_resonances_of_odd_flute(seed)
 }
 
-test "and on one with a cone of exactly 45 degrees, wherever a hole cuts that" {
+test "each pitch is a resonance when a hole cuts a cone of exactly 45 degrees" {
   expect finds_only_resonances_of_odd_flute(each(399, 3653, 5074))
 }
 
-test "and on one with two resonances that are 0.02 cents apart" {
+test "each pitch is a resonance when two of them are 0.02 cents apart" {
   expect finds_only_resonances_of_odd_flute(41_297)
 }
 
-test "and on a 41 m tube, where a steep secant takes a tiny step short of the root" {
+test "each pitch is a resonance on a 41 m tube, where a steep secant steps short of the root" {
   expect finds_only_resonances_of_odd_flute(55_306)
 }
 

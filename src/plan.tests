@@ -30,14 +30,14 @@ test "the search finds a hidden layout that's in tune" {
   expect is_in_tune(design, make(design, :lanes, default_rounds))
 }
 
-test "it does so with thirty fingerings and fifty sections" {
+test "the search finds a hidden layout with thirty fingerings and fifty sections" {
   set_time_limit(120s)
   design = tunable(1, 50, 10, 30)
   expect is_in_tune(design, make(design, :lanes, 8))
 }
 
 // A tube of twice the hidden length nearly plays the chart too, in a higher register.
-test "it finds a hidden length too, in a range of over an octave" {
+test "the search finds a hidden length, in a range of over an octave" {
   set_time_limit(120s)
   hidden = tunable(each(0..4), 3, 4, 10)
   (start, end) = (hidden.length(), hidden.length() * 11 / 5)

@@ -14,7 +14,7 @@ test "the search chooses just what the plain one does" (
 }
 
 // Random charts have many valleys, so some of these find a better layout in the middle of a batch.
-test "it does so when rounds are run in batches" {
+test "the search chooses just what the plain one does when rounds are run in batches" {
   set_time_limit(120s)
   (design, first) = samples.made_up(each(0..6), 2, 3, 4)
   expect best_centers(Tuner(design, :lanes), first, 30)

@@ -6,11 +6,11 @@ fn error_at(half_turns: F32) -> F64 {
   min(same, negated)
 }
 
-test "they match the library's, to an F32's precision" {
+test "the sines and cosines match the library's, to an F32's precision" {
   for i in -20_000..=20_000 { expect error_at(F32(i) / 4000.0) < 3e-7 }
 }
 
-test "they match at large angles too" (thousandths: i32) {
+test "the sines and cosines match the library's at large angles" (thousandths: i32) {
   expect error_at(F32(thousandths) / 1000.0) < 3e-7
 }
 

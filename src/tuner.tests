@@ -35,14 +35,14 @@ test "each nudged layout has exactly its own errors" (
   expect has_plain_errors(design, centers)
 }
 
-test "so it has when the holes and notes fill every lane, or don't fit in one go" {
+test "nudged layouts have their own errors when the holes and notes fill or overflow the lanes" {
   set_time_limit(120s)
   (holes, notes) = each((15, 32), (16, 33), (31, 3), (12, 30), (6, 14))
   (design, centers) = samples.made_up(3, 9, holes, notes)
   expect has_plain_errors(design, centers)
 }
 
-test "and when a nudge starts on a joint, ends on one or crosses some" {
+test "a nudged layout has its own errors when the nudge starts on, ends on or crosses a joint" {
   sections = "bore 50 19 18\nbore 50 18 19\nbore 0.05 19 17\nbore 19.95 17 19\n".repeat(4)
   design = design_file.parse(
     "bore 17 19\n{sections}wall 3\nmouth 17 10\nhole 8\nhole 7\nnote E4 xx\nnote G4 xo\nnote C7 ox"
