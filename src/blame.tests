@@ -3,7 +3,7 @@ import random
 import server/scenarios { run_command }
 import ./design as design_file
 import ./helpers/command { refusal, refusal_of_at, with_tool }
-import ./helpers/designs { one_octave, pipe }
+import ./helpers/designs { one_octave, pipe, wall_and_mouth }
 
 // Whether the holes fit with only the first few `at`s, by packing them toward the mouth hole.
 fn fit_with_ats(design: Flute, count: Int) -> Bool {
@@ -46,6 +46,14 @@ test "no `at` is blamed if the holes wouldn't fit without any" with scenarios {
       == refusal("the holes don't fit on the tube: there's no room for hole 1")
     expect run_command("-", input: "{pipe}{holes.replace(" 99", " 40")}cut 30 58")
       == refusal_of_at(line: 6, hole: 3)
+  })
+}
+
+test "if no hole has an `at`, the one where packing from the foot stops is named" with scenarios {
+  design = "{wall_and_mouth}\nbore 57.99 19\nhole 8\nhole 8\nhole 8\nnote C7 xxx\n"
+  with_tool(() => {
+    expect run_command("-", input: design)
+      == refusal("the holes don't fit on the tube: there's no room for hole 1")
   })
 }
 

@@ -347,6 +347,32 @@ test "the last length that isn't passed over isn't called the end of the range" 
   })
 }
 
+test "a cut may count on a sliver of the next section" with scenarios {
+  design = """
+    {wall_and_mouth}
+    bore 548 19
+    bore 5 14
+    bore 50 19
+    cut 500 599
+    note D4
+    """
+  expected = """
+    Drilling plan for a tube of 548.01 mm from cork to foot. Positions are of hole centers.
+    Cut 54.99 mm off the foot of the 603.00 mm blank.
+    With no finger holes, the cut tube sounds 293.31 Hz.
+
+    hole   diameter  from cork  from mouth  from foot
+    mouth     10.00      17.00        0.00     531.01
+
+    note  fingering  intended Hz  predicted Hz  cents
+    D4                    293.66        293.31   -2.1
+
+    Remaining error: 2.1 cents RMS, -2.1 at worst (+ is sharp).
+    These pitches are a model's. Drill undersize, and finish the tuning by hand.
+    """
+  expect_plan(design, expected)
+}
+
 test "a cut is the same from both solvers, and is only shorter if it's better" (
   seed: u32,
   holes: u8,
@@ -406,6 +432,40 @@ test "a shorter cut isn't made if it's worse once the holes are rounded" with sc
     G5    ooo             783.99        782.44   -3.4
 
     Remaining error: 2.6 cents RMS, -3.4 at worst (+ is sharp).
+    These pitches are a model's. Drill undersize, and finish the tuning by hand.
+    """
+  expect_plan(design, expected)
+}
+
+test "a ruled plan may be for the last length that isn't passed over" with scenarios {
+  design = """
+    wall 3
+    mouth 20 10
+    bore 400 19
+    cut 320 400
+    ruler 2
+    hole 8
+    hole 8 at 111
+    hole 8
+    note 463 xxx
+    note 520 xxo
+    """
+  expected = """
+    Drilling plan for a tube of 340.00 mm from cork to foot. Positions are of hole centers.
+    Cut 60.00 mm off the foot of the 400.00 mm blank.
+    With only its drilled holes, all closed, the cut tube sounds 463.05 Hz.
+
+    hole   diameter  from cork  from mouth  from foot
+    mouth     10.00      20.00        0.00     320.00
+    1          8.00     100.00       80.00     240.00
+    2          8.00     111.00       91.00     229.00
+    3          8.00     276.00      256.00      64.00
+
+    note  fingering  intended Hz  predicted Hz  cents
+    463   xxx             463.00        462.52   -1.8
+    520   xxo             520.00        520.27   +0.9
+
+    Remaining error: 1.4 cents RMS, -1.8 at worst (+ is sharp).
     These pitches are a model's. Drill undersize, and finish the tuning by hand.
     """
   expect_plan(design, expected)

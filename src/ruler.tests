@@ -320,6 +320,42 @@ test "a hole is only rounded within its range" with scenarios {
   expect_plan(design, expected)
 }
 
+test "a hole takes the further tick to keep its gap from one that's already drilled"
+    with scenarios {
+  design = """
+    {wall_and_mouth}
+    bore 552 19
+    ruler 1
+    gap 16
+    hole 8 at 385.7
+    hole 9
+    hole 7
+    note D4 xxx
+    note E4 xxo
+    note F#4 xoo
+    note G4 ooo
+    """
+  expected = """
+    Drilling plan for a tube of 552.00 mm from cork to foot. Positions are of hole centers.
+
+    hole   diameter  from cork  from mouth  from foot
+    mouth     10.00      17.00        0.00     535.00
+    1          8.00     385.70      368.70     166.30
+    2          9.00     411.00      394.00     141.00
+    3          7.00     455.00      438.00      97.00
+
+    note  fingering  intended Hz  predicted Hz  cents
+    D4    xxx             293.66        292.23   -8.5
+    E4    xxo             329.63        329.65   +0.1
+    F#4   xoo             369.99        368.84   -5.4
+    G4    ooo             392.00        392.09   +0.4
+
+    Remaining error: 5.0 cents RMS, -8.5 at worst (+ is sharp).
+    These pitches are a model's. Drill undersize, and finish the tuning by hand.
+    """
+  expect_plan(design, expected)
+}
+
 test "the coarsest ruler has a tick every 5 mm" with scenarios {
   design = """
     {wall_and_mouth}
