@@ -284,7 +284,7 @@ This is where those proofs stop, and what's only tested:
   That model has the same formulas for holes and steep cones. Neither has been compared with a real
   flute.
 - **That the search is any good.** The one in the proofs shares the real one's code for its starts,
-  its steps and its cost. Tests compare it with a separate one (src/plain_search.tests), and check
+  its steps and its cost. Tests compare it with a separate one (src/slow_models/slow_search.tests), and check
   that it finds hidden layouts and lengths that are in tune. With the holes pinned, they compare its
   cut with trying every length, and check that a tie goes to the longest. It isn't sure to find the
   very best plan. slow/long_search.sh checks the two long searches with no cut, and is run by hand.

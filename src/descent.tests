@@ -1,11 +1,11 @@
 import ./design as design_file
-import ./plain_search
+import ./slow_models/slow_search
 import ./helpers/designs { pipe }
 import ./helpers/samples
 
-fn descend_from(text: Str, start: [Int]) -> plain_search.Trial {
+fn descend_from(text: Str, start: [Int]) -> slow_search.Trial {
   design = design_file.parse(pipe + text)
-  plain_search.trial_near(design, descend(Tuner(design, :lanes), start).centers)
+  slow_search.trial_near(design, descend(Tuner(design, :lanes), start).centers)
 }
 
 test "three holes are tuned to three notes, from either side" {
@@ -25,7 +25,7 @@ test "two holes that want the same place end up touching, at the best such place
   best = descend(tuner, [380_00, 400_00])
   expect best.centers[1] - best.centers[0] == 11_00
   for center in 400_00..500_00 by 10 {
-    expect best.cost <= plain_search.trial_near(design, [center, center + 11_00]).cost * 1.001
+    expect best.cost <= slow_search.trial_near(design, [center, center + 11_00]).cost * 1.001
   }
 }
 
@@ -35,14 +35,14 @@ test "a note that can't be found doesn't pull the others out of tune" {
   expect best.errors[1] is none
 }
 
-test "a descent ends just where the plain one does, whatever the memo has learned" (
+test "a descent ends just where the slow one does, whatever the memo has learned" (
   seed: u32,
   holes: u8,
   notes: u8,
 ) {
   (design, start) = samples.made_up(seed, 3, 1 + holes % 4, 1 + notes % 6)
   tuner = Tuner(design, :lanes)
-  plain_search.Trial { centers, cost, .. } = plain_search.descend(design, start)
+  slow_search.Trial { centers, cost, .. } = slow_search.descend(design, start)
   var memo = Memo(start.size, 1000)
   for _ in 0..3 {
     (end, findings) = descend_below(tuner, memo, start, cost.nextafter(F64.infinity()))
@@ -62,8 +62,8 @@ test "a descent that starts on another's track doesn't take its ending, since it
 
   var damping = first_damping
   second =
-    plain_search.improve(design, plain_search.trial_near(design, start), edit damping) else return
-  plain_search.Trial { centers, cost, .. } = plain_search.descend(design, second.centers)
+    slow_search.improve(design, slow_search.trial_near(design, start), edit damping) else return
+  slow_search.Trial { centers, cost, .. } = slow_search.descend(design, second.centers)
   (end, _) = descend_below(tuner, memo, second.centers, cost.nextafter(F64.infinity()))
   expect end == End { centers, cost }
 }

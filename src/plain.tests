@@ -4,7 +4,7 @@ import ./flute { Flute }
 import ./pitch
 import ./helpers/designs { pipe }
 import ./helpers/samples
-import ./textbook
+import ./slow_models/textbook
 
 fn frequencies(design: Flute, centers: [Int]) -> List<F64?> {
   air = Air.inside(design)

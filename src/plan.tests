@@ -2,7 +2,7 @@ import ./design as design_file
 import ./flute { Cut, Hole, Note, Section, mm_text }
 import ./pitch
 import ./helpers/samples
-import ./textbook
+import ./slow_models/textbook
 
 // A made-up flute whose notes are just what some hidden layout plays, so it can be tuned exactly.
 fn tunable(seed: Int, sections: Int, holes: Int, notes: Int) -> Flute {

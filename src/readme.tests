@@ -2,7 +2,7 @@
 import server/scenarios { run_command }
 import ./design as design_file
 import ./helpers/command { expect_plan, with_tool }
-import ./textbook
+import ./slow_models/textbook
 
 const readme: [u8] = embed "../README.md"
 

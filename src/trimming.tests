@@ -8,7 +8,7 @@ import ./helpers/designs { d_bore, d_chart, d_wall_and_mouth, three_hole_chart, 
 import ./pitch
 import ./plan { make }
 import ./report
-import ./textbook
+import ./slow_models/textbook
 
 test "the pitch to trim to counts the holes that are already drilled" with scenarios {
   design = """

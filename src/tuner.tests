@@ -1,24 +1,24 @@
 import ./design as design_file
-import ./plain_search
+import ./slow_models/slow_search
 import ./helpers/samples
 
-// Whether the table has just what the plain search works out for each layout by itself.
-fn has_plain_errors(design: Flute, centers: [Int], solver: Solver = :lanes) -> Bool {
+// Whether the table has just what the slow search works out for each layout by itself.
+fn has_slow_errors(design: Flute, centers: [Int], solver: Solver = :lanes) -> Bool {
   var scratch = Scratch.new()
-  has_plain_errors_in(edit scratch, design, centers, solver)
+  has_slow_errors_in(edit scratch, design, centers, solver)
 }
 
-fn has_plain_errors_in(
+fn has_slow_errors_in(
   edit scratch: Scratch,
   design: Flute,
   centers: [Int],
   solver: Solver,
 ) -> Bool {
-  var expected = plain_search.errors_at(design, centers)
+  var expected = slow_search.errors_at(design, centers)
   for hole in 0..centers.size {
     var moved = copy centers
     moved[hole] += 10
-    expected.append(plain_search.errors_at(design, moved))
+    expected.append(slow_search.errors_at(design, moved))
   }
 
   errors = Tuner(design, solver).errors(edit scratch, centers, with_nudges: true)
@@ -32,14 +32,14 @@ test "each nudged layout has exactly its own errors" (
   notes: u8,
 ) {
   (design, centers) = samples.made_up(seed, 1 + sections % 30, holes % 8, 1 + notes % 20)
-  expect has_plain_errors(design, centers)
+  expect has_slow_errors(design, centers)
 }
 
 test "nudged layouts have their own errors when the holes and notes fill or overflow the lanes" {
   set_time_limit(120s)
   (holes, notes) = each((15, 32), (16, 33), (31, 3), (12, 30), (6, 14))
   (design, centers) = samples.made_up(3, 9, holes, notes)
-  expect has_plain_errors(design, centers)
+  expect has_slow_errors(design, centers)
 }
 
 test "a nudged layout has its own errors when the nudge starts on, ends on or crosses a joint" {
@@ -49,7 +49,7 @@ test "a nudged layout has its own errors when the nudge starts on, ends on or cr
   )
   offset = each(-11, -10, -9, -1, 0, 1, 5)
   centers = [each(307_00, 340_00) + offset, 357_00 + offset]
-  expect has_plain_errors(design, centers, each(Solver.all))
+  expect has_slow_errors(design, centers, each(Solver.all))
 }
 
 // The descents of a real search only reuse theirs for one flute, so this asks for more than they
@@ -68,6 +68,6 @@ test "what an earlier flute left in the scratch space changes nothing, however o
       (Int(holes) + 7 * i) % 18,
       1 + (Int(notes) + 13 * i) % 36,
     )
-    expect has_plain_errors_in(edit scratch, design, centers, :lanes)
+    expect has_slow_errors_in(edit scratch, design, centers, :lanes)
   }
 }

@@ -1,12 +1,12 @@
-// The search written plainly: one start after another, and each layout solved from nothing. The
-// real one has to choose exactly the same positions.
+// A slow model of the search, for tests: one start after another, and each layout solved from
+// nothing. The real one has to choose exactly the same positions.
 import random { Rng }
-import ./acoustics { Air, Tube }
-import ./flute { Flute, mm }
-import ./layout
-import ./pitch
-import ./plain
-import ./plain_squares { Equations, Limit }
+import ../acoustics { Air, Tube }
+import ../flute { Flute, mm }
+import ../layout
+import ../pitch
+import ../plain
+import ./slow_squares { Equations, Limit }
 
 pub data Trial { centers: List<Int>, errors: List<F64?>, cost: F64 }
 

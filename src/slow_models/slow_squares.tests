@@ -1,4 +1,4 @@
-// The plain search's own least squares, which the real one has to match to the last bit.
+// The slow search's own least squares, which the real one has to match to the last bit.
 import math
 
 // The condition `step[plus] - step[minus] + slack >= 0`, where an absent term is 0.

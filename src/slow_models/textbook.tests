@@ -2,7 +2,7 @@
 // library's sines and cosines, and treats the bore as a staircase of short cylinders. Like the
 // program, it takes a cone that's steeper than 45 degrees for a cylinder.
 import math { pi }
-import ./flute { Flute, Section }
+import ../flute { Flute, Section }
 
 // The pressure, and the acceleration of the air's volume toward the foot times its density.
 data Wave { pressure: F64, flow: F64 }
