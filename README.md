@@ -265,7 +265,7 @@ are proved for every design, with or without a ruler:
   positions. A pitch is within about half an octave of the intended one, and the secant steps settled
   on it: the last was under 0.02 cents, with the waves at the mouth hole within 0.001 radians.
 - **The search** chooses the same length and positions as one with no memo and no batches, which tries
-  one start after another (src/plain_descent.stet, src/plain_rounds.stet and src/plain_cutting.stet).
+  one start after another (in src/proofs/).
   More `--rounds` never raise the cost of its choice, before rounding. Unless there's a range to cut,
   they only change the plan for one with a lower such cost.
 - **Reading.** A design has as many sections, holes and notes as its file has lines for them.

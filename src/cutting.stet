@@ -1,6 +1,6 @@
 // Looks for the best length to cut a blank to, along with its layout. Each length that's tried is
 // a tube of its own, whose holes are tuned by an ordinary descent.
-part plain_cutting
+part proofs/cutting
 
 import parallel
 import random
@@ -48,7 +48,7 @@ data Start { length: Length, centers: List<Int> }
 // from the right length. So a wide range is split into bands of a musical fifth, searched apart.
 pub fn best_choice(design: Flute, usable: Cut, solver: Solver, rounds: Size) -> Choice {
   proved require are_usable(design, usable)
-  claim result.is_right(design) and identical(result, plain_choice(design, usable, rounds))
+  claim result.is_right(design) and identical(result, reference_best_choice(design, usable, rounds))
 
   band = longest_band(usable)
   best = best_in_band(design, band, solver, rounds)
@@ -156,7 +156,7 @@ fn Choice.moved(self, band: Cut, step: Int) -> Start {
 fn tuned(design: Flute, solver: Solver, start: Start) -> Choice {
   proved require lengths.is_usable(design, start.length), start.centers.size == design.holes.size
   claim result.is_right(design) and result.length == start.length
-  claim identical(result, plain_tuned(design, start))
+  claim identical(result, reference_tuned(design, start))
 
   tube = lengths.tube(design, start.length)
   end = descent.descend(Tuner(tube, solver), start.centers)

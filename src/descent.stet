@@ -1,5 +1,5 @@
 // Slides the holes downhill, from one layout to the best one near it.
-part plain_descent
+part proofs/descent
 
 import cpu/simd512
 import ./flute { Flute, mm }
@@ -80,12 +80,12 @@ pub fn descend(tuner: Tuner, start: [Int]) -> End {
 // the track of an earlier one, and then the memo tells how they'd end.
 pub fn descend_below(tuner: Tuner, memo: Memo, start: [Int], bar: F64) -> (End?, Findings) {
   spec design = tuner.design
-  spec plain_end = end_of(design, start)
+  spec reference_end = end_of(design, start)
   proved require is_sound(memo, design)
   claim are_sound(result.1, design)
-  claim (result.0 is not none) == (plain_end.cost < bar)
+  claim (result.0 is not none) == (reference_end.cost < bar)
   claim if result.0 is some(end) {
-    identical(end, plain_end) and is_drillable(design, end.centers)
+    identical(end, reference_end) and is_drillable(design, end.centers)
   }
 
   var descent = Descent { tuner, memo, scratch: Scratch.new(), findings: Findings.new() }
@@ -93,14 +93,14 @@ pub fn descend_below(tuner: Tuner, memo: Memo, start: [Int], bar: F64) -> (End?,
   var damping = first_damping, track = List<(List<Int>, [u32; 3])>(), foreseen: F64? = none
   for round in 0..max_rounds {
     invariant are_sound(descent.findings, design) and best.is_right(design) and foreseen is none
-    invariant identical(end_from(design, best.centers, round, damping), plain_end)
+    invariant identical(end_from(design, best.centers, round, damping), reference_end)
     invariant every (centers, question) in track {
       centers.size == design.holes.size
-        and identical(answer(design, centers, question), plain_end.cost)
+        and identical(answer(design, centers, question), reference_end.cost)
     }
 
     question = final_cost_from(round, damping)
-    prove identical(answer(design, best.centers, question), plain_end.cost)
+    prove identical(answer(design, best.centers, question), reference_end.cost)
     if descent.recall(Key(best.centers, question)) is some(cost) and cost >= bar {
       foreseen = cost
       break
@@ -115,7 +115,7 @@ pub fn descend_below(tuner: Tuner, memo: Memo, start: [Int], bar: F64) -> (End?,
   }
 
   cost = foreseen else best.cost
-  prove identical(cost, plain_end.cost)
+  prove identical(cost, reference_end.cost)
   for (centers, question) in track {
     invariant identical(descent.tuner, tuner) and are_sound(descent.findings, design)
 
@@ -207,13 +207,13 @@ fn known(error: F64, otherwise: F64) -> F64 {
 // Tries ever shorter steps until one helps, and leaves the damping ready for the next round.
 fn Descent.improve(edit self, from: Trial, edit damping: F64) -> Trial? {
   spec design = old @tuner.design
-  spec plain_move = move_from(design, from.centers, old damping, max_tries)
+  spec reference_move = move_from(design, from.centers, old damping, max_tries)
   proved require from.is_right(@tuner.design)
   proved require is_sound(@memo, @tuner.design), are_sound(@findings, @tuner.design)
   claim identical(@tuner, old @tuner) and identical(@memo, old @memo)
   claim are_sound(@findings, design)
-  claim (result is none) == (plain_move is none)
-  claim if result is some(better) and plain_move is some(move) {
+  claim (result is none) == (reference_move is none)
+  claim if result is some(better) and reference_move is some(move) {
     better.is_right(design) and better.centers == move.centers and identical(damping, move.damping)
   }
 
@@ -221,7 +221,7 @@ fn Descent.improve(edit self, from: Trial, edit damping: F64) -> Trial? {
   room = limits(@tuner.design, from.centers)
   var refused = List<Int>()
   for tries in 0..max_tries {
-    invariant identical(move_from(design, from.centers, damping, max_tries - tries), plain_move)
+    invariant identical(move_from(design, from.centers, damping, max_tries - tries), reference_move)
     invariant refused.is_empty() or not (cost_at(design, refused) < from.cost)
 
     if damping > most_damping { break }
@@ -256,7 +256,8 @@ fn moved_by(step: [F64], centers: [Int]) -> List<Int> {
 // that's lost has none, so it doesn't pull on any hole.
 fn Descent.equations_at(edit self, from: Trial) -> Equations {
   proved require from.is_right(@tuner.design)
-  claim plain_equations(@tuner.design, from.centers) is some(plain) and identical(result, plain)
+  claim reference_equations(@tuner.design, from.centers) is some(expected)
+    and identical(result, expected)
 
   note_count = @tuner.design.notes.size
   if from.errors.size > note_count { return equations_of(from.errors, note_count) }

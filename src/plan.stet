@@ -45,16 +45,16 @@ pub fn make(design: Flute, solver: Solver, rounds: Size) -> Plan {
 
   // The search's shortcuts never change the length or the positions.
   claim if succeeds {
-    plain_choice(design, rounds) is some(choice)
+    reference_choice(design, rounds) is some(choice)
       and identical(lengths.try_tube(design, choice.length), some(result.tube))
       and result.unrounded == choice.centers
       and identical(result.unrounded_cost(), choice.cost)
-      and identical(plain_rounding(design, choice), some(result.centers))
+      and identical(reference_rounding(design, choice), some(result.centers))
   }
 
   // With no ruler, nothing overrules the search.
   claim if succeeds and design.ruler == flute.finest_step {
-    identical(plain_search(design, rounds), plain_choice(design, rounds))
+    identical(reference_search(design, rounds), reference_choice(design, rounds))
   }
 
   // Each hole goes to the nearest tick in the range that its maker wrote, if that's allowed.
@@ -103,7 +103,7 @@ pub fn make(design: Flute, solver: Solver, rounds: Size) -> Plan {
   }
 
   claim if succeeds {
-    identical(result.trim_pitch, plain_trim_pitch(design, result.tube))
+    identical(result.trim_pitch, reference_trim_pitch(design, result.tube))
   }
 
   claim if fails { not layout.has_room(design) }
@@ -142,9 +142,9 @@ pub fn make(design: Flute, solver: Solver, rounds: Size) -> Plan {
 // both before and after their holes are rounded.
 fn choose(design: Flute, solver: Solver, rounds: Size) -> Choice {
   claim if succeeds { result.is_right(design) } else { not layout.has_room(design) }
-  claim if succeeds { identical(plain_choice(design, rounds), some(result)) }
+  claim if succeeds { identical(reference_choice(design, rounds), some(result)) }
   claim if succeeds and design.ruler == flute.finest_step {
-    identical(plain_search(design, rounds), some(result))
+    identical(reference_search(design, rounds), some(result))
   }
 
   usable = lengths.usable(design)
@@ -158,7 +158,7 @@ fn choose(design: Flute, solver: Solver, rounds: Size) -> Choice {
 
 fn rounded_cost(design: Flute, choice: Choice, solver: Solver) -> F64 {
   proved require choice.is_right(design)
-  claim succeeds and identical(plain_rounded_cost(design, choice), some(result))
+  claim succeeds and identical(reference_rounded_cost(design, choice), some(result))
   claim if succeeds and design.ruler == flute.finest_step { identical(result, choice.cost) }
 
   tube = lengths.tube(design, choice.length)
@@ -170,7 +170,7 @@ fn choose_at(design: Flute, length: Length, solver: Solver, rounds: Size) -> Cho
   claim succeeds and result.is_right(design) and result.length == length
   claim if succeeds {
     lengths.try_tube(design, length) is some(cut)
-      and identical(plain_choice_at(cut, rounds), some(result))
+      and identical(reference_choice_at(cut, rounds), some(result))
   }
 
   tube = lengths.tube(design, length)
@@ -181,7 +181,7 @@ fn choose_at(design: Flute, length: Length, solver: Solver, rounds: Size) -> Cho
 
 fn trim_pitch(design: Flute, tube: Flute, solver: Solver) -> F64? {
   proved require lengths.is_usable(design, tube.foot()), lengths.is_made_from(tube, design)
-  claim identical(result, plain_trim_pitch(design, tube))
+  claim identical(result, reference_trim_pitch(design, tube))
 
   trimmed = try as_trimmed(design, tube)
   prove every centers: List<Int> {
@@ -195,7 +195,7 @@ fn trim_pitch(design: Flute, tube: Flute, solver: Solver) -> F64? {
   Tuner(trimmed, solver).frequencies(drilled_centers(trimmed))[0]
 }
 
-spec fn plain_trim_pitch(design: Flute, tube: Flute) -> F64? {
+spec fn reference_trim_pitch(design: Flute, tube: Flute) -> F64? {
   trimmed = try as_trimmed(design, tube)
   pitch_of(trimmed, drilled_centers(trimmed), trimmed.notes[0])
 }

@@ -1,6 +1,6 @@
 // Looks for the best layout by descending from many starts, since one descent often ends in a poor
 // valley, with a note on the wrong resonance or a hole doing its neighbor's job.
-part plain_rounds
+part proofs/search
 
 import parallel
 import random { Rng }
@@ -38,7 +38,7 @@ const most_rounds_at_once = 64
 pub fn best_centers(tuner: Tuner, first: [Int], rounds: Size) -> List<Int> {
   spec design = tuner.design
   proved require is_drillable(design, first)
-  claim result == plain_centers(design, first, rounds) and is_drillable(design, result)
+  claim result == reference_centers(design, first, rounds) and is_drillable(design, result)
 
   if first.is_empty() { return [] }
 

@@ -1,37 +1,37 @@
 part of plan
 
 // What `choose` should give. No solver, memo, batch or core comes into it.
-spec fn plain_choice(design: Flute, rounds: Size) -> Choice? {
-  (best, longest) = (try plain_search(design, rounds), try plain_longest(design, rounds))
+spec fn reference_choice(design: Flute, rounds: Size) -> Choice? {
+  (best, longest) = (try reference_search(design, rounds), try reference_longest(design, rounds))
   if best.length == longest.length { return best }
-  is_gain = try plain_rounded_cost(design, best) < try plain_rounded_cost(design, longest)
+  is_gain = try reference_rounded_cost(design, best) < try reference_rounded_cost(design, longest)
   if is_gain { best } else { longest }
 }
 
 // The best that the search finds, before any rounding.
-spec fn plain_search(design: Flute, rounds: Size) -> Choice? {
-  (usable, longest) = (try try_usable(design), try plain_longest(design, rounds))
+spec fn reference_search(design: Flute, rounds: Size) -> Choice? {
+  (usable, longest) = (try try_usable(design), try reference_longest(design, rounds))
   if usable.shortest == usable.longest { return longest }
-  cutting.better_of(longest, cutting.plain_choice(design, usable, rounds))
+  cutting.better_of(longest, cutting.reference_best_choice(design, usable, rounds))
 }
 
-spec fn plain_longest(design: Flute, rounds: Size) -> Choice? {
+spec fn reference_longest(design: Flute, rounds: Size) -> Choice? {
   usable = try try_usable(design)
-  plain_choice_at(try lengths.try_tube(design, usable.longest), rounds)
+  reference_choice_at(try lengths.try_tube(design, usable.longest), rounds)
 }
 
-spec fn plain_rounded_cost(design: Flute, choice: Choice) -> F64? {
-  cost_at(try lengths.try_tube(design, choice.length), try plain_rounding(design, choice))
+spec fn reference_rounded_cost(design: Flute, choice: Choice) -> F64? {
+  cost_at(try lengths.try_tube(design, choice.length), try reference_rounding(design, choice))
 }
 
-spec fn plain_rounding(design: Flute, choice: Choice) -> List<Int>? {
+spec fn reference_rounding(design: Flute, choice: Choice) -> List<Int>? {
   tube = try lengths.try_tube(design, choice.length)
   if not layout.is_drillable(tube, choice.centers) { return none }
   try_round(tube, design.ruler, choice.centers)
 }
 
-spec fn plain_choice_at(tube: Flute, rounds: Size) -> Choice? {
-  centers = search.plain_centers(tube, try try_first_layout(tube), rounds)
+spec fn reference_choice_at(tube: Flute, rounds: Size) -> Choice? {
+  centers = search.reference_centers(tube, try try_first_layout(tube), rounds)
   Choice { length: tube.length(), centers, cost: cost_at(tube, centers) }
 }
 
@@ -52,8 +52,8 @@ fn try_round(tube: Flute, step: Step, centers: [Int]) -> List<Int>? {
 
 proof fn choice_at_never_gets_worse(tube: Flute, fewer: Size, more: Size) {
   require fewer <= more
-  claim if plain_choice_at(tube, fewer) is some(early)
-      and plain_choice_at(tube, more) is some(late) {
+  claim if reference_choice_at(tube, fewer) is some(early)
+      and reference_choice_at(tube, more) is some(late) {
     identical(late, early) or late.cost < early.cost
   }
 
@@ -67,7 +67,8 @@ pub proof fn search_never_gets_worse(design: Flute, fewer: Size, more: Size) {
   require fewer <= more
 
   spec has_range = design.lengths().shortest < design.lengths().longest
-  claim if plain_search(design, fewer) is some(early) and plain_search(design, more) is some(late) {
+  claim if reference_search(design, fewer) is some(early)
+      and reference_search(design, more) is some(late) {
     identical(late, early) or late.cost < early.cost or (has_range and late.cost == early.cost)
   }
 
@@ -80,8 +81,8 @@ pub proof fn search_never_gets_worse(design: Flute, fewer: Size, more: Size) {
 
 proof fn choice_is_the_best_or_the_longest(design: Flute, rounds: Size) {
   spec has_range = design.lengths().shortest < design.lengths().longest
-  claim if plain_choice(design, rounds) is some(choice) {
-    plain_search(design, rounds) is some(best)
+  claim if reference_choice(design, rounds) is some(choice) {
+    reference_search(design, rounds) is some(best)
       and (identical(choice, best)
         or (has_range
           and lengths.is_longest_usable(design, choice.length)
@@ -103,11 +104,11 @@ proof fn choice_is_only_shorter_for_a_gain(
   require lengths.is_longest_usable(design, longest)
   require identical(fixed, Flute { ..design, cut: Cut { shortest: longest, longest } })
 
-  claim if plain_choice(design, rounds) is some(choice)
-      and plain_choice(fixed, rounds) is some(long) {
+  claim if reference_choice(design, rounds) is some(choice)
+      and reference_choice(fixed, rounds) is some(long) {
     choice.length == longest
-      or (plain_rounded_cost(design, choice) is some(cost)
-        and plain_rounded_cost(fixed, long) is some(long_cost)
+      or (reference_rounded_cost(design, choice) is some(cost)
+        and reference_rounded_cost(fixed, long) is some(long_cost)
         and cost < long_cost)
   }
 

@@ -1,5 +1,6 @@
-// A descent with no shortcuts, for proofs. None of this runs. It has no memo, and works out every
-// layout afresh from the plain version's pitches. It shares the real one's arithmetic for a step.
+// The reference descent, which the real one is proved to match. None of this runs. It has no memo,
+// and works out every layout afresh from the plain version's pitches. It shares the real one's
+// arithmetic for a step.
 part of descent
 
 spec fn table_size(design: Flute) -> Int { (1 + design.holes.size) * design.notes.size }
@@ -9,7 +10,7 @@ pub spec fn cost_at(design: Flute, centers: [Int]) -> F64 {
 }
 
 // A proof knows nothing of a call that may not return, unless its result is optional. Then that's
-// none. So the plain descent calls code through these.
+// none. So the reference descent calls code through these.
 fn try_nearest(design: Flute, wanted: [Int]) -> List<Int>? { nearest(design, wanted) }
 
 fn try_equations(errors: [F64], note_count: Size) -> Equations? { equations_of(errors, note_count) }
@@ -18,7 +19,7 @@ fn try_step(design: Flute, centers: [Int], equations: Equations, damping: F64) -
   moved_by(equations.step(damping, limits(design, centers)), centers)
 }
 
-spec fn plain_equations(design: Flute, centers: [Int]) -> Equations? {
+spec fn reference_equations(design: Flute, centers: [Int]) -> Equations? {
   if table_size(design) > Size.max_items() { return none }
   try_equations(errors_of(design, centers, table_size(design)), design.notes.size)
 }
@@ -33,7 +34,7 @@ spec fn move_from(design: Flute, centers: [Int], damping: F64, tries_left: Int) 
   }
 
   if tries_left <= 0 or damping > most_damping { return none }
-  wanted = try try_step(design, centers, try plain_equations(design, centers), damping)
+  wanted = try try_step(design, centers, try reference_equations(design, centers), damping)
   if wanted == centers { return none }
 
   next = try try_nearest(design, wanted)

@@ -1,21 +1,25 @@
-// The search for a length with no solver and no cores, for proofs. None of this runs. It makes its
-// starts and its steps as the real one does.
+// The reference search for a length, which the real one is proved to match. None of this runs. It
+// has no solver and no cores, and makes its starts and its steps as the real one does.
 part of cutting
 
 // The choice that the search should make.
-pub spec fn plain_choice(design: Flute, usable: Cut, rounds: Int) -> Choice {
+pub spec fn reference_best_choice(design: Flute, usable: Cut, rounds: Int) -> Choice {
   decreases usable.longest
 
   band = longest_band(usable)
   best = best_after(design, band, rounds + 1)
   if band.shortest == usable.shortest { return best }
-  better_of(best, plain_choice(design, Cut { ..usable, longest: band.shortest - 1 }, rounds))
+  better_of(
+    best,
+    reference_best_choice(design, Cut { ..usable, longest: band.shortest - 1 }, rounds),
+  )
 }
 
 pub proof fn more_rounds_never_hurt(design: Flute, usable: Cut, fewer: Size, more: Size) {
   require fewer <= more
   decreases usable.longest
-  claim plain_choice(design, usable, more).is_as_good_as(plain_choice(design, usable, fewer))
+  claim reference_best_choice(design, usable, more)
+    .is_as_good_as(reference_best_choice(design, usable, fewer))
 
   spec band = longest_band(usable)
   band_never_gets_worse(design, band, fewer + 1, more + 1)
@@ -40,7 +44,7 @@ spec fn best_after(design: Flute, band: Cut, rounds: Int) -> Choice {
 
   if rounds <= 0 {
     start = try_guess(design, band.longest) else return no_choice
-    return plain_tuned(design, start)
+    return reference_tuned(design, start)
   }
 
   best_of_round(design, band, best_after(design, band, rounds - 1), rounds - 1, starts_per_round)
@@ -65,21 +69,21 @@ spec fn end_of_start(design: Flute, band: Cut, base: Choice, round: Int, i: Size
 // Where a slide from `start` ends.
 spec fn end_of(design: Flute, band: Cut, start: Start, bar: F64) -> Choice {
   step = try_first_step(band) else return no_choice
-  end_from(design, band, plain_tuned(design, start), step, bar)
+  end_from(design, band, reference_tuned(design, start), step, bar)
 }
 
 spec fn end_from(design: Flute, band: Cut, from: Choice, step: Length, bar: F64) -> Choice {
   decreases step
 
   if step == 0 { return from }
-  shorter = plain_tuned(design, from.moved(band, -step))
-  longer = plain_tuned(design, from.moved(band, step))
+  shorter = reference_tuned(design, from.moved(band, -step))
+  longer = reference_tuned(design, from.moved(band, step))
   best = better_of(better_of(from, shorter), longer)
   if is_too_shallow(best.cost, max(shorter.cost, longer.cost), bar) { return best }
   end_from(design, band, best, step / 2, bar)
 }
 
-spec fn plain_tuned(design: Flute, start: Start) -> Choice {
+spec fn reference_tuned(design: Flute, start: Start) -> Choice {
   opaque
 
   tube = lengths.try_tube(design, start.length) else return no_choice

@@ -1,9 +1,9 @@
-// The search with one round after another, and one start after another, for proofs. None of this
-// runs. It makes its starts as the real one does.
+// The reference search, which the real one is proved to match. None of this runs. It takes one
+// round after another and one start after another, and makes its starts as the real one does.
 part of search
 
 // The layout that the search should choose. No solver, memo, batch or core comes into it.
-pub spec fn plain_centers(design: Flute, first: [Int], rounds: Int) -> [Int] {
+pub spec fn reference_centers(design: Flute, first: [Int], rounds: Int) -> [Int] {
   if first.is_empty() { [] } else { best_after(design, first, rounds).centers }
 }
 
@@ -12,8 +12,8 @@ pub proof fn more_rounds_never_hurt(design: Flute, first: [Int], fewer: Int, mor
   require is_drillable(design, first), 0 <= fewer <= more
   decreases more
 
-  spec early = plain_centers(design, first, fewer)
-  spec late = plain_centers(design, first, more)
+  spec early = reference_centers(design, first, fewer)
+  spec late = reference_centers(design, first, more)
   claim late == early or cost_at(design, late) < cost_at(design, early)
 
   if fewer < more { more_rounds_never_hurt(design, first, fewer, more - 1) }
