@@ -16,9 +16,10 @@ const lost_cents = 700.0
 // If a note moves this far when a hole is nudged, it has gone to another resonance.
 const jump_cents = 20.0
 
-const max_rounds = 40
+// An iteration works out the slopes once, and then tries steps until one helps.
+const max_iterations = 40
 
-// The descent ends when a round gains less than this fraction of the cost.
+// The descent ends when an iteration gains less than this fraction of the cost.
 const least_gain = 1e-4
 
 // In cents squared for each millimeter squared.
@@ -91,15 +92,15 @@ pub fn descend_below(tuner: Tuner, memo: Memo, start: [Int], bar: F64) -> (End?,
   var descent = Descent { tuner, memo, scratch: Scratch.new(), findings: Findings.new() }
   var best = descent.trial(nearest(tuner.design, start), with_nudges: true)
   var damping = first_damping, track = List<(List<Int>, [u32; 3])>(), foreseen: F64? = none
-  for round in 0..max_rounds {
+  for iteration in 0..max_iterations {
     invariant are_sound(descent.findings, design) and best.is_right(design) and foreseen is none
-    invariant identical(end_from(design, best.centers, round, damping), reference_end)
+    invariant identical(end_from(design, best.centers, iteration, damping), reference_end)
     invariant every (centers, question) in track {
       centers.size == design.holes.size
         and identical(answer(design, centers, question), reference_end.cost)
     }
 
-    question = final_cost_from(round, damping)
+    question = final_cost_from(iteration, damping)
     prove identical(answer(design, best.centers, question), reference_end.cost)
     if descent.recall(Key(best.centers, question)) is some(cost) and cost >= bar {
       foreseen = cost
@@ -133,13 +134,13 @@ fn nearest(design: Flute, wanted: [Int]) -> List<Int> {
 }
 
 // The memo is asked for a layout's own cost, or for the cost at which a descent from there ends.
-// That depends on nothing but the layout, the round and the damping.
+// That depends on nothing but the layout, the iteration and the damping.
 const own_cost: [u32; 3] = [0, 0, 0]
 
-fn final_cost_from(round: Size, damping: F64) -> [u32; 3] {
-  claim result[0] == round + 1 and identical(damping_in(result), damping)
+fn final_cost_from(iteration: Size, damping: F64) -> [u32; 3] {
+  claim result[0] == iteration + 1 and identical(damping_in(result), damping)
 
-  [u32(round + 1), u32.wrap(damping.bits()), u32(damping.bits() >> 32)]
+  [u32(iteration + 1), u32.wrap(damping.bits()), u32(damping.bits() >> 32)]
 }
 
 spec fn damping_in(question: [u32; 3]) -> F64 {
@@ -204,7 +205,7 @@ fn known(error: F64, otherwise: F64) -> F64 {
   if error.is_nan() { otherwise } else { error }
 }
 
-// Tries ever shorter steps until one helps, and leaves the damping ready for the next round.
+// Tries ever shorter steps until one helps, and leaves the damping ready for the next iteration.
 fn Descent.improve(edit self, from: Trial, edit damping: F64) -> Trial? {
   spec design = old @tuner.design
   spec reference_move = move_from(design, from.centers, old damping, max_tries)
@@ -231,7 +232,7 @@ fn Descent.improve(edit self, from: Trial, edit damping: F64) -> Trial? {
 
     centers = nearest(@tuner.design, wanted)
     if centers != refused and centers != from.centers {
-      // A first try nearly always helps, and leads to another round unless it gains very little.
+      // A first try nearly always helps, and another iteration follows unless it gains very little.
       is_promising = refused.is_empty() and equations.gain(step) > least_gain * from.cost
       trial = @trial(centers, with_nudges: is_promising)
       if trial.cost < from.cost {

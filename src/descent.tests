@@ -68,6 +68,6 @@ test "a descent that starts on another's track doesn't take its ending, since it
   expect end == End { centers, cost }
 }
 
-test "the limit on tries never ends a round before the damping would" {
+test "the limit on tries never ends an iteration before the damping would" {
   expect least_damping * 8.0.powi(max_tries) > most_damping
 }

@@ -24,7 +24,7 @@ spec fn reference_equations(design: Flute, centers: [Int]) -> Equations? {
   try_equations(errors_of(design, centers, table_size(design)), design.notes.size)
 }
 
-// A better layout, and the damping for the round after it.
+// A better layout, and the damping for the iteration after it.
 data Move { centers: List<Int>, damping: F64 }
 
 spec fn move_from(design: Flute, centers: [Int], damping: F64, tries_left: Int) -> Move? {
@@ -49,18 +49,18 @@ spec fn end_at(design: Flute, centers: [Int]) -> End {
   End { centers, cost: cost_at(design, centers) }
 }
 
-spec fn end_from(design: Flute, centers: [Int], round: Int, damping: F64) -> End {
-  decreases max_rounds - round
+spec fn end_from(design: Flute, centers: [Int], iteration: Int, damping: F64) -> End {
+  decreases max_iterations - iteration
   claim identical(result.cost, cost_at(design, result.centers))
   claim result.centers == centers
     or (is_drillable(design, result.centers) and result.cost < cost_at(design, centers))
 
   here = end_at(design, centers)
-  if round >= max_rounds { return here }
+  if iteration >= max_iterations { return here }
   move = move_from(design, centers, damping, max_tries) else return here
   next = end_at(design, move.centers)
   if here.cost - next.cost < least_gain * here.cost { return next }
-  end_from(design, move.centers, round + 1, move.damping)
+  end_from(design, move.centers, iteration + 1, move.damping)
 }
 
 // Where a descent from `start` ends.

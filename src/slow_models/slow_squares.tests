@@ -25,7 +25,7 @@ pub fn Equations.new(slopes: [List<F64>], errors: [F64]) -> Equations {
 }
 
 // The step that minimizes the squared errors plus `damping` times its own squared length. Each
-// round puts springs on the limits that the last one broke, until that set stops changing. On the
+// pass puts springs on the limits that the last one broke, until that set stops changing. On the
 // rare problem where it doesn't, the step may break a limit, so the caller has the last word.
 pub fn Equations.step(self, damping: F64, limits: [Limit]) -> List<F64> {
   require damping > 0.0
