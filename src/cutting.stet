@@ -1,15 +1,17 @@
-// Looks for the best length to cut a blank to, along with its layout. Each length that's tried is
-// a tube of its own, whose holes are tuned by an ordinary descent.
+// Chooses the tube's length, along with its layout. Each length that's tried is a tube of its own,
+// whose holes are tuned by an ordinary descent. A design with no `cut` has just one length to try.
 part proofs/cutting
 
 import parallel
 import random
 import ./acoustics { Air }
 import ./descent
-import ./flute { Cut, Flute, Length }
+import ./flute { Cut, Flute, Length, Step }
 import ./guess
+import ./layout
 import ./lengths
 import ./mark
+import ./ruler
 import ./search { starts_per_round }
 import ./tuner { Solver, Tuner }
 
@@ -25,7 +27,7 @@ pub spec fn Choice.is_right(self, design: Flute) -> Bool {
     and identical(@cost, descent.cost_at(tube, @centers))
 }
 
-pub spec fn Choice.is_as_good_as(self, other: Choice) -> Bool {
+spec fn Choice.is_as_good_as(self, other: Choice) -> Bool {
   identical(self, other) or @cost <= other.cost
 }
 
@@ -33,12 +35,57 @@ spec fn are_usable(design: Flute, range: Cut) -> Bool {
   every length in range.shortest..=range.longest { lengths.is_usable(design, length) }
 }
 
-pub fn Choice.beats(self, other: Choice) -> Bool {
+fn Choice.beats(self, other: Choice) -> Bool {
   @cost < other.cost or (@cost == other.cost and @length > other.length)
 }
 
-pub fn better_of(earlier: Choice, later: Choice) -> Choice {
+fn better_of(earlier: Choice, later: Choice) -> Choice {
   if later.beats(earlier) { later } else { earlier }
+}
+
+// A cut can't be undone, so a shorter tube has to beat the plan that the longest would get alone,
+// both before and after their holes are rounded.
+pub fn choose(design: Flute, solver: Solver, rounds: Size) -> Choice {
+  claim if succeeds { result.is_right(design) } else { not layout.has_room(design) }
+  claim if succeeds { identical(reference_choice(design, rounds), some(result)) }
+  claim if succeeds and design.ruler == flute.finest_step {
+    identical(reference_search(design, rounds), some(result))
+  }
+
+  usable = lengths.usable(design)
+  longest = choose_at(design, usable.longest, solver, rounds)
+  if usable.shortest == usable.longest { return longest }
+  best = better_of(longest, best_choice(design, usable, solver, rounds))
+  if best.length == longest.length { return best }
+  is_gain = rounded_cost(design, best, solver) < rounded_cost(design, longest, solver)
+  if is_gain { best } else { longest }
+}
+
+fn rounded_cost(design: Flute, choice: Choice, solver: Solver) -> F64 {
+  proved require choice.is_right(design)
+  claim succeeds and identical(reference_rounded_cost(design, choice), some(result))
+  claim if succeeds and design.ruler == flute.finest_step { identical(result, choice.cost) }
+
+  tube = lengths.tube(design, choice.length)
+  descent.cost_of_layout(Tuner(tube, solver), ruler.round(tube, design.ruler, choice.centers))
+}
+
+fn choose_at(design: Flute, length: Length, solver: Solver, rounds: Size) -> Choice {
+  proved require lengths.is_usable(design, length)
+  claim succeeds and result.is_right(design) and result.length == length
+  claim if succeeds {
+    lengths.try_tube(design, length) is some(cut)
+      and identical(reference_choice_at(cut, rounds), some(result))
+  }
+
+  tube = lengths.tube(design, length)
+  tuner = Tuner(tube, solver)
+  centers = layout.fit(tube, search.best_centers(tuner, first_layout(tube), rounds))
+  Choice { length, centers, cost: descent.cost_of_layout(tuner, centers) }
+}
+
+fn first_layout(tube: Flute) -> List<Int> {
+  layout.fit(tube, guess.centers(tube, Air.inside(tube)))
 }
 
 // Its layout needn't fit.
@@ -46,7 +93,7 @@ data Start { length: Length, centers: List<Int> }
 
 // A much longer tube can play a chart in a higher register, well enough to draw the starts away
 // from the right length. So a wide range is split into bands of a musical fifth, searched apart.
-pub fn best_choice(design: Flute, usable: Cut, solver: Solver, rounds: Size) -> Choice {
+fn best_choice(design: Flute, usable: Cut, solver: Solver, rounds: Size) -> Choice {
   proved require are_usable(design, usable)
   claim result.is_right(design) and identical(result, reference_best_choice(design, usable, rounds))
 

@@ -1,6 +1,4 @@
 // Makes a drilling plan.
-part proofs/plan
-
 import ./acoustics { Air }
 import ./cutting { Choice }
 import ./descent { cost_at }
@@ -45,16 +43,16 @@ pub fn make(design: Flute, solver: Solver, rounds: Size) -> Plan {
 
   // The search's shortcuts never change the length or the positions.
   claim if succeeds {
-    reference_choice(design, rounds) is some(choice)
+    cutting.reference_choice(design, rounds) is some(choice)
       and identical(lengths.try_tube(design, choice.length), some(result.tube))
       and result.unrounded == choice.centers
       and identical(result.unrounded_cost(), choice.cost)
-      and identical(reference_rounding(design, choice), some(result.centers))
+      and identical(cutting.reference_rounding(design, choice), some(result.centers))
   }
 
   // With no ruler, nothing overrules the search.
   claim if succeeds and design.ruler == flute.finest_step {
-    identical(reference_search(design, rounds), reference_choice(design, rounds))
+    identical(cutting.reference_search(design, rounds), cutting.reference_choice(design, rounds))
   }
 
   // Each hole goes to the nearest tick in the range that its maker wrote, if that's allowed.
@@ -108,7 +106,7 @@ pub fn make(design: Flute, solver: Solver, rounds: Size) -> Plan {
 
   claim if fails { not layout.has_room(design) }
 
-  Choice { length, centers: unrounded, .. } = choose(design, solver, rounds)
+  Choice { length, centers: unrounded, .. } = cutting.choose(design, solver, rounds)
   tube = lengths.tube(design, length)
   centers = ruler.round(tube, design.ruler, unrounded)
   prove every note in design.notes {
@@ -136,47 +134,6 @@ pub fn make(design: Flute, solver: Solver, rounds: Size) -> Plan {
     unrounded_frequencies,
     trim_pitch: trim_pitch(design, tube, solver),
   }
-}
-
-// A cut can't be undone, so a shorter tube has to beat the plan that the longest would get alone,
-// both before and after their holes are rounded.
-fn choose(design: Flute, solver: Solver, rounds: Size) -> Choice {
-  claim if succeeds { result.is_right(design) } else { not layout.has_room(design) }
-  claim if succeeds { identical(reference_choice(design, rounds), some(result)) }
-  claim if succeeds and design.ruler == flute.finest_step {
-    identical(reference_search(design, rounds), some(result))
-  }
-
-  usable = lengths.usable(design)
-  longest = choose_at(design, usable.longest, solver, rounds)
-  if usable.shortest == usable.longest { return longest }
-  best = cutting.better_of(longest, cutting.best_choice(design, usable, solver, rounds))
-  if best.length == longest.length { return best }
-  is_gain = rounded_cost(design, best, solver) < rounded_cost(design, longest, solver)
-  if is_gain { best } else { longest }
-}
-
-fn rounded_cost(design: Flute, choice: Choice, solver: Solver) -> F64 {
-  proved require choice.is_right(design)
-  claim succeeds and identical(reference_rounded_cost(design, choice), some(result))
-  claim if succeeds and design.ruler == flute.finest_step { identical(result, choice.cost) }
-
-  tube = lengths.tube(design, choice.length)
-  descent.cost_of_layout(Tuner(tube, solver), ruler.round(tube, design.ruler, choice.centers))
-}
-
-fn choose_at(design: Flute, length: Length, solver: Solver, rounds: Size) -> Choice {
-  proved require lengths.is_usable(design, length)
-  claim succeeds and result.is_right(design) and result.length == length
-  claim if succeeds {
-    lengths.try_tube(design, length) is some(cut)
-      and identical(reference_choice_at(cut, rounds), some(result))
-  }
-
-  tube = lengths.tube(design, length)
-  tuner = Tuner(tube, solver)
-  centers = layout.fit(tube, search.best_centers(tuner, first_layout(tube), rounds))
-  Choice { length, centers, cost: descent.cost_of_layout(tuner, centers) }
 }
 
 fn trim_pitch(design: Flute, tube: Flute, solver: Solver) -> F64? {
@@ -219,10 +176,6 @@ fn as_trimmed(design: Flute, tube: Flute) -> Flute? {
 
 fn drilled_centers(trimmed: Flute) -> List<Int> { trimmed.holes.map(hole => Int(hole.earliest)) }
 
-fn first_layout(design: Flute) -> List<Int> {
-  layout.fit(design, guess.centers(design, Air.inside(design)))
-}
-
 // `--plain` gives the same plan, to the last bit of every pitch.
 pub proof fn solvers_agree(design: Flute, rounds: Size) {
   claim if make(design, :lanes, rounds) returns fast and make(design, :plain, rounds) returns slow {
@@ -251,9 +204,9 @@ pub proof fn searching_longer_never_hurts(design: Flute, solver: Solver, fewer: 
         and design.ruler > flute.finest_step
         and lengths.is_longest_usable(design, late.tube.foot()))
   } by {
-    search_never_gets_worse(design, fewer, more)
-    choice_is_the_best_or_the_longest(design, fewer)
-    choice_is_the_best_or_the_longest(design, more)
+    cutting.search_never_gets_worse(design, fewer, more)
+    cutting.choice_is_the_best_or_the_longest(design, fewer)
+    cutting.choice_is_the_best_or_the_longest(design, more)
   }
 }
 
@@ -272,6 +225,6 @@ pub proof fn only_cuts_for_a_gain(
   claim if make(design, solver, rounds) returns plan and make(fixed, solver, rounds) returns long {
     plan.tube.foot() == longest or plan.cost() < long.cost()
   } by {
-    choice_is_only_shorter_for_a_gain(design, fixed, longest, rounds)
+    cutting.choice_is_only_shorter_for_a_gain(design, fixed, longest, rounds)
   }
 }
