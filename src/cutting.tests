@@ -65,7 +65,7 @@ fn check_ruled_cut(blank: Flute, step: flute.Step) {
     expect plan == uncut
   } else {
     expect plan.tube == tube and plan.centers == rounded.centers
-    expect plan.unrounded == unruled.centers and plan.trim_pitch == unruled.trim_pitch
+    expect plan.unrounded == unruled.centers and plan.trim == unruled.trim
   }
 }
 

@@ -94,7 +94,7 @@ test "a note is doubtful if rounding finds it, loses it or moves it over 50 cent
     unrounded: [300_07, 409_98],
     frequencies: [440.0, 905.79, 971.53, none],
     unrounded_frequencies: [none, 880.0, 1000.0, 220.0],
-    trim_pitch: none,
+    trim: none,
   }
 
   expect report.text(tube, plan).ends_with("""

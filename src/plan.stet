@@ -10,6 +10,7 @@ import ./mark
 import ./reference { Problem }
 import ./ruler
 import ./search
+import ./trimming { Trim }
 import ./tuner { Solver, Tuner, pitch_of }
 
 pub const default_rounds = 32
@@ -20,7 +21,7 @@ pub data Plan {
   unrounded: List<Int>,  // Where the search put the holes, before the ruler moved them.
   frequencies: List<F64?>,  // For each note, or none if its resonance wasn't found.
   unrounded_frequencies: List<F64?>,  // The same, before the ruler moved the holes.
-  trim_pitch: F64?,  // The first all-closed note, on the tube with just its drilled holes.
+  trim: Trim?,
 }
 
 // Whether the secant steps settled on this pitch, within half an octave of the note's wavenumber.
@@ -101,7 +102,7 @@ pub fn make(design: Flute, solver: Solver, rounds: Size) -> Plan {
   }
 
   claim if succeeds {
-    identical(result.trim_pitch, reference_trim_pitch(design, result.tube))
+    identical(result.trim, trimming.reference_trim(design, result.tube))
   }
 
   claim if fails { not layout.has_room(design) }
@@ -132,49 +133,9 @@ pub fn make(design: Flute, solver: Solver, rounds: Size) -> Plan {
     unrounded,
     frequencies,
     unrounded_frequencies,
-    trim_pitch: trim_pitch(design, tube, solver),
+    trim: trimming.predict(design, tube, solver),
   }
 }
-
-fn trim_pitch(design: Flute, tube: Flute, solver: Solver) -> F64? {
-  proved require lengths.is_usable(design, tube.foot()), lengths.is_made_from(tube, design)
-  claim identical(result, reference_trim_pitch(design, tube))
-
-  trimmed = try as_trimmed(design, tube)
-  prove every centers: List<Int> {
-    if layout.fits_along(design, tube.foot(), centers) {
-      layout.are_drilled_apart(trimmed.holes, design.gap)
-    }
-  } by {
-    layout.drilled_holes_stay_apart(design.holes, design.gap)
-  }
-
-  Tuner(trimmed, solver).frequencies(drilled_centers(trimmed))[0]
-}
-
-spec fn reference_trim_pitch(design: Flute, tube: Flute) -> F64? {
-  trimmed = try as_trimmed(design, tube)
-  pitch_of(trimmed, drilled_centers(trimmed), trimmed.notes[0])
-}
-
-// The cut tube as it's played while it's trimmed. It has just the holes that are already drilled,
-// and the first of the notes that has none open.
-fn as_trimmed(design: Flute, tube: Flute) -> Flute? {
-  claim (result is none) == design.notes.all(note => note.is_open.has(true))
-  claim if result is some(trimmed) {
-    identical(trimmed, Flute { ..tube, holes: trimmed.holes, notes: trimmed.notes })
-      and not trimmed.notes[0].is_open.has(true)
-      and every hole: Hole {
-        trimmed.holes.has(hole) == (design.holes.has(hole) and hole.earliest == hole.latest)
-      }
-  }
-
-  closed = try design.notes.first_where(note => not note.is_open.has(true))
-  holes = design.holes.filter(hole => hole.is_drilled())
-  Flute { ..tube, holes, notes: [Note { ..closed, is_open: List.filled(holes.size, false) }] }
-}
-
-fn drilled_centers(trimmed: Flute) -> List<Int> { trimmed.holes.map(hole => Int(hole.earliest)) }
 
 // `--plain` gives the same plan, to the last bit of every pitch.
 pub proof fn solvers_agree(design: Flute, rounds: Size) {

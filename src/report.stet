@@ -33,10 +33,9 @@ fn cutting_lines(design: Flute, plan: Plan) -> Text {
     if length == cut.longest { lines.add(" That is the long end of the range.") }
   }
 
-  if plan.trim_pitch is some(hertz) {
-    is_drilled = design.holes.any(hole => hole.is_drilled())
-    holes = if is_drilled { "only its drilled holes, all closed" } else { "no finger holes" }
-    lines.add("\nWith {holes}, the cut tube sounds {hertz.to_fixed(2)} Hz.")
+  if plan.trim is some(trim) {
+    holes = if trim.has_holes { "only its drilled holes, all closed" } else { "no finger holes" }
+    lines.add("\nWith {holes}, the cut tube sounds {trim.hertz.to_fixed(2)} Hz.")
   }
 
   lines + "\n"

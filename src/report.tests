@@ -1,6 +1,7 @@
 import random
 import ./design as design_file
 import ./helpers/samples
+import ./trimming { Trim }
 
 pub const two_holes = """
   bore 500 19
@@ -22,7 +23,7 @@ test "a report has every hole and every note" {
     unrounded: [300_07, 409_98],
     frequencies: [439.999, 882.0, 990.0, none],
     unrounded_frequencies: [440.0, 882.1, 989.9, none],
-    trim_pitch: 441.0,
+    trim: Trim { hertz: 441.0, has_holes: false },
   }
 
   expect text(tube, plan) == """
@@ -54,7 +55,7 @@ test "if no note was found, no error is claimed" {
     unrounded: [300_00, 410_00],
     frequencies: [none, none, none, none],
     unrounded_frequencies: [none, none, none, none],
-    trim_pitch: none,
+    trim: none,
   }
 
   report = text(tube, plan)
@@ -84,7 +85,7 @@ test "every number in a report reads back as the plan's" (seed: u32, holes: u8, 
     unrounded: centers,
     frequencies,
     unrounded_frequencies: frequencies,
-    trim_pitch: none,
+    trim: none,
   }
 
   report = text(design, plan)
