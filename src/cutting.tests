@@ -43,7 +43,7 @@ fn any_blank(seed: Int, holes: Int) -> Flute {
 }
 
 fn cost(plan: Plan) -> F64 {
-  descent.cost_of_layout(Tuner(plan.tube, :plain), plan.centers)
+  descent.cost_of_layout(Tuner(plan.tube, :plain), plan.rounded.centers)
 }
 
 fn tables(text: Str) -> List<Text> {
@@ -58,14 +58,15 @@ fn check_ruled_cut(blank: Flute, step: flute.Step) {
 
   unruled = make(blank, :lanes, 0)
   tube = Flute { ..unruled.tube, ruler: step }
-  rounded = Plan { ..unruled, tube, centers: ruler.round(tube, step, unruled.centers) }
+  centers = ruler.round(tube, step, unruled.rounded.centers)
+  cost_if_rounded = descent.cost_of_layout(Tuner(tube, :plain), centers)
 
   plan = make(ruled, :lanes, 0)
-  if tube.length() < longest and cost(rounded) >= cost(uncut) {
+  if tube.length() < longest and cost_if_rounded >= cost(uncut) {
     expect plan == uncut
   } else {
-    expect plan.tube == tube and plan.centers == rounded.centers
-    expect plan.unrounded == unruled.centers and plan.trim == unruled.trim
+    expect plan.tube == tube and plan.rounded.centers == centers
+    expect plan.unrounded.centers == unruled.rounded.centers and plan.trim == unruled.trim
   }
 }
 
@@ -399,7 +400,8 @@ test "the cut tube, written out, gets the same tables" (seed: u32) {
   cone = plan.tube.length() - 200_00
   diameter = 18_00 + (taper * cone + 200).floor_div(400)
   written = "{common}bore {mm_text(cone)} 18 {mm_text(diameter)}\n"
-  pinned = "hole 7 at {mm_text(plan.centers[0])}\nhole 8 at {mm_text(plan.centers[1])}"
+  pinned =
+    "hole 7 at {mm_text(plan.rounded.centers[0])}\nhole 8 at {mm_text(plan.rounded.centers[1])}"
   expect tables(ranged) == tables(written + pinned)
   expect tables("{blank}cut {mm_text(plan.tube.length())}") == tables("{written}hole 7\nhole 8")
 }
@@ -482,12 +484,12 @@ test "a ruler only changes a cut that would gain nothing, and its plan can be wr
 
   plan = make(Flute { ..blank, ruler: step }, :lanes, 0)
   var written = copy plan.tube
-  for i, center in plan.centers {
+  for i, center in plan.rounded.centers {
     written.holes[i] = Hole { ..written.holes[i], earliest: center, latest: center }
   }
 
   again = make(written, :plain, 0)
-  expect again.centers == plan.centers and again.frequencies == plan.frequencies
+  expect again.rounded == plan.rounded
 }
 
 // With a range this near to the best length, a cut gains about as much as a ruler can lose.

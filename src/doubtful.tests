@@ -5,7 +5,7 @@ import ./flute { Flute }
 import ./helpers/command { expect_plan }
 import ./helpers/designs { d_flute }
 import ./helpers/samples
-import ./plan { Plan, make }
+import ./plan { Plan, Prediction, make }
 import ./report { two_holes }
 
 test "a note that's lost by rounding is doubtful" with scenarios {
@@ -90,10 +90,8 @@ test "a note is doubtful if rounding finds it, loses it or moves it over 50 cent
   tube = design_file.parse(two_holes)
   plan = Plan {
     tube,
-    centers: [300_00, 410_00],
-    unrounded: [300_07, 409_98],
-    frequencies: [440.0, 905.79, 971.53, none],
-    unrounded_frequencies: [none, 880.0, 1000.0, 220.0],
+    rounded: Prediction { centers: [300_00, 410_00], frequencies: [440.0, 905.79, 971.53, none] },
+    unrounded: Prediction { centers: [300_07, 409_98], frequencies: [none, 880.0, 1000.0, 220.0] },
     trim: none,
   }
 
@@ -106,7 +104,11 @@ test "a note is doubtful if rounding finds it, loses it or moves it over 50 cent
     These pitches are a model's. Drill undersize, and finish the tuning by hand.
 
     """)
-  steady = Plan { ..plan, frequencies: [none, 905.78, 971.54, 220.0] }
+  steady = Plan {
+    ..plan,
+    rounded: Prediction { ..plan.rounded, frequencies: [none, 905.78, 971.54, 220.0] },
+  }
+
   expect not report.text(tube, steady).contains("Doubtful")
 }
 
@@ -118,11 +120,11 @@ test "a report doubts just the notes that rounding finds, loses or moves by over
   (made_up, _) = samples.made_up(seed, 2, 4, 12)
   design = Flute { ..made_up, ruler: step }
   plan = make(design, :lanes, 0)
-  unrounded = make(made_up, :lanes, 0).frequencies
+  unrounded = make(made_up, :lanes, 0).rounded.frequencies
 
   var doubts = List<Text>()
   for i, note in design.notes {
-    is_steady = match (unrounded[i], plan.frequencies[i]) {
+    is_steady = match (unrounded[i], plan.rounded.frequencies[i]) {
       (some(before), some(after)) => max(before / after, after / before) <= (1.0 / 24.0).exp2()
       (none, none) => true
       else => false

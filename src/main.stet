@@ -50,7 +50,7 @@ fn main() -> u8 {
   claim every plan.make(design, _, _) returned drilling {
     result == exit_output_lost
       or (io.printed() == report.text(design, drilling)
-        and result == if drilling.frequencies.has(none) { exit_note_not_found } else { 0 })
+        and result == if drilling.rounded.frequencies.has(none) { exit_note_not_found } else { 0 })
   }
 
   // Its tube is the design's, cut to a length that the design allows.
@@ -60,13 +60,16 @@ fn main() -> u8 {
 
   // No hole in it overlaps another, or runs off the ends or the sides of the tube.
   claim every plan.make(design, _, _) returned drilling {
-    layout.fits_along(design, drilling.tube.foot(), drilling.centers)
-      and every i, hole in design.holes { design.fits_across(hole.diameter, drilling.centers[i]) }
+    layout.fits_along(design, drilling.tube.foot(), drilling.rounded.centers)
+      and every i, hole in design.holes {
+        design.fits_across(hole.diameter, drilling.rounded.centers[i])
+      }
   }
 
   // No hole without an `at` is above the quarter mark, unless no layout at all keeps to the mark.
   claim every plan.make(design, _, _) returned drilling {
-    mark.is_kept(design, drilling.tube.foot(), drilling.centers) or not mark.can_be_kept(design)
+    mark.is_kept(design, drilling.tube.foot(), drilling.rounded.centers)
+      or not mark.can_be_kept(design)
   }
 
   // A design that has been read is only refused if `make` finds no room, even without the mark.
@@ -90,5 +93,5 @@ fn main() -> u8 {
     return io.report(exit_output_lost, "flute: the plan is incomplete: {e}")
   }
 
-  if drilling.frequencies.has(none) { exit_note_not_found } else { 0 }
+  if drilling.rounded.frequencies.has(none) { exit_note_not_found } else { 0 }
 }

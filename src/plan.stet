@@ -1,28 +1,34 @@
 // Makes a drilling plan.
 import ./acoustics { Air }
-import ./cutting { Choice }
+import ./cutting
 import ./descent { cost_at }
-import ./flute { Cut, Flute, Hole, Length, Note, Step }
-import ./guess
+import ./flute { Cut, Flute, Length, Note }
 import ./layout
 import ./lengths
 import ./mark
 import ./reference { Problem }
 import ./ruler
-import ./search
 import ./trimming { Trim }
 import ./tuner { Solver, Tuner, pitch_of }
 
 pub const default_rounds = 32
 
-pub data Plan {
-  tube: Flute,  // What's to be drilled, with the quarter mark in its holes' ranges.
+// A layout, and how it sounds.
+pub data Prediction {
   centers: List<Int>,
-  unrounded: List<Int>,  // Where the search put the holes, before the ruler moved them.
   frequencies: List<F64?>,  // For each note, or none if its resonance wasn't found.
-  unrounded_frequencies: List<F64?>,  // The same, before the ruler moved the holes.
-  trim: Trim?,
 }
+
+fn Prediction.is_sized_for(self, tube: Flute) -> Bool {
+  @centers.size == tube.holes.size and @frequencies.size == tube.notes.size
+}
+
+pub data Plan {
+  tube: Flute,            // The cut tube, with the quarter mark in its holes' ranges.
+  rounded: Prediction,    // What's to be drilled.
+  unrounded: Prediction,  // What the search found, before the ruler moved the holes.
+  trim: Trim?,
+} where rounded.is_sized_for(tube), unrounded.is_sized_for(tube)
 
 // Whether the secant steps settled on this pitch, within half an octave of the note's wavenumber.
 spec fn is_settled(design: Flute, centers: [Int], note: Note, hertz: F64) -> Bool {
@@ -36,19 +42,22 @@ spec fn is_settled(design: Flute, centers: [Int], note: Note, hertz: F64) -> Boo
 }
 
 pub fn make(design: Flute, solver: Solver, rounds: Size) -> Plan {
-  claim if succeeds { mark.allows(design, result.tube.foot(), result.centers) }
+  claim if succeeds {
+    mark.allows(design, result.tube.foot(), result.rounded.centers)
+  }
+
   claim if succeeds { lengths.is_made_from(result.tube, design) }
-  claim if succeeds { layout.is_drillable(result.tube, result.centers) }
-  claim if succeeds { result.frequencies.size == design.notes.size }
-  claim if succeeds { result.unrounded_frequencies.size == design.notes.size }
+  claim if succeeds { layout.is_drillable(result.tube, result.rounded.centers) }
+  claim if succeeds { result.rounded.frequencies.size == design.notes.size }
+  claim if succeeds { result.unrounded.frequencies.size == design.notes.size }
 
   // The search's shortcuts never change the length or the positions.
   claim if succeeds {
     cutting.reference_choice(design, rounds) is some(choice)
       and identical(lengths.try_tube(design, choice.length), some(result.tube))
-      and result.unrounded == choice.centers
+      and result.unrounded.centers == choice.centers
       and identical(result.unrounded_cost(), choice.cost)
-      and identical(cutting.reference_rounding(design, choice), some(result.centers))
+      and identical(cutting.reference_rounding(design, choice), some(result.rounded.centers))
   }
 
   // With no ruler, nothing overrules the search.
@@ -63,40 +72,46 @@ pub fn make(design: Flute, solver: Solver, rounds: Size) -> Plan {
           result.tube.foot(),
           design.ruler,
           design.holes,
-          result.unrounded,
+          result.unrounded.centers,
           nearest,
         )
         and mark.allows(design, result.tube.foot(), nearest) {
-      result.centers == nearest
+      result.rounded.centers == nearest
     }
   }
 
   // In any case, a hole only moves to a tick beside it, and not at all if it's already drilled.
   claim if succeeds {
     every i, hole in design.holes {
-      ruler.is_close(result.tube.foot(), design.ruler, result.unrounded[i], result.centers[i])
-        and if hole.earliest == hole.latest { result.centers[i] == hole.earliest }
+      ruler.is_close(
+        result.tube.foot(),
+        design.ruler,
+        result.unrounded.centers[i],
+        result.rounded.centers[i],
+      ) and if hole.earliest == hole.latest { result.rounded.centers[i] == hole.earliest }
     }
   }
 
-  claim if succeeds and design.ruler == flute.finest_step { result.centers == result.unrounded }
+  claim if succeeds and design.ruler == flute.finest_step {
+    result.rounded.centers == result.unrounded.centers
+  }
 
   // Whichever solver is used, each pitch is the plain version's for the very tube and positions in
   // the plan.
   claim if succeeds {
     every i, note in design.notes {
-      identical(result.frequencies[i], pitch_of(result.tube, result.centers, note))
+      identical(result.rounded.frequencies[i], pitch_of(result.tube, result.rounded.centers, note))
         and identical(
-          result.unrounded_frequencies[i],
-          pitch_of(result.tube, result.unrounded, note),
+          result.unrounded.frequencies[i],
+          pitch_of(result.tube, result.unrounded.centers, note),
         )
     }
   }
 
   claim if succeeds {
     every i, note in design.notes {
-      if result.frequencies[i] is some(hertz) {
-        is_settled(result.tube, result.centers, note, hertz)
+      if result.rounded.frequencies[i] is some(hertz) {
+        is_settled(result.tube, result.rounded.centers, note, hertz)
       }
     }
   }
@@ -107,9 +122,12 @@ pub fn make(design: Flute, solver: Solver, rounds: Size) -> Plan {
 
   claim if fails { not layout.has_room(design) }
 
-  Choice { length, centers: unrounded, .. } = cutting.choose(design, solver, rounds)
-  tube = lengths.tube(design, length)
-  centers = ruler.round(tube, design.ruler, unrounded)
+  choice = cutting.choose(design, solver, rounds)
+  tube = lengths.tube(design, choice.length)
+  tuner = Tuner(tube, solver)
+  unrounded = predict(tuner, choice.centers)
+  centers = ruler.round(tube, design.ruler, choice.centers)
+  rounded = if centers == unrounded.centers { unrounded } else { predict(tuner, centers) }
   prove every note in design.notes {
     if pitch_of(tube, centers, note) is some(hertz) { is_settled(tube, centers, note, hertz) }
   } by {
@@ -119,22 +137,11 @@ pub fn make(design: Flute, solver: Solver, rounds: Size) -> Plan {
     )
   }
 
-  tuner = Tuner(tube, solver)
-  frequencies = tuner.frequencies(centers)
-  unrounded_frequencies = if unrounded == centers {
-    frequencies
-  } else {
-    tuner.frequencies(unrounded)
-  }
+  Plan { tube, rounded, unrounded, trim: trimming.predict(design, tube, solver) }
+}
 
-  Plan {
-    tube,
-    centers,
-    unrounded,
-    frequencies,
-    unrounded_frequencies,
-    trim: trimming.predict(design, tube, solver),
-  }
+fn predict(tuner: Tuner, centers: [Int]) -> Prediction {
+  Prediction { centers, frequencies: tuner.frequencies(centers) }
 }
 
 // `--plain` gives the same plan, to the last bit of every pitch.
@@ -145,10 +152,10 @@ pub proof fn solvers_agree(design: Flute, rounds: Size) {
 }
 
 // The cost of the plan as it would be drilled.
-spec fn Plan.cost(self) -> F64 { cost_at(@tube, @centers) }
+spec fn Plan.cost(self) -> F64 { cost_at(@tube, @rounded.centers) }
 
 // The search goes by this, and takes no account of what a ruler then loses.
-spec fn Plan.unrounded_cost(self) -> F64 { cost_at(@tube, @unrounded) }
+spec fn Plan.unrounded_cost(self) -> F64 { cost_at(@tube, @unrounded.centers) }
 
 // A higher `--rounds` gives the same plan, or one that's at least as well in tune before rounding.
 // If there's only one length, it's better. With a ruler and a range, the search's better choice may
@@ -158,7 +165,7 @@ pub proof fn searching_longer_never_hurts(design: Flute, solver: Solver, fewer: 
 
   spec has_range = design.lengths().shortest < design.lengths().longest
   claim if make(design, solver, fewer) returns early and make(design, solver, more) returns late {
-    (identical(late.tube, early.tube) and late.centers == early.centers)
+    (identical(late.tube, early.tube) and late.rounded.centers == early.rounded.centers)
       or late.unrounded_cost() < early.unrounded_cost()
       or (has_range and late.unrounded_cost() == early.unrounded_cost())
       or (has_range

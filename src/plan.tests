@@ -17,7 +17,7 @@ fn tunable(seed: Int, sections: Int, holes: Int, notes: Int) -> Flute {
 
 fn is_in_tune(design: Flute, plan: Plan) -> Bool {
   for i, note in design.notes {
-    hertz = plan.frequencies[i] else return false
+    hertz = plan.rounded.frequencies[i] else return false
     if pitch.cents(hertz, note.pitch).abs() > 1.0 { return false }
   }
 
@@ -58,11 +58,11 @@ test "every note has its pitch at the planned positions, however hopeless the ch
 ) {
   (design, _) = samples.made_up(seed, 4, holes % 7, 5)
   plan = make(design, :lanes, 1)
-  expect layout.fit(design, plan.centers) == plan.centers
-  expect plan.frequencies.size == design.notes.size
+  expect layout.fit(design, plan.rounded.centers) == plan.rounded.centers
+  expect plan.rounded.frequencies.size == design.notes.size
   for i, note in design.notes {
-    if plan.frequencies[i] is some(hertz) {
-      expect textbook.resonates(design, plan.centers, note.is_open, hertz, 0.05)
+    if plan.rounded.frequencies[i] is some(hertz) {
+      expect textbook.resonates(design, plan.rounded.centers, note.is_open, hertz, 0.05)
     }
   }
 }
@@ -70,9 +70,9 @@ test "every note has its pitch at the planned positions, however hopeless the ch
 test "holes with no room to move, or no note to tune, still get a plan" {
   tube = "bore 100 19\nwall 0\nmouth 15 10\ngap 0\n"
   packed = design_file.parse("{tube}{"hole 16\n".repeat(5)}note C7 xxxoo")
-  expect make(packed, :lanes, 2).centers == [28_00, 44_00, 60_00, 76_00, 92_00]
+  expect make(packed, :lanes, 2).rounded.centers == [28_00, 44_00, 60_00, 76_00, 92_00]
   idle = design_file.parse("{tube}hole 1\nhole 1\nnote 20 xx\nnote 20000 xx")
-  expect make(idle, :lanes, 2).centers.size == 2
+  expect make(idle, :lanes, 2).rounded.centers.size == 2
 }
 
 test "an odd flute gets a plan too, and the same one from both solvers" (seed: u32, holes: u8) {

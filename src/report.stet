@@ -11,8 +11,6 @@ const note_headings: List<Text> = ["note", "fingering", "intended Hz", "predicte
 const most_steady_cents = 50.0
 
 pub fn text(design: Flute, plan: Plan) -> Text {
-  require plan.centers.size == plan.tube.holes.size, plan.frequencies.size == plan.tube.notes.size
-  require plan.unrounded_frequencies.size == plan.tube.notes.size
   claim result.contains(hole_table(plan.tube, plan))
     and result.contains(note_table(plan.tube, plan))
 
@@ -56,18 +54,18 @@ spec fn shows_hole(row: [Text], design: Flute, diameter: Int, center: Int) -> Bo
 
 // The headings, the mouth hole, and then each finger hole at its planned position.
 fn hole_rows(design: Flute, plan: Plan) -> List<List<Text>> {
-  require plan.centers.size == design.holes.size
+  require plan.rounded.centers.size == design.holes.size
   claim result.size == 2 + design.holes.size
   claim shows_hole(result[1], design, design.mouth.diameter, design.mouth.center)
   claim every i, hole in design.holes {
-    shows_hole(result[2 + i], design, hole.diameter, plan.centers[i])
+    shows_hole(result[2 + i], design, hole.diameter, plan.rounded.centers[i])
       and result[2 + i][0] == "{i + 1}"
   }
 
   var rows: List<List<Text>> = [hole_headings]
   rows.push(hole_row(design, "mouth", design.mouth.diameter, design.mouth.center))
   for i, hole in design.holes {
-    rows.push(hole_row(design, "{i + 1}", hole.diameter, plan.centers[i]))
+    rows.push(hole_row(design, "{i + 1}", hole.diameter, plan.rounded.centers[i]))
   }
 
   rows
@@ -99,12 +97,14 @@ spec fn shows_note(row: [Text], note: Note, frequency: F64?) -> Bool {
 
 // The headings, and then each note of the chart in its order.
 fn note_rows(design: Flute, plan: Plan) -> List<List<Text>> {
-  require plan.frequencies.size == design.notes.size
+  require plan.rounded.frequencies.size == design.notes.size
   claim result.size == 1 + design.notes.size
-  claim every i, note in design.notes { shows_note(result[1 + i], note, plan.frequencies[i]) }
+  claim every i, note in design.notes {
+    shows_note(result[1 + i], note, plan.rounded.frequencies[i])
+  }
 
   var rows: List<List<Text>> = [note_headings]
-  for i, note in design.notes { rows.push(note_row(note, plan.frequencies[i])) }
+  for i, note in design.notes { rows.push(note_row(note, plan.rounded.frequencies[i])) }
   rows
 }
 
@@ -134,7 +134,7 @@ fn signed(cents: F64) -> Text {
 fn summary(design: Flute, plan: Plan) -> Text {
   var errors = List<F64>()
   for i, note in design.notes {
-    if plan.frequencies[i] is some(hertz) { errors.push(pitch.cents(hertz, note.pitch)) }
+    if plan.rounded.frequencies[i] is some(hertz) { errors.push(pitch.cents(hertz, note.pitch)) }
   }
 
   var lines = ""
@@ -153,7 +153,7 @@ fn summary(design: Flute, plan: Plan) -> Text {
   }
 
   for i, note in design.notes {
-    if is_doubtful(plan.unrounded_frequencies[i], plan.frequencies[i]) {
+    if is_doubtful(plan.unrounded.frequencies[i], plan.rounded.frequencies[i]) {
       named = "{note.name} {fingering_text(note)}"
       lines.add("Doubtful: {named} changes greatly when the holes are rounded.\n")
     }

@@ -1,6 +1,7 @@
 import random
 import ./design as design_file
 import ./helpers/samples
+import ./plan { Prediction }
 import ./trimming { Trim }
 
 pub const two_holes = """
@@ -19,10 +20,8 @@ test "a report has every hole and every note" {
   tube = design_file.parse(two_holes)
   plan = Plan {
     tube,
-    centers: [300_05, 410_00],
-    unrounded: [300_07, 409_98],
-    frequencies: [439.999, 882.0, 990.0, none],
-    unrounded_frequencies: [440.0, 882.1, 989.9, none],
+    rounded: Prediction { centers: [300_05, 410_00], frequencies: [439.999, 882.0, 990.0, none] },
+    unrounded: Prediction { centers: [300_07, 409_98], frequencies: [440.0, 882.1, 989.9, none] },
     trim: Trim { hertz: 441.0, has_holes: false },
   }
 
@@ -51,10 +50,8 @@ test "if no note was found, no error is claimed" {
   tube = design_file.parse(two_holes)
   plan = Plan {
     tube,
-    centers: [300_00, 410_00],
-    unrounded: [300_00, 410_00],
-    frequencies: [none, none, none, none],
-    unrounded_frequencies: [none, none, none, none],
+    rounded: Prediction { centers: [300_00, 410_00], frequencies: [none, none, none, none] },
+    unrounded: Prediction { centers: [300_00, 410_00], frequencies: [none, none, none, none] },
     trim: none,
   }
 
@@ -81,10 +78,8 @@ test "every number in a report reads back as the plan's" (seed: u32, holes: u8, 
 
   plan = Plan {
     tube: design,
-    centers,
-    unrounded: centers,
-    frequencies,
-    unrounded_frequencies: frequencies,
+    rounded: Prediction { centers, frequencies },
+    unrounded: Prediction { centers, frequencies },
     trim: none,
   }
 
