@@ -30,6 +30,97 @@ pub data Plan {
   trim: Trim?,
 } where rounded.is_sized_for(tube), unrounded.is_sized_for(tube)
 
+pub fn make(design: Flute, solver: Solver, rounds: Size) -> Plan {
+  claim if fails { not layout.has_room(design) }
+
+  // These follow the steps below, and each is spelled out after this function.
+  claim if succeeds { result.has_chosen(design, rounds) }
+  claim if succeeds { result.is_allowed(design) }
+  claim if succeeds { result.keeps_to_ruler(design) }
+  claim if succeeds {
+    result.unrounded.is_right(result.tube) and result.rounded.is_right(result.tube)
+  }
+
+  claim if succeeds {
+    identical(result.trim, trimming.reference_trim(design, result.tube))
+  }
+
+  choice = cutting.choose(design, solver, rounds)
+  tube = lengths.tube(design, choice.length)
+  centers = ruler.round(tube, design.ruler, choice.centers)
+
+  tuner = Tuner(tube, solver)
+  unrounded = predict(tuner, choice.centers)
+  rounded = if centers == choice.centers { unrounded } else { predict(tuner, centers) }
+  Plan { tube, rounded, unrounded, trim: trimming.predict(design, tube, solver) }
+}
+
+fn predict(tuner: Tuner, centers: [Int]) -> Prediction {
+  spec tube = tuner.design
+  proved require layout.is_drillable(tube, centers)
+  claim result.centers == centers and result.is_right(tube)
+
+  prove every note in tube.notes {
+    if pitch_of(tube, centers, note) is some(hertz) { is_settled(tube, centers, note, hertz) }
+  } by {
+    reference.roots_have_settled(
+      Problem.at(tube, centers, note.is_open),
+      Air.inside(tube).wavenumber(note.pitch),
+    )
+  }
+
+  Prediction { centers, frequencies: tuner.frequencies(centers) }
+}
+
+// Whether the length and the positions are the reference search's, so that no shortcut has changed
+// them. With no ruler, nothing overrules the best that it finds.
+spec fn Plan.has_chosen(self, design: Flute, rounds: Size) -> Bool {
+  cutting.reference_choice(design, rounds) is some(choice)
+    and identical(lengths.try_tube(design, choice.length), some(@tube))
+    and @unrounded.centers == choice.centers
+    and identical(@unrounded_cost(), choice.cost)
+    and identical(cutting.reference_rounding(design, choice), some(@rounded.centers))
+    and if design.ruler == flute.finest_step {
+      identical(cutting.reference_search(design, rounds), some(choice))
+    }
+}
+
+// Whether the tube is cut from the design's blank, and the holes fit on it and keep to the mark.
+spec fn Plan.is_allowed(self, design: Flute) -> Bool {
+  lengths.is_made_from(@tube, design)
+    and layout.is_drillable(@tube, @rounded.centers)
+    and mark.allows(design, @tube.foot(), @rounded.centers)
+}
+
+// Whether each hole has gone to the nearest tick in the range that its maker wrote, if that's
+// allowed. In any case, it only moves to a tick beside it, and not at all if it's already drilled
+// or there's no ruler.
+spec fn Plan.keeps_to_ruler(self, design: Flute) -> Bool {
+  (foot, step) = (@tube.foot(), design.ruler)
+  (found, planned) = (@unrounded.centers, @rounded.centers)
+  takes_nearest = every nearest: List<Int> {
+    if ruler.are_nearest(foot, step, design.holes, found, nearest)
+        and mark.allows(design, foot, nearest) {
+      planned == nearest
+    }
+  }
+
+  stays_close = every i, hole in design.holes {
+    ruler.is_close(foot, step, found[i], planned[i])
+      and if hole.earliest == hole.latest { planned[i] == hole.earliest }
+  }
+
+  takes_nearest and stays_close and if step == flute.finest_step { planned == found }
+}
+
+// Whichever solver is used, each pitch is the plain version's for this very tube and layout.
+spec fn Prediction.is_right(self, tube: Flute) -> Bool {
+  @frequencies.size == tube.notes.size and every i, note in tube.notes {
+    identical(@frequencies[i], pitch_of(tube, @centers, note))
+      and if @frequencies[i] is some(hertz) { is_settled(tube, @centers, note, hertz) }
+  }
+}
+
 // Whether the secant steps settled on this pitch, within half an octave of the note's wavenumber.
 spec fn is_settled(design: Flute, centers: [Int], note: Note, hertz: F64) -> Bool {
   air = Air.inside(design)
@@ -39,109 +130,6 @@ spec fn is_settled(design: Flute, centers: [Int], note: Note, hertz: F64) -> Boo
       and Problem.at(design, centers, note.is_open).settles_at(root)
       and target / 1.4142135 <= root <= target * 1.4142135
   }
-}
-
-pub fn make(design: Flute, solver: Solver, rounds: Size) -> Plan {
-  claim if succeeds {
-    mark.allows(design, result.tube.foot(), result.rounded.centers)
-  }
-
-  claim if succeeds { lengths.is_made_from(result.tube, design) }
-  claim if succeeds { layout.is_drillable(result.tube, result.rounded.centers) }
-  claim if succeeds { result.rounded.frequencies.size == design.notes.size }
-  claim if succeeds { result.unrounded.frequencies.size == design.notes.size }
-
-  // The search's shortcuts never change the length or the positions.
-  claim if succeeds {
-    cutting.reference_choice(design, rounds) is some(choice)
-      and identical(lengths.try_tube(design, choice.length), some(result.tube))
-      and result.unrounded.centers == choice.centers
-      and identical(result.unrounded_cost(), choice.cost)
-      and identical(cutting.reference_rounding(design, choice), some(result.rounded.centers))
-  }
-
-  // With no ruler, nothing overrules the search.
-  claim if succeeds and design.ruler == flute.finest_step {
-    identical(cutting.reference_search(design, rounds), cutting.reference_choice(design, rounds))
-  }
-
-  // Each hole goes to the nearest tick in the range that its maker wrote, if that's allowed.
-  claim every nearest: List<Int> {
-    if succeeds
-        and ruler.are_nearest(
-          result.tube.foot(),
-          design.ruler,
-          design.holes,
-          result.unrounded.centers,
-          nearest,
-        )
-        and mark.allows(design, result.tube.foot(), nearest) {
-      result.rounded.centers == nearest
-    }
-  }
-
-  // In any case, a hole only moves to a tick beside it, and not at all if it's already drilled.
-  claim if succeeds {
-    every i, hole in design.holes {
-      ruler.is_close(
-        result.tube.foot(),
-        design.ruler,
-        result.unrounded.centers[i],
-        result.rounded.centers[i],
-      ) and if hole.earliest == hole.latest { result.rounded.centers[i] == hole.earliest }
-    }
-  }
-
-  claim if succeeds and design.ruler == flute.finest_step {
-    result.rounded.centers == result.unrounded.centers
-  }
-
-  // Whichever solver is used, each pitch is the plain version's for the very tube and positions in
-  // the plan.
-  claim if succeeds {
-    every i, note in design.notes {
-      identical(result.rounded.frequencies[i], pitch_of(result.tube, result.rounded.centers, note))
-        and identical(
-          result.unrounded.frequencies[i],
-          pitch_of(result.tube, result.unrounded.centers, note),
-        )
-    }
-  }
-
-  claim if succeeds {
-    every i, note in design.notes {
-      if result.rounded.frequencies[i] is some(hertz) {
-        is_settled(result.tube, result.rounded.centers, note, hertz)
-      }
-    }
-  }
-
-  claim if succeeds {
-    identical(result.trim, trimming.reference_trim(design, result.tube))
-  }
-
-  claim if fails { not layout.has_room(design) }
-
-  choice = cutting.choose(design, solver, rounds)
-  tube = lengths.tube(design, choice.length)
-  tuner = Tuner(tube, solver)
-  unrounded = predict(tuner, choice.centers)
-  centers = ruler.round(tube, design.ruler, choice.centers)
-  rounded = if centers == unrounded.centers { unrounded } else { predict(tuner, centers) }
-  prove every note in design.notes {
-    if pitch_of(tube, centers, note) is some(hertz) { is_settled(tube, centers, note, hertz) }
-  } by {
-    reference.roots_have_settled(
-      Problem.at(tube, centers, note.is_open),
-      Air.inside(tube).wavenumber(note.pitch),
-    )
-  }
-
-  Plan { tube, rounded, unrounded, trim: trimming.predict(design, tube, solver) }
-}
-
-fn predict(tuner: Tuner, centers: [Int]) -> Prediction {
-  Prediction { centers, frequencies: tuner.frequencies(centers) }
 }
 
 // `--plain` gives the same plan, to the last bit of every pitch.
