@@ -1,7 +1,20 @@
-// Finds the `at` to blame when the holes don't fit. It goes by the longest tube, and takes no
-// account of the quarter mark, which never gets a design refused.
-import ./flute { Flute, Hole }
-import ./layout { are_apart, is_on_tube }
+// Tells a maker why the holes don't fit. It goes by the longest tube, and takes no account of the
+// quarter mark, which never gets a design refused.
+import ./design as design_file { Invalid, Parsed }
+import ./flute { Flute }
+import ./layout { NoRoom, are_apart, is_on_tube }
+
+// If an `at` is to blame, its line is refused like any other. If not, no one line is at fault, and
+// the message can only say where packing the holes from the foot came to a stop.
+pub fn explain(parsed: Parsed, failure: NoRoom) -> Invalid {
+  if hole_at_fault(parsed.design) is some(hole) {
+    message = "the 'at' of hole {hole + 1} leaves no room for the holes to fit on the tube"
+    return Invalid { line_number: parsed.hole_line_numbers[hole], message }
+  }
+
+  message = "the holes don't fit on the tube: there's no room for hole {failure.hole + 1}"
+  Invalid { line_number: none, message }
+}
 
 // Whether this layout would fit if only the first `count` holes kept their ranges.
 spec fn fits_with_ats(design: Flute, count: Int, centers: [Int]) -> Bool {

@@ -1,9 +1,9 @@
 // The tests of what a maker is told when the holes don't fit.
 import random
 import server/scenarios { run_command }
-import ./design as design_file
 import ./helpers/command { refusal, refusal_of_at, with_tool }
 import ./helpers/designs { one_octave, pipe, wall_and_mouth }
+import ./helpers/samples
 
 // Whether the holes fit with only the first few `at`s, by packing them toward the mouth hole.
 fn fit_with_ats(design: Flute, count: Int) -> Bool {
@@ -71,7 +71,7 @@ test "whatever the holes, the first `at` that leaves no room is blamed, on its o
 
   count = line_numbers.size
   text.add("note C7 {"x".repeat(count)}")
-  design = design_file.parse(text)
+  design = samples.from_text(text)
   fitting = List.filled_by(count + 1, ats => fit_with_ats(design, ats))
   with_tool(() => {
     answer = run_command("--rounds 0 -", input: text)

@@ -2,7 +2,6 @@
 // Which lengths are passed over is in lengths.tests, and the pitch to trim to in trimming.tests.
 import random
 import server/scenarios { run_command }
-import ./design as design_file
 import ./flute { Hole, mm_text }
 import ./helpers/command { expect_plan, refusal, refusal_of_at, with_tool }
 import ./helpers/designs {
@@ -47,7 +46,7 @@ fn cost(plan: Plan) -> F64 {
 }
 
 fn tables(text: Str) -> List<Text> {
-  design = design_file.parse(text)
+  design = samples.from_text(text)
   report.text(design, make(design, :lanes, 0)).split_text("\n\n").map(part => Text(part))[1..]
 }
 
@@ -74,7 +73,7 @@ fn check_ruled_cut(blank: Flute, step: flute.Step) {
 test "with the holes pinned, the search does as well as trying every length" {
   set_time_limit(120s)
   var rng = random.new(each(0..6))
-  design = design_file.parse("""
+  design = samples.from_text("""
     wall 3
     mouth 17 10
     bore 300 19
@@ -94,13 +93,13 @@ test "with the holes pinned, the search does as well as trying every length" {
 }
 
 test "of equal costs the search takes the longest tube, even across bands" {
-  design = design_file.parse("wall 3\nmouth 17 10\nbore 600 19\ncut 100 555.55\nnote 20")
+  design = samples.from_text("wall 3\nmouth 17 10\nbore 600 19\ncut 100 555.55\nnote 20")
   expect chosen(design, each(0, 3)).length == 555_55
 }
 
 test "the search reaches each length in a tiny range, and on either side of a band's end" {
   range = each("486.6 486.61", "486.61 486.62", "486.55 486.7", "400 729.91", "400 729.93")
-  design = design_file.parse("wall 3\nmouth 17 10\nbore 800 19\ncut {range}\nnote E4")
+  design = samples.from_text("wall 3\nmouth 17 10\nbore 800 19\ncut {range}\nnote E4")
   expect chosen(design, 0).length == 486_61
 }
 
@@ -395,7 +394,7 @@ test "the cut tube, written out, gets the same tables" (seed: u32) {
   common = "wall 3\nmouth 17 10\nbore 200 19\nnote {rng.between(300, 500)} xx\nnote 560 xo\n"
   blank = "{common}bore 400 18 {18 + taper}\nhole 7\nhole 8\n"
   ranged = "{blank}cut 320 450"
-  plan = make(design_file.parse(ranged), :lanes, 0)
+  plan = make(samples.from_text(ranged), :lanes, 0)
 
   cone = plan.tube.length() - 200_00
   diameter = 18_00 + (taper * cone + 200).floor_div(400)
@@ -500,6 +499,6 @@ test "with a ruler, the cut is kept if it's better as drilled, and else the long
   var rng = random.new(seed)
   longest: Length = rng.between(549_00, 552_00)
   text = "wall 3\nmouth 17 10\nbore 570 19\nhole 8\nhole 7\nnote D4 xx\nnote E4 xo\nnote F#4 oo\n"
-  blank = Flute { ..design_file.parse(text), cut: Cut { shortest: 548_00, longest } }
+  blank = Flute { ..samples.from_text(text), cut: Cut { shortest: 548_00, longest } }
   check_ruled_cut(blank, step)
 }

@@ -1,10 +1,9 @@
-import ./design as design_file
-import ./slow_models/slow_search
 import ./helpers/designs { pipe }
 import ./helpers/samples
+import ./slow_models/slow_search
 
 fn descend_from(text: Str, start: [Int]) -> slow_search.Trial {
-  design = design_file.parse(pipe + text)
+  design = samples.from_text(pipe + text)
   slow_search.trial_near(design, descend(Tuner(design, :lanes), start).centers)
 }
 
@@ -20,7 +19,7 @@ test "a hole that can't reach its note stops at the end of its range" {
 }
 
 test "two holes that want the same place end up touching, at the best such place" {
-  design = design_file.parse("{pipe}hole 8\nhole 8\nnote E4 ox\nnote E4 xo")
+  design = samples.from_text("{pipe}hole 8\nhole 8\nnote E4 ox\nnote E4 xo")
   tuner = Tuner(design, :lanes)
   best = descend(tuner, [380_00, 400_00])
   expect best.centers[1] - best.centers[0] == 11_00

@@ -5,7 +5,16 @@ import ./lengths
 import ./mark
 import ./pitch { Hertz }
 
+// A design, with the number of the line that each finger hole is on, for a later refusal to name.
+pub data Parsed { design: Flute, hole_line_numbers: List<Int> }
+  where hole_line_numbers.size == design.holes.size
+
+// Why a design is refused.
 pub data Invalid { line_number: Int?, message: Text }
+
+pub fn Invalid.text(self) -> Text {
+  if @line_number is some(number) { "line {number}: {@message}" } else { @message }
+}
 
 const default_gap = 3 * flute.units_per_mm
 const default_a4 = 440.0
@@ -59,22 +68,22 @@ spec fn begins_with(line: Str, keyword: Str) -> Bool {
   words.size > 0 and words[0] == keyword
 }
 
-pub fn parse(text: Str) -> Flute {
-  claim if succeeds { has_room_across(result) }
+pub fn parse(text: Str) -> Parsed {
+  claim if succeeds { has_room_across(result.design) }
 
   // A hole has no limits but the ones that its maker wrote.
   claim if succeeds {
-    every hole in result.holes { hole.has_at or hole == Hole { diameter: hole.diameter } }
+    every hole in result.design.holes { hole.has_at or hole == Hole { diameter: hole.diameter } }
   }
 
   // With no `ruler` line, every position counts as a tick, so no hole is moved.
-  claim if succeeds and count_lines(text, "ruler") == 0 { result.ruler == flute.finest_step }
+  claim if succeeds and count_lines(text, "ruler") == 0 { result.design.ruler == flute.finest_step }
 
   // No section, hole or note is dropped or made up.
   claim if succeeds {
-    result.bore.size == count_lines(text, "bore")
-      and result.holes.size == count_lines(text, "hole")
-      and result.notes.size == count_lines(text, "note")
+    result.design.bore.size == count_lines(text, "bore")
+      and result.design.holes.size == count_lines(text, "hole")
+      and result.design.notes.size == count_lines(text, "note")
   }
 
   lines = split_lines(text)
@@ -99,13 +108,7 @@ pub fn parse(text: Str) -> Flute {
   design = Flute { ..blank, cut }
   check_widths(design, hole_lines)
 
-  design
-}
-
-// The number of the line that a hole is on, in a design that `parse` has accepted.
-pub fn line_of_hole(text: Str, hole: Int) -> Int {
-  lines = split_lines(text) catch _ { panic("the design has been read") }
-  lines_with(lines, :hole)[hole].number
+  Parsed { design, hole_line_numbers: hole_lines.map(line => line.number) }
 }
 
 // A comment starts at a word that begins with #, so that F#4 isn't one.
@@ -303,7 +306,7 @@ fn check_widths(design: Flute, hole_lines: [Line]) {
   // layout fits without the mark too, so the mark never gets a hole refused.
   claim if fails { not holes_fit_across(design) }
 
-  // If the holes don't fit along the tube at all, planning says so.
+  // If the holes don't fit along the tube at all, planning fails, and blame.stet says why.
   (first, last) = lengths.extremes(design) catch _ { return }
   for i, hole in design.holes {
     if not design.is_wide_enough(hole.diameter, first[i], last[i]) {

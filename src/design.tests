@@ -1,4 +1,5 @@
 import random { Rng }
+import ./helpers/samples { from_text }
 
 const everything = """
   # Every kind of line.
@@ -28,7 +29,7 @@ fn refusal(text: Str) -> Text {
 }
 
 test "every kind of line is read" {
-  design = parse(everything)
+  design = from_text(everything)
   expect design.bore == [
     Section { start: 0, end: 150_00, start_diameter: 19_00, end_diameter: 19_00 },
     Section { start: 150_00, end: 550_25, start_diameter: 18_50, end_diameter: 12_00 },
@@ -48,8 +49,12 @@ test "every kind of line is read" {
   expect design.notes[1].pitch == 440.0
 }
 
+test "each hole's line is counted from the top, with comments and blank lines" {
+  expect parse(everything).hole_line_numbers == [8, 9, 10]
+}
+
 test "the optional lines have defaults" {
-  design = parse(least)
+  design = from_text(least)
   expect design.mouth == Mouth { center: 17_00, diameter: 10_00, height: 3_00, covered: 0.25 }
   expect (design.gap, design.celsius) == (3_00, 22.0)
   expect design.ruler == 1
@@ -57,7 +62,7 @@ test "the optional lines have defaults" {
 }
 
 test "a file from a Windows editor is read" {
-  expect parse("\u{feff}" + least.replace("\n", "\r\n")) == parse(least)
+  expect from_text("\u{feff}" + least.replace("\n", "\r\n")) == from_text(least)
 }
 
 test "a required line can't be left out" {
@@ -102,15 +107,15 @@ test "a bad line is named, with what's wrong" {
 }
 
 test "a cut is one length or a range, and is given once" {
-  expect parse(least).cut is none
-  expect parse("cut 450.5\n{least}").cut == Cut { shortest: 450_50, longest: 450_50 }
-  expect parse("{least}\ncut 22 500").cut == Cut { shortest: 22_00, longest: 500_00 }
+  expect from_text(least).cut is none
+  expect from_text("cut 450.5\n{least}").cut == Cut { shortest: 450_50, longest: 450_50 }
+  expect from_text("{least}\ncut 22 500").cut == Cut { shortest: 22_00, longest: 500_00 }
   expect refusal("{least}\ncut 400\ncut 400") == "6: 'cut' is on line 5 too"
 }
 
 test "a ruler's step is from 0.01 to 5 mm, and is given once" {
-  expect parse("ruler 0.01\n{least}").ruler == 1
-  expect parse("{least}\nruler 5").ruler == 5_00
+  expect from_text("ruler 0.01\n{least}").ruler == 1
+  expect from_text("{least}\nruler 5").ruler == 5_00
   expect refusal("{least}\nruler 1\nruler 1") == "6: 'ruler' is on line 5 too"
 }
 
@@ -232,7 +237,7 @@ fn any_design(edit rng: Rng) -> Flute {
 test "a design that's written out reads back the same" (seed: u32) {
   var rng = random.new(seed)
   design = any_design(edit rng)
-  expect parse(written(design, edit rng)) == design
+  expect from_text(written(design, edit rng)) == design
 }
 
 test "a hole that's wider than a long cone by the least amount is refused" {
@@ -258,8 +263,8 @@ test "whatever ends its lines, a design is read whole or is refused" (seed: u32)
   at = rng.below(lines.size)
   for ending in ["\r", "\u{b}", "\u{c}", "\u{85}", "\u{2028}", "\u{2029}"] {
     text = lines[..at].join("\n") + ending + lines[at..].join("\n")
-    expect refusal(text) != "accepted" or parse(text) == design
+    expect refusal(text) != "accepted" or from_text(text) == design
   }
 
-  for ending in ["\n\r", "\r\r\n"] { expect parse(lines.join(ending)) == design }
+  for ending in ["\n\r", "\r\r\n"] { expect from_text(lines.join(ending)) == design }
 }

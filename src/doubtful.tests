@@ -1,6 +1,5 @@
 // The tests of the report's "Doubtful" lines, for notes that change greatly when holes are rounded.
 import server/scenarios
-import ./design as design_file
 import ./flute { Flute }
 import ./helpers/command { expect_plan }
 import ./helpers/designs { d_flute }
@@ -87,7 +86,7 @@ test "a note that rounding moves to another resonance is doubtful" with scenario
 
 // 50 cents above 880 Hz is 905.786 Hz, and 50 below 1000 is 971.532.
 test "a note is doubtful if rounding finds it, loses it or moves it over 50 cents either way" {
-  tube = design_file.parse(two_holes)
+  tube = samples.from_text(two_holes)
   plan = Plan {
     tube,
     rounded: Prediction { centers: [300_00, 410_00], frequencies: [440.0, 905.79, 971.53, none] },

@@ -1,6 +1,6 @@
-import ./design as design_file
+import ./helpers/samples
 
-fn with_bore(lines: Str) -> Flute { design_file.parse("wall 3\nmouth 17 10\nnote D4\n{lines}") }
+fn with_bore(lines: Str) -> Flute { samples.from_text("wall 3\nmouth 17 10\nnote D4\n{lines}") }
 
 test "everything beyond a cut is gone" {
   blank = with_bore("bore 150 19\nbore 320 18.5 15.5\nbore 75 15")

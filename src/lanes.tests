@@ -1,5 +1,4 @@
 import ./acoustics { Air }
-import ./design as design_file
 import ./helpers/samples
 
 fn agrees(design: Flute, centers: [Int], count: Int) -> Bool {
@@ -28,7 +27,7 @@ test "the lanes match the plain version in full and partial batches, with some n
 test "the lanes match the plain version with holes on or beside the joints of unequal sections" {
   bore =
     "bore 17 19\n{"bore 50 19 18\nbore 50 18 19\nbore 0.05 19 17\nbore 19.95 17 19\n".repeat(4)}"
-  design = design_file.parse(
+  design = samples.from_text(
     "{bore}wall 3\nmouth 17 10\nhole 8\nhole 7\nnote E4 xx\nnote G4 xo\nnote B5 oo\nnote C7 ox"
   )
   offset = each(-11, -10, -1, 0, 1, 5)

@@ -1,10 +1,10 @@
-import ./design as design_file
+import ./helpers/samples
 
 // A hole with no range of its own may go anywhere on this tube, even above the quarter mark.
 fn tube(lines: Str) -> Flute {
   holes = lines.lines().map(line => line + if line.contains("at") { "" } else { " at 0 100" })
   fingering = "x".repeat(holes.size)
-  design_file.parse(
+  samples.from_text(
     "bore 100 19\nwall 3\nmouth 15 10\ngap 2\n{holes.join("\n")}\nnote D4 {fingering}"
   )
 }

@@ -1,11 +1,11 @@
 import random
-import ./design as design_file
 import ./flute { Hole }
+import ./helpers/samples
 import ./layout { NoRoom }
 
 fn blank(holes: [Text], shortest: Length, longest: Length) -> Flute {
   lines = "bore 600 19\nwall 3\nmouth 20 10\n{holes.join("\n")}\nnote D4 {"x".repeat(holes.size)}"
-  Flute { ..design_file.parse(lines), cut: Cut { shortest, longest } }
+  Flute { ..samples.from_text(lines), cut: Cut { shortest, longest } }
 }
 
 test "a length with no room for the holes is passed over" {

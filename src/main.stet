@@ -4,8 +4,7 @@ import io
 import system
 import ./blame
 import ./design as design_file
-import ./flute { Flute }
-import ./layout { NoRoom }
+import ./layout
 import ./lengths
 import ./mark
 import ./plan
@@ -29,13 +28,6 @@ fn refuse(message: Str) -> u8 {
   io.report(exit_bad_input, "flute: {system.unquoted_line(message)}")
 }
 
-fn no_room_message(text: Str, design: Flute, failure: NoRoom) -> Text {
-  hole = blame.hole_at_fault(design)
-    else return "the holes don't fit on the tube: there's no room for hole {failure.hole + 1}"
-  line = design_file.line_of_hole(text, hole)
-  "line {line}: the 'at' of hole {hole + 1} leaves no room for the holes to fit on the tube"
-}
-
 fn main() -> u8 {
   // A plan is printed as it was made, for the design that was read, and with nothing else.
   claim design_file.parse.calls.size <= 1 and plan.make.calls.size <= 1
@@ -44,7 +36,7 @@ fn main() -> u8 {
   }
 
   claim before plan.make(design, _, _) {
-    last design_file.parse returned read and identical(read, design)
+    last design_file.parse returned parsed and identical(parsed.design, design)
   }
 
   claim every plan.make(design, _, _) returned drilling {
@@ -78,18 +70,14 @@ fn main() -> u8 {
   options = cli.read<Options>("flute") catch e { return cli.report(e) }
   bytes = io.reader_or_stdin(options.file.path()).read_all() catch e { return refuse("{e}") }
   text = bytes.utf8() else return refuse("the design isn't UTF-8 text")
-  design = design_file.parse(text) catch e {
-    return refuse(
-      if e.line_number is some(number) { "line {number}: {e.message}" } else { e.message }
-    )
-  }
+  parsed = design_file.parse(text) catch e { return refuse(e.text()) }
 
   solver: Solver = if options.plain { :plain } else { :lanes }
-  drilling = plan.make(design, solver, options.rounds) catch e {
-    return refuse(no_room_message(text, design, e))
+  drilling = plan.make(parsed.design, solver, options.rounds) catch e {
+    return refuse(blame.explain(parsed, e).text())
   }
 
-  io.with_stdout(add => add(report.text(design, drilling))) catch e {
+  io.with_stdout(add => add(report.text(parsed.design, drilling))) catch e {
     return io.report(exit_output_lost, "flute: the plan is incomplete: {e}")
   }
 

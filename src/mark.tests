@@ -1,11 +1,11 @@
 // The tests of the quarter mark. Those of how it limits a cut are in lengths.tests.
 import random
-import server/scenarios
-import ./design as design_file
-import ./helpers/command { expect_plan }
+import server/scenarios { run_command }
+import ./helpers/command { expect_plan, with_tool }
 import ./helpers/designs { one_octave }
+import ./helpers/samples
+import ./layout { NoRoom }
 import ./plan
-import ./report
 
 const second_octave = """
   note D5  xxx xxx
@@ -59,9 +59,14 @@ const pipe = "bore 340 19\nwall 3\nmouth 20 10\n"
 
 // What the maker is told: a plan, or why there's none.
 fn answer(text: Str) -> Text {
-  design = design_file.parse(text) catch e { return "{e.line_number else 0}: {e.message}" }
-  drilling = plan.make(design, :lanes, 1) catch e { return "no room for hole {e.hole + 1}" }
-  report.text(design, drilling)
+  told = run_command("--rounds 1 -", input: text)
+  told.stdout + told.stderr
+}
+
+// Where packing the holes from the foot stops, which a refusal that blames an `at` doesn't say.
+fn hole_with_no_room(text: Str) -> Int? {
+  _ = plan.make(samples.from_text(text), :lanes, 1) catch NoRoom { hole } { return hole }
+  none
 }
 
 fn with_range(holes: [Text], range: Str) -> Text {
@@ -246,7 +251,8 @@ test "a hole isn't refused for a narrow head that's above the mark" with scenari
 }
 
 // The tubes are short and have narrow parts, so that the mark often decides whether holes fit.
-test "the answer is the one for `at MARK FOOT`, or for no mark if that has no room" (seed: u32) {
+test "the answer is the one for `at MARK FOOT`, or for no mark if that has no room" (seed: u32)
+    with scenarios {
   var rng = random.new(seed)
   (mouth, head) = (rng.between(4_00, 15_00), rng.between(10_00, 35_00))
   foot = head + rng.between(10_00, 80_00)
@@ -267,29 +273,37 @@ test "the answer is the one for `at MARK FOOT`, or for no mark if that has no ro
 
   var mark = mouth
   while 3 * (mark - mouth) < foot - mark { mark += 1 }
-  marked = answer(tube + with_range(holes, "{mark}e-2 {foot}e-2"))
-  actual = answer(tube + holes.join("\n"))
-  if marked.starts_with("no room") {
-    expect actual == answer(tube + with_range(holes, "0 100000"))
-  } else {
-    expect actual == marked
-  }
+  (free, unmarked) = (tube + holes.join("\n"), tube + with_range(holes, "0 100000"))
+  with_tool(() => {
+    marked = answer(tube + with_range(holes, "{mark}e-2 {foot}e-2"))
+    actual = answer(free)
+    expect actual == if marked.contains("no room") { answer(unmarked) } else { marked }
+    if actual.contains("no room") {
+      expect hole_with_no_room(free) == hole_with_no_room(unmarked)
+    }
+  })
 }
 
 test "even the widest `at` overrides the mark, and only for its own hole" {
-  design = design_file.parse("{pipe}hole 8 at 0 100000\nhole 8\nnote A4 xx")
+  design = samples.from_text("{pipe}hole 8 at 0 100000\nhole 8\nnote A4 xx")
   expect layout.fit(apply(design), [0, 0]) == [32_00, 100_00]
 }
 
-test "a narrow head counts against a hole if it reaches the mark, or if the mark is dropped" {
+test "a narrow head counts against a hole if it reaches the mark, or if the mark is dropped"
+    with scenarios {
   rest = "wall 3\nmouth 20 8\nnote A4 xx\nhole 12\nhole 4"
-  expect answer("bore 99.99 10\nbore 240.01 19\n{rest}").starts_with("Drilling plan")
-  expect answer("bore 100 10\nbore 240 19\n{rest}").starts_with("6: the hole is wider")
-  expect answer("bore 60 10\nbore 280 19\n{rest} at 111").starts_with("Drilling plan")
-  expect answer("bore 60 10\nbore 280 19\n{rest} at 110.99").starts_with("6: the hole is wider")
+  too_wide = "flute: line 6: the hole is wider"
+  with_tool(() => {
+    expect answer("bore 99.99 10\nbore 240.01 19\n{rest}").starts_with("Drilling plan")
+    expect answer("bore 100 10\nbore 240 19\n{rest}").starts_with(too_wide)
+    expect answer("bore 60 10\nbore 280 19\n{rest} at 111").starts_with("Drilling plan")
+    expect answer("bore 60 10\nbore 280 19\n{rest} at 110.99").starts_with(too_wide)
+  })
 }
 
-test "a mouth hole that's past the foot is still refused" {
+test "a mouth hole that's past the foot is still refused" with scenarios {
   text = pipe.replace("mouth 20", each("mouth 340.01", "mouth 100000"))
-  expect answer("{text}hole 8\nnote A4 x") == "3: the mouth hole runs off the tube"
+  with_tool(() => {
+    expect answer("{text}hole 8\nnote A4 x") == "flute: line 3: the mouth hole runs off the tube\n"
+  })
 }

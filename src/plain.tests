@@ -1,9 +1,8 @@
 import ./acoustics { Air }
-import ./design as design_file
 import ./flute { Flute }
-import ./pitch
 import ./helpers/designs { pipe }
 import ./helpers/samples
+import ./pitch
 import ./slow_models/textbook
 
 fn frequencies(design: Flute, centers: [Int]) -> List<F64?> {
@@ -13,7 +12,7 @@ fn frequencies(design: Flute, centers: [Int]) -> List<F64?> {
 }
 
 fn frequency(text: Str, centers: [Int] = []) -> F64? {
-  frequencies(design_file.parse(text), centers)[0]
+  frequencies(samples.from_text(text), centers)[0]
 }
 
 fn is_within(cents: F64, actual: F64?, expected: F64) -> Bool {
@@ -74,7 +73,7 @@ test "the pitch rises as a hole opens, grows or moves toward the mouth, and in w
 }
 
 test "two hundred open holes don't overflow the wave" {
-  design = design_file.parse(
+  design = samples.from_text(
     "bore 4500 19\nwall 1\nmouth 17 10\n{"hole 18\n".repeat(200)}note C5 {"o".repeat(200)}"
   )
   centers = List.filled_by(200, i => 280_00 + 21_00 * i)
@@ -85,7 +84,7 @@ test "two hundred open holes don't overflow the wave" {
 test "a resonance that's trapped below the open holes isn't taken for the note" {
   text = "{pipe}{"hole 12\n".repeat(4)}note"
   centers = [200_00, 220_00, 240_00, 260_00]
-  design = design_file.parse("{text} D5 oooo")
+  design = samples.from_text("{text} D5 oooo")
   playable = frequencies(design, centers)[0] else panic("the upper tube is near E5")
   trapped = List.filled_by(1000, i => 500.0 + 0.1 * F64(i)).first_where(hertz => {
     textbook.resonates(design, centers, design.notes[0].is_open, hertz, 0.2)

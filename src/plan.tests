@@ -1,7 +1,6 @@
-import ./design as design_file
 import ./flute { Cut, Hole, Note, Section, mm_text }
-import ./pitch
 import ./helpers/samples
+import ./pitch
 import ./slow_models/textbook
 
 // A made-up flute whose notes are just what some hidden layout plays, so it can be tuned exactly.
@@ -69,9 +68,9 @@ test "every note has its pitch at the planned positions, however hopeless the ch
 
 test "holes with no room to move, or no note to tune, still get a plan" {
   tube = "bore 100 19\nwall 0\nmouth 15 10\ngap 0\n"
-  packed = design_file.parse("{tube}{"hole 16\n".repeat(5)}note C7 xxxoo")
+  packed = samples.from_text("{tube}{"hole 16\n".repeat(5)}note C7 xxxoo")
   expect make(packed, :lanes, 2).rounded.centers == [28_00, 44_00, 60_00, 76_00, 92_00]
-  idle = design_file.parse("{tube}hole 1\nhole 1\nnote 20 xx\nnote 20000 xx")
+  idle = samples.from_text("{tube}hole 1\nhole 1\nnote 20 xx\nnote 20000 xx")
   expect make(idle, :lanes, 2).rounded.centers.size == 2
 }
 

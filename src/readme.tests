@@ -1,7 +1,7 @@
 // Runs the designs that README.md shows.
 import server/scenarios { run_command }
-import ./design as design_file
 import ./helpers/command { expect_plan, with_tool }
+import ./helpers/samples
 import ./slow_models/textbook
 
 const readme: [u8] = embed "../README.md"
@@ -54,7 +54,7 @@ test "whatever the lip, each of the README's copies predicts the tube as it's pl
   expect copies.size == tubes_as_played.size
   with_tool(
     () => for i, lines in tubes_as_played {
-      played = design_file.parse("{lip}wall 3\nmouth 17 10\n{lines}")
+      played = samples.from_text("{lip}wall 3\nmouth 17 10\n{lines}")
       centers: List<Int> = played.holes.map(hole => Int(hole.earliest))
       printed = run_command("--rounds 0 -", input: lip + copies[i]).stdout
       expect predictions(printed) is [some(hertz)]

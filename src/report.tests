@@ -1,5 +1,4 @@
 import random
-import ./design as design_file
 import ./helpers/samples
 import ./plan { Prediction }
 import ./trimming { Trim }
@@ -17,7 +16,7 @@ pub const two_holes = """
   """
 
 test "a report has every hole and every note" {
-  tube = design_file.parse(two_holes)
+  tube = samples.from_text(two_holes)
   plan = Plan {
     tube,
     rounded: Prediction { centers: [300_05, 410_00], frequencies: [439.999, 882.0, 990.0, none] },
@@ -47,7 +46,7 @@ test "a report has every hole and every note" {
 }
 
 test "if no note was found, no error is claimed" {
-  tube = design_file.parse(two_holes)
+  tube = samples.from_text(two_holes)
   plan = Plan {
     tube,
     rounded: Prediction { centers: [300_00, 410_00], frequencies: [none, none, none, none] },

@@ -2,17 +2,17 @@
 // notes that it makes doubtful are in doubtful.tests.
 import random { Rng }
 import server/scenarios { run_command }
-import ./design as design_file
 import ./helpers/command { expect_plan, refusal, with_tool }
 import ./helpers/designs {
   d_bore, d_chart, d_holes, d_wall_and_mouth, three_hole_chart, three_holes, wall_and_mouth,
 }
+import ./helpers/samples
 import ./mark
 
 // The quarter mark is at 100.08 mm, and the foot is at 340.30.
 fn rounded(holes: [Str], step: Step, centers: [Int]) -> List<Int> {
   lines = "{holes.join("\n")}\nnote A4 {"x".repeat(holes.size)}"
-  tube = mark.apply(design_file.parse("bore 340.3 19\nwall 3\nmouth 20 10\n{lines}"))
+  tube = mark.apply(samples.from_text("bore 340.3 19\nwall 3\nmouth 20 10\n{lines}"))
   round(tube, step, layout.fit(tube, centers))
 }
 
@@ -36,7 +36,7 @@ fn crowded_tube(edit rng: Rng, slack: Int) -> (Flute, List<Int>) {
 
   foot = edge + 3_00 + rng.below(3 * slack)
   text = "bore {foot}e-2 19\nwall 3\nmouth 20 10\n{lines}note A4 {"x".repeat(centers.size)}"
-  tube = mark.apply(design_file.parse(text))
+  tube = mark.apply(samples.from_text(text))
   (tube, layout.fit(tube, centers))
 }
 

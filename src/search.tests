@@ -1,5 +1,5 @@
-import ./slow_models/slow_search
 import ./helpers/samples
+import ./slow_models/slow_search
 
 test "the search chooses just what the slow one does" (
   seed: u32,

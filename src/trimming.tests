@@ -1,10 +1,10 @@
 // The tests of the pitch to trim to, which is the third line of a report with a cut.
 import random
 import server/scenarios { run_command }
-import ./design as design_file
 import ./flute { mm_text }
 import ./helpers/command { expect_plan, with_tool }
 import ./helpers/designs { d_bore, d_chart, d_wall_and_mouth, three_hole_chart, wall_and_mouth }
+import ./helpers/samples
 import ./pitch
 import ./plan { make }
 import ./report
@@ -144,7 +144,7 @@ test "the pitch to trim to is the cut tube's, with just its drilled holes, close
   common = "wall {rng.between(2, 6)}\nmouth 17 10\nruler {rng.between(1, 5_00)}e-2\n"
   closed = ["D4", "D5"][rng.below(2)]
   notes = "note E4 xxo\nnote {closed} xxx\nnote A5 xxx"
-  design = design_file.parse("{common}bore 600 19\ncut 549 550\n{holes}{notes}")
+  design = samples.from_text("{common}bore 600 19\ncut 549 550\n{holes}{notes}")
   plan = make(design, :lanes, 0)
   (with_holes, sounds) = report.text(design, plan).lines()[2].cut_text(", the cut tube sounds ")
   expect with_holes
@@ -155,7 +155,7 @@ test "the pitch to trim to is the cut tube's, with just its drilled holes, close
     }
 
   bore = "bore {mm_text(plan.tube.length())} 19\n"
-  played = design_file.parse("{common}{bore}{drilled}note {closed} {"x".repeat(centers.size)}")
+  played = samples.from_text("{common}{bore}{drilled}note {closed} {"x".repeat(centers.size)}")
   note = played.notes[0]
   expect sounds?.trim_suffix(" Hz.").to_float() is some(hertz)
     and textbook.resonates(played, centers, note.is_open, hertz, 0.1)

@@ -1,6 +1,5 @@
-import ./design as design_file
-import ./slow_models/slow_search
 import ./helpers/samples
+import ./slow_models/slow_search
 
 // Whether the table has just what the slow search works out for each layout by itself.
 fn has_slow_errors(design: Flute, centers: [Int], solver: Solver = :lanes) -> Bool {
@@ -44,7 +43,7 @@ test "nudged layouts have their own errors when the holes and notes fill or over
 
 test "a nudged layout has its own errors when the nudge starts on, ends on or crosses a joint" {
   sections = "bore 50 19 18\nbore 50 18 19\nbore 0.05 19 17\nbore 19.95 17 19\n".repeat(4)
-  design = design_file.parse(
+  design = samples.from_text(
     "bore 17 19\n{sections}wall 3\nmouth 17 10\nhole 8\nhole 7\nnote E4 xx\nnote G4 xo\nnote C7 ox"
   )
   offset = each(-11, -10, -9, -1, 0, 1, 5)

@@ -4,6 +4,8 @@ import ../design as design_file
 import ../flute { Flute }
 import ../layout
 
+pub fn from_text(text: Str) -> Flute { design_file.parse(text).design }
+
 // This lets the tests try holes all along the tube, even beside the mouth hole.
 const anywhere = "at 0 100000"
 
@@ -28,7 +30,7 @@ pub fn made_up(seed: Int, sections: Int, holes: Int, notes: Int) -> (Flute, List
     text.add("note {250.0 * (3.0 * rng.float()).exp2()} {marks.join("")}\n")
   }
 
-  design = design_file.parse(text)
+  design = from_text(text)
   wanted =
     List.filled_by(holes, _ => rng.between(design.length() * 2 / 5, design.length() * 9 / 10))
   (design, layout.fit(design, wanted.sorted()))
@@ -58,7 +60,7 @@ pub fn odd(seed: Int, sections: Int, holes: Int, notes: Int) -> (Flute, List<Int
     text.add("note {20.0 * 1000.0.pow(rng.float())} {marks.join("")}\n")
   }
 
-  design = design_file.parse(text)
+  design = from_text(text)
   wanted = List.filled_by(holes, _ => {
     joint = design.bore[rng.below(design.bore.size)].start
     if rng.chance(0.5) { joint + rng.between(-11, 1) } else { rng.below(design.length()) }
