@@ -44,19 +44,20 @@ pub fn hole_at_fault(design: Flute) -> Int? {
   claim if result is some(hole) { design.holes[hole] != design.holes[hole].without_at() }
 
   var fitting = 0, too_many: Int = design.holes.size
-  if has_room(design, too_many) or not has_room(design, fitting) { return none }
+  if packs_with_ats(design, too_many) or not packs_with_ats(design, fitting) { return none }
   while too_many - fitting > 1 {
     invariant 0 <= fitting < too_many <= hole_count
     invariant can_fit_with_ats(design, fitting) and not can_fit_with_ats(design, too_many)
 
     middle = (fitting + too_many) / 2
-    if has_room(design, middle) { fitting = middle } else { too_many = middle }
+    if packs_with_ats(design, middle) { fitting = middle } else { too_many = middle }
   }
 
   fitting
 }
 
-fn has_room(design: Flute, count: Int) -> Bool {
+// Whether the holes can be packed onto the tube if only the first `count` keep their ranges.
+fn packs_with_ats(design: Flute, count: Int) -> Bool {
   claim result == can_fit_with_ats(design, count)
 
   holes = List.filled_by(design.holes.size, i => {

@@ -287,9 +287,8 @@ simd fn slopes_in(errors: [F64], note_count: Size) -> List<F64> {
 fn limits(design: Flute, centers: [Int]) -> List<Limit> {
   var room = List<Limit>()
   for i, hole in design.holes {
-    last = min(hole.latest, design.length() - layout.spacing(design, hole.diameter, 0))
     room.push(Limit { plus: i, slack: mm(centers[i] - layout.first_center(design, hole)) })
-    room.push(Limit { minus: i, slack: mm(last - centers[i]) })
+    room.push(Limit { minus: i, slack: mm(layout.last_center(design, hole) - centers[i]) })
     if i > 0 {
       closest = centers[i - 1] + layout.spacing(design, design.holes[i - 1].diameter, hole.diameter)
       room.push(Limit { plus: i, minus: i - 1, slack: mm(centers[i] - closest) })

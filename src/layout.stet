@@ -74,6 +74,10 @@ pub spec fn is_above(upper: [Int], lower: [Int]) -> Bool {
   upper.size == lower.size and every i in 0..upper.size { upper[i] <= lower[i] }
 }
 
+// A hole keeps the same gap from the foot as from another hole's edge, so the foot is spaced like a
+// hole with no width.
+const foot_diameter = 0
+
 // The least distance between the centers of two holes.
 pub fn spacing(design: Flute, upper_diameter: Length, lower_diameter: Length) -> Int {
   (upper_diameter + lower_diameter + 1) / 2 + design.gap
@@ -82,6 +86,11 @@ pub fn spacing(design: Flute, upper_diameter: Length, lower_diameter: Length) ->
 // The nearest to the mouth hole that a hole could go, if there were no others.
 pub fn first_center(design: Flute, hole: Hole) -> Int {
   max(hole.earliest, design.mouth.center + spacing(design, design.mouth.diameter, hole.diameter))
+}
+
+// The nearest to the foot that a hole could go, if there were no others.
+pub fn last_center(design: Flute, hole: Hole) -> Int {
+  min(hole.latest, design.length() - spacing(design, hole.diameter, foot_diameter))
 }
 
 // Packs the holes as near to the foot as they can go.
@@ -94,10 +103,10 @@ fn last_centers(design: Flute) -> List<Int> {
   }
 
   var centers = List.filled(design.holes.size, 0)
-  var below: Length = design.length(), below_diameter: Length = 0
+  var below: Length = design.length(), below_diameter: Length = foot_diameter
   for i, hole in reverse design.holes {
     invariant if i == centers.size {
-      below == design.length() and below_diameter == 0
+      below == design.length() and below_diameter == foot_diameter
     } else {
       below == centers[i] and below_diameter == design.holes[i].diameter
     }

@@ -21,6 +21,11 @@ test "half of an odd diameter is rounded away from the neighbor" {
   expect fit(tube("hole 8.01"), [Int.max_value()]) == [93_99]
 }
 
+test "a hole's last center is a gap short of the foot, or the end of its range" {
+  design = tube("hole 8 at 30 60\nhole 8.01")
+  expect design.holes.map(hole => last_center(design, hole)) == [60_00, 93_99]
+}
+
 test "a hole that's already drilled stays put, and the others make way" {
   design = tube("hole 8\nhole 8 at 50\nhole 8 at 55 70")
   expect fit(design, [90_00, 90_00, 90_00]) == [40_00, 50_00, 70_00]

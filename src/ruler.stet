@@ -82,7 +82,7 @@ fn round_crowded(tube: Flute, step: Step, centers: [Int]) -> List<Int> {
     for place in places {
       invariant every draft in longer { draft.is_right(tube, step, centers[..i + 1]) }
 
-      fitting = drafts.filter(draft => has_room(tube, draft.centers, place))
+      fitting = drafts.filter(draft => fits_next(tube, draft.centers, place))
       best = fitting.min_by(draft => draft.cost()) else continue
       longer.push(Draft {
         centers: best.centers + [place],
@@ -107,11 +107,13 @@ spec fn Draft.is_right(self, tube: Flute, step: Step, unrounded: [Int]) -> Bool 
 fn Draft.cost(self) -> (Int, Int) { (@off_ruler, @moved) }
 
 // Whether the next hole fits at this place, between the holes above it and the foot.
-fn has_room(tube: Flute, above: [Int], place: Int) -> Bool {
+fn fits_next(tube: Flute, above: [Int], place: Int) -> Bool {
   i = above.size
   hole = tube.holes[i]
-  last = tube.length() - layout.spacing(tube, hole.diameter, 0)
-  if not (layout.first_center(tube, hole) <= place <= last) { return false }
+  if not (layout.first_center(tube, hole) <= place <= layout.last_center(tube, hole)) {
+    return false
+  }
+
   i == 0 or place - above[i - 1] >= layout.spacing(tube, tube.holes[i - 1].diameter, hole.diameter)
 }
 
