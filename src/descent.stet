@@ -5,7 +5,7 @@ import cpu/simd512
 import ./flute { Flute, mm }
 import ./layout { is_drillable }
 import ./least_squares { Equations, Limit }
-import ./memo { Fact, Findings, Key, Memo }
+import ./memo { Fact, Findings, Key, Memo, Question }
 import ./route { nudge }
 import ./secant { Scratch }
 import ./tuner { Tuner, errors_of }
@@ -91,7 +91,7 @@ pub fn descend_below(tuner: Tuner, memo: Memo, start: [Int], bar: F64) -> (End?,
 
   var descent = Descent { tuner, memo, scratch: Scratch.new(), findings: Findings.new() }
   var best = descent.trial(nearest(tuner.design, start), with_nudges: true)
-  var damping = first_damping, track = List<(List<Int>, [u32; 3])>(), foreseen: F64? = none
+  var damping = first_damping, track = List<(List<Int>, Question)>(), foreseen: F64? = none
   for iteration in 0..max_iterations {
     invariant are_sound(descent.findings, design) and best.is_right(design) and foreseen is none
     invariant identical(end_from(design, best.centers, iteration, damping), reference_end)
@@ -100,7 +100,7 @@ pub fn descend_below(tuner: Tuner, memo: Memo, start: [Int], bar: F64) -> (End?,
         and identical(answer(design, centers, question), reference_end.cost)
     }
 
-    question = final_cost_from(iteration, damping)
+    question = Question { iterations_left: u32(max_iterations - iteration), damping }
     prove identical(answer(design, best.centers, question), reference_end.cost)
     if descent.recall(Key(best.centers, question)) is some(cost) and cost >= bar {
       foreseen = cost
@@ -133,23 +133,12 @@ fn nearest(design: Flute, wanted: [Int]) -> List<Int> {
   layout.fit(design, wanted) catch _ { panic("`fit` only fails if no layout fits") }
 }
 
-// The memo is asked for a layout's own cost, or for the cost at which a descent from there ends.
-// That depends on nothing but the layout, the iteration and the damping.
-const own_cost: [u32; 3] = [0, 0, 0]
+// A descent with no iterations left ends where it is, so this asks the memo for a layout's own
+// cost.
+const own_cost = Question { iterations_left: 0, damping: 0.0 }
 
-fn final_cost_from(iteration: Size, damping: F64) -> [u32; 3] {
-  claim result[0] == iteration + 1 and identical(damping_in(result), damping)
-
-  [u32(iteration + 1), u32.wrap(damping.bits()), u32(damping.bits() >> 32)]
-}
-
-spec fn damping_in(question: [u32; 3]) -> F64 {
-  F64.from_bits(u64(question[1]) | (u64(question[2]) << 32))
-}
-
-spec fn answer(design: Flute, centers: [Int], question: [u32; 3]) -> F64 {
-  if question[0] == 0 { return cost_at(design, centers) }
-  end_from(design, centers, question[0] - 1, damping_in(question)).cost
+spec fn answer(design: Flute, centers: [Int], question: Question) -> F64 {
+  end_from(design, centers, max_iterations - question.iterations_left, question.damping).cost
 }
 
 fn Descent.recall(self, key: Key) -> F64? {

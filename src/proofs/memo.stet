@@ -12,11 +12,17 @@ proof fn adds_one(was: Findings, now: Findings, key: Key, value: F64) {
   spec start = was.repeated.size
 
   require was.are_for(holes),
-    now.repeated.size == start + 6 + holes,
+    now.repeated.size == start + centers_at + holes,
     now.repeated[..start] == was.repeated
-  require identical(value_of(now.repeated[start + 1], now.repeated[start + 2]), value)
-  require every i in 0..3 { now.repeated[start + 3 + i] == key.question[i] }
-  require every i, center in key.centers { now.repeated[start + 6 + i] == center }
+  require identical(
+    joined(now.repeated[start + value_at], now.repeated[start + value_at + 1]),
+    value,
+  )
+  require every i in 0..question_size {
+    now.repeated[start + key_at + i] == key.question.words()[i]
+  }
+
+  require every i, center in key.centers { now.repeated[start + centers_at + i] == center }
 
   claim now.are_for(holes)
   claim every fact: Fact {
