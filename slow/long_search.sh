@@ -1,5 +1,5 @@
 #!/bin/sh
-# Long searches end on the positions that the program found before it was tuned for speed. This
+# Pins where two long searches end, so that a change that's only for speed can't move a hole. This
 # takes minutes on a development build, so run it as `stet build && slow/long_search.sh tmp/main`.
 set -eu
 program=$1

@@ -78,7 +78,7 @@ simd fn walk<rows>(
 
   head = Waves.from_cork(bore, batch.short_cone, k, inverse_k)
   var waves = [Waves.at_foot(bore.ends, k); max_layouts], count: Size = 1
-  var turns = Turns { sine: k, cosine: k }, turned_length: u32 = 0, elements: u32 = 0
+  var turns = Turns.unset<rows>(), turned_length: u32 = 0, elements: u32 = 0
   for done, leg in route.legs {
     invariant count == layouts_in(route.legs[..done]) and count <= max_layouts
     invariant turns.are_kept(turned_length, k, batch.short_cone)

@@ -115,7 +115,7 @@ simd fn walk<rows>(group: Group, edit miss: [F32]) {
 
   head = Waves.from_cork(bore, short_cone, k, inverse_k)
   var body = Waves.at_foot(bore.ends, k)
-  var turns = Turns { sine: k, cosine: k }, turned_length: u32 = 0, elements: u32 = 0
+  var turns = Turns.unset<rows>(), turned_length: u32 = 0, elements: u32 = 0
   for done, leg in group.route.legs {
     invariant turns.are_kept(turned_length, k, short_cone)
     invariant every row in 0..rows {

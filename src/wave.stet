@@ -71,6 +71,12 @@ pub spec fn Turns.are_kept<rows>(self, length: u32, k: [Row; rows], short_cone: 
 
 pub inline fn filled<rows>(value: F32) -> [Row; rows] { [[value; width]; rows] }
 
+// What a walk starts with, along with a length of 0. No span has that length, so the first span
+// replaces these before they're read.
+pub inline fn Turns.unset<rows>() -> Turns<rows> {
+  Turns { sine: filled<rows>(0.0), cosine: filled<rows>(0.0) }
+}
+
 pub inline fn row_at<T: Plain>(items: [T], at: Size) -> [T; width] {
   require at + width <= items.size
   claim every lane in 0..width { identical(result[lane], items[at + lane]) }
@@ -303,7 +309,7 @@ pub inline fn Waves.from_cork<rows>(
   }
 
   var waves = Waves { pressure: filled<rows>(1.0), flow: filled<rows>(0.0) }
-  var turns = Turns { sine: k, cosine: k }, turned_length: u32 = 0, elements: u32 = 0
+  var turns = Turns.unset<rows>(), turned_length: u32 = 0, elements: u32 = 0
   waves.cross_spans(
     bore.head,
     short_cone,
