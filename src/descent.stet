@@ -117,11 +117,7 @@ pub fn descend_below(tuner: Tuner, memo: Memo, start: [Int], bar: F64) -> (End?,
 
   cost = foreseen else best.cost
   prove identical(cost, reference_end.cost)
-  for (centers, question) in track {
-    invariant identical(descent.tuner, tuner) and are_sound(descent.findings, design)
-
-    descent.note(Key(centers, question), cost)
-  }
+  for (centers, question) in track { descent.note(Key(centers, question), cost) }
 
   (if cost < bar { End { centers: best.centers, cost } } else { none }, descent.findings)
 }

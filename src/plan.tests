@@ -1,4 +1,4 @@
-import ./flute { Cut, Hole, Note, Section, mm_text }
+import ./flute { Cut, Note, Section }
 import ./helpers/samples
 import ./pitch
 import ./slow_models/textbook
