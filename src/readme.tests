@@ -13,13 +13,23 @@ const tubes_as_played: List<Text> = [
   "bore 555 19\nhole 8 at 385.2\nnote D4 x",
 ]
 
-// The copies of a design that README.md shows in its steps for setting `lip`.
-fn lip_copies() -> List<Text> {
+// The blocks of text that are shown under a heading, before the next one.
+fn blocks_under(heading: Str) -> List<Text> {
   text = readme.utf8_lossy()
-  steps = text.cut_text("\n### Setting `lip`\n").1 else return []
-  blocks = steps.cut_text("\n### ").0.split_text("```text\n")
+  rest = text.cut_text("\n{heading}\n").1 else return []
+  blocks = rest.cut_text("\n#").0.split_text("```text\n")
   blocks[1..].map(block => Text(block.cut_text("```").0))
 }
+
+// The design that the first example gives on standard input.
+fn example() -> Text {
+  text = readme.utf8_lossy()
+  rest = text.cut_text("tmp/flute - <<'END'\n").1 else return ""
+  rest.cut_text("END\n").0
+}
+
+// The copies of a design that are shown in the step for setting `lip`.
+fn lip_copies() -> List<Text> { blocks_under("### 2. Set `lip`") }
 
 // A report's column of predicted pitches.
 fn predictions(printed: Str) -> List<F64?> {
@@ -27,6 +37,15 @@ fn predictions(printed: Str) -> List<F64?> {
     words = line.words().list()
     words[words.size - 2].to_float()
   })
+}
+
+test "the README's example prints what it shows" with scenarios {
+  expect_plan(example(), blocks_under("## An example")[0].trim_end())
+}
+
+test "the README's blank gets the cut that it shows" with scenarios {
+  blank = example().replace("bore 552 19\n", blocks_under("### 1. Describe the flute")[0])
+  expect_plan(blank, blocks_under("#### The length")[0].trim_end())
 }
 
 test "the README's copy for setting `lip` predicts the 570 mm blank" with scenarios {
